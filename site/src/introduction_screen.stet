@@ -1,0 +1,68 @@
+// Where an intermediary sets up a connection.
+import router
+import widgets/toasts
+import ../../src/account
+import ../../src/introductions
+import ./layout { Field, Shell }
+
+const relationships: [Str] = [
+  "Birth mother", "Birth father", "Sister", "Brother", "Half-sister", "Half-brother", "Grandmother",
+  "Grandfather", "Aunt", "Uncle", "Cousin",
+]
+
+view IntroductionScreen() at "/introduce" in Shell {
+  <title>"Set up a connection"</title>
+  <hgroup>
+    <h1>"Set up a connection"</h1>
+    <p>"Each relative has a connection of their own with the adoptee, and sees no other."</p>
+  </hgroup>
+  <form
+    on.submit={
+      _ = await Server.introductions.set_up(form)
+      toasts.show("The connection is set up.", kind: :success)
+      router.push("/")
+    }
+  >
+    <div class="columns">
+      <div class="card stack">
+        <h2>"The adoptee"</h2>
+        <Field label="Adoptee's name" name="adoptee.name" required autocomplete="off"/>
+        <Field
+          label="Adoptee's email"
+          name="adoptee.email"
+          type="email"
+          required
+          autocomplete="off"
+        />
+      </div>
+      <div class="card stack">
+        <h2>"The birth relative"</h2>
+        <Field label="Relative's name" name="relative.name" required autocomplete="off"/>
+        <Field
+          label="Relative's email"
+          name="relative.email"
+          type="email"
+          required
+          autocomplete="off"
+        />
+        <Field
+          label="Relationship"
+          name="relationship"
+          list="relationships"
+          required
+          autocomplete="off"
+        />
+        <datalist id="relationships">
+          for relationship in relationships { <option value={relationship}></option> }
+        </datalist>
+      </div>
+    </div>
+    <p class="muted">
+      "Each sees the name that you give for the other, so a first name is often enough. Neither sees the other's address. Anyone who has no account is emailed an invitation."
+    </p>
+    <footer>
+      <button type="button" on.click={router.push("/")}>"Cancel"</button>
+      <button class="primary">"Set up the connection"</button>
+    </footer>
+  </form>
+}

@@ -1,0 +1,26 @@
+// A connection between an adoptee and one birth relative, as it's saved.
+
+// A form shows the message that follows each `where`.
+pub type KnownAs = Text
+  where not it.is_blank() and it.char_count() <= 40, "Enter a name of up to 40 characters."
+
+pub type Relationship = Text
+  where not it.is_blank() and it.char_count() <= 40,
+    "Say how they're related, in up to 40 characters."
+
+// One of the two people. `name` is what the other knows them by, which may be less than the name
+// on their account.
+pub data Party { id: Text, name: KnownAs, email: Text }
+
+pub data Connection {
+  adoptee: Party,
+  relative: Party,
+  relationship: Relationship,  // What the relative is to the adoptee, such as "Birth mother".
+  intermediary_id: Text,
+  set_up_at: Moment,
+} where adoptee.id != relative.id
+
+// The two people's ids, in an order that doesn't depend on which is the adoptee.
+pub fn pair(one_id: Str, other_id: Str) -> (Text, Text) {
+  if one_id < other_id { (one_id, other_id) } else { (other_id, one_id) }
+}

@@ -1,0 +1,66 @@
+// An intermediary introduces an adoptee and a relative, by setting up a connection between them.
+import calls
+import codec
+import server/account as accounts
+import server/backend { After, Staff, Tx }
+import server/members
+import server/password_reset
+import ./account_mail
+import ./connection { Connection, Party }
+import ./roles { Role }
+import ./state { database, State }
+
+pub type KnownAs = connection.KnownAs
+pub type Relationship = connection.Relationship
+
+pub data Person { name: KnownAs, email: Text }
+pub data Introduction { adoptee: Person, relative: Person, relationship: Relationship }
+
+// Returns the connection's id. That's random, since a relative could tell from the gaps between
+// counted ids that the adoptee may have others.
+export mutation set_up(_: Staff, introduction: Introduction) -> After<NewConnection, Text> {
+  account_mail.check_can_send()
+  After(NewConnection { id: codec.hex(Random.bytes(16)), introduction })
+}
+
+data NewConnection { id: Text, introduction: Introduction }
+
+NewConnection is backend.Change {
+  fn save(self, staff: Staff, edit db: State, edit tx: Tx) -> Text {
+    asked = @introduction
+    adoptee = find_or_invite(staff, edit db, edit tx, asked.adoptee, "adoptee.email")
+    relative = find_or_invite(staff, edit db, edit tx, asked.relative, "relative.email")
+    if adoptee.id == relative.id {
+      fail calls.invalid("Each person needs an address of their own.", field: "relative.email")
+    }
+
+    db.add_connection(tx, @id, Connection {
+      adoptee,
+      relative,
+      relationship: asked.relationship,
+      intermediary_id: tx.user_id,
+      set_up_at: tx.now,
+    })
+
+    @id
+  }
+}
+
+// A refusal is shown at `field`.
+fn find_or_invite(staff: Staff, edit db: State, edit tx: Tx, person: Person, field: Str) -> Party {
+  email = person.email.trim()
+  if not accounts.is_email(email) { fail calls.invalid("Enter an email address.", field: field) }
+
+  member = tx.members.by_name(email)
+    else password_reset.invite(edit tx, email, members.as_staff(staff), database)
+  if member.role >= Role.intermediary.rank() or db.looks_after_any(member.id) {
+    fail calls.invalid("That's an intermediary's address. Use a personal one.", field: field)
+  }
+
+  if member.disabled {
+    fail calls.invalid("That account is disabled. An admin can enable it.", field: field)
+  }
+
+  if not db.names.has(member.id) { db.names.put(member.id, person.name) }
+  Party { id: member.id, name: person.name, email: member.name }
+}

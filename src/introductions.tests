@@ -1,0 +1,68 @@
+import calls { ExportCall }
+import test_tabs
+import server/scenarios { TestClient, anonymous, checkpoint }
+import ./account { address_of, mailed_code, signed_in }
+import ./main { play }
+import ./people { invited }
+import ./reset
+
+with scenarios
+
+pub fn introducing(adoptee: Str, relative: Str) -> ExportCall<Text> {
+  Server.introductions.set_up(Introduction {
+    adoptee: Person { name: adoptee, email: address_of(adoptee) },
+    relative: Person { name: relative, email: address_of(relative) },
+    relationship: "Birth mother",
+  })
+}
+
+pub fn intermediary(name: Str) -> TestClient { invited(name, :intermediary).0 }
+
+test "setting up a connection invites both people" with test_tabs {
+  play(() => {
+    (tab, since) = (intermediary("Ines").open_tab("/introduce"), checkpoint())
+    tab.type("Adoptee's name", "Ada")
+    tab.type("Adoptee's email", "ada@example.com")
+    tab.type("Relative's name", "Ruth")
+    tab.type("Relative's email", "ADA@example.com")
+    tab.type("Relationship", "Birth mother")
+    tab.click("Set up the connection")
+    expect tab.is_visible("Each person needs an address of their own.")
+
+    tab.type("Relative's email", "ruth@example.com")
+    tab.click("Set up the connection")
+    for name in ["Ada", "Ruth"] {
+      anonymous().send(Server.reset.set_password(mailed_code(name, since), "a-password"))
+      expect signed_in(name).send(Server.account.my_name()) == name
+    }
+  })
+}
+
+test "two people get one connection, whichever is called the adoptee" {
+  play(() => {
+    ines = intermediary("Ines")
+    _ = ines.send(introducing("Ada", "Ruth"))
+    _ = ines.send(introducing("Ada", "Sam"))
+    for again in [introducing("Ada", "Ruth"), introducing("Ruth", "Ada")] {
+      expect ines.send(again) fails e and e.message == "These two people already have a connection."
+    }
+  })
+}
+
+test "an intermediary, a disabled account or a mistyped address can't be connected" {
+  play(() => {
+    (ines, (_, sam_id)) = (intermediary("Ines"), invited("Sam"))
+    signed_in("admin").send(Server.people.set_disabled(sam_id, true))
+    expect ines.send(introducing("Ines", "Ruth")) fails e and e.message.contains("intermediary's")
+    expect ines.send(introducing("Ada", "admin")) fails e and e.message.contains("intermediary's")
+    expect ines.send(introducing("Ada", "Sam")) fails e and e.message.contains("is disabled")
+    expect ines.send(introducing("Ada", "a b@")) fails e and e.message == "Enter an email address."
+  })
+}
+
+test "only an intermediary can set up a connection" {
+  play(() => {
+    expect invited("Ada").0.send(introducing("Ada", "Ruth")) fails e and e.kind is :forbidden
+    expect anonymous().send(introducing("Ada", "Ruth")) fails e and e.kind is :signed_out
+  })
+}
