@@ -10,3 +10,14 @@
 .sign-in-again > .row { order: -1 }
 .sign-in-again::backdrop { background: var(--background) }
 fieldset[name=code] { display: contents }
+
+
+/* ## Connections */
+.connections { display: grid; grid-template-columns: repeat(auto-fill, minmax(min(100%, 22rem), 1fr)); gap: 1.25rem; padding: 0; list-style: none }
+.connections > li { position: relative }
+.connections > li:hover { border-color: var(--primary) }
+.connections h2 a { color: inherit; text-decoration: none }
+.connections h2 a::after { content: ""; position: absolute; inset: 0 }
+.connections .badge { align-self: start; justify-self: start }
+.who { display: flex; align-items: center; gap: 1rem; overflow-wrap: anywhere }
+.who .avatar { width: 3.25rem; height: 3.25rem; font-size: 1.2rem }

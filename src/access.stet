@@ -2,6 +2,60 @@
 // these functions, and don't test the caller themselves.
 part of state
 
+// ## Adoptees and relatives
+
+// Someone's place in a connection. Only this file can make one, so an export can't skip the check,
+// or ask as the other person. It gives out only what they may see.
+pub check Seat { pub readonly id: Text, pub readonly side: Side, saved: Connection }
+
+// Where a connection stands, as one of its two people sees it.
+pub type Stage = invited | open
+
+// A stranger gets the same answer as for a connection that doesn't exist.
+pub fn State.seat(self, user: User, id: Str) -> Seat {
+  @find_seat(user.id, id) else fail calls.not_found("There's no such connection of yours.")
+}
+
+// The oldest comes first.
+pub fn State.seats(self, user: User) -> List<Seat> {
+  ids = @connections.all_with_key(it => it.person, user.id).keys()
+  ids.filter_map(id => @find_seat(user.id, id)).sorted_by(seat => seat.saved.set_up_at)
+}
+
+fn State.find_seat(self, person_id: Str, id: Str) -> Seat? {
+  claim if result is some(seat) { seat.saved.party(seat.side).id == person_id }
+
+  // If a relative says no, the adoptee should hear that from a person, and not from a screen.
+  claim if result is some(seat) and seat.side is :adoptee { seat.saved.agreed_at is not none }
+
+  saved = try @connections.get(id)
+  if saved.relative.id == person_id { return Seat { id, side: :relative, saved } }
+  if saved.adoptee.id == person_id and saved.agreed_at is not none {
+    return Seat { id, side: :adoptee, saved }
+  }
+
+  none
+}
+
+pub fn Seat.stage(self) -> Stage {
+  if @saved.agreed_at is none { :invited } else { :open }
+}
+
+pub fn Seat.own_name(self) -> Str { @saved.party(@side).name }
+pub fn Seat.their_name(self) -> Str { @saved.party(@side.other()).name }
+pub fn Seat.relationship(self) -> Str { @saved.relationship }
+
+pub fn State.intermediary_name(self, seat: Seat) -> Text {
+  @names.get(seat.saved.intermediary_id) else panic("an intermediary's name is never removed")
+}
+
+// Agreeing twice changes nothing.
+pub fn State.agree(edit self, seat: Seat, now: Moment) {
+  if seat.stage() is :invited {
+    @connections.put(seat.id, Connection { ..seat.saved, agreed_at: now })
+  }
+}
+
 // ## Intermediaries
 
 pub fn State.takes_part(self, person_id: Str) -> Bool {

@@ -2,8 +2,10 @@ import server/access_test { Customer }
 import server/scenarios { anonymous }
 import server/two_worlds
 import ./account { joined, signed_in }
+import ./introductions { introducing }
 import ./main { play }
 import ./people { invited }
+import ./connections
 
 // This fails if a user can see or change what's another's, or use what's only for staff. It finds
 // each export by itself, including any that's added later.
@@ -44,8 +46,10 @@ fn set_up_users(name: Str) -> Customer {
   expect signed_out.post("/_calls/sign_out", "").status() == 204
   ((clerk, _), (leaver, leaver_id)) =
     (invited("clerk-{name}", :intermediary), invited("left-{name}", :intermediary))
+  relative = joined("kin-{name}")
+  relative.send(Server.connections.agree(clerk.send(introducing(name, "kin-{name}"))))
   Customer {
-    people: [user],
+    people: [user, relative],
     staff: [copy admin, copy clerk],  // They may see every user's data.
     staff_only: ["/_calls/people/*", "/_calls/introductions/*"],
     refused: [(signed_out, "/_calls/account/my_name"), (clerk, only_for_admins)],

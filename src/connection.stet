@@ -18,7 +18,19 @@ pub data Connection {
   relationship: Relationship,  // What the relative is to the adoptee, such as "Birth mother".
   intermediary_id: Text,
   set_up_at: Moment,
+  agreed_at: Moment? = none,  // When the relative agreed to take part.
 } where adoptee.id != relative.id
+
+pub type Side = adoptee | relative
+
+pub table Side.other(self) -> Side {
+  :adoptee  => :relative
+  :relative => :adoptee
+}
+
+pub fn Connection.party(self, side: Side) -> edit Party {
+  if side is :adoptee { @adoptee } else { @relative }
+}
 
 // The two people's ids, in an order that doesn't depend on which is the adoptee.
 pub fn pair(one_id: Str, other_id: Str) -> (Text, Text) {

@@ -16,6 +16,12 @@ fn keeps_its_people(before: State, after: State) -> Bool {
   })
 }
 
+fn is_agreed_by_relative(before: State, after: State, tx: Tx) -> Bool {
+  after.connections.all_changes(before.connections, (_, was, now) => {
+    was?.agreed_at == now?.agreed_at or (was?.agreed_at is none and now?.relative.id == tx.user_id)
+  })
+}
+
 // A relative who was also an intermediary could be handed the adoptee's other connections.
 fn keeps_roles_apart(before: State, after: State) -> Bool {
   after.connections.all_changes(before.connections, (_, _, now) => {

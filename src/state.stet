@@ -3,10 +3,11 @@
 part access, rules
 
 import calls
+import server/backend { User }
 import server/members
 import server/saved_state { Tx }
 import server/store
-import ./connection { Connection }
+import ./connection { Connection, Side }
 import ./roles { Role }
 
 // A form shows the message that follows the `where`.
@@ -70,6 +71,12 @@ pub State is saved_state.Stored {
     kept_people =
       tx.keeps_rule("the two people in a connection never change", keeps_its_people(before, after))
     proved require kept_people
+
+    kept_consent = tx.keeps_rule(
+      "only the relative can agree to take part",
+      is_agreed_by_relative(before, after, tx),
+    )
+    proved require kept_consent
 
     tx.guard_rule(
       "nobody both looks after connections and takes part in one",

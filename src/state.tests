@@ -61,3 +61,10 @@ test "nobody both looks after connections and takes part in one" {
   expect broken_by("omar", it => it.connections.put("2", added))
     == "nobody both looks after connections and takes part in one"
 }
+
+test "only the relative can agree to take part" {
+  agreed = Connection { ..between("ada", "ruth", "ines"), agreed_at: Moment.epoch() }
+  expect broken_by("ruth", it => it.connections.put("1", agreed)) is none
+  expect broken_by(each("ada", "ines"), it => it.connections.put("1", agreed))
+    == "only the relative can agree to take part"
+}
