@@ -56,6 +56,49 @@ pub fn State.agree(edit self, seat: Seat, now: Moment) {
   }
 }
 
+// ## Answers
+// Only `own_answer` and `together` can look inside a choice, as main.stet claims.
+
+pub data OpenedAnswer { choice: Choice, lapses_at: Moment }
+
+pub fn State.own_answer(self, seat: Seat) -> OpenedAnswer? { @opened_answer(seat, seat.side) }
+
+// All that one person may learn from the other's answer.
+pub data Together { level: Level, their_reassurance: Text }
+
+// A reassurance stays when its answer lapses. If it went, that would show the lapse.
+pub fn State.together(self, seat: Seat, now: Moment) -> Together {
+  (mine, theirs) = (@opened_answer(seat, seat.side), @opened_answer(seat, seat.side.other()))
+  Together {
+    level: pace.shared_level(mine.map(welcome_of), theirs.map(welcome_of), now),
+    their_reassurance: theirs?.choice.reassurance else "",
+  }
+}
+
+fn welcome_of(opened: OpenedAnswer) -> Welcome {
+  Welcome { level: opened.choice.level, lapses_at: opened.lapses_at }
+}
+
+fn State.opened_answer(self, seat: Seat, side: Side) -> OpenedAnswer? {
+  person_id = seat.saved.party(side).id
+  saved = try @answers.get((seat.id, person_id))
+  choice = try saved.choice.read(private_rows.read_as(person_id))
+  OpenedAnswer { choice, lapses_at: saved.lapses_at }
+}
+
+pub fn State.put_own_answer(edit self, seat: Seat, choice: Choice, lapses_at: Moment) {
+  seat.check_open()
+  person_id = seat.saved.party(seat.side).id
+  @answers.put((seat.id, person_id), Answer { choice: Private(person_id, choice), lapses_at })
+}
+
+pub fn Seat.check_open(self) {
+  match @stage() {
+    :open => {}
+    :invited => fail calls.forbidden("Agree to take part before you check in.")
+  }
+}
+
 // ## Intermediaries
 
 pub fn State.takes_part(self, person_id: Str) -> Bool {

@@ -32,6 +32,11 @@ pub fn Connection.party(self, side: Side) -> edit Party {
   if side is :adoptee { @adoptee } else { @relative }
 }
 
+// Whether this person is one of the two, and may answer.
+pub fn Connection.is_open_to(self, person_id: Str) -> Bool {
+  @agreed_at is not none and (@adoptee.id == person_id or @relative.id == person_id)
+}
+
 // The two people's ids, in an order that doesn't depend on which is the adoptee.
 pub fn pair(one_id: Str, other_id: Str) -> (Text, Text) {
   if one_id < other_id { (one_id, other_id) } else { (other_id, one_id) }

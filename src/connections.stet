@@ -1,10 +1,19 @@
 // The connections that an adoptee or a relative is in.
-import server/backend { Tx, User }
+import server/backend { Now, Tx, User }
+import ../share/levels { Level }
+import ./answer
 import ./connection
+import ./pace
 import ./state { Seat, State }
 
 pub type Side = connection.Side
 pub type Stage = state.Stage
+
+pub type Choice = answer.Choice
+
+// An answer is `due` shortly before it lapses, so that there's time to give another.
+pub type Freshness = current | due | lapsed
+pub data MyAnswer { choice: Choice, lapses_at: Moment, freshness: Freshness }
 
 // All that one person is sent about a connection.
 pub data MyConnection {
@@ -15,9 +24,13 @@ pub data MyConnection {
   their_name: Text,
   relationship: Text,
   intermediary: Text,
+  my_answer: MyAnswer?,
+  shared_level: Level,
+  their_reassurance: Text,
 }
 
-fn describe(db: State, seat: Seat) -> MyConnection {
+fn describe(db: State, seat: Seat, now: Moment) -> MyConnection {
+  together = db.together(seat, now)
   MyConnection {
     id: seat.id,
     side: seat.side,
@@ -26,15 +39,27 @@ fn describe(db: State, seat: Seat) -> MyConnection {
     their_name: seat.their_name(),
     relationship: seat.relationship(),
     intermediary: db.intermediary_name(seat),
+    my_answer: db.own_answer(seat).map(own => MyAnswer {
+      choice: own.choice,
+      lapses_at: own.lapses_at,
+      freshness: freshness(own.lapses_at, now),
+    }),
+    shared_level: together.level,
+    their_reassurance: together.their_reassurance,
   }
 }
 
-export query mine(user: User, db: State) -> List<MyConnection> {
-  db.seats(user).map(seat => describe(db, seat))
+fn freshness(lapses_at: Moment, now: Moment) -> Freshness {
+  if pace.has_lapsed(lapses_at, now) { return :lapsed }
+  if now >= lapses_at - pace.notice { :due } else { :current }
 }
 
-export query one(user: User, db: State, id: Text) -> MyConnection {
-  describe(db, db.seat(user, id))
+export query mine(user: User, db: State, now: Now) -> List<MyConnection> {
+  db.seats(user).map(seat => describe(db, seat, now))
+}
+
+export query one(user: User, db: State, now: Now, id: Text) -> MyConnection {
+  describe(db, db.seat(user, id), now)
 }
 
 export mutation agree(user: User, edit db: State, edit tx: Tx, id: Text) {

@@ -1,6 +1,9 @@
 // The rule at the heart of the app: what two people's answers come to.
 import ../share/levels { Level }
 
+// How long before an answer lapses its giver is asked again.
+pub const notice = 48h
+
 // What someone said that they'd welcome, and when that stops being so.
 pub data Welcome { level: Level, lapses_at: Moment }
 

@@ -22,6 +22,22 @@ fn is_agreed_by_relative(before: State, after: State, tx: Tx) -> Bool {
   })
 }
 
+fn is_own_answer(before: State, after: State, tx: Tx) -> Bool {
+  after.answers.all_changes(before.answers, ((_, person_id), _, now) => {
+    person_id == tx.user_id and (now is none or now?.choice.owner == person_id)
+  })
+}
+
+fn is_answer_invited(before: State, after: State) -> Bool {
+  after.answers.all_changes(before.answers, ((id, person_id), _, now) => {
+    now is none or (after.connections.get(id) is some(saved) and saved.is_open_to(person_id))
+  })
+}
+
+fn lapses_within_a_year(before: State, after: State, tx: Tx) -> Bool {
+  after.answers.all_new_values(before.answers, it => it.lapses_at, at => at <= tx.now + 24h * 366)
+}
+
 // A relative who was also an intermediary could be handed the adoptee's other connections.
 fn keeps_roles_apart(before: State, after: State) -> Bool {
   after.connections.all_changes(before.connections, (_, _, now) => {

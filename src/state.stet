@@ -5,8 +5,12 @@ part access, rules
 import calls
 import server/backend { User }
 import server/members
+import server/private_rows { Private }
 import server/saved_state { Tx }
 import server/store
+import ../share/levels { Interval, Level }
+import ./answer { Answer, Choice }
+import ./pace { Welcome }
 import ./connection { Connection, Side }
 import ./roles { Role }
 
@@ -33,6 +37,7 @@ pub ConnectionIndexes is store.Indexes<Text, Connection> {
 pub type State {
   pub names: store.Table<Text, UserName> = store.Table(),  // by account id
   connections: store.Table<Text, Connection, store.InMemory, ConnectionIndexes> = store.Table(),
+  answers: store.Table<(Text, Text), Answer> = store.Table(),  // by connection and person
 }
 
 pub State is store.Tables
@@ -57,7 +62,7 @@ pub State is saved_state.Stored {
   // is saved. Each `proved require` has `stet prove` show that no change can break that rule.
   fn rules(before: State, after: State, edit tx: Tx) {
     // A new table won't compile until it's listed here. Give it a rule, or write `name: _`.
-    State { names, connections: _ } = after
+    State { names, connections: _, answers: _ } = after
 
     only_own_name = names.all_changes(before.names, (member_id, _, _) => member_id == tx.user_id)
     tx.guard_rule("only staff can set someone else's name", only_own_name or is_staff(tx))
@@ -77,6 +82,16 @@ pub State is saved_state.Stored {
       is_agreed_by_relative(before, after, tx),
     )
     proved require kept_consent
+
+    kept_answers =
+      tx.keeps_rule("nobody answers for someone else", is_own_answer(before, after, tx))
+    proved require kept_answers
+
+    kept_waiting =
+      tx.keeps_rule("only those who are taking part can answer", is_answer_invited(before, after))
+    proved require kept_waiting
+
+    tx.guard_rule("no answer lasts more than a year", lapses_within_a_year(before, after, tx))
 
     tx.guard_rule(
       "nobody both looks after connections and takes part in one",

@@ -14,10 +14,20 @@ fn between(adoptee_id: Str, relative_id: Str, intermediary_id: Str) -> Connectio
   }
 }
 
-// Ines looks after a connection between Ada and Ruth.
+fn agreed() -> Connection {
+  Connection { ..between("ada", "sue", "ines"), agreed_at: Moment.epoch() }
+}
+
+fn answer_by(owner: Str, lasts: Duration = 24h) -> Answer {
+  Answer { choice: Private(owner, answer.first_choice()), lapses_at: Moment.epoch() + lasts }
+}
+
+// Ines looks after Ada's two connections. Ruth hasn't agreed to hers. Sue has, and has answered.
 fn sample_state() -> State {
   var sample = State {}
   sample.connections.insert("1", between("ada", "ruth", "ines"))
+  sample.connections.insert("open", agreed())
+  sample.answers.insert(("open", "sue"), answer_by("sue"))
   sample
 }
 
@@ -63,8 +73,30 @@ test "nobody both looks after connections and takes part in one" {
 }
 
 test "only the relative can agree to take part" {
-  agreed = Connection { ..between("ada", "ruth", "ines"), agreed_at: Moment.epoch() }
-  expect broken_by("ruth", it => it.connections.put("1", agreed)) is none
-  expect broken_by(each("ada", "ines"), it => it.connections.put("1", agreed))
+  accepted = Connection { ..between("ada", "ruth", "ines"), agreed_at: Moment.epoch() }
+  expect broken_by("ruth", it => it.connections.put("1", accepted)) is none
+  expect broken_by(each("ada", "ines"), it => it.connections.put("1", accepted))
     == "only the relative can agree to take part"
+}
+
+test "nobody answers for someone else" {
+  rule = "nobody answers for someone else"
+  expect broken_by("ada", it => it.answers.put(("open", "ada"), answer_by("ada"))) is none
+  expect broken_by(each("sue", "ines"), it => it.answers.put(("open", "ada"), answer_by("ada")))
+    == rule
+  expect broken_by("ada", it => it.answers.put(("open", "ada"), answer_by("sue"))) == rule
+  expect broken_by("ada", it => it.answers.remove(("open", "sue"))) == rule
+}
+
+test "only those who are taking part can answer" {
+  (id, person) = each(("1", "ada"), ("1", "ruth"), ("open", "ruth"), ("missing", "ada"))
+  expect broken_by(person, it => it.answers.put((id, person), answer_by(person)))
+    == "only those who are taking part can answer"
+}
+
+test "no answer lasts more than a year" {
+  expect broken_by("ada", it => it.answers.put(("open", "ada"), answer_by("ada", 24h * 365)))
+    is none
+  expect broken_by("ada", it => it.answers.put(("open", "ada"), answer_by("ada", 24h * 367)))
+    == "no answer lasts more than a year"
 }

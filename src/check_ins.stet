@@ -1,0 +1,41 @@
+// Saying what you'd welcome. Nothing here depends on the other person's answer, so no reply or
+// refusal can give it away.
+import calls { Edit }
+import unicode
+import server/backend { Tx, User }
+import ./answer { Reassurance }
+import ./state { State }
+
+pub type Choice = answer.Choice
+
+// What the form starts from.
+export query latest(user: User, db: State, id: Text) -> Choice {
+  seat = db.seat(user, id)
+  seat.check_open()
+  db.own_answer(seat)?.choice else answer.first_choice()
+}
+
+// This takes an Edit, so that a form left open on one device can't undo a step back on another.
+// Sending the same choice again renews it.
+export mutation check_in(
+  user: User,
+  edit db: State,
+  edit tx: Tx,
+  id: Text,
+  change: Edit<Choice>,
+) -> Choice {
+  seat = db.seat(user, id)
+  seat.check_open()
+  var choice = change.over(db.own_answer(seat)?.choice else answer.first_choice())
+  choice.reassurance = Reassurance.of(unicode.trim(choice.reassurance)) else panic("it's no longer")
+  db.put_own_answer(seat, choice, tx.now + choice.ask_again.length())
+  choice
+}
+
+// However out of date the screen is, this is never refused for it. It leaves the day that the
+// answer lapses alone, so the intermediary can't tell that it happened.
+export mutation step_back(user: User, edit db: State, id: Text) {
+  seat = db.seat(user, id)
+  own = db.own_answer(seat) else return
+  db.put_own_answer(seat, Choice { ..own.choice, level: :quiet }, own.lapses_at)
+}

@@ -1,0 +1,141 @@
+import calls { ExportCall }
+import tasks
+import server/scenarios { TestClient, kill, start, wait }
+import ../share/levels { Interval, Level }
+import ./connections { Family, connected, introduced }
+import ./main { play }
+
+with scenarios
+
+// The call that this person's form would make if they opened it now.
+pub fn choosing(
+  person: TestClient,
+  id: Str,
+  level: Level,
+  ask_again: Interval = :month,
+  reassurance: Reassurance = "",
+) -> ExportCall<Choice> {
+  began_from = person.send(Server.check_ins.latest(id))
+  Server.check_ins.check_in(id, Edit.of(began_from, Choice { level, ask_again, reassurance }))
+}
+
+pub fn choose(
+  person: TestClient,
+  id: Str,
+  level: Level,
+  ask_again: Interval = :month,
+  reassurance: Reassurance = "",
+) {
+  _ = person.send(choosing(person, id, level, ask_again, reassurance))
+}
+
+// The level that Ada is shown, which has to be the one that Ruth is.
+pub fn shared_by(family: Family) -> Level {
+  level = family.ada.send(Server.connections.one(family.id)).shared_level
+  expect family.ruth.send(Server.connections.one(family.id)).shared_level == level
+  level
+}
+
+test "both see the gentler choice, and each other's reassurance" {
+  play(() => {
+    family = connected()
+    Family { ada, ruth, id, .. } = family
+    choose(ada, id, :meeting, reassurance: " No rush. ")
+    expect shared_by(family) == :quiet
+    choose(ruth, id, :letters, reassurance: "Thinking of you.")
+    expect shared_by(family) == :letters
+    expect ada.send(Server.connections.one(id)).their_reassurance == "Thinking of you."
+    expect ruth.send(Server.connections.one(id)).their_reassurance == "No rush."
+
+    choose(ruth, id, :meeting)
+    expect shared_by(family) == :meeting
+    expect ada.send(Server.connections.one(id)).their_reassurance == ""
+    ada.send(Server.check_ins.step_back(id))
+    expect shared_by(family) == :quiet
+  })
+}
+
+test "an answer lapses to quiet, even while the server is down, until it's renewed" {
+  play(() => {
+    family = connected()
+    Family { ada, ruth, id, .. } = family
+    choose(ada, id, :calls, :year)
+    choose(ruth, id, :calls, :week, "I'm here.")
+    kill()
+    wait(24h * 7 - 1m)
+    start([])
+    expect shared_by(family) == :calls
+    expect ruth.send(Server.connections.one(id)).my_answer?.freshness == :due
+    kill()
+    wait(1m)
+    start([])
+    expect shared_by(family) == :quiet
+    expect ruth.send(Server.connections.one(id)).my_answer?.freshness == :lapsed
+    expect ada.send(Server.connections.one(id)).their_reassurance == "I'm here."
+
+    choose(ruth, id, :calls, :week, "I'm here.")
+    expect shared_by(family) == :calls
+  })
+}
+
+test "an answer to one relative says nothing to another" {
+  play(() => {
+    family = connected()
+    (sam, sams_id) = family.add_relative("Sam")
+    choose(family.ada, family.id, :meeting, reassurance: "For Ruth")
+    choose(sam, sams_id, :meeting)
+    seen = sam.send(Server.connections.one(sams_id))
+    expect seen.shared_level == :quiet and seen.their_reassurance == ""
+  })
+}
+
+test "a check-in that arrives late doesn't undo a step back" {
+  play(() => {
+    family = connected()
+    Family { ada, ruth, id, .. } = family
+    choose(ada, id, :meeting)
+    choose(ruth, id, :calls)
+    late = choosing(ruth, id, :meeting)
+    ruth.send(Server.check_ins.step_back(id))
+    expect ruth.send(late) fails e and e.code == "changed_elsewhere"
+    expect shared_by(family) == :quiet
+  })
+}
+
+test "two people who check in at once are both heard" {
+  play(() => {
+    simulate(only: [], () => {
+      family = connected()
+      Family { ada, ruth, id, .. } = family
+      (people, asked) =
+        ([copy ada, copy ruth], [choosing(ada, id, :meeting), choosing(ruth, id, :calls)])
+      replies = tasks.map_index(2, i => people[i].post_call(asked[i]))
+      expect replies.all(reply => reply.status() == 200)
+      expect shared_by(family) == :calls
+    })
+  })
+}
+
+test "a step back is saved when it's sent again after a crash or a failed disk" {
+  play(() => {
+    family = connected()
+    for person in [family.ada, family.ruth] { choose(person, family.id, :meeting) }
+    same_call = family.ruth.with_header("idempotency-key", "step-back")
+    _ = simulate(() => same_call.post_call(Server.check_ins.step_back(family.id)))
+    same_call.send(Server.check_ins.step_back(family.id))
+    expect shared_by(family) == :quiet
+  })
+}
+
+test "nobody checks in before the relative agrees, or to someone else's connection" {
+  play(() => {
+    Family { ines, ada, ruth, id } = introduced()
+    eager = Choice { ..answer.first_choice(), level: :meeting }
+    checking_in = Server.check_ins.check_in(id, Edit.of(answer.first_choice(), eager))
+    expect ruth.send(checking_in) fails e and e.message == "Agree to take part before you check in."
+    expect ada.send(checking_in) fails e and e.kind is :not_found
+    ruth.send(Server.connections.agree(id))
+    expect ines.send(checking_in) fails e and e.kind is :not_found
+    expect ines.send(Server.check_ins.step_back(id)) fails e and e.kind is :not_found
+  })
+}
