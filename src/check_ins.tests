@@ -1,6 +1,7 @@
 import calls { ExportCall }
 import tasks
-import server/scenarios { TestClient, kill, start, wait }
+import test_tabs { BrowserTab, css }
+import server/scenarios { TestClient, becomes_true, kill, start, wait }
 import ../share/levels { Interval, Level }
 import ./connections { Family, connected, introduced }
 import ./main { play }
@@ -137,5 +138,84 @@ test "nobody checks in before the relative agrees, or to someone else's connecti
     ruth.send(Server.connections.agree(id))
     expect ines.send(checking_in) fails e and e.kind is :not_found
     expect ines.send(Server.check_ins.step_back(id)) fails e and e.kind is :not_found
+  })
+}
+
+// ## Through the page
+
+fn lit_stones(tab: BrowserTab) -> List<Text> { tab.texts(css(".stones .reached")) }
+
+test "a check-in shows on both screens, but a higher choice only on its owner's" with test_tabs {
+  play(() => {
+    Family { ada, ruth, id, .. } = connected()
+    choose(ruth, id, :letters)
+    (adas, ruths) = (ada.open_tab("/"), ruth.open_tab("/connections/{id}"))
+    expect lit_stones(adas) == ["Quiet"] and adas.is_visible("Ready for your first check-in")
+    adas.click("Ruth")
+    for button in ["Check in", "Meeting", "Two weeks", "There's no rush.", "Save my answer"] {
+      adas.click(button)
+    }
+
+    expect adas.texts(css(".together h2, .stones [aria-current]")) == ["Letters", "Letters"]
+    expect adas.texts(css(".facts dd")) == ["Meeting", "March 15, 2027", "“There's no rush.”"]
+    expect adas.count(css(".reassurance")) == 0
+    expect becomes_true(5s, () => lit_stones(ruths) == ["Quiet", "Letters"])
+    expect ruths.texts(css(".reassurance > *")) == ["There's no rush.", "From Ada"]
+    expect ruths.texts(css(".facts dd")) == ["Letters", "March 31, 2027"]
+
+    adas.visit("/")
+    expect lit_stones(adas) == ["Quiet", "Letters"]
+    expect adas.is_visible("Your answer holds until March 15, 2027")
+  })
+}
+
+test "an open screen turns quiet when an answer lapses, and one press renews it" with test_tabs {
+  play(() => {
+    Family { ada, ruth, id, .. } = connected()
+    choose(ada, id, :calls, :year)
+    choose(ruth, id, :calls, :week)
+    wait(24h * 7 - 30s)
+    (adas, ruths) = (ada.open_tab("/"), ruth.open_tab("/"))
+    expect lit_stones(adas) == ["Quiet", "Letters", "Calls"]
+    expect ruths.is_visible("Time to check in again")
+    wait(35s)
+    expect lit_stones(adas) == ["Quiet"] and not adas.screen().contains("lapsed")
+    expect ruths.is_visible("Your answer has lapsed")
+
+    ruths.click("Ada")
+    expect ruths.texts(css(".facts > *"))
+      == ["You last chose", "Calls", "Lapsed on", "March 8, 2027"]
+    ruths.click("Check in")
+    ruths.click("Save my answer")
+    expect ruths.texts(css(".facts > *"))
+      == ["You'd welcome", "Calls", "Holds until", "March 15, 2027"]
+    expect becomes_true(5s, () => lit_stones(adas) == ["Quiet", "Letters", "Calls"])
+  })
+}
+
+test "a step back gets through a bad network" with test_tabs {
+  play(() => {
+    family = connected()
+    for person in [family.ada, family.ruth] { choose(person, family.id, :meeting) }
+    tab = family.ruth.open_tab("/connections/{family.id}")
+    tab.set_network(each(:lost_request(1), :lost_reply(1)))
+    tab.click("Step back to quiet")
+    wait(10s)
+    expect lit_stones(tab) == ["Quiet"] and shared_by(family) == :quiet
+    expect tab.texts(css(".facts dd")) == ["Quiet", "March 31, 2027"]
+  })
+}
+
+test "a reassurance that's too long is explained, and stays in its field" with test_tabs {
+  play(() => {
+    family = connected()
+    tab = family.ada.open_tab("/connections/{family.id}/check-in")
+    tab.type("Reassurance", "é".repeat(161))
+    tab.click("Save my answer")
+    expect tab.is_visible("Keep your reassurance to 160 characters.")
+    expect tab.is_visible("161 of 160 characters")
+    tab.type("Reassurance", "é".repeat(160))
+    tab.click("Save my answer")
+    expect family.ruth.send(Server.connections.one(family.id)).their_reassurance == "é".repeat(160)
   })
 }

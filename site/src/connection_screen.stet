@@ -2,12 +2,32 @@
 import ../../src/connections { MyConnection }
 import ./connection_parts { Who }
 import ./layout { Shell }
+import ./own_answer { OwnAnswer }
+import ./pace_parts { Reassurance, SteppingStones }
+import ./wording
 
 view ConnectionScreen(id: Text) at "/connections/{id}" in Shell {
   live connection = await Server.connections.one(id)
 
   <Who connection={@connection}><h1>"You and {@connection.their_name}"</h1></Who>
-  if @connection.stage is :invited { <Invitation connection={@connection}/> }
+  match @connection.stage {
+    :invited => <Invitation connection={@connection}/>
+    :open => <div class="connection">
+      <Together connection={@connection}/><OwnAnswer connection={@connection}/>
+    </div>
+  }
+}
+
+view Together(connection: MyConnection) {
+  <div class="card together">
+    <hgroup>
+      <p class="eyebrow">"What you both welcome for now"</p>
+      <h2>{wording.title(connection.shared_level)}</h2>
+      <p>{wording.meaning(connection.shared_level)}</p>
+    </hgroup>
+    <SteppingStones shared={connection.shared_level}/>
+    <Reassurance text={connection.their_reassurance} writer={connection.their_name}/>
+  </div>
 }
 
 view Invitation(connection: MyConnection) {

@@ -1,9 +1,11 @@
 // The first screen, with a card for each connection that this person is in.
 import icons { Icon }
+import locale
 import ../../src/account
-import ../../src/connections { MyConnection }
+import ../../src/connections { MyAnswer, MyConnection }
 import ./connection_parts { Who }
 import ./layout { Shell }
+import ./pace_parts { Reassurance, SteppingStones }
 
 view Home() at "/" in Shell {
   live name = await Server.account.my_name()
@@ -29,8 +31,29 @@ view ConnectionCard(connection: MyConnection) {
     <Who connection={connection}>
       <h2><a href="/connections/{connection.id}">{connection.their_name}</a></h2>
     </Who>
-    if connection.stage is :invited {
-      <p class="badge primary">"An invitation for you"</p>
+    match connection.stage {
+      :invited => <p class="badge primary">"An invitation for you"</p>
+      :open => {
+        <div class="stack">
+          <p class="eyebrow muted">"What you both welcome for now"</p>
+          <SteppingStones shared={connection.shared_level}/>
+        </div>
+        <Reassurance text={connection.their_reassurance} writer={connection.their_name}/>
+        <NextCheckIn answer={connection.my_answer}/>
+      }
     }
   </li>
+}
+
+view NextCheckIn(answer: MyAnswer?) {
+  match answer {
+    none => <p class="badge primary next">"Ready for your first check-in"</p>
+    some(given) => match given.freshness {
+      :current => <p class="muted next">
+        "Your answer holds until {locale.moment_date(given.lapses_at, :long)}"
+      </p>
+      :due => <p class="badge primary next">"Time to check in again"</p>
+      :lapsed => <p class="badge warning next">"Your answer has lapsed"</p>
+    }
+  }
 }

@@ -1,0 +1,43 @@
+// How the page speaks of each level and interval.
+import ../../share/levels { Interval, Level }
+
+pub table title(level: Level) -> Str {
+  :quiet   => "Quiet"
+  :letters => "Letters"
+  :calls   => "Calls"
+  :meeting => "Meeting"
+}
+
+// What someone is saying by choosing it.
+pub table offer(level: Level) -> Str {
+  :quiet   => "No contact for now. The connection stays."
+  :letters => "Letters or emails, to read in my own time."
+  :calls   => "A phone or video call, as well as letters."
+  :meeting => "Meeting in person, as well as calls and letters."
+}
+
+// What it means when it's shared. These are the same whatever either person chose.
+pub table meaning(level: Level) -> Str {
+  :quiet   => "No contact for the moment. Quiet is a place to rest, and it's where every connection begins."
+  :letters => "You'd both welcome a letter or an email. Take your time writing, and give each other time to reply."
+  :calls   => "You'd both welcome a call, as well as letters. It helps to agree on a time first."
+  :meeting => "You'd both welcome meeting in person. Your intermediary can help you plan where and when."
+}
+
+pub table interval_title(interval: Interval) -> Str {
+  :week         => "A week"
+  :two_weeks    => "Two weeks"
+  :month        => "A month"
+  :three_months => "Three months"
+  :six_months   => "Six months"
+  :year         => "A year"
+}
+
+// None of these hints at a level.
+pub const reassurances: [Str] = [
+  "I'm thinking of you.",
+  "There's no rush.",
+  "It's nothing you did.",
+  "I'm glad we found each other.",
+  "Life is busy, and I'm still here.",
+]
