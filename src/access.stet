@@ -101,6 +101,42 @@ pub fn Seat.check_open(self) {
 
 // ## Intermediaries
 
+// A connection that the caller looks after. Being an admin doesn't open anyone else's.
+pub check CaseFile { pub readonly id: Text, pub readonly saved: Connection }
+
+pub fn State.case_file(self, staff: Staff, id: Str) -> CaseFile { @case_file_of(staff.id, id) }
+
+// This goes by the transaction's user, since that's who the rules and their proofs are about.
+pub fn State.case_file_to_change(self, _: Staff, tx: Tx, id: Str) -> CaseFile {
+  @case_file_of(tx.user_id, id)
+}
+
+fn State.case_file_of(self, intermediary_id: Str, id: Str) -> CaseFile {
+  claim if succeeds { result.saved.intermediary_id == intermediary_id }
+
+  if @connections.get(id) is some(saved) and saved.intermediary_id == intermediary_id {
+    return CaseFile { id, saved }
+  }
+
+  fail calls.not_found("You don't look after that connection.")
+}
+
+pub fn State.case_files(self, staff: Staff) -> List<CaseFile> {
+  rows = @connections.all_with_key(it => it.intermediary, staff.id).to_list()
+  rows.map(((id, saved)) => CaseFile { id, saved })
+}
+
+// This is all that an intermediary may know of an answer.
+pub fn State.lapses_at(self, file: CaseFile, side: Side) -> Moment? {
+  @answers.get((file.id, file.saved.party(side).id))?.lapses_at
+}
+
+pub fn State.note_conversation(edit self, file: CaseFile, side: Side, now: Moment) {
+  var saved = copy file.saved
+  saved.party(side).talked_at = now
+  @connections.put(file.id, saved)
+}
+
 pub fn State.takes_part(self, person_id: Str) -> Bool {
   @connections.count_by(it => it.person, person_id) > 0
 }

@@ -10,7 +10,12 @@ pub type Relationship = Text
 
 // One of the two people. `name` is what the other knows them by, which may be less than the name
 // on their account.
-pub data Party { id: Text, name: KnownAs, email: Text }
+pub data Party {
+  id: Text,
+  name: KnownAs,
+  email: Text,
+  talked_at: Moment? = none,  // When the intermediary last spoke with them.
+}
 
 pub data Connection {
   adoptee: Party,

@@ -3,6 +3,7 @@ import server/backend
 import server/http
 import ./account
 import ./account_mail
+import ./caseload
 import ./check_ins
 import ./connections
 import ./introductions
@@ -20,6 +21,7 @@ pub fn config() -> http.Config {
 // A file's add_routes serves its queries and mutations.
 pub fn add(edit router: backend.Router) {
   account.add_routes(edit router)
+  caseload.add_routes(edit router)
   check_ins.add_routes(edit router)
   connections.add_routes(edit router)
   introductions.add_routes(edit router)

@@ -16,6 +16,14 @@ fn keeps_its_people(before: State, after: State) -> Bool {
   })
 }
 
+fn is_changed_from_within(before: State, after: State, tx: Tx) -> Bool {
+  after.connections.all_old_rows(before.connections, was => {
+    was.adoptee.id == tx.user_id
+      or was.relative.id == tx.user_id
+      or was.intermediary_id == tx.user_id
+  })
+}
+
 fn is_agreed_by_relative(before: State, after: State, tx: Tx) -> Bool {
   after.connections.all_changes(before.connections, (_, was, now) => {
     was?.agreed_at == now?.agreed_at or (was?.agreed_at is none and now?.relative.id == tx.user_id)

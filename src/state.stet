@@ -3,7 +3,7 @@
 part access, rules
 
 import calls
-import server/backend { User }
+import server/backend { Staff, User }
 import server/members
 import server/private_rows { Private }
 import server/saved_state { Tx }
@@ -76,6 +76,10 @@ pub State is saved_state.Stored {
     kept_people =
       tx.keeps_rule("the two people in a connection never change", keeps_its_people(before, after))
     proved require kept_people
+
+    kept_outsiders =
+      tx.keeps_rule("no outsider changes a connection", is_changed_from_within(before, after, tx))
+    proved require kept_outsiders
 
     kept_consent = tx.keeps_rule(
       "only the relative can agree to take part",

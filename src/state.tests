@@ -100,3 +100,10 @@ test "no answer lasts more than a year" {
   expect broken_by("ada", it => it.answers.put(("open", "ada"), answer_by("ada", 24h * 367)))
     == "no answer lasts more than a year"
 }
+
+test "no outsider changes a connection" {
+  edited = Connection { ..agreed(), relationship: "Aunt" }
+  expect broken_by("ines", it => it.connections.put("open", edited)) is none
+  expect broken_by(each("omar", "ruth"), it => it.connections.put("open", edited))
+    == "no outsider changes a connection"
+}

@@ -1,0 +1,73 @@
+// The connections that an intermediary looks after.
+import calls { Seen }
+import server/backend { Now, Staff, Tx }
+import ./concerns
+import ./connection
+import ./state { CaseFile, State }
+
+pub type Concern = concerns.Concern
+pub type Reason = concerns.Reason
+pub type Side = connection.Side
+pub type Standing = concerns.Standing
+
+pub data CasePerson {
+  key side: Side,
+  name: Text,
+  email: Text,
+  standing: Standing,
+  concern: Concern?,
+  talked_at: Moment?,
+}
+
+// All that an intermediary is sent about a connection.
+pub data Case {
+  key id: Text,
+  adoptee: CasePerson,
+  relative: CasePerson,
+  relationship: Text,
+  set_up_at: Moment,
+}
+
+fn describe(db: State, file: CaseFile, now: Moment) -> Case {
+  Case {
+    id: file.id,
+    adoptee: describe_person(db, file, :adoptee, now),
+    relative: describe_person(db, file, :relative, now),
+    relationship: file.saved.relationship,
+    set_up_at: file.saved.set_up_at,
+  }
+}
+
+fn describe_person(db: State, file: CaseFile, side: Side, now: Moment) -> CasePerson {
+  (party, lapses_at) = (file.saved.party(side), db.lapses_at(file, side))
+  CasePerson {
+    side,
+    name: party.name,
+    email: party.email,
+    standing: concerns.standing(file.saved, side, lapses_at, now),
+    concern: concerns.concern(file.saved, side, lapses_at, now),
+    talked_at: party.talked_at,
+  }
+}
+
+export query list(staff: Staff, db: State, now: Now) -> List<Case> {
+  db.case_files(staff).map(file => describe(db, file, now))
+}
+
+export query one(staff: Staff, db: State, now: Now, id: Text) -> Case {
+  describe(db, db.case_file(staff, id), now)
+}
+
+// This takes the concern that was on the screen, so that it can't settle a newer one unread.
+export mutation note_conversation(
+  staff: Staff,
+  edit db: State,
+  edit tx: Tx,
+  id: Text,
+  side: Side,
+  seen: Seen<Concern?>,
+) {
+  file = db.case_file_to_change(staff, tx, id)
+  seen.check_unchanged(describe_person(db, file, side, tx.now).concern)
+  db.note_conversation(file, side, tx.now)
+}

@@ -1,0 +1,79 @@
+import server/scenarios { wait }
+import ./account { signed_in }
+import ./check_ins { choose }
+import ./connections { Family, connected, introduced }
+import ./introductions { intermediary }
+import ./main { play }
+
+with scenarios
+
+// Why Ines should talk to Ada, and to Ruth.
+pub fn reasons(family: Family) -> (Reason?, Reason?) {
+  shown = family.ines.send(Server.caseload.one(family.id))
+  (shown.adoptee.concern?.reason, shown.relative.concern?.reason)
+}
+
+pub fn talk_to_ruth(family: Family) {
+  seen = Seen.of(family.ines.send(Server.caseload.one(family.id)).relative.concern)
+  family.ines.send(Server.caseload.note_conversation(family.id, :relative, seen))
+}
+
+test "a lapse is raised until there's a conversation, and the next one is raised again" {
+  play(() => {
+    family = connected()
+    choose(family.ada, family.id, :quiet, :year)
+    choose(family.ruth, family.id, :calls, :week)
+    wait(24h * 7 - 1m)
+    expect reasons(family) == (none, none)
+    wait(1m)
+    expect reasons(family) == (none, some(:lapsed))
+
+    talk_to_ruth(family)
+    expect reasons(family) == (none, none)
+    expect family.ines.send(Server.caseload.one(family.id)).relative.standing is :lapsed(_)
+
+    choose(family.ruth, family.id, :calls, :week)
+    wait(24h * 7)
+    expect reasons(family) == (none, some(:lapsed))
+    choose(family.ruth, family.id, :quiet)
+    expect reasons(family) == (none, none)
+  })
+}
+
+test "two weeks of silence after an invitation, or after agreeing, is raised" {
+  play(() => {
+    family = introduced()
+    wait(24h * 13)
+    expect reasons(family) == (none, none)
+    wait(24h)
+    expect reasons(family) == (none, some(:invitation_unanswered))
+    family.ruth.send(Server.connections.agree(family.id))
+    expect reasons(family) == (none, none)
+    wait(24h * 14)
+    expect reasons(family) == (some(:no_first_answer), some(:no_first_answer))
+  })
+}
+
+test "a screen that's out of date can't settle a lapse that it didn't show" {
+  play(() => {
+    family = connected()
+    choose(family.ruth, family.id, :calls, :week)
+    wait(24h * 8)
+    noting = Server.caseload.note_conversation(family.id, :relative, Seen.of(none))
+    expect family.ines.send(noting) fails e and e.code == "changed_elsewhere"
+  })
+}
+
+test "only its own intermediary sees a connection, and not another, an admin or its people" {
+  play(() => {
+    Family { ada, id, .. } = connected()
+    noting = Server.caseload.note_conversation(id, :relative, Seen.of(none))
+    for colleague in [intermediary("Omar"), signed_in("admin")] {
+      expect colleague.send(Server.caseload.list()).is_empty()
+      expect colleague.send(Server.caseload.one(id)) fails e and e.kind is :not_found
+      expect colleague.send(noting) fails e and e.kind is :not_found
+    }
+
+    expect ada.send(Server.caseload.one(id)) fails e and e.kind is :forbidden
+  })
+}

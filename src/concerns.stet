@@ -1,0 +1,50 @@
+// Who may need a conversation. This is worked out from dates alone, and never from a choice.
+import ./connection { Connection, Side }
+import ./pace
+
+// How long someone may take over an invitation or a first answer before their intermediary is
+// prompted to get in touch.
+const patience = 24h * 14
+
+// Where one person stands, as far as their intermediary may know.
+pub type Standing =
+  | not_yet_asked  // The adoptee, until the relative agrees.
+  | invited(since: Moment)
+  | no_answer(since: Moment)
+  | answered(until: Moment)
+  | lapsed(since: Moment)
+
+pub type Reason = lapsed | no_first_answer | invitation_unanswered
+pub data Concern { reason: Reason, since: Moment }
+
+// `lapses_at` is none if they haven't answered.
+pub fn standing(saved: Connection, side: Side, lapses_at: Moment?, now: Moment) -> Standing {
+  agreed_at = saved.agreed_at
+    else return if side is :relative { :invited(saved.set_up_at) } else { :not_yet_asked }
+  until = lapses_at else return :no_answer(agreed_at)
+  if pace.has_lapsed(until, now) { :lapsed(until) } else { :answered(until) }
+}
+
+pub fn concern(saved: Connection, side: Side, lapses_at: Moment?, now: Moment) -> Concern? {
+  // Nobody's lapse goes unnoticed: it's raised until there has been a conversation since.
+  claim if saved.is_open_to(saved.party(side).id) and lapses_at is some(at) and at <= now {
+    result is not none or (saved.party(side).talked_at is some(talked) and talked >= at)
+  }
+
+  // Nobody is said to have lapsed while their answer holds.
+  claim if result?.reason == :lapsed { lapses_at is some(at) and at <= now }
+
+  raised = try from_standing(standing(saved, side, lapses_at, now))
+  is_settled = saved.party(side).talked_at is some(talked_at) and talked_at >= raised.since
+  if raised.since <= now and not is_settled { raised } else { none }
+}
+
+// The result's time may still be to come.
+fn from_standing(current: Standing) -> Concern? {
+  match current {
+    :not_yet_asked | :answered(_) => none
+    :invited(since) => Concern { reason: :invitation_unanswered, since: since + patience }
+    :no_answer(since) => Concern { reason: :no_first_answer, since: since + patience }
+    :lapsed(since) => Concern { reason: :lapsed, since }
+  }
+}
