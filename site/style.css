@@ -83,3 +83,9 @@ fieldset[name=code] { display: contents }
   .connection { grid-template-columns: minmax(0, 1fr) }
   .together { padding: 1.75rem 1rem }
 }
+
+/* ## The intermediary's screens */
+.concerns { padding: 1.5rem; background: linear-gradient(var(--tint), var(--card) 6rem) }
+.concerns .badge { font-family: var(--font-sans); vertical-align: middle }
+.concerns .list:empty { display: none }
+.concerns a { color: inherit }

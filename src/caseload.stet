@@ -50,8 +50,9 @@ fn describe_person(db: State, file: CaseFile, side: Side, now: Moment) -> CasePe
   }
 }
 
+// The oldest comes first.
 export query list(staff: Staff, db: State, now: Now) -> List<Case> {
-  db.case_files(staff).map(file => describe(db, file, now))
+  db.case_files(staff).map(file => describe(db, file, now)).sorted_by(it => it.set_up_at)
 }
 
 export query one(staff: Staff, db: State, now: Now, id: Text) -> Case {

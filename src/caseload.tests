@@ -1,8 +1,9 @@
+import test_tabs { css }
 import server/scenarios { wait }
 import ./account { signed_in }
 import ./check_ins { choose }
 import ./connections { Family, connected, introduced }
-import ./introductions { intermediary }
+import ./introductions { intermediary, introducing }
 import ./main { play }
 
 with scenarios
@@ -75,5 +76,52 @@ test "only its own intermediary sees a connection, and not another, an admin or 
     }
 
     expect ada.send(Server.caseload.one(id)) fails e and e.kind is :forbidden
+  })
+}
+
+// ## Through the page
+
+test "the list names who has lapsed, longest first, and the table has everyone" with test_tabs {
+  play(() => {
+    family = connected()
+    (sam, sams_id) = family.add_relative("Sam")
+    choose(family.ada, family.id, :letters, :year)
+    choose(family.ruth, family.id, :meeting, :two_weeks, "Thinking of you.")
+    choose(family.ada, sams_id, :calls, :week)
+    choose(sam, sams_id, :calls, :month)
+    wait(24h * 15)
+    _ = family.ines.send(introducing("Bea", "Tom"))
+
+    tab = family.ines.open_tab("/")
+    expect tab.texts(css(".concerns h2")) == ["May need a conversation 2"]
+    expect tab.texts(css(".concerns li a, .concerns li small")) == [
+      "Ada, with Sam", "Their answer lapsed on Mar 8, 2027.",
+      "Ruth, with Ada", "Their answer lapsed on Mar 15, 2027.",
+    ]
+    expect tab.texts(css("td .status")) == [
+      "Answered until Feb 29, 2028", "Lapsed Mar 15, 2027",
+      "Lapsed Mar 8, 2027", "Answered until Mar 31, 2027",
+      "Not asked yet", "Invited Mar 16, 2027",
+    ]
+
+    tab.click("I've talked with Ada")
+    expect tab.texts(css(".concerns li a")) == ["Ruth, with Ada"]
+    tab.type("Search connections", "Sam")
+    wait(1s)
+    expect tab.count(css(".row-link")) == 1
+    tab.click("Ada and Sam")
+    expect tab.texts(css(".facts dd")) == [
+      "Lapsed Mar 8, 2027", "ada@example.com", "Mar 16, 2027",
+      "Answered until Mar 31, 2027", "sam@example.com", "Not noted yet",
+    ]
+  })
+}
+
+test "a new intermediary is shown where to begin" with test_tabs {
+  play(() => {
+    tab = intermediary("Ines").open_tab("/")
+    expect tab.has_text(css(".empty"), "When an adoptee and a relative are ready")
+    tab.click("Set up a connection")
+    expect tab.address() == "/introduce"
   })
 }

@@ -4,6 +4,8 @@ import calls { CallError }
 import site
 import ./layout { Layout }
 import ./account_screen
+import ./case_screen
+import ./caseload_screen
 import ./check_in_screen
 import ./connection_screen
 import ./home_screen

@@ -1,6 +1,7 @@
 // The first screen, with a card for each connection that this person is in.
 import icons { Icon }
 import locale
+import router
 import ../../src/account
 import ../../src/connections { MyAnswer, MyConnection }
 import ./connection_parts { Who }
@@ -10,19 +11,29 @@ import ./pace_parts { Reassurance, SteppingStones }
 view Home() at "/" in Shell {
   live name = await Server.account.my_name()
   live mine = await Server.connections.mine()
+  live is_staff = await Server.account.is_staff()
 
+  // An intermediary takes part in no connection, so they start at those that they look after.
+  task leave_for_caseload {
+    if @is_staff { router.replace("/caseload") }
+  }
+
+  if not @is_staff { <MyConnections name={@name} mine={@mine}/> }
+}
+
+view MyConnections(name: Str, mine: List<MyConnection>) {
   <hgroup>
-    <h1>"Hello, {@name}"</h1>
+    <h1>"Hello, {name}"</h1>
     <p>"There's no right speed for this, and nothing here is a promise."</p>
   </hgroup>
-  if @mine.is_empty() {
+  if mine.is_empty() {
     <div class="empty">
       <Icon name={icons.sprout}/>
       <p>"There's nothing to do yet. When a connection is ready, it will appear here."</p>
     </div>
   }
   <ul class="connections">
-    for connection in @mine { <ConnectionCard connection={connection}/> }
+    for connection in mine { <ConnectionCard connection={connection}/> }
   </ul>
 }
 

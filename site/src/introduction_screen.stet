@@ -18,9 +18,9 @@ view IntroductionScreen() at "/introduce" in Shell {
   </hgroup>
   <form
     on.submit={
-      _ = await Server.introductions.set_up(form)
+      id = await Server.introductions.set_up(form)
       toasts.show("The connection is set up.", kind: :success)
-      router.push("/")
+      router.push("/caseload/{id}")
     }
   >
     <div class="columns">
@@ -61,7 +61,7 @@ view IntroductionScreen() at "/introduce" in Shell {
       "Each sees the name that you give for the other, so a first name is often enough. Neither sees the other's address. Anyone who has no account is emailed an invitation."
     </p>
     <footer>
-      <button type="button" on.click={router.push("/")}>"Cancel"</button>
+      <button type="button" on.click={router.push("/caseload")}>"Cancel"</button>
       <button class="primary">"Set up the connection"</button>
     </footer>
   </form>

@@ -33,7 +33,10 @@ pub view Shell(children: view()) in Layout {
     <header>
       <Brand/>
       <nav>
-        <NavLink to="/" is_current={not is_in("people") and not is_in("account")}>
+        <NavLink
+          to={if @is_staff { "/caseload" } else { "/" }}
+          is_current={not is_in("people") and not is_in("account")}
+        >
           <Icon name={icons.footprints}/>
           "Connections"
         </NavLink>

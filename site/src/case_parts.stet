@@ -1,0 +1,49 @@
+// The pieces that an intermediary's list shares with a connection's own screen.
+import calls
+import locale
+import widgets/toasts
+import ../../src/caseload { CasePerson, Concern, Standing }
+
+fn day(at: Moment) -> Text { locale.moment_date(at) }
+
+pub fn standing_text(standing: Standing) -> Text {
+  match standing {
+    :not_yet_asked => "Not asked yet"
+    :invited(since) => "Invited {day(since)}"
+    :no_answer(_) => "No answer yet"
+    :answered(until) => "Answered until {day(until)}"
+    :lapsed(since) => "Lapsed {day(since)}"
+  }
+}
+
+pub view StandingText(standing: Standing) {
+  <span
+    class="status"
+    class.success={standing is :answered(_)}
+    class.warning={standing is :lapsed(_)}
+  >
+    {standing_text(standing)}
+  </span>
+}
+
+pub fn concern_text(concern: Concern) -> Text {
+  match concern.reason {
+    :lapsed => "Their answer lapsed on {day(concern.since)}."
+    :no_first_answer => "They've had over two weeks to check in, and haven't yet."
+    :invitation_unanswered => "They haven't replied to their invitation in over two weeks."
+  }
+}
+
+pub view TalkedButton(case_id: Text, person: CasePerson) {
+  live decision = calls.deciding_on(person.concern)
+
+  <button
+    aria-label="I've talked with {person.name}"
+    on.click={
+      await Server.caseload.note_conversation(case_id, person.side, @decision.seen)
+      toasts.show("Your conversation is noted.", kind: :success)
+    }
+  >
+    "We've talked"
+  </button>
+}
