@@ -39,7 +39,9 @@ fieldset[name=code] { display: contents }
 .who .avatar { width: 3.25rem; height: 3.25rem; font-size: 1.2rem }
 
 .connection { display: grid; grid-template-columns: minmax(0, 3fr) minmax(0, 2fr); gap: 1.25rem; align-items: start }
-.invitation { max-width: 42rem; padding: 2rem }
+.connection > .stack { --gap: 1.25rem }
+.support p { color: var(--muted-foreground) }
+.invitation { padding: 2rem }
 .invitation li + li { margin-block-start: 0.5rem }
 .together { display: grid; gap: 2rem; padding: 2.5rem 2rem; text-align: center; background: linear-gradient(var(--tint), var(--card) 70%) }
 .together h2 { font-size: 3.25rem; line-height: 1.2 }

@@ -43,6 +43,7 @@ pub fn Seat.stage(self) -> Stage {
 
 pub fn Seat.own_name(self) -> Str { @saved.party(@side).name }
 pub fn Seat.their_name(self) -> Str { @saved.party(@side.other()).name }
+pub fn Seat.has_asked_to_talk(self) -> Bool { @saved.party(@side).asked_to_talk_at is not none }
 pub fn Seat.relationship(self) -> Str { @saved.relationship }
 
 pub fn State.intermediary_name(self, seat: Seat) -> Text {
@@ -54,6 +55,14 @@ pub fn State.agree(edit self, seat: Seat, now: Moment) {
   if seat.stage() is :invited {
     @connections.put(seat.id, Connection { ..seat.saved, agreed_at: now })
   }
+}
+
+// Asking again keeps their place in the intermediary's list.
+pub fn State.ask_to_talk(edit self, seat: Seat, now: Moment) {
+  if seat.has_asked_to_talk() { return }
+  var saved = copy seat.saved
+  saved.party(seat.side).asked_to_talk_at = now
+  @connections.put(seat.id, saved)
 }
 
 // ## Answers
@@ -134,6 +143,7 @@ pub fn State.lapses_at(self, file: CaseFile, side: Side) -> Moment? {
 pub fn State.note_conversation(edit self, file: CaseFile, side: Side, now: Moment) {
   var saved = copy file.saved
   saved.party(side).talked_at = now
+  saved.party(side).asked_to_talk_at = none
   @connections.put(file.id, saved)
 }
 

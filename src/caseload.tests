@@ -1,5 +1,5 @@
 import test_tabs { css }
-import server/scenarios { wait }
+import server/scenarios { becomes_true, wait }
 import ./account { signed_in }
 import ./check_ins { choose }
 import ./connections { Family, connected, introduced }
@@ -123,5 +123,27 @@ test "a new intermediary is shown where to begin" with test_tabs {
     expect tab.has_text(css(".empty"), "When an adoptee and a relative are ready")
     tab.click("Set up a connection")
     expect tab.address() == "/introduce"
+  })
+}
+
+test "someone who asks to talk goes to the top, and the other isn't told" with test_tabs {
+  play(() => {
+    family = connected()
+    Family { ines, ada, ruth, id } = family
+    choose(ada, id, :calls, :week)
+    choose(ruth, id, :calls, :month)
+    wait(24h * 8)
+    adas_view = ada.send(Server.connections.one(id))
+    ruths = ruth.open_tab("/connections/{id}")
+    ruths.click("Ask to talk")
+    expect ruths.is_visible("You've asked Ines to get in touch. Ada isn't told.")
+    expect ada.send(Server.connections.one(id)) == adas_view
+
+    office = ines.open_tab("/")
+    expect office.texts(css(".concerns li small"))
+      == ["They asked to talk with you on Mar 9, 2027.", "Their answer lapsed on Mar 8, 2027."]
+    office.click("I've talked with Ruth")
+    expect reasons(family) == (some(:lapsed), none)
+    expect becomes_true(5s, () => ruths.is_visible("Ask to talk"))
   })
 }

@@ -14,7 +14,7 @@ pub type Standing =
   | answered(until: Moment)
   | lapsed(since: Moment)
 
-pub type Reason = lapsed | no_first_answer | invitation_unanswered
+pub type Reason = asked_to_talk | lapsed | no_first_answer | invitation_unanswered
 pub data Concern { reason: Reason, since: Moment }
 
 // `lapses_at` is none if they haven't answered.
@@ -33,6 +33,10 @@ pub fn concern(saved: Connection, side: Side, lapses_at: Moment?, now: Moment) -
 
   // Nobody is said to have lapsed while their answer holds.
   claim if result?.reason == :lapsed { lapses_at is some(at) and at <= now }
+
+  if saved.party(side).asked_to_talk_at is some(since) {
+    return Concern { reason: :asked_to_talk, since }
+  }
 
   raised = try from_standing(standing(saved, side, lapses_at, now))
   is_settled = saved.party(side).talked_at is some(talked_at) and talked_at >= raised.since

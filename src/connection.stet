@@ -14,7 +14,8 @@ pub data Party {
   id: Text,
   name: KnownAs,
   email: Text,
-  talked_at: Moment? = none,  // When the intermediary last spoke with them.
+  asked_to_talk_at: Moment? = none,  // It's cleared by the conversation.
+  talked_at: Moment? = none,         // When the intermediary last spoke with them.
 }
 
 pub data Connection {

@@ -24,6 +24,7 @@ pub data MyConnection {
   their_name: Text,
   relationship: Text,
   intermediary: Text,
+  has_asked_to_talk: Bool,
   my_answer: MyAnswer?,
   shared_level: Level,
   their_reassurance: Text,
@@ -39,6 +40,7 @@ fn describe(db: State, seat: Seat, now: Moment) -> MyConnection {
     their_name: seat.their_name(),
     relationship: seat.relationship(),
     intermediary: db.intermediary_name(seat),
+    has_asked_to_talk: seat.has_asked_to_talk(),
     my_answer: db.own_answer(seat).map(own => MyAnswer {
       choice: own.choice,
       lapses_at: own.lapses_at,
@@ -64,4 +66,9 @@ export query one(user: User, db: State, now: Now, id: Text) -> MyConnection {
 
 export mutation agree(user: User, edit db: State, edit tx: Tx, id: Text) {
   db.agree(db.seat(user, id), tx.now)
+}
+
+// Only the intermediary is told.
+export mutation ask_to_talk(user: User, edit db: State, edit tx: Tx, id: Text) {
+  db.ask_to_talk(db.seat(user, id), tx.now)
 }

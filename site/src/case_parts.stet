@@ -28,6 +28,7 @@ pub view StandingText(standing: Standing) {
 
 pub fn concern_text(concern: Concern) -> Text {
   match concern.reason {
+    :asked_to_talk => "They asked to talk with you on {day(concern.since)}."
     :lapsed => "Their answer lapsed on {day(concern.since)}."
     :no_first_answer => "They've had over two weeks to check in, and haven't yet."
     :invitation_unanswered => "They haven't replied to their invitation in over two weeks."

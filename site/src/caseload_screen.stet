@@ -38,7 +38,7 @@ view CaseloadScreen() at "/caseload" in Shell {
 
 data Waiting { case_id: Text, person: CasePerson, other_name: Text, concern: Concern }
 
-// Whoever has waited longest comes first.
+// Those who have asked come first, and then whoever has waited longest.
 fn who_is_waiting(cases: [Case]) -> List<Waiting> {
   var waiting = List<Waiting>()
   for shown in cases {
@@ -48,7 +48,7 @@ fn who_is_waiting(cases: [Case]) -> List<Waiting> {
     }
   }
 
-  waiting.sorted_by(row => row.concern.since)
+  waiting.sorted_by(row => (row.concern.reason != :asked_to_talk, row.concern.since))
 }
 
 view WaitingRow(row: Waiting) {

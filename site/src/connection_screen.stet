@@ -4,18 +4,23 @@ import ./connection_parts { Who }
 import ./layout { Shell }
 import ./own_answer { OwnAnswer }
 import ./pace_parts { Reassurance, SteppingStones }
+import ./support { Support }
 import ./wording
 
 view ConnectionScreen(id: Text) at "/connections/{id}" in Shell {
   live connection = await Server.connections.one(id)
 
   <Who connection={@connection}><h1>"You and {@connection.their_name}"</h1></Who>
-  match @connection.stage {
-    :invited => <Invitation connection={@connection}/>
-    :open => <div class="connection">
-      <Together connection={@connection}/><OwnAnswer connection={@connection}/>
+  <div class="connection">
+    match @connection.stage {
+      :invited => <Invitation connection={@connection}/>
+      :open => <Together connection={@connection}/>
+    }
+    <div class="stack">
+      if @connection.stage is :open { <OwnAnswer connection={@connection}/> }
+      <Support connection={@connection}/>
     </div>
-  }
+  </div>
 }
 
 view Together(connection: MyConnection) {
