@@ -36,3 +36,7 @@
 
 ## Other rules that a user would notice
 - Nobody joins by themselves. Setting up a connection invites whichever of the two has no account.
+- If someone leaves, or a relative says no, only the intermediary is told. The other person sees quiet, or nothing, until the intermediary closes the connection. One that's closed before the relative agreed disappears for both.
+- A reassurance stays after its answer lapses or steps back, until its writer changes it or leaves.
+- Stepping back doesn't move the day on which an answer lapses. A month is 30 days, three months 91 and six months 182.
+- The intermediary is prompted to talk to someone who has asked to, has left, has let an answer lapse, or has gone two weeks without replying to an invitation or giving a first answer. Noting a conversation settles that, except that a leaving is only settled by closing.

@@ -40,6 +40,7 @@ fieldset[name=code] { display: contents }
 
 .connection { display: grid; grid-template-columns: minmax(0, 3fr) minmax(0, 2fr); gap: 1.25rem; align-items: start }
 .connection > .stack { --gap: 1.25rem }
+.leave { align-self: start; justify-self: start; margin-inline: 1.25rem; color: var(--muted-foreground) }
 .support p { color: var(--muted-foreground) }
 .invitation { padding: 2rem }
 .invitation li + li { margin-block-start: 0.5rem }

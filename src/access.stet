@@ -8,8 +8,9 @@ part of state
 // or ask as the other person. It gives out only what they may see.
 pub check Seat { pub readonly id: Text, pub readonly side: Side, saved: Connection }
 
-// Where a connection stands, as one of its two people sees it.
-pub type Stage = invited | open
+// Where a connection stands, as one of its two people sees it. If the other has left it's still
+// `open`, and quiet, until the intermediary has had the chance to break that news.
+pub type Stage = invited | open | left | closed
 
 // A stranger gets the same answer as for a connection that doesn't exist.
 pub fn State.seat(self, user: User, id: Str) -> Seat {
@@ -29,6 +30,7 @@ fn State.find_seat(self, person_id: Str, id: Str) -> Seat? {
   claim if result is some(seat) and seat.side is :adoptee { seat.saved.agreed_at is not none }
 
   saved = try @connections.get(id)
+  if saved.agreed_at is none and saved.closed_at is not none { return none }
   if saved.relative.id == person_id { return Seat { id, side: :relative, saved } }
   if saved.adoptee.id == person_id and saved.agreed_at is not none {
     return Seat { id, side: :adoptee, saved }
@@ -38,6 +40,8 @@ fn State.find_seat(self, person_id: Str, id: Str) -> Seat? {
 }
 
 pub fn Seat.stage(self) -> Stage {
+  if @saved.closed_at is not none { return :closed }
+  if @saved.party(@side).left_at is not none { return :left }
   if @saved.agreed_at is none { :invited } else { :open }
 }
 
@@ -52,9 +56,16 @@ pub fn State.intermediary_name(self, seat: Seat) -> Text {
 
 // Agreeing twice changes nothing.
 pub fn State.agree(edit self, seat: Seat, now: Moment) {
-  if seat.stage() is :invited {
-    @connections.put(seat.id, Connection { ..seat.saved, agreed_at: now })
-  }
+  if seat.stage() is not :invited { return seat.check_open() }
+  @connections.put(seat.id, Connection { ..seat.saved, agreed_at: now })
+}
+
+pub fn State.leave(edit self, seat: Seat, now: Moment) {
+  if seat.stage() is :left | :closed { return }
+  var saved = copy seat.saved
+  saved.party(seat.side).left_at = now
+  @answers.remove((seat.id, saved.party(seat.side).id))
+  @connections.put(seat.id, saved)
 }
 
 // Asking again keeps their place in the intermediary's list.
@@ -77,6 +88,7 @@ pub data Together { level: Level, their_reassurance: Text }
 
 // A reassurance stays when its answer lapses. If it went, that would show the lapse.
 pub fn State.together(self, seat: Seat, now: Moment) -> Together {
+  if seat.stage() is not :open { return Together { level: :quiet, their_reassurance: "" } }
   (mine, theirs) = (@opened_answer(seat, seat.side), @opened_answer(seat, seat.side.other()))
   Together {
     level: pace.shared_level(mine.map(welcome_of), theirs.map(welcome_of), now),
@@ -105,6 +117,8 @@ pub fn Seat.check_open(self) {
   match @stage() {
     :open => {}
     :invited => fail calls.forbidden("Agree to take part before you check in.")
+    :left => fail calls.forbidden("You've left this connection.")
+    :closed => fail calls.forbidden("This connection has been closed.")
   }
 }
 
@@ -145,6 +159,13 @@ pub fn State.note_conversation(edit self, file: CaseFile, side: Side, now: Momen
   saved.party(side).talked_at = now
   saved.party(side).asked_to_talk_at = none
   @connections.put(file.id, saved)
+}
+
+pub fn State.close(edit self, file: CaseFile, now: Moment) {
+  if file.saved.closed_at is not none { return }
+  @answers.remove((file.id, file.saved.adoptee.id))
+  @answers.remove((file.id, file.saved.relative.id))
+  @connections.put(file.id, Connection { ..file.saved, closed_at: now })
 }
 
 pub fn State.takes_part(self, person_id: Str) -> Bool {

@@ -26,6 +26,7 @@ pub data Case {
   relative: CasePerson,
   relationship: Text,
   set_up_at: Moment,
+  closed_at: Moment?,
 }
 
 fn describe(db: State, file: CaseFile, now: Moment) -> Case {
@@ -35,6 +36,7 @@ fn describe(db: State, file: CaseFile, now: Moment) -> Case {
     relative: describe_person(db, file, :relative, now),
     relationship: file.saved.relationship,
     set_up_at: file.saved.set_up_at,
+    closed_at: file.saved.closed_at,
   }
 }
 
@@ -71,4 +73,12 @@ export mutation note_conversation(
   file = db.case_file_to_change(staff, tx, id)
   seen.check_unchanged(describe_person(db, file, side, tx.now).concern)
   db.note_conversation(file, side, tx.now)
+}
+
+// This can't be undone, so it's refused if anything has happened since the screen was drawn, such
+// as the relative agreeing.
+export mutation close(staff: Staff, edit db: State, edit tx: Tx, seen: Seen<Case>) {
+  file = db.case_file_to_change(staff, tx, seen.value.id)
+  seen.check_unchanged(describe(db, file, tx.now))
+  db.close(file, tx.now)
 }

@@ -13,12 +13,16 @@ pub type Standing =
   | no_answer(since: Moment)
   | answered(until: Moment)
   | lapsed(since: Moment)
+  | left(since: Moment)
+  | closed
 
-pub type Reason = asked_to_talk | lapsed | no_first_answer | invitation_unanswered
+pub type Reason = asked_to_talk | left | lapsed | no_first_answer | invitation_unanswered
 pub data Concern { reason: Reason, since: Moment }
 
 // `lapses_at` is none if they haven't answered.
 pub fn standing(saved: Connection, side: Side, lapses_at: Moment?, now: Moment) -> Standing {
+  if saved.closed_at is not none { return :closed }
+  if saved.party(side).left_at is some(since) { return :left(since) }
   agreed_at = saved.agreed_at
     else return if side is :relative { :invited(saved.set_up_at) } else { :not_yet_asked }
   until = lapses_at else return :no_answer(agreed_at)
@@ -39,6 +43,9 @@ pub fn concern(saved: Connection, side: Side, lapses_at: Moment?, now: Moment) -
   }
 
   raised = try from_standing(standing(saved, side, lapses_at, now))
+
+  // The other person doesn't know yet, so only closing the connection settles this.
+  if raised.reason is :left { return raised }
   is_settled = saved.party(side).talked_at is some(talked_at) and talked_at >= raised.since
   if raised.since <= now and not is_settled { raised } else { none }
 }
@@ -46,7 +53,8 @@ pub fn concern(saved: Connection, side: Side, lapses_at: Moment?, now: Moment) -
 // The result's time may still be to come.
 fn from_standing(current: Standing) -> Concern? {
   match current {
-    :not_yet_asked | :answered(_) => none
+    :not_yet_asked | :answered(_) | :closed => none
+    :left(since) => Concern { reason: :left, since }
     :invited(since) => Concern { reason: :invitation_unanswered, since: since + patience }
     :no_answer(since) => Concern { reason: :no_first_answer, since: since + patience }
     :lapsed(since) => Concern { reason: :lapsed, since }

@@ -16,6 +16,7 @@ pub data Party {
   email: Text,
   asked_to_talk_at: Moment? = none,  // It's cleared by the conversation.
   talked_at: Moment? = none,         // When the intermediary last spoke with them.
+  left_at: Moment? = none,           // A relative who says no to the invitation has left too.
 }
 
 pub data Connection {
@@ -25,6 +26,7 @@ pub data Connection {
   intermediary_id: Text,
   set_up_at: Moment,
   agreed_at: Moment? = none,  // When the relative agreed to take part.
+  closed_at: Moment? = none,
 } where adoptee.id != relative.id
 
 pub type Side = adoptee | relative
@@ -40,8 +42,11 @@ pub fn Connection.party(self, side: Side) -> edit Party {
 
 // Whether this person is one of the two, and may answer.
 pub fn Connection.is_open_to(self, person_id: Str) -> Bool {
-  @agreed_at is not none and (@adoptee.id == person_id or @relative.id == person_id)
+  is_open = @agreed_at is not none and @closed_at is none
+  is_open and (@adoptee.is_still(person_id) or @relative.is_still(person_id))
 }
+
+fn Party.is_still(self, person_id: Str) -> Bool { @id == person_id and @left_at is none }
 
 // The two people's ids, in an order that doesn't depend on which is the adoptee.
 pub fn pair(one_id: Str, other_id: Str) -> (Text, Text) {

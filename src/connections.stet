@@ -72,3 +72,8 @@ export mutation agree(user: User, edit db: State, edit tx: Tx, id: Text) {
 export mutation ask_to_talk(user: User, edit db: State, edit tx: Tx, id: Text) {
   db.ask_to_talk(db.seat(user, id), tx.now)
 }
+
+// This is also how a relative says no to an invitation.
+export mutation leave(user: User, edit db: State, edit tx: Tx, id: Text) {
+  db.leave(db.seat(user, id), tx.now)
+}

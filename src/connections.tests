@@ -1,5 +1,9 @@
+import calls { Seen }
+import tasks
 import test_tabs { css }
 import server/scenarios { TestClient, anonymous, becomes_true, checkpoint }
+import ./caseload { reasons, talk_to_ruth }
+import ./check_ins { choose, choosing }
 import ./introductions { intermediary, introducing }
 import ./main { play }
 import ./people { invited }
@@ -57,5 +61,83 @@ test "the adoptee sees each of her connections, and a relative only their own" w
     }
 
     expect anonymous().send(Server.connections.one(family.id)) fails e and e.kind is :signed_out
+  })
+}
+
+// ## Endings
+
+test "whoever leaves looks quiet, until the intermediary closes it" with test_tabs {
+  play(() => {
+    family = connected()
+    Family { ines, ada, ruth, id } = family
+    choose(ada, id, :calls, reassurance: "No rush.")
+    choose(ruth, id, :calls, reassurance: "I'm here.")
+    stale = choosing(ruth, id, :meeting)
+    ruths = ruth.open_tab("/connections/{id}")
+    ruths.click("Leave this connection")
+    ruths.click("Leave")
+    expect ruths.is_visible("You're no longer taking part")
+    expect ruth.send(Server.connections.one(id)).their_reassurance == ""
+    expect ruth.send(stale) fails e and e.message == "You've left this connection."
+
+    seen = ada.send(Server.connections.one(id))
+    expect (seen.stage, seen.shared_level) == (:open, :quiet) and seen.their_reassurance == ""
+    talk_to_ruth(family)
+    expect reasons(family) == (none, some(:left))
+
+    office = ines.open_tab("/")
+    for button in ["Review and close", "Close the connection", "Close it"] { office.click(button) }
+    expect office.is_visible("This connection was closed on March 1, 2027.")
+    expect reasons(family) == (none, none)
+    expect ada.open_tab("/").is_visible("This connection has been closed.")
+    expect ada.send(Server.connections.one(id)).my_answer is none
+  })
+}
+
+test "a no is never shown to the adoptee, and a new invitation can follow it" with test_tabs {
+  play(() => {
+    family = introduced()
+    Family { ines, ada, ruth, id } = family
+    ruths = ruth.open_tab("/connections/{id}")
+    ruths.click("No, thank you")
+    ruths.click("Say no")
+    expect ruth.send(Server.connections.agree(id)) fails e and e.kind is :forbidden
+    expect reasons(family) == (none, some(:left))
+
+    ines.send(Server.caseload.close(Seen.of(ines.send(Server.caseload.one(id)))))
+    for person in [copy ada, copy ruth] { expect person.send(Server.connections.mine()).is_empty() }
+    again = ines.send(introducing("Ada", "Ruth"))
+    ruth.send(Server.connections.agree(again))
+    expect ada.send(Server.connections.mine()).map(it => it.id) == [again]
+  })
+}
+
+test "an invitation isn't closed from a screen that missed the yes" {
+  play(() => {
+    Family { ines, ruth, id, .. } = introduced()
+    seen = Seen.of(ines.send(Server.caseload.one(id)))
+    ruth.send(Server.connections.agree(id))
+    expect ines.send(Server.caseload.close(seen)) fails e and e.code == "changed_elsewhere"
+    expect ruth.send(Server.caseload.close(seen)) fails e and e.kind is :forbidden
+    expect intermediary("Omar").send(Server.caseload.close(seen)) fails e and e.kind is :not_found
+  })
+}
+
+test "of a check-in and a closing at the same moment, just one goes through" {
+  play(() => {
+    simulate(only: [], () => {
+      Family { ines, ruth, id, .. } = connected()
+      closing = Server.caseload.close(Seen.of(ines.send(Server.caseload.one(id))))
+      checking_in = choosing(ruth, id, :meeting)
+      replies = tasks.map_index(2, i => if i == 0 {
+        ines.post_call(closing)
+      } else {
+        ruth.post_call(checking_in)
+      })
+
+      expect replies.count(reply => reply.status() == 200) == 1
+      seen = ruth.send(Server.connections.one(id))
+      expect (seen.stage is :closed) == (seen.my_answer is none)
+    })
   })
 }

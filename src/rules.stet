@@ -30,9 +30,31 @@ fn is_agreed_by_relative(before: State, after: State, tx: Tx) -> Bool {
   })
 }
 
+fn keeps_endings(before: State, after: State) -> Bool {
+  after.connections.all_changes(before.connections, (_, was, now) => {
+    stays(was?.closed_at, now?.closed_at)
+      and stays(was?.adoptee.left_at, now?.adoptee.left_at)
+      and stays(was?.relative.left_at, now?.relative.left_at)
+  })
+}
+
+fn stays(was: Moment?, now: Moment?) -> Bool { was is none or now == was }
+
+fn erases_answers(before: State, after: State) -> Bool {
+  after.connections.all_changes(before.connections, (id, was, now) => {
+    (previous, saved) = (was else return true, now else return true)
+    [saved.adoptee.id, saved.relative.id].all(person_id => {
+      has_ended = previous.is_open_to(person_id) and not saved.is_open_to(person_id)
+      not (has_ended and after.answers.has((id, person_id)))
+    })
+  })
+}
+
+// Staff may erase an answer, which can only make things quieter.
 fn is_own_answer(before: State, after: State, tx: Tx) -> Bool {
   after.answers.all_changes(before.answers, ((_, person_id), _, now) => {
-    person_id == tx.user_id and (now is none or now?.choice.owner == person_id)
+    given = now else return person_id == tx.user_id or is_staff(tx)
+    person_id == tx.user_id and given.choice.owner == person_id
   })
 }
 

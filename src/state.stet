@@ -29,7 +29,9 @@ pub ConnectionIndexes is store.Indexes<Text, Connection> {
     @person.add(saved.adoptee.id)
     @person.add(saved.relative.id)
     @intermediary.add(saved.intermediary_id)
-    @pair.add_unique(connection.pair(saved.adoptee.id, saved.relative.id))
+    if saved.closed_at is none {
+      @pair.add_unique(connection.pair(saved.adoptee.id, saved.relative.id))
+    }
   }
 }
 
@@ -86,6 +88,13 @@ pub State is saved_state.Stored {
       is_agreed_by_relative(before, after, tx),
     )
     proved require kept_consent
+
+    kept_endings =
+      tx.keeps_rule("leaving and closing can't be undone", keeps_endings(before, after))
+    proved require kept_endings
+
+    kept_erased = tx.keeps_rule("leaving and closing erase answers", erases_answers(before, after))
+    proved require kept_erased
 
     kept_answers =
       tx.keeps_rule("nobody answers for someone else", is_own_answer(before, after, tx))

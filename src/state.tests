@@ -18,6 +18,12 @@ fn agreed() -> Connection {
   Connection { ..between("ada", "sue", "ines"), agreed_at: Moment.epoch() }
 }
 
+fn ended() -> Connection {
+  var saved = between("bea", "tom", "ines")
+  (saved.adoptee.left_at, saved.relative.left_at) = (Moment.epoch(), Moment.epoch())
+  Connection { ..saved, agreed_at: Moment.epoch(), closed_at: Moment.epoch() }
+}
+
 fn answer_by(owner: Str, lasts: Duration = 24h) -> Answer {
   Answer { choice: Private(owner, answer.first_choice()), lapses_at: Moment.epoch() + lasts }
 }
@@ -28,6 +34,7 @@ fn sample_state() -> State {
   sample.connections.insert("1", between("ada", "ruth", "ines"))
   sample.connections.insert("open", agreed())
   sample.answers.insert(("open", "sue"), answer_by("sue"))
+  sample.connections.insert("ended", ended())
   sample
 }
 
@@ -89,7 +96,8 @@ test "nobody answers for someone else" {
 }
 
 test "only those who are taking part can answer" {
-  (id, person) = each(("1", "ada"), ("1", "ruth"), ("open", "ruth"), ("missing", "ada"))
+  (id, person) =
+    each(("1", "ada"), ("1", "ruth"), ("open", "ruth"), ("missing", "ada"), ("ended", "bea"))
   expect broken_by(person, it => it.answers.put((id, person), answer_by(person)))
     == "only those who are taking part can answer"
 }
@@ -106,4 +114,28 @@ test "no outsider changes a connection" {
   expect broken_by("ines", it => it.connections.put("open", edited)) is none
   expect broken_by(each("omar", "ruth"), it => it.connections.put("open", edited))
     == "no outsider changes a connection"
+}
+
+test "leaving and closing can't be undone" {
+  var undone = ended()
+  match each(0..3) {
+    0 => undone.closed_at = none
+    1 => undone.adoptee.left_at = none
+    else => undone.relative.left_at = none
+  }
+
+  expect broken_by("ines", it => it.connections.put("ended", undone))
+    == "leaving and closing can't be undone"
+}
+
+test "leaving and closing erase answers" {
+  var over = agreed()
+  if each(true, false) {
+    over.closed_at = Moment.epoch()
+  } else {
+    over.relative.left_at = Moment.epoch()
+  }
+
+  expect broken_by("sue", it => it.connections.put("open", over))
+    == "leaving and closing erase answers"
 }

@@ -13,6 +13,8 @@ pub fn standing_text(standing: Standing) -> Text {
     :no_answer(_) => "No answer yet"
     :answered(until) => "Answered until {day(until)}"
     :lapsed(since) => "Lapsed {day(since)}"
+    :left(since) => "Left {day(since)}"
+    :closed => "Closed"
   }
 }
 
@@ -20,7 +22,7 @@ pub view StandingText(standing: Standing) {
   <span
     class="status"
     class.success={standing is :answered(_)}
-    class.warning={standing is :lapsed(_)}
+    class.warning={standing is :lapsed(_) | :left(_)}
   >
     {standing_text(standing)}
   </span>
@@ -29,6 +31,7 @@ pub view StandingText(standing: Standing) {
 pub fn concern_text(concern: Concern) -> Text {
   match concern.reason {
     :asked_to_talk => "They asked to talk with you on {day(concern.since)}."
+    :left => "They chose not to go on, on {day(concern.since)}. The other person hasn't been told."
     :lapsed => "Their answer lapsed on {day(concern.since)}."
     :no_first_answer => "They've had over two weeks to check in, and haven't yet."
     :invitation_unanswered => "They haven't replied to their invitation in over two weeks."

@@ -1,6 +1,8 @@
 // One connection, as its intermediary sees it.
 import avatar { Avatar }
+import calls
 import locale
+import widgets/dialog
 import ../../src/caseload { Case, CasePerson }
 import ./case_parts { StandingText, TalkedButton }
 import ./layout { Shell }
@@ -13,7 +15,11 @@ view CaseScreen(id: Text) at "/caseload/{id}" in Shell {
       <h1>"{@shown.adoptee.name} and {@shown.relative.name}"</h1>
       <p>"Set up on {locale.moment_date(@shown.set_up_at, :long)}"</p>
     </hgroup>
+    if @shown.closed_at is none { <CloseButton shown={@shown}/> }
   </header>
+  if @shown.closed_at is some(closed_at) {
+    <p class="alert">"This connection was closed on {locale.moment_date(closed_at, :long)}."</p>
+  }
   <div class="columns">
     <PersonCard shown={@shown} person={@shown.adoptee} role="Adoptee"/>
     <PersonCard shown={@shown} person={@shown.relative} role={@shown.relationship}/>
@@ -39,4 +45,24 @@ view PersonCard(shown: Case, person: CasePerson, role: Str) {
     </dl>
     <div class="row"><TalkedButton case_id={shown.id} person={person}/></div>
   </div>
+}
+
+view CloseButton(shown: Case) {
+  live decision = calls.deciding_on(shown)
+
+  <button
+    on.click={
+      detail = "Their answers are erased, and if it had opened, both will see that it's closed. So talk with them first. This can't be undone."
+      if await dialog.confirm(
+        "Close this connection?",
+        detail: detail,
+        accept: "Close it",
+        is_destructive: true,
+      ) {
+        await Server.caseload.close(@decision.seen)
+      }
+    }
+  >
+    "Close the connection"
+  </button>
 }

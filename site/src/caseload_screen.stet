@@ -60,7 +60,11 @@ view WaitingRow(row: Waiting) {
       </a>
       <small>{case_parts.concern_text(row.concern)}</small>
     </div>
-    <TalkedButton case_id={row.case_id} person={row.person}/>
+    if row.concern.reason is :left {
+      <a class="button" href="/caseload/{row.case_id}">"Review and close"</a>
+    } else {
+      <TalkedButton case_id={row.case_id} person={row.person}/>
+    }
   </li>
 }
 

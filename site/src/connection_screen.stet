@@ -15,6 +15,12 @@ view ConnectionScreen(id: Text) at "/connections/{id}" in Shell {
     match @connection.stage {
       :invited => <Invitation connection={@connection}/>
       :open => <Together connection={@connection}/>
+      :left => <Ending title="You're no longer taking part">
+        "Nothing more is asked of you. {@connection.intermediary} has been told, and will talk with {@connection.their_name}."
+      </Ending>
+      :closed => <Ending title="This connection has been closed">
+        "Both of your answers have been erased. You can still ask {@connection.intermediary} to talk it through."
+      </Ending>
     }
     <div class="stack">
       if @connection.stage is :open { <OwnAnswer connection={@connection}/> }
@@ -55,6 +61,11 @@ view Invitation(connection: MyConnection) {
       <button class="primary" on.click={await Server.connections.agree(connection.id)}>
         "I agree to take part"
       </button>
+      <button on.click={await support.offer_to_leave(connection)}>"No, thank you"</button>
     </div>
   </div>
+}
+
+view Ending(title: Str, children: view()) {
+  <div class="card stack invitation"><h2>{title}</h2><p>children()</p></div>
 }

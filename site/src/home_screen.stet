@@ -44,6 +44,8 @@ view ConnectionCard(connection: MyConnection) {
     </Who>
     match connection.stage {
       :invited => <p class="badge primary">"An invitation for you"</p>
+      :left => <p class="muted">"You're no longer taking part."</p>
+      :closed => <p class="muted">"This connection has been closed."</p>
       :open => {
         <div class="stack">
           <p class="eyebrow muted">"What you both welcome for now"</p>

@@ -1,5 +1,6 @@
-// The way to reach the intermediary, which is open at every stage.
+// The way to reach the intermediary, which is open at every stage, and the way out.
 import icons { Icon }
+import widgets/dialog
 import ../../src/connections { MyConnection }
 
 pub view Support(connection: MyConnection) {
@@ -21,4 +22,30 @@ pub view Support(connection: MyConnection) {
       </div>
     }
   </div>
+  if connection.stage is :open {
+    <button class="link leave" on.click={await offer_to_leave(connection)}>
+      "Leave this connection"
+    </button>
+  }
+}
+
+pub fn offer_to_leave(connection: MyConnection) {
+  (them, intermediary) = (connection.their_name, connection.intermediary)
+  (question, detail, accept) = if connection.stage is :invited {
+    (
+      "Say no to taking part?",
+      "{intermediary} will be told, and can invite you again if you ever ask. If you aren't sure yet, you can just leave the invitation open.",
+      "Say no",
+    )
+  } else {
+    (
+      "Leave this connection?",
+      "Your answer is erased, and {them} sees quiet until {intermediary} has talked with them. This can't be undone. If you only need time, choose quiet instead.",
+      "Leave",
+    )
+  }
+
+  if await dialog.confirm(question, detail: detail, accept: accept, is_destructive: true) {
+    await Server.connections.leave(connection.id)
+  }
 }
