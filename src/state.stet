@@ -1,9 +1,9 @@
 // What the server saves. rules.stet has the rules that every change follows, and access.stet says
 // who may see and do what.
-part access, rules
+part access, promises, rules
 
 import calls
-import server/backend { Staff, User }
+import server/backend { Now, Staff, User }
 import server/members
 import server/private_rows { Private }
 import server/saved_state { Tx }
@@ -11,6 +11,8 @@ import server/store
 import ../share/levels { Interval, Level }
 import ./answer { Answer, Choice }
 import ./pace { Welcome }
+import ./caseload
+import ./connections
 import ./connection { Connection, Side }
 import ./roles { Role }
 
