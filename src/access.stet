@@ -48,29 +48,30 @@ pub fn Seat.stage(self) -> Stage {
 pub fn Seat.own_name(self) -> Str { @saved.party(@side).name }
 pub fn Seat.their_name(self) -> Str { @saved.party(@side.other()).name }
 pub fn Seat.has_asked_to_talk(self) -> Bool { @saved.party(@side).asked_to_talk_at is not none }
+pub fn Seat.intermediary_id(self) -> Str { @saved.intermediary_id }
+pub fn Seat.adoptee_id(self) -> Str { @saved.adoptee.id }
 pub fn Seat.relationship(self) -> Str { @saved.relationship }
 
 pub fn State.intermediary_name(self, seat: Seat) -> Text {
   @names.get(seat.saved.intermediary_id) else panic("an intermediary's name is never removed")
 }
 
-// Agreeing twice changes nothing.
 pub fn State.agree(edit self, seat: Seat, now: Moment) {
-  if seat.stage() is not :invited { return seat.check_open() }
+  require seat.stage() is :invited
+
   @connections.put(seat.id, Connection { ..seat.saved, agreed_at: now })
 }
 
 pub fn State.leave(edit self, seat: Seat, now: Moment) {
-  if seat.stage() is :left | :closed { return }
+  require seat.stage() is :invited | :open
+
   var saved = copy seat.saved
   saved.party(seat.side).left_at = now
   @answers.remove((seat.id, saved.party(seat.side).id))
   @connections.put(seat.id, saved)
 }
 
-// Asking again keeps their place in the intermediary's list.
 pub fn State.ask_to_talk(edit self, seat: Seat, now: Moment) {
-  if seat.has_asked_to_talk() { return }
   var saved = copy seat.saved
   saved.party(seat.side).asked_to_talk_at = now
   @connections.put(seat.id, saved)
@@ -120,6 +121,20 @@ pub fn Seat.check_open(self) {
     :left => fail calls.forbidden("You've left this connection.")
     :closed => fail calls.forbidden("This connection has been closed.")
   }
+}
+
+// ## Reminders
+
+pub fn State.remind_at(edit self, seat: Seat, at: Moment) {
+  @reminders.put((seat.id, seat.saved.party(seat.side).id), at)
+}
+
+pub fn State.reminder_times(self) -> store.Times<(Text, Text)> { @reminders.times(it => it.due) }
+
+// Returns false if its answer has been erased since, so that there's nothing to ask about.
+pub fn State.use_up_reminder(edit self, key: (Text, Text)) -> Bool {
+  @reminders.remove(key)
+  @answers.has(key)
 }
 
 // ## Intermediaries

@@ -4,6 +4,7 @@ import calls { Edit }
 import unicode
 import server/backend { Tx, User }
 import ./answer { Reassurance }
+import ./pace
 import ./state { State }
 
 pub type Choice = answer.Choice
@@ -28,7 +29,9 @@ export mutation check_in(
   seat.check_open()
   var choice = change.over(db.own_answer(seat)?.choice else answer.first_choice())
   choice.reassurance = Reassurance.of(unicode.trim(choice.reassurance)) else panic("it's no longer")
-  db.put_own_answer(seat, choice, tx.now + choice.ask_again.length())
+  lapses_at = tx.now + choice.ask_again.length()
+  db.put_own_answer(seat, choice, lapses_at)
+  db.remind_at(seat, lapses_at - pace.notice)
   choice
 }
 

@@ -3,6 +3,7 @@ import server/backend { Now, Tx, User }
 import ../share/levels { Level }
 import ./answer
 import ./connection
+import ./nudges
 import ./pace
 import ./state { Seat, State }
 
@@ -64,16 +65,26 @@ export query one(user: User, db: State, now: Now, id: Text) -> MyConnection {
   describe(db, db.seat(user, id), now)
 }
 
+// Agreeing twice changes nothing.
 export mutation agree(user: User, edit db: State, edit tx: Tx, id: Text) {
-  db.agree(db.seat(user, id), tx.now)
+  seat = db.seat(user, id)
+  if seat.stage() is not :invited { return seat.check_open() }
+  db.agree(seat, tx.now)
+  nudges.queue(db, edit tx, seat.adoptee_id())
 }
 
-// Only the intermediary is told.
+// Only the intermediary is told. Asking again keeps their place in the list.
 export mutation ask_to_talk(user: User, edit db: State, edit tx: Tx, id: Text) {
-  db.ask_to_talk(db.seat(user, id), tx.now)
+  seat = db.seat(user, id)
+  if seat.has_asked_to_talk() { return }
+  db.ask_to_talk(seat, tx.now)
+  nudges.queue(db, edit tx, seat.intermediary_id())
 }
 
 // This is also how a relative says no to an invitation.
 export mutation leave(user: User, edit db: State, edit tx: Tx, id: Text) {
-  db.leave(db.seat(user, id), tx.now)
+  seat = db.seat(user, id)
+  if seat.stage() is :left | :closed { return }
+  db.leave(seat, tx.now)
+  nudges.queue(db, edit tx, seat.intermediary_id())
 }

@@ -7,6 +7,7 @@ import server/members
 import server/password_reset
 import ./account_mail
 import ./connection { Connection, Party }
+import ./nudges
 import ./roles { Role }
 import ./state { database, State }
 
@@ -34,6 +35,8 @@ NewConnection is backend.Change {
       fail calls.invalid("Each person needs an address of their own.", field: "relative.email")
     }
 
+    // Someone who has only just been invited gets that email instead.
+    if tx.members.get(relative.id)?.invited == false { nudges.queue(db, edit tx, relative.id) }
     db.add_connection(tx, @id, Connection {
       adoptee,
       relative,

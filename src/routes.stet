@@ -7,6 +7,7 @@ import ./caseload
 import ./check_ins
 import ./connections
 import ./introductions
+import ./nudges
 import ./people
 import ./reset
 import ./state { database }
@@ -25,11 +26,13 @@ pub fn add(edit router: backend.Router) {
   check_ins.add_routes(edit router)
   connections.add_routes(edit router)
   introductions.add_routes(edit router)
+  nudges.add_routes(edit router)
   people.add_routes(edit router)
   reset.add_routes(edit router)
   backend.add_sign_out(edit router, database)
   router.background(() => account_mail.send_codes(database))
   router.background(() => account_mail.send_links(database))
+  nudges.add_jobs(edit router)
 }
 
 // Says who sent each request.

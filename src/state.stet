@@ -37,11 +37,21 @@ pub ConnectionIndexes is store.Indexes<Text, Connection> {
   }
 }
 
+pub data ReminderIndexes { due: store.Due }
+
+pub ReminderIndexes is store.Indexes<(Text, Text), Moment> {
+  fn add_keys(edit self, _key: (Text, Text), at: Moment) { @due.add(at) }
+}
+
 // A table that isn't `pub` can only be reached through access.stet.
 pub type State {
-  pub names: store.Table<Text, UserName> = store.Table(),  // by account id
+  pub names: store.Table<Text, UserName> = store.Table(),      // by account id
+  pub wants_no_mail: store.Table<Text, Bool> = store.Table(),  // by account id
   connections: store.Table<Text, Connection, store.InMemory, ConnectionIndexes> = store.Table(),
   answers: store.Table<(Text, Text), Answer> = store.Table(),  // by connection and person
+
+  // When to ask again, under the same key as the answer. It's removed when that time comes.
+  reminders: store.Table<(Text, Text), Moment, store.InMemory, ReminderIndexes> = store.Table(),
 }
 
 pub State is store.Tables
@@ -66,10 +76,13 @@ pub State is saved_state.Stored {
   // is saved. Each `proved require` has `stet prove` show that no change can break that rule.
   fn rules(before: State, after: State, edit tx: Tx) {
     // A new table won't compile until it's listed here. Give it a rule, or write `name: _`.
-    State { names, connections: _, answers: _ } = after
+    State { names, wants_no_mail, connections: _, answers: _, reminders: _ } = after
 
     only_own_name = names.all_changes(before.names, (member_id, _, _) => member_id == tx.user_id)
     tx.guard_rule("only staff can set someone else's name", only_own_name or is_staff(tx))
+
+    only_own_mail = wants_no_mail.all_changes(before.wants_no_mail, (id, _, _) => id == tx.user_id)
+    tx.guard_rule("nobody turns someone else's emails on or off", only_own_mail)
 
     kept_set_up = tx.keeps_rule(
       "only an intermediary sets up a connection",

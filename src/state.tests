@@ -139,3 +139,9 @@ test "leaving and closing erase answers" {
   expect broken_by("sue", it => it.connections.put("open", over))
     == "leaving and closing erase answers"
 }
+
+test "nobody turns someone else's emails on or off" {
+  expect broken_by("ada", it => it.wants_no_mail.put("ada", true)) is none
+  expect broken_by("ines", it => it.wants_no_mail.put("ada", true))
+    == "nobody turns someone else's emails on or off"
+}

@@ -1,12 +1,43 @@
 // A user's own account.
 import ../../src/account
+import ../../src/nudges
 import ./layout { Field, Shell }
 
 view AccountScreen() at "/account" in Shell {
-  var is_changed = false
+  live wants_mail = await Server.nudges.are_wanted()
 
   <title>"Your account"</title>
   <h1>"Your account"</h1>
+  <div class="columns">
+    <MailCard wants_mail={@wants_mail}/>
+    <PasswordForm/>
+  </div>
+}
+
+view MailCard(wants_mail: Bool) {
+  // The switch shows the value that's being saved until the server replies.
+  live is_on = Server.nudges.set_wanted.pending.last()?.args.is_wanted else wants_mail
+
+  <div class="card stack">
+    <h2>"Emails"</h2>
+    <label>
+      <input
+        type="checkbox"
+        role="switch"
+        checked={@is_on}
+        on.change={Server.nudges.set_wanted(checked)}
+      />
+      "Email me when something is waiting"
+    </label>
+    <p class="muted">
+      "The email only says that there's something to look at, with a link. It names nobody, and doesn't mention adoption."
+    </p>
+  </div>
+}
+
+view PasswordForm() {
+  var is_changed = false
+
   <form
     class="card"
     on.submit={
@@ -16,6 +47,7 @@ view AccountScreen() at "/account" in Shell {
       @is_changed = true
     }
   >
+    <h2>"Password"</h2>
     <Field
       label="Current password"
       name="old_password"

@@ -67,7 +67,9 @@ view LevelField(edit draft: Draft<Choice>, them: Str) {
 view IntervalField(edit draft: Draft<Choice>) {
   <fieldset>
     <legend>"How long until we ask you again?"</legend>
-    <p class="muted">"After that, your answer counts as quiet until you give another."</p>
+    <p class="muted">
+      "We'll ask two days before the time is up. Once it is, your answer counts as quiet until you give another."
+    </p>
     <div class="interval-options">
       for interval in Interval.all {
         <label>

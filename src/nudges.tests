@@ -1,0 +1,72 @@
+import test_tabs
+import server/scenarios { Checkpoint, checkpoint, kill, last_as_reply, start, wait }
+import ./account { address_of }
+import ./check_ins { choose }
+import ./connections { Family, connected, introduced }
+import ./main { play }
+
+with scenarios
+
+// How many emails each of Ada, Ruth and Ines has been sent.
+fn mails(since: Checkpoint) -> List<Int> {
+  wait(1m)
+  ["Ada", "Ruth", "Ines"].map(name => Int(since.outgoing_calls("MAIL {address_of(name)}").size))
+}
+
+// Starts counting emails, once those that are on their way have gone.
+fn from_now() -> Checkpoint {
+  wait(1m)
+  checkpoint()
+}
+
+test "someone is asked again once, two days before their answer lapses, even after a restart" {
+  play(() => {
+    Family { ada, ruth, id, .. } = connected()
+    choose(ada, id, :calls, :week)
+    choose(ruth, id, :calls, :week)
+    choose(ruth, id, :calls, :month)
+    since = from_now()
+    kill()
+    start([])
+    wait(24h * 5 - 1h)
+    expect mails(since) == [0, 0, 0]
+    wait(1h)
+    expect mails(since) == [1, 0, 0]
+    expect last_as_reply(since.outgoing_calls("MAIL ada@example.com")).body.lines()[..3]
+      == ["There's something for you to look at, whenever you're ready.", "", "https://app.example"]
+
+    ada.send(Server.check_ins.step_back(id))
+    wait(24h * 5)
+    expect mails(since) == [1, 0, 0]
+  })
+}
+
+test "nobody is asked again who has left, or has turned emails off" with test_tabs {
+  play(() => {
+    Family { ada, ruth, id, .. } = connected()
+    for person in [copy ada, copy ruth] { choose(person, id, :calls, :week) }
+    tab = ada.open_tab("/account")
+    tab.click("Email me when something is waiting")
+    tab.reload()
+    expect not tab.is_checked("Email me when something is waiting")
+    tab.close()
+    ruth.send(Server.connections.leave(id))
+    since = from_now()
+    wait(24h * 8)
+    expect mails(since) == [0, 0, 0]
+  })
+}
+
+test "the adoptee hears of a yes, and only the intermediary of a request or a leaving" {
+  play(() => {
+    Family { ruth, id, .. } = introduced()
+    since = from_now()
+    for _ in 0..2 { ruth.send(Server.connections.agree(id)) }
+    expect mails(since) == [1, 0, 0]
+    choose(ruth, id, :meeting, reassurance: "Hello")
+    for _ in 0..2 { ruth.send(Server.connections.ask_to_talk(id)) }
+    expect mails(since) == [1, 0, 1]
+    for _ in 0..2 { ruth.send(Server.connections.leave(id)) }
+    expect mails(since) == [1, 0, 2]
+  })
+}
