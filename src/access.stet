@@ -176,6 +176,18 @@ pub fn State.note_conversation(edit self, file: CaseFile, side: Side, now: Momen
   @connections.put(file.id, saved)
 }
 
+pub fn State.rename(
+  edit self,
+  file: CaseFile,
+  adoptee: KnownAs,
+  relative: KnownAs,
+  relationship: Relationship,
+) {
+  var saved = copy file.saved
+  (saved.adoptee.name, saved.relative.name, saved.relationship) = (adoptee, relative, relationship)
+  @connections.put(file.id, saved)
+}
+
 pub fn State.close(edit self, file: CaseFile, now: Moment) {
   if file.saved.closed_at is not none { return }
   @answers.remove((file.id, file.saved.adoptee.id))

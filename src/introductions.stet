@@ -1,5 +1,5 @@
 // An intermediary introduces an adoptee and a relative, by setting up a connection between them.
-import calls
+import calls { Edit }
 import codec
 import server/account as accounts
 import server/backend { After, Staff, Tx }
@@ -13,6 +13,7 @@ import ./state { database, State }
 
 pub type KnownAs = connection.KnownAs
 pub type Relationship = connection.Relationship
+pub type Side = connection.Side
 
 pub data Person { name: KnownAs, email: Text }
 pub data Introduction { adoptee: Person, relative: Person, relationship: Relationship }
@@ -66,4 +67,56 @@ fn find_or_invite(staff: Staff, edit db: State, edit tx: Tx, person: Person, fie
 
   if not db.names.has(member.id) { db.names.put(member.id, person.name) }
   Party { id: member.id, name: person.name, email: member.name }
+}
+
+// ## Putting things right
+
+pub data Names { adoptee: KnownAs, relative: KnownAs, relationship: Relationship }
+
+fn names_in(saved: Connection) -> Names {
+  Names {
+    adoptee: saved.adoptee.name,
+    relative: saved.relative.name,
+    relationship: saved.relationship,
+  }
+}
+
+export query names(staff: Staff, db: State, id: Text) -> Names {
+  names_in(db.case_file(staff, id).saved)
+}
+
+export mutation rename(
+  staff: Staff,
+  edit db: State,
+  edit tx: Tx,
+  id: Text,
+  change: Edit<Names>,
+) -> Names {
+  file = db.case_file_to_change(staff, tx, id)
+  renamed = change.over(names_in(file.saved))
+  db.rename(file, renamed.adoptee, renamed.relative, renamed.relationship)
+  renamed
+}
+
+// An invitation's link lasts a week, so someone who hasn't used theirs gets a new one. Anyone else
+// gets the usual email.
+export mutation remind(staff: Staff, edit db: State, edit tx: Tx, id: Text, side: Side) {
+  saved = db.case_file_to_change(staff, tx, id).saved
+  party = saved.party(side)
+  if saved.closed_at is not none or party.left_at is not none {
+    fail calls.invalid("They're no longer taking part, so they aren't sent reminders.")
+  }
+
+  member = tx.members.get(party.id) else panic("an account that takes part is never removed")
+  if member.disabled {
+    fail calls.invalid("That account is disabled. An admin can enable it.")
+  }
+
+  if member.invited {
+    _ = password_reset.invite(edit tx, member.name, members.as_staff(staff), database)
+  } else if db.wants_no_mail.has(member.id) {
+    fail calls.invalid("They've turned these emails off, so please get in touch yourself.")
+  } else {
+    nudges.queue(db, edit tx, member.id)
+  }
 }

@@ -1,7 +1,8 @@
 import calls { ExportCall }
 import test_tabs
-import server/scenarios { TestClient, anonymous, checkpoint }
+import server/scenarios { TestClient, anonymous, checkpoint, wait }
 import ./account { address_of, mailed_code, signed_in }
+import ./connections { Family, connected }
 import ./main { play }
 import ./people { invited }
 import ./reset
@@ -64,5 +65,56 @@ test "only an intermediary can set up a connection" {
   play(() => {
     expect invited("Ada").0.send(introducing("Ada", "Ruth")) fails e and e.kind is :forbidden
     expect anonymous().send(introducing("Ada", "Ruth")) fails e and e.kind is :signed_out
+  })
+}
+
+test "people know each other by the connection's names, and not their accounts'" with test_tabs {
+  play(() => {
+    Family { ines, ada, ruth, id } = connected()
+    for (person, name) in [(copy ruth, "Ruth Okafor"), (copy ines, "Ines Silva")] {
+      tab = person.open_tab("/account")
+      tab.type("Your name", name)
+      tab.click("Save name")
+    }
+
+    office = ines.open_tab("/caseload/{id}")
+    office.click("Change names")
+    office.type("Relative's name", "Ruthie")
+    office.type("Relationship", "Sister")
+    office.click("Save")
+    seen = ada.send(Server.connections.one(id))
+    expect [seen.my_name, seen.their_name, seen.relationship, seen.intermediary]
+      == ["Ada", "Ruthie", "Sister", "Ines Silva"]
+  })
+}
+
+test "a reminder replaces an invitation that has expired" with test_tabs {
+  play(() => {
+    ines = intermediary("Ines")
+    id = ines.send(introducing("Ada", "Ruth"))
+    wait(24h * 8)
+    since = checkpoint()
+    ines.open_tab("/caseload/{id}").click("Email Ruth a reminder")
+    anonymous().send(Server.reset.set_password(mailed_code("Ruth", since), "a-password"))
+    expect signed_in("Ruth").send(Server.connections.one(id)).stage is :invited
+  })
+}
+
+test "no reminder goes to someone who has left or turned emails off, or from a colleague" {
+  play(() => {
+    Family { ines, ada, ruth, id } = connected()
+    ada.send(Server.nudges.set_wanted(false))
+    ruth.send(Server.connections.leave(id))
+    expect ines.send(Server.introductions.remind(id, :adoptee)) fails e
+      and e.message.contains("emails off")
+    expect ines.send(Server.introductions.remind(id, :relative)) fails e
+      and e.message.contains("no longer")
+
+    omar = intermediary("Omar")
+    shown = ines.send(Server.introductions.names(id))
+    expect omar.send(Server.introductions.remind(id, :adoptee)) fails e and e.kind is :not_found
+    expect omar.send(Server.introductions.names(id)) fails e and e.kind is :not_found
+    expect omar.send(Server.introductions.rename(id, Edit.of(shown, shown))) fails e
+      and e.kind is :not_found
   })
 }

@@ -13,7 +13,7 @@ import ./answer { Answer, Choice }
 import ./pace { Welcome }
 import ./caseload
 import ./connections
-import ./connection { Connection, Side }
+import ./connection { Connection, KnownAs, Relationship, Side }
 import ./roles { Role }
 
 // A form shows the message that follows the `where`.

@@ -1,17 +1,41 @@
 // A user's own account.
+import editing { Draft }
+import widgets/toasts
 import ../../src/account
 import ../../src/nudges
 import ./layout { Field, Shell }
 
 view AccountScreen() at "/account" in Shell {
+  live name = await Server.account.my_name()
   live wants_mail = await Server.nudges.are_wanted()
 
   <title>"Your account"</title>
   <h1>"Your account"</h1>
   <div class="columns">
-    <MailCard wants_mail={@wants_mail}/>
+    <div class="stack"><NameForm name={@name}/><MailCard wants_mail={@wants_mail}/></div>
     <PasswordForm/>
   </div>
+}
+
+view NameForm(name: account.UserName) {
+  var draft = Draft.of(name)
+
+  <form
+    class="card"
+    edits={edit @draft}
+    key={1}
+    on.submit={
+      await Server.account.rename(form)
+      toasts.show("Your name is saved.", kind: :success)
+    }
+  >
+    <h2>"Name"</h2>
+    <Field label="Your name" value={edit @draft} required autocomplete="name"/>
+    <p class="muted">
+      "Adoptees and relatives see their intermediary's name, but know each other only by the names that the intermediary gives."
+    </p>
+    <button>"Save name"</button>
+  </form>
 }
 
 view MailCard(wants_mail: Bool) {
