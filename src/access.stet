@@ -199,9 +199,11 @@ pub fn State.takes_part(self, person_id: Str) -> Bool {
   @connections.count_by(it => it.person, person_id) > 0
 }
 
-pub fn State.looks_after_any(self, person_id: Str) -> Bool {
-  @connections.count_by(it => it.intermediary, person_id) > 0
+pub fn State.count_looked_after(self, person_id: Str) -> Int {
+  @connections.count_by(it => it.intermediary, person_id)
 }
+
+pub fn State.looks_after_any(self, person_id: Str) -> Bool { @count_looked_after(person_id) > 0 }
 
 pub fn State.add_connection(edit self, tx: Tx, id: Str, take added: Connection) {
   if not is_staff(tx) {
@@ -214,4 +216,26 @@ pub fn State.add_connection(edit self, tx: Tx, id: Str, take added: Connection) 
   }
 
   @connections.insert(id, added)
+}
+
+// ## Admins
+// These change connections without showing the admin any.
+
+fn check_admin(tx: Tx) {
+  if not is_admin(tx) { fail calls.forbidden("Only an admin can do that.") }
+}
+
+pub fn State.hand_over(edit self, tx: Tx, from_id: Str, to_id: Str) {
+  check_admin(tx)
+  for id in @connections.all_with_key(it => it.intermediary, from_id).keys() {
+    saved = @connections.get(id) else panic("the index has just listed it")
+    @connections.put(id, Connection { ..saved, intermediary_id: to_id })
+  }
+}
+
+pub fn State.erase_answers_of(edit self, tx: Tx, person_id: Str) {
+  check_admin(tx)
+  for id in @connections.all_with_key(it => it.person, person_id).keys() {
+    @answers.remove((id, person_id))
+  }
 }

@@ -74,26 +74,31 @@ fn try_staff_decisions(outsiders: [TestClient], id: Str) {
   }
 }
 
-// List what a lower role may use after `except`, so that a route that's added later is refused too.
-const only_for_admins = """
-  /_calls/people/* except /_calls/people/list /_calls/people/invite /_calls/people/withdraw
-  /_calls/people/set_disabled
+// What an adoptee or a relative may use comes after `except`, so that a route that's added later is
+// refused too.
+const only_for_staff = """
+  /_calls/* except /_calls/account/* /_calls/reset/* /_calls/nudges/* /_calls/connections/*
+  /_calls/check_ins/* /_calls/session /_calls/sign_out
   """
 
-// This is called for each of two users, on one server. If the test can't make an export work, it
-// prints a line to add here, and a release waits for that.
+// This is called twice on one server, each time for an intermediary and the people that they look
+// after. If the test can't make an export work, it prints a line to add here.
 fn set_up_users(name: Str) -> Customer {
-  (user, signed_out, admin) = (joined(name), joined("old-{name}"), signed_in("admin"))
+  (adoptee, relative, signed_out) = (joined(name), joined("kin-{name}"), joined("old-{name}"))
   expect signed_out.post("/_calls/sign_out", "").status() == 204
-  ((clerk, _), (leaver, leaver_id)) =
-    (invited("clerk-{name}", :intermediary), invited("left-{name}", :intermediary))
-  relative = joined("kin-{name}")
-  relative.send(Server.connections.agree(clerk.send(introducing(name, "kin-{name}"))))
+  (admin, (clerk, _)) = (signed_in("admin"), invited("clerk-{name}", :intermediary))
+  id = clerk.send(introducing(name, "kin-{name}"))
+  relative.send(Server.connections.agree(id))
+  choose(relative, id, :calls, reassurance: "Dear {name}")
+  clerk.send(Server.caseload.note_conversation(id, :relative, Seen.of(none)))
+
+  (leaver, leaver_id) = invited("left-{name}", :intermediary)
+  _ = leaver.send(introducing(name, "old-{name}"))
   Customer {
-    people: [user, relative],
-    staff: [copy admin, copy clerk],  // They may see every user's data.
-    staff_only: ["/_calls/people/*", "/_calls/introductions/*", "/_calls/caseload/*"],
-    refused: [(signed_out, "/_calls/account/my_name"), (clerk, only_for_admins)],
+    people: [clerk, copy adoptee, relative],
+    staff: [copy admin],
+    staff_only: ["/_calls/people/*"],
+    refused: [(signed_out, "/_calls/account/my_name"), (adoptee, only_for_staff)],
     leavers: [(leaver, admin.new_call(Server.people.set_disabled(leaver_id, true)))],
   }
 }

@@ -3,6 +3,7 @@
 part of state
 
 fn is_staff(tx: Tx) -> Bool { tx.role >= Role.intermediary.rank() }
+fn is_admin(tx: Tx) -> Bool { tx.role >= Role.admin.rank() }
 
 fn is_set_up_by_staff(before: State, after: State, tx: Tx) -> Bool {
   after.connections.all_changes(before.connections, (_, was, now) => {
@@ -16,11 +17,17 @@ fn keeps_its_people(before: State, after: State) -> Bool {
   })
 }
 
+// Only an admin gives a connection to another intermediary, and that's all that they can do to one
+// that isn't theirs.
 fn is_changed_from_within(before: State, after: State, tx: Tx) -> Bool {
-  after.connections.all_old_rows(before.connections, was => {
-    was.adoptee.id == tx.user_id
-      or was.relative.id == tx.user_id
-      or was.intermediary_id == tx.user_id
+  after.connections.all_changes(before.connections, (_, was, now) => {
+    (previous, saved) = (was else return true, now else return true)
+    is_within = previous.adoptee.id == tx.user_id
+      or previous.relative.id == tx.user_id
+      or previous.intermediary_id == tx.user_id
+    is_handed_over = is_admin(tx)
+      and saved == Connection { ..previous, intermediary_id: saved.intermediary_id }
+    is_handed_over or (is_within and saved.intermediary_id == previous.intermediary_id)
   })
 }
 

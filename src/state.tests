@@ -41,7 +41,12 @@ fn sample_state() -> State {
 // Returns the name of the rule that stops `user_id` from making this edit, if one does. Ines and
 // Omar are intermediaries.
 fn broken_by(user_id: Str, make_edit: fn(edit State)) -> Text? {
-  role = if user_id is "ines" | "omar" { Role.intermediary } else { Role.member }
+  role: Role = match user_id {
+    "admin" => :admin
+    "ines" | "omar" => :intermediary
+    else => :member
+  }
+
   before = sample_state()
   var after = copy before, tx = saved_state.fake_tx(user_id, Moment.epoch(), role.rank())
   make_edit(edit after)
@@ -112,7 +117,12 @@ test "no answer lasts more than a year" {
 test "no outsider changes a connection" {
   edited = Connection { ..agreed(), relationship: "Aunt" }
   expect broken_by("ines", it => it.connections.put("open", edited)) is none
-  expect broken_by(each("omar", "ruth"), it => it.connections.put("open", edited))
+  expect broken_by(each("omar", "ruth", "admin"), it => it.connections.put("open", edited))
+    == "no outsider changes a connection"
+
+  moved = Connection { ..agreed(), intermediary_id: "omar" }
+  expect broken_by("admin", it => it.connections.put("open", moved)) is none
+  expect broken_by(each("omar", "ines", "sue"), it => it.connections.put("open", moved))
     == "no outsider changes a connection"
 }
 

@@ -33,7 +33,7 @@ pub fn concern_text(concern: Concern) -> Text {
     :asked_to_talk => "They asked to talk with you on {day(concern.since)}."
     :left => "They chose not to go on, on {day(concern.since)}. The other person hasn't been told."
     :lapsed => "Their answer lapsed on {day(concern.since)}."
-    :no_first_answer => "They've had over two weeks to check in, and haven't yet."
+    :no_first_answer => "They have no answer, and have had over two weeks to give one."
     :invitation_unanswered => "They haven't replied to their invitation in over two weeks."
   }
 }

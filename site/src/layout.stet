@@ -26,6 +26,7 @@ pub view Doorway(children: view()) in Layout {
 // Goes around the screens that need an account.
 pub view Shell(children: view()) in Layout {
   live is_staff = await Server.account.is_staff()
+  live is_admin = await Server.account.is_admin()
 
   task live { await Server.follow_changes() }
 
@@ -40,7 +41,7 @@ pub view Shell(children: view()) in Layout {
           <Icon name={icons.footprints}/>
           "Connections"
         </NavLink>
-        if @is_staff {
+        if @is_admin {
           <NavLink to="/people" is_current={is_in("people")}>
             <Icon name={icons.users}/>"People"
           </NavLink>

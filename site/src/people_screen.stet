@@ -1,76 +1,131 @@
-// The staff's list of accounts. For anyone else the query is refused, and they get the error page.
-import ../../src/account
+// The admin's list of accounts. For anyone else the query is refused, and they get the error page.
+import fields
+import icons { Icon }
+import extra/data_table
+import widgets/dialog
+import widgets/menus
 import ../../src/people { Person }
 import ../../src/roles { Role }
-import ./layout { Field, Shell }
+import ./layout { Shell }
+import ./people_dialogs { HandOverDialog, InviteDialog }
+import ./wording
+
+// The table sorts and searches these fields.
+data PersonRow { id: Text, name: Text, email: Text, role: Text, status: Text, looks_after: Int }
+PersonRow is fields.Fields
+
+fn PersonRow.new(person: Person) -> PersonRow {
+  status = if person.is_disabled {
+    "Disabled"
+  } else if person.is_invited {
+    "Invited"
+  } else {
+    "Active"
+  }
+
+  PersonRow {
+    id: person.id,
+    name: person.name,
+    email: person.email,
+    role: wording.role_title(person.role),
+    status,
+    looks_after: person.looks_after,
+  }
+}
 
 view PeopleScreen() at "/people" in Shell {
   live everyone = await Server.people.list()
-  live is_admin = await Server.account.is_admin()
+  var is_inviting = false
+  var handing_over: Person? = none
+
+  live columns = [
+    data_table.column("name", "Name"),
+    data_table.column("email", "Email"),
+    data_table.column("role", "Role"),
+    data_table.column("status", "Status"),
+    data_table.column("looks_after", "Looks after", numeric: true),
+    data_table.actions_column("Actions"),
+  ]
+
+  live table = data_table.table(
+    @everyone.map(it => PersonRow(it)),
+    row => row.id,
+    @columns,
+    default_sort: "name",
+  )
 
   <title>"People"</title>
-  <h1>"People"</h1>
-  <ul class="list">
-    for person in @everyone { <PersonRow person={person} is_admin={@is_admin}/> }
-  </ul>
-  <h2>"Invite someone"</h2>
-  <form
-    class="card"
-    on.submit={
-      await Server.people.invite(form)
-      form.reset()
-    }
-  >
-    <Field label="Their name" name="name" required autocomplete="off"/>
-    <Field label="Their email" name="email" type="email" required autocomplete="off"/>
-    <label>
-      "Their role"
-      <select name="role">
-        for role in Role.all.filter(it => @is_admin or it is :member) key role {
-          <option value={role}>{role.name}</option>
+  <header>
+    <hgroup>
+      <h1>"People"</h1>
+      <p>"Adoptees and relatives are invited when their connection is set up."</p>
+    </hgroup>
+    <button class="primary" on.click={@is_inviting = true}>
+      <Icon name={icons.plus}/>"Invite a colleague"
+    </button>
+  </header>
+  <div class="row"><data_table.Search table={@table} label="Search people"/></div>
+  <data_table.Table table={@table} label="People">
+    view cell(row, field) {
+      person = @everyone.first_where(it => it.id == row.id) else return
+      match field {
+        "looks_after" => if row.looks_after > 0 {
+          {row.looks_after.with_noun("connection", "connections")}
         }
-      </select>
-    </label>
-    if @is_admin {
-      <p class="muted">"An admin can demote or disable any other admin, including you."</p>
+        "actions" => <Actions person={person} on.hand_over={@handing_over = person}/>
+        else => "{@table.cell_text(row, field)}"
+      }
     }
-    <button class="primary">"Invite"</button>
-  </form>
+  </data_table.Table>
+  <data_table.Footer table={@table}/>
+  if @is_inviting { <InviteDialog on.close={@is_inviting = false}/> }
+  if @handing_over is some(leaver) {
+    <HandOverDialog leaver={leaver} everyone={@everyone} on.close={@handing_over = none}/>
+  }
 }
 
-view PersonRow(person: Person, is_admin: Bool) {
-  <li tabindex="-1">
-    <div>
-      "{person.name} ({person.email})"
-      <small>
-        {person.role.name}
-        if person.is_invited { ", invited" }
-      </small>
-    </div>
-    if person.may_change {
-      for role in Role.all.filter(it => is_admin and it != person.role) key role {
-        <button
-          aria-label="Make {person.email} {role.name}"
-          on.click={await Server.people.set_role(person.id, role)}
-        >
-          "Make {role.name}"
-        </button>
+view Actions(person: Person, on.hand_over) {
+  if person.looks_after > 0 or not person.is_me {
+    <menus.Menu class="ghost icon" aria-label="Change {person.email}">
+      view label() { <Icon name={icons.ellipsis}/> }
+      if person.looks_after > 0 {
+        <menus.MenuItem on.click={on.hand_over()}>"Hand over their connections"</menus.MenuItem>
       }
-      verb = if person.is_disabled { "Enable" } else { "Disable" }
-      <button
-        aria-label="{verb} {person.email}"
-        on.click={await Server.people.set_disabled(person.id, not person.is_disabled)}
-      >
-        {verb}
-      </button>
-      if person.is_invited {
-        <button
-          aria-label="Delete {person.email}"
-          on.click={await Server.people.withdraw(person.id)}
-        >
-          "Delete"
-        </button>
-      }
-    }
-  </li>
+      if not person.is_me { <AccountActions person={person}/> }
+    </menus.Menu>
+  }
+}
+
+view AccountActions(person: Person) {
+  for role in Role.all.filter(it => it != person.role and not person.takes_part) key role {
+    <menus.MenuItem on.click={Server.people.set_role(person.id, role)}>
+      "Make {role.name}"
+    </menus.MenuItem>
+  }
+  if person.is_disabled {
+    <menus.MenuItem on.click={Server.people.set_disabled(person.id, false)}>
+      "Enable"
+    </menus.MenuItem>
+  } else {
+    <menus.MenuItem on.click={offer_to_disable(person)}>"Disable"</menus.MenuItem>
+  }
+  if person.is_invited and not person.takes_part and person.looks_after == 0 {
+    <menus.MenuItem on.click={Server.people.withdraw(person.id)}>
+      "Withdraw the invitation"
+    </menus.MenuItem>
+  }
+}
+
+action offer_to_disable(person: Person) {
+  skip if running
+
+  detail = "They're signed out, and any answers of theirs are erased, so they count as quiet."
+  if await dialog.confirm(
+    "Disable {person.name}?",
+    detail: detail,
+    accept: "Disable them",
+    is_destructive: true,
+  ) {
+    await Server.people.set_disabled(person.id, true)
+  }
 }

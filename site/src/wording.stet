@@ -1,5 +1,6 @@
-// How the page speaks of each level and interval.
+// How the page speaks of each level, interval and role.
 import ../../share/levels { Interval, Level }
+import ../../src/roles { Role }
 
 pub table title(level: Level) -> Str {
   :quiet   => "Quiet"
@@ -41,3 +42,9 @@ pub const reassurances: [Str] = [
   "I'm glad we found each other.",
   "Life is busy, and I'm still here.",
 ]
+
+pub table role_title(role: Role) -> Str {
+  :member       => "Member"
+  :intermediary => "Intermediary"
+  :admin        => "Admin"
+}
