@@ -228,6 +228,16 @@ fn check_admin(tx: Tx) {
 pub fn State.hand_over(edit self, tx: Tx, from_id: Str, to_id: Str) {
   check_admin(tx)
   for id in @connections.all_with_key(it => it.intermediary, from_id).keys() {
+    // Nothing but a connection's intermediary has changed so far.
+    invariant every key: Text {
+      if (old @connections).row(key) is some(was) {
+        @connections.row(key) is some(now)
+          and identical(now, Connection { ..was, intermediary_id: now.intermediary_id })
+      } else {
+        @connections.row(key) is none
+      }
+    }
+
     saved = @connections.get(id) else panic("the index has just listed it")
     @connections.put(id, Connection { ..saved, intermediary_id: to_id })
   }
@@ -236,6 +246,11 @@ pub fn State.hand_over(edit self, tx: Tx, from_id: Str, to_id: Str) {
 pub fn State.erase_answers_of(edit self, tx: Tx, person_id: Str) {
   check_admin(tx)
   for id in @connections.all_with_key(it => it.person, person_id).keys() {
+    // Answers have only been removed so far.
+    invariant every key: (Text, Text) {
+      @answers.row(key) is none or identical(@answers.row(key), (old @answers).row(key))
+    }
+
     @answers.remove((id, person_id))
   }
 }

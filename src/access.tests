@@ -89,13 +89,13 @@ fn set_up_users(name: Str) -> Customer {
   (admin, (clerk, _)) = (signed_in("admin"), invited("clerk-{name}", :intermediary))
   id = clerk.send(introducing(name, "kin-{name}"))
   relative.send(Server.connections.agree(id))
-  choose(relative, id, :calls, reassurance: "Dear {name}")
-  clerk.send(Server.caseload.note_conversation(id, :relative, Seen.of(none)))
 
   (leaver, leaver_id) = invited("left-{name}", :intermediary)
   _ = leaver.send(introducing(name, "old-{name}"))
+  choose(relative, id, :calls, reassurance: "Dear {name}")
+  clerk.send(Server.caseload.note_conversation(id, :relative, Seen.of(none)))
   Customer {
-    people: [clerk, copy adoptee, relative],
+    people: [copy adoptee, relative, clerk],
     staff: [copy admin],
     staff_only: ["/_calls/people/*"],
     refused: [(signed_out, "/_calls/account/my_name"), (adoptee, only_for_staff)],

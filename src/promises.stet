@@ -12,6 +12,10 @@ fn State.suppose(edit self, id: Str, person_id: Str, given: OpenedAnswer?) {
   }
 }
 
+fn other_than(user: User, saved: Connection) -> Text {
+  if saved.adoptee.id == user.id { saved.relative.id } else { saved.adoptee.id }
+}
+
 fn level_at(given: OpenedAnswer?, now: Moment) -> Level {
   if given is some(it) and now < it.lapses_at { it.choice.level } else { :quiet }
 }
@@ -31,9 +35,8 @@ pub fn shows_the_gentler(
 
   saved = db.connections.get(id) else return proof_only(true)
   if not saved.is_open_to(user.id) { return proof_only(true) }
-  their_id = if saved.adoptee.id == user.id { saved.relative.id } else { saved.adoptee.id }
   db.suppose(id, user.id, mine)
-  db.suppose(id, their_id, theirs)
+  db.suppose(id, other_than(user, saved), theirs)
   shown = connections.one(user, db, now, id) catch _ { return proof_only(false) }
   proof_only(
     shown.shared_level == pace.gentler(level_at(mine, now), level_at(theirs, now))
@@ -41,31 +44,57 @@ pub fn shows_the_gentler(
   )
 }
 
-// If two answers of the other person's have the same reassurance, I can't tell them apart when
-// both are at least as high as mine, or when both come to quiet. The second covers choosing quiet,
-// lapsing and not answering.
-pub fn hides_their_answer(
+// Two answers that the other person might have given, with the same reassurance in each.
+pub data Either { one: OpenedAnswer?, other: OpenedAnswer? }
+  where reassurance_in(one) == reassurance_in(other)
+
+// I can't tell one answer that's at least as high as mine from another.
+pub fn hides_a_higher_choice(
   edit db: State,
   user: User,
   now: Now,
   id: Text,
-  their_id: Text,
   mine: OpenedAnswer?,
-  one: OpenedAnswer?,
-  other: OpenedAnswer?,
+  theirs: Either,
 ) -> ProofOnly<Bool> fails nothing {
   claim result
 
-  (my_level, first, second) = (level_at(mine, now), level_at(one, now), level_at(other, now))
-  are_higher = my_level.is_at_most(first) and my_level.is_at_most(second)
-  are_quiet = first == :quiet and second == :quiet
-  if their_id == user.id or reassurance_in(one) != reassurance_in(other) { return proof_only(true) }
-  if not (are_higher or are_quiet) { return proof_only(true) }
-
+  my_level = level_at(mine, now)
+  if not my_level.is_at_most(level_at(theirs.one, now)) { return proof_only(true) }
+  if not my_level.is_at_most(level_at(theirs.other, now)) { return proof_only(true) }
   db.suppose(id, user.id, mine)
-  db.suppose(id, their_id, one)
+  looks_the_same(edit db, user, now, id, theirs)
+}
+
+// I can't tell whether the other person chose quiet, let their answer lapse or hasn't answered.
+pub fn hides_a_lapse(
+  edit db: State,
+  user: User,
+  now: Now,
+  id: Text,
+  theirs: Either,
+) -> ProofOnly<Bool> fails nothing {
+  claim result
+
+  if level_at(theirs.one, now) != :quiet or level_at(theirs.other, now) != :quiet {
+    return proof_only(true)
+  }
+
+  looks_the_same(edit db, user, now, id, theirs)
+}
+
+fn looks_the_same(
+  edit db: State,
+  user: User,
+  now: Now,
+  id: Text,
+  theirs: Either,
+) -> ProofOnly<Bool> {
+  saved = db.connections.get(id) else return proof_only(true)
+  their_id = other_than(user, saved)
+  db.suppose(id, their_id, theirs.one)
   before = reply(() => connections.one(user, db, now, id))
-  db.suppose(id, their_id, other)
+  db.suppose(id, their_id, theirs.other)
   after = reply(() => connections.one(user, db, now, id))
   proof_only(identical(before, after))
 }
