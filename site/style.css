@@ -18,13 +18,17 @@ h2, legend { font-family: var(--font-heading); font-size: 1.375rem; font-weight:
 .eyebrow { font-size: 0.8125rem; font-weight: 600; letter-spacing: 0.06em; text-transform: uppercase }
 
 /* ## Signing in */
-.sign-in { width: 100%; max-width: 24rem; margin-inline: auto }
+.sign-in { padding: 2rem; width: 100%; max-width: 24rem; margin-inline: auto }
 .signed-out { visibility: hidden }
 .sign-in-again { width: 26rem; border: 0; background: none; box-shadow: none }
 .sign-in-again[open] { display: grid; gap: 1rem }
 .sign-in-again > .row { order: -1 }
 .sign-in-again::backdrop { background: var(--background) }
-fieldset[name=code] { display: contents }
+.doorway { padding-block-start: 3rem }
+.welcome { display: grid; grid-template-columns: repeat(auto-fit, minmax(min(100%, 20rem), 1fr)); gap: 3rem; align-content: center; align-items: center; max-width: 64rem; min-height: 100dvh; margin-inline: auto; padding: 2rem 1.25rem }
+.welcome > .stack { --gap: 1.5rem }
+.welcome h1 { font-size: clamp(2.125rem, 5vw, 3.25rem); line-height: 1.1 }
+.welcome .stones { max-width: 26rem }
 
 
 /* ## Connections */

@@ -2,7 +2,7 @@ import calls { Seen }
 import server/access_test { Customer }
 import server/scenarios { TestClient, anonymous }
 import server/two_worlds
-import ./account { joined, signed_in }
+import ./account { signed_in }
 import ./introductions { introducing }
 import ./main { play }
 import ./people { invited }
@@ -13,10 +13,7 @@ import ./connections { Family, connected }
 // each export by itself, including any that's added later.
 test "each route keeps users apart" with scenarios {
   set_time_limit(5m)
-  access_test.run(play, set_up_users, [
-    :shared("/_calls/account/join"),
-    :shared("/_calls/reset/*"),
-  ])
+  access_test.run(play, set_up_users, [:shared("/_calls/reset/*")])
 }
 
 // The test above lets a `:shared` route send anything. Each of these plays a scene twice, changing
@@ -39,7 +36,7 @@ test "a relative can't tell that the adoptee has another connection" with scenar
   set_time_limit(5m)
   two_worlds.run(play, worlds => {
     Family { ines, ada, ruth, id } = connected()
-    sam = joined("Sam")
+    sam = invited("Sam").0
     choose(ada, id, :letters)
     _ = worlds.secretly(owner: ada, outsiders: [ruth, anonymous()], () => {
       sams_id = ines.send(introducing("Ada", "Sam"))
@@ -84,7 +81,8 @@ const only_for_staff = """
 // This is called twice on one server, each time for an intermediary and the people that they look
 // after. If the test can't make an export work, it prints a line to add here.
 fn set_up_users(name: Str) -> Customer {
-  (adoptee, relative, signed_out) = (joined(name), joined("kin-{name}"), joined("old-{name}"))
+  (adoptee, relative, signed_out) =
+    (invited(name).0, invited("kin-{name}").0, invited("old-{name}").0)
   expect signed_out.post("/_calls/sign_out", "").status() == 204
   (admin, (clerk, _)) = (signed_in("admin"), invited("clerk-{name}", :intermediary))
   id = clerk.send(introducing(name, "kin-{name}"))

@@ -20,7 +20,7 @@ pub view Layout(children: view()) {
 
 // Goes around the screens that a visitor can open.
 pub view Doorway(children: view()) in Layout {
-  <main class="flow narrow"><Brand/>children()</main>
+  <main class="flow narrow doorway"><Brand/>children()</main>
 }
 
 // Goes around the screens that need an account.
