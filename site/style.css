@@ -15,6 +15,8 @@
 h1 { font-size: 2.125rem; font-weight: 500; letter-spacing: -0.01em }
 h2, legend { font-family: var(--font-heading); font-size: 1.375rem; font-weight: 500 }
 .brand { font-family: var(--font-heading); font-size: 1.2rem }
+main .brand { display: flex; align-items: center; gap: 0.5rem; font-weight: 600; text-decoration: none }
+.flow > section { border-block-start: 0 }
 .eyebrow { font-size: 0.8125rem; font-weight: 600; letter-spacing: 0.06em; text-transform: uppercase }
 
 /* ## Signing in */
@@ -48,7 +50,7 @@ h2, legend { font-family: var(--font-heading); font-size: 1.375rem; font-weight:
 .support p { color: var(--muted-foreground) }
 .invitation { padding: 2rem }
 .invitation li + li { margin-block-start: 0.5rem }
-.together { display: grid; gap: 2rem; padding: 2.5rem 2rem; text-align: center; background: linear-gradient(var(--tint), var(--card) 70%) }
+.together { display: grid; align-self: stretch; align-content: center; gap: 2rem; padding: 2.5rem 2rem; text-align: center; background: linear-gradient(var(--tint), var(--card) 70%) }
 .together h2 { font-size: 3.25rem; line-height: 1.2 }
 .together hgroup p { max-width: 28rem; margin-inline: auto }
 .together blockquote { text-wrap: balance }
@@ -95,4 +97,12 @@ h2, legend { font-family: var(--font-heading); font-size: 1.375rem; font-weight:
 .concerns { padding: 1.5rem; background: linear-gradient(var(--tint), var(--card) 6rem) }
 .concerns .badge { font-family: var(--font-sans); vertical-align: middle }
 .concerns .list:empty { display: none }
+.concerns li { display: flex; flex-wrap: wrap; align-items: center; gap: 0.5rem 0.75rem }
+.concerns li > div { flex: 1 1 13rem }
+.concerns li > :last-child { margin-inline-start: auto }
+.concerns small { white-space: normal }
 .concerns a { color: inherit }
+.introduction { max-width: 52rem }
+
+/* ## The account */
+.account { align-items: start }

@@ -104,7 +104,7 @@ test "the list names who has lapsed, longest first, and the table has everyone" 
       "Not asked yet", "Invited Mar 16, 2027",
     ]
 
-    tab.click("I've talked with Ada")
+    tab.click("We've talked: Ada")
     expect tab.texts(css(".concerns li a")) == ["Ruth, with Ada"]
     tab.type("Search connections", "Sam")
     wait(1s)
@@ -142,7 +142,7 @@ test "someone who asks to talk goes to the top, and the other isn't told" with t
     office = ines.open_tab("/")
     expect office.texts(css(".concerns li small"))
       == ["They asked to talk with you on Mar 9, 2027.", "Their answer lapsed on Mar 8, 2027."]
-    office.click("I've talked with Ruth")
+    office.click("We've talked: Ruth")
     expect reasons(family) == (some(:lapsed), none)
     expect becomes_true(5s, () => ruths.is_visible("Ask to talk"))
   })

@@ -94,7 +94,7 @@ test "a reminder replaces an invitation that has expired" with test_tabs {
     id = ines.send(introducing("Ada", "Ruth"))
     wait(24h * 8)
     since = checkpoint()
-    ines.open_tab("/caseload/{id}").click("Email Ruth a reminder")
+    ines.open_tab("/caseload/{id}").click("Email a reminder to Ruth")
     anonymous().send(Server.reset.set_password(mailed_code("Ruth", since), "a-password"))
     expect signed_in("Ruth").send(Server.connections.one(id)).stage is :invited
   })

@@ -11,8 +11,9 @@ view AccountScreen() at "/account" in Shell {
 
   <title>"Your account"</title>
   <h1>"Your account"</h1>
-  <div class="columns">
-    <div class="stack"><NameForm name={@name}/><MailCard wants_mail={@wants_mail}/></div>
+  <div class="columns account">
+    <MailCard wants_mail={@wants_mail}/>
+    <NameForm name={@name}/>
     <PasswordForm/>
   </div>
 }

@@ -31,7 +31,8 @@ pub view StandingText(standing: Standing) {
 pub fn concern_text(concern: Concern) -> Text {
   match concern.reason {
     :asked_to_talk => "They asked to talk with you on {day(concern.since)}."
-    :left => "They chose not to go on, on {day(concern.since)}. The other person hasn't been told."
+    :left =>
+      "On {day(concern.since)} they chose not to go any further. The other person hasn't been told."
     :lapsed => "Their answer lapsed on {day(concern.since)}."
     :no_first_answer => "They have no answer, and have had over two weeks to give one."
     :invitation_unanswered => "They haven't replied to their invitation in over two weeks."
@@ -42,7 +43,7 @@ pub view TalkedButton(case_id: Text, person: CasePerson) {
   live decision = calls.deciding_on(person.concern)
 
   <button
-    aria-label="I've talked with {person.name}"
+    aria-label="We've talked: {person.name}"
     on.click={
       await Server.caseload.note_conversation(case_id, person.side, @decision.seen)
       toasts.show("Your conversation is noted.", kind: :success)

@@ -56,8 +56,7 @@ view PersonCard(shown: Case, person: CasePerson, role: Str) {
       <TalkedButton case_id={shown.id} person={person}/>
       if person.standing is not (:left(_) | :closed) {
         <button
-          class="ghost"
-          aria-label="Email {person.name} a reminder"
+          aria-label="Email a reminder to {person.name}"
           on.click={
             await Server.introductions.remind(shown.id, person.side)
             toasts.show("An email is on its way.", kind: :success)

@@ -11,7 +11,7 @@ pub view Who(connection: MyConnection, children: view()) {
       <p>
         match connection.side {
           :adoptee => "{connection.relationship}"
-          :relative => "Introduced by {connection.intermediary}"
+          :relative => "With {connection.intermediary} as your intermediary"
         }
       </p>
     </hgroup>

@@ -17,6 +17,7 @@ view IntroductionScreen() at "/introduce" in Shell {
     <p>"Each relative has a connection of their own with the adoptee, and sees no other."</p>
   </hgroup>
   <form
+    class="introduction"
     on.submit={
       id = await Server.introductions.set_up(form)
       toasts.show("The connection is set up.", kind: :success)
