@@ -118,3 +118,17 @@ test "no reminder goes to someone who has left or turned emails off, or from a c
       and e.kind is :not_found
   })
 }
+
+test "another relative is added without typing the adoptee in again" with test_tabs {
+  play(() => {
+    Family { ines, ada, id, .. } = connected()
+    office = ines.open_tab("/caseload/{id}")
+    office.click("Connect Ada with another relative")
+    office.type("Relative's name", "Sam")
+    office.type("Relative's email", "sam@example.com")
+    office.type("Relationship", "Half-brother")
+    office.click("Set up the connection")
+    expect office.is_visible("Ada and Sam") and office.is_visible("ada@example.com")
+    expect not ada.open_tab("/introduce").is_visible("Set up the connection")
+  })
+}

@@ -33,6 +33,7 @@ view CaseScreen(id: Text) at "/caseload/{id}" in Shell {
     <PersonCard shown={@shown} person={@shown.adoptee} role="Adoptee"/>
     <PersonCard shown={@shown} person={@shown.relative} role={@shown.relationship}/>
   </div>
+  <p><a href="/introduce?beside={id}">"Connect {@shown.adoptee.name} with another relative"</a></p>
 }
 
 view PersonCard(shown: Case, person: CasePerson, role: Str) {

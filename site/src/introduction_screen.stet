@@ -1,7 +1,7 @@
 // Where an intermediary sets up a connection.
 import router
 import widgets/toasts
-import ../../src/account
+import ../../src/caseload
 import ../../src/introductions
 import ./layout { Field, Shell }
 
@@ -10,7 +10,12 @@ const relationships: [Str] = [
   "Grandfather", "Aunt", "Uncle", "Cousin",
 ]
 
-view IntroductionScreen() at "/introduce" in Shell {
+// `beside` is another connection of the same adoptee's. Filling them in from it saves a mistyped
+// address, which would invite a stranger.
+view IntroductionScreen(beside: Text? = none) at "/introduce" in Shell {
+  live cases = await Server.caseload.list()
+  live known = @cases.first_where(it => it.id == beside)?.adoptee
+
   <title>"Set up a connection"</title>
   <hgroup>
     <h1>"Set up a connection"</h1>
@@ -27,10 +32,17 @@ view IntroductionScreen() at "/introduce" in Shell {
     <div class="columns">
       <div class="card stack">
         <h2>"The adoptee"</h2>
-        <Field label="Adoptee's name" name="adoptee.name" required autocomplete="off"/>
+        <Field
+          label="Adoptee's name"
+          name="adoptee.name"
+          value={@known?.name else ""}
+          required
+          autocomplete="off"
+        />
         <Field
           label="Adoptee's email"
           name="adoptee.email"
+          value={@known?.email else ""}
           type="email"
           required
           autocomplete="off"
