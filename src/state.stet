@@ -1,6 +1,6 @@
-// What the server saves. rules.stet has the rules that every change follows, and access.stet says
-// who may see and do what.
-part access, promises, rules
+// What the server saves. rules.stet has the rules that every change follows. access.stet and
+// staff_access.stet say who may see and do what, and promises.stet proves what stays hidden.
+part access, promises, rules, staff_access
 
 import calls
 import server/backend { Now, Staff, User }
@@ -43,7 +43,7 @@ pub ReminderIndexes is store.Indexes<(Text, Text), Moment> {
   fn add_keys(edit self, _key: (Text, Text), at: Moment) { @due.add(at) }
 }
 
-// A table that isn't `pub` can only be reached through access.stet.
+// A table that isn't `pub` can only be reached through this module.
 pub type State {
   pub names: store.Table<Text, UserName> = store.Table(),      // by account id
   pub wants_no_mail: store.Table<Text, Bool> = store.Table(),  // by account id

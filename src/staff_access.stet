@@ -1,0 +1,120 @@
+// What intermediaries and admins may see and do. Nothing here can look inside a choice.
+part of state
+
+// ## Intermediaries
+
+// A connection that the caller looks after. Being an admin doesn't open anyone else's.
+pub check CaseFile { pub readonly id: Text, pub readonly saved: Connection }
+
+pub fn State.case_file(self, staff: Staff, id: Str) -> CaseFile { @case_file_of(staff.id, id) }
+
+// This goes by the transaction's user, since that's who the rules and their proofs are about.
+pub fn State.case_file_to_change(self, _: Staff, tx: Tx, id: Str) -> CaseFile {
+  @case_file_of(tx.user_id, id)
+}
+
+fn State.case_file_of(self, intermediary_id: Str, id: Str) -> CaseFile {
+  claim if succeeds { result.saved.intermediary_id == intermediary_id }
+
+  if @connections.get(id) is some(saved) and saved.intermediary_id == intermediary_id {
+    return CaseFile { id, saved }
+  }
+
+  fail calls.not_found("You don't look after that connection.")
+}
+
+pub fn State.case_files(self, staff: Staff) -> List<CaseFile> {
+  rows = @connections.all_with_key(it => it.intermediary, staff.id).to_list()
+  rows.map(((id, saved)) => CaseFile { id, saved })
+}
+
+// This is all that an intermediary may know of an answer.
+pub fn State.lapses_at(self, file: CaseFile, side: Side) -> Moment? {
+  @answers.get((file.id, file.saved.party(side).id))?.lapses_at
+}
+
+pub fn State.note_conversation(edit self, file: CaseFile, side: Side, now: Moment) {
+  var saved = copy file.saved
+  saved.party(side).talked_at = now
+  saved.party(side).asked_to_talk_at = none
+  @connections.put(file.id, saved)
+}
+
+pub fn State.rename(
+  edit self,
+  file: CaseFile,
+  adoptee: KnownAs,
+  relative: KnownAs,
+  relationship: Relationship,
+) {
+  var saved = copy file.saved
+  (saved.adoptee.name, saved.relative.name, saved.relationship) = (adoptee, relative, relationship)
+  @connections.put(file.id, saved)
+}
+
+pub fn State.close(edit self, file: CaseFile, now: Moment) {
+  if file.saved.closed_at is not none { return }
+  @answers.remove((file.id, file.saved.adoptee.id))
+  @answers.remove((file.id, file.saved.relative.id))
+  @connections.put(file.id, Connection { ..file.saved, closed_at: now })
+}
+
+pub fn State.takes_part(self, person_id: Str) -> Bool {
+  @connections.count_by(it => it.person, person_id) > 0
+}
+
+pub fn State.count_looked_after(self, person_id: Str) -> Int {
+  @connections.count_by(it => it.intermediary, person_id)
+}
+
+pub fn State.looks_after_any(self, person_id: Str) -> Bool { @count_looked_after(person_id) > 0 }
+
+pub fn State.add_connection(edit self, tx: Tx, id: Str, take added: Connection) {
+  if not is_staff(tx) {
+    fail calls.forbidden("Only an intermediary can set up a connection.")
+  }
+
+  pair = connection.pair(added.adoptee.id, added.relative.id)
+  if @connections.find(it => it.pair, pair) is not none {
+    fail calls.invalid("These two people already have a connection.")
+  }
+
+  @connections.insert(id, added)
+}
+
+// ## Admins
+// These change connections without showing the admin any.
+
+fn check_admin(tx: Tx) {
+  if not is_admin(tx) { fail calls.forbidden("Only an admin can do that.") }
+}
+
+pub fn State.hand_over(edit self, tx: Tx, from_id: Str, to_id: Str) {
+  check_admin(tx)
+  for id in @connections.all_with_key(it => it.intermediary, from_id).keys() {
+    // Nothing but a connection's intermediary has changed so far.
+    invariant every key: Text {
+      if (old @connections).row(key) is some(was) {
+        @connections.row(key) is some(now)
+          and identical(now, Connection { ..was, intermediary_id: now.intermediary_id })
+      } else {
+        @connections.row(key) is none
+      }
+    }
+
+    saved = @connections.get(id) else panic("the index has just listed it")
+    @connections.put(id, Connection { ..saved, intermediary_id: to_id })
+  }
+}
+
+pub fn State.erase_answers_of(edit self, tx: Tx, person_id: Str) {
+  check_admin(tx)
+  for id in @connections.all_with_key(it => it.person, person_id).keys() {
+    // Answers have only been removed so far.
+    invariant every key: (Text, Text) {
+      @answers.row(key) is none or identical(@answers.row(key), (old @answers).row(key))
+    }
+
+    @answers.remove((id, person_id))
+  }
+}
