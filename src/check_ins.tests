@@ -219,3 +219,25 @@ test "a reassurance that's too long is explained, and stays in its field" with t
     expect family.ruth.send(Server.connections.one(family.id)).their_reassurance == "é".repeat(160)
   })
 }
+
+test "a form that was left open doesn't undo a step back on another device" with test_tabs {
+  play(() => {
+    family = connected()
+    Family { ada, ruth, id, .. } = family
+    for person in [ada, copy ruth] { choose(person, id, :meeting) }
+    laptop = ruth.open_tab("/connections/{id}/check-in")
+    laptop.click("Three months")
+    laptop.hide()
+    ruth.send(Server.check_ins.step_back(id))
+    laptop.show()
+    wait(2s)
+    laptop.click("Save my answer")
+    expect laptop.is_checked("Quiet") and shared_by(family) == :quiet
+    laptop.click("Save my answer")
+    expect laptop.texts(css(".facts dd")) == ["Quiet", "May 31, 2027"]
+  })
+}
+
+test "each interval lasts as long as it says" {
+  expect Interval.all.map(it => it.length().ms() / 86_400_000) == [7, 14, 30, 91, 182, 365]
+}

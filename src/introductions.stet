@@ -114,6 +114,8 @@ export mutation remind(staff: Staff, edit db: State, edit tx: Tx, id: Text, side
 
   if member.invited {
     _ = password_reset.invite(edit tx, member.name, members.as_staff(staff), database)
+  } else if side is :adoptee and saved.agreed_at is none {
+    fail calls.invalid("They have nothing to look at until the relative agrees.")
   } else if db.wants_no_mail.has(member.id) {
     fail calls.invalid("They've turned these emails off, so please get in touch yourself.")
   } else {

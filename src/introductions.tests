@@ -2,7 +2,7 @@ import calls { ExportCall }
 import test_tabs
 import server/scenarios { TestClient, anonymous, checkpoint, wait }
 import ./account { address_of, mailed_code, signed_in }
-import ./connections { Family, connected }
+import ./connections { Family, connected, introduced }
 import ./main { play }
 import ./people { invited }
 import ./reset
@@ -130,5 +130,14 @@ test "another relative is added without typing the adoptee in again" with test_t
     office.click("Set up the connection")
     expect office.is_visible("Ada and Sam") and office.is_visible("ada@example.com")
     expect not ada.open_tab("/introduce").is_visible("Set up the connection")
+  })
+}
+
+test "the adoptee isn't called to look at a connection that they can't see yet" {
+  play(() => {
+    Family { ines, id, .. } = introduced()
+    expect ines.send(Server.introductions.remind(id, :adoptee)) fails e
+      and e.message.contains("nothing to look at")
+    ines.send(Server.introductions.remind(id, :relative))
   })
 }
