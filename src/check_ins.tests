@@ -53,6 +53,7 @@ test "both see the gentler choice, and each other's reassurance" {
     expect ada.send(Server.connections.one(id)).their_reassurance == ""
     ada.send(Server.check_ins.step_back(id))
     expect shared_by(family) == :quiet
+    expect ruth.send(Server.connections.one(id)).their_reassurance == "No rush."
   })
 }
 
@@ -158,6 +159,7 @@ test "a check-in shows on both screens, but a higher choice only on its owner's"
 
     expect adas.texts(css(".together h2, .stones [aria-current]")) == ["Letters", "Letters"]
     expect adas.texts(css(".facts dd")) == ["Meeting", "March 15, 2027", "“There's no rush.”"]
+    expect adas.has_text(css(".together"), "You'd both welcome a letter or an email.")
     expect adas.count(css(".reassurance")) == 0
     expect becomes_true(5s, () => lit_stones(ruths) == ["Quiet", "Letters"])
     expect ruths.texts(css(".reassurance > *")) == ["There's no rush.", "From Ada"]
@@ -166,6 +168,9 @@ test "a check-in shows on both screens, but a higher choice only on its owner's"
     adas.visit("/")
     expect lit_stones(adas) == ["Quiet", "Letters"]
     expect adas.is_visible("Your answer holds until March 15, 2027")
+    expect adas.count(css(".reassurance")) == 0
+    ruths.visit("/")
+    expect ruths.texts(css(".reassurance > *")) == ["There's no rush.", "From Ada"]
   })
 }
 

@@ -43,6 +43,7 @@ test "the adoptee sees a connection only once the relative has agreed" with test
 
     expect ruths.is_visible("An invitation for you")
     ruths.click("Ada")
+    expect ruths.has_text(css(".invitation"), "Ada will know you as “Ruth”")
     ruths.click("I agree to take part")
     expect becomes_true(5s, () => adas.texts(css(".who h2, .who p")) == ["Ruth", "Birth mother"])
   })

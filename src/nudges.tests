@@ -3,7 +3,9 @@ import server/scenarios { Checkpoint, checkpoint, kill, last_as_reply, start, wa
 import ./account { address_of }
 import ./check_ins { choose }
 import ./connections { Family, connected, introduced }
+import ./introductions { intermediary, introducing }
 import ./main { play }
+import ./people { invited }
 
 with scenarios
 
@@ -68,5 +70,14 @@ test "the adoptee hears of a yes, and only the intermediary of a request or a le
     expect mails(since) == [1, 0, 1]
     for _ in 0..2 { ruth.send(Server.connections.leave(id)) }
     expect mails(since) == [1, 0, 2]
+  })
+}
+
+test "a relative who already has an account is told of an invitation, and the adoptee isn't" {
+  play(() => {
+    (ines, _, _) = (intermediary("Ines"), invited("Ada"), invited("Ruth"))
+    since = from_now()
+    _ = ines.send(introducing("Ada", "Ruth"))
+    expect mails(since) == [0, 1, 0]
   })
 }
