@@ -16,7 +16,7 @@
 **What an adoptee or a relative sees**
 - I see my own answer, the level that we share, and the other person's reassurance.
 - I'm never shown that the other person chose something higher than I did.
-- I can't tell whether the other person chose quiet, let their answer lapse or hasn't answered.
+- I'm never shown whether the other person chose quiet, let their answer lapse or hasn't answered.
 - I see only the connections that I'm in. A relative can't tell whether the adoptee has others.
 - The other person knows me by the name that the intermediary gave for this connection, and never sees my email address.
 
@@ -32,10 +32,11 @@
 - Nobody both looks after connections and takes part in one.
 
 **What an admin does**
-- An admin is an intermediary who also manages accounts, and can hand one intermediary's connections to another. They see everyone's name and email address, and no more of a connection than any intermediary would.
+- An admin is an intermediary who also manages accounts, and can hand all of one intermediary's connections to another, or to themselves. They see everyone's name and email address, and no more of a connection than any intermediary would.
 
 ## Other rules that a user would notice
-- Nobody joins by themselves. Setting up a connection invites whichever of the two has no account.
+- Nobody joins by themselves. Setting up a connection invites whichever of the two has no account. That link lasts a week, and the intermediary's reminder sends a new one.
+- An intermediary who tries to connect two people who already have a connection is told so, even if a colleague looks after it.
 - If someone leaves, or a relative says no, only the intermediary is told. The other person sees quiet, or nothing, until the intermediary closes the connection. One that's closed before the relative agreed disappears for both.
 - A reassurance stays after its answer lapses or steps back, until its writer changes it or leaves.
 - Stepping back doesn't move the day on which an answer lapses. A month is 30 days, three months 91 and six months 182.
