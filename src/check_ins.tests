@@ -106,11 +106,11 @@ test "a check-in that arrives late doesn't undo a step back" {
 
 test "two people who check in at once are both heard" {
   play(() => {
+    family = connected()
+    Family { ada, ruth, id, .. } = family
+    (people, asked) =
+      ([copy ada, copy ruth], [choosing(ada, id, :meeting), choosing(ruth, id, :calls)])
     simulate(only: [], () => {
-      family = connected()
-      Family { ada, ruth, id, .. } = family
-      (people, asked) =
-        ([copy ada, copy ruth], [choosing(ada, id, :meeting), choosing(ruth, id, :calls)])
       replies = tasks.map_index(2, i => people[i].post_call(asked[i]))
       expect replies.all(reply => reply.status() == 200)
       expect shared_by(family) == :calls

@@ -126,10 +126,10 @@ test "an invitation isn't closed from a screen that missed the yes" {
 
 test "of a check-in and a closing at the same moment, just one goes through" {
   play(() => {
+    Family { ines, ruth, id, .. } = connected()
+    closing = Server.caseload.close(Seen.of(ines.send(Server.caseload.one(id))))
+    checking_in = choosing(ruth, id, :meeting)
     simulate(only: [], () => {
-      Family { ines, ruth, id, .. } = connected()
-      closing = Server.caseload.close(Seen.of(ines.send(Server.caseload.one(id))))
-      checking_in = choosing(ruth, id, :meeting)
       replies = tasks.map_index(2, i => if i == 0 {
         ines.post_call(closing)
       } else {

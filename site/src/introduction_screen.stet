@@ -21,6 +21,8 @@ view IntroductionScreen(beside: Text? = none) at "/introduce" in Shell {
     <h1>"Set up a connection"</h1>
     <p>"Each relative has a connection of their own with the adoptee, and sees no other."</p>
   </hgroup>
+
+  // allow(unchecked-edit): This only adds a connection, and changes nothing in the one beside it.
   <form
     class="introduction"
     on.submit={
