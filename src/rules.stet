@@ -37,6 +37,68 @@ fn is_agreed_by_relative(before: State, after: State, tx: Tx) -> Bool {
   })
 }
 
+// A no is as final as a yes, and an invitation that has been closed is over.
+fn is_agreed_while_invited(before: State, after: State) -> Bool {
+  after.connections.all_changes(before.connections, (_, was, now) => {
+    was?.agreed_at == now?.agreed_at or (was?.relative.left_at is none and was?.closed_at is none)
+  })
+}
+
+fn speaks_for_themselves(before: State, after: State, tx: Tx) -> Bool {
+  after.connections.all_changes(before.connections, (_, was, now) => {
+    saved = now else return true
+    is_own_word(was?.adoptee, saved.adoptee, tx) and is_own_word(was?.relative, saved.relative, tx)
+  })
+}
+
+fn is_own_word(was: Party?, now: Party, tx: Tx) -> Bool {
+  has_asked = now.asked_to_talk_at is not none and now.asked_to_talk_at != was?.asked_to_talk_at
+  now.id == tx.user_id or (now.left_at == was?.left_at and not has_asked)
+}
+
+fn is_looked_after_by_caller(saved: Connection, tx: Tx) -> Bool {
+  is_staff(tx) and saved.intermediary_id == tx.user_id
+}
+
+fn is_talk_noted_by_intermediary(before: State, after: State, tx: Tx) -> Bool {
+  after.connections.all_changes(before.connections, (_, was, now) => {
+    saved = now else return true
+    is_theirs = is_looked_after_by_caller(saved, tx)
+    is_talk_as_noted(was?.adoptee, saved.adoptee, is_theirs, tx.now)
+      and is_talk_as_noted(was?.relative, saved.relative, is_theirs, tx.now)
+  })
+}
+
+// A conversation settles every lapse up to its date, so one that was dated ahead would hide lapses
+// to come. Nothing else takes a request to talk off the intermediary's list.
+fn is_talk_as_noted(was: Party?, now: Party, may_note: Bool, at: Moment) -> Bool {
+  is_request_cleared = was?.asked_to_talk_at is not none and now.asked_to_talk_at is none
+  is_noted = is_request_cleared or now.talked_at != was?.talked_at
+  not is_noted or (may_note and now.talked_at == at)
+}
+
+fn is_closed_by_intermediary(before: State, after: State, tx: Tx) -> Bool {
+  after.connections.all_changes(before.connections, (_, was, now) => {
+    saved = now else return true
+    saved.closed_at == was?.closed_at or is_looked_after_by_caller(saved, tx)
+  })
+}
+
+fn is_described_by_intermediary(before: State, after: State, tx: Tx) -> Bool {
+  after.connections.all_changes(before.connections, (_, was, now) => {
+    (previous, saved) = (was else return true, now else return true)
+    is_unchanged = has_same_details(previous.adoptee, saved.adoptee)
+      and has_same_details(previous.relative, saved.relative)
+      and previous.relationship == saved.relationship
+      and previous.set_up_at == saved.set_up_at
+    is_unchanged or is_looked_after_by_caller(saved, tx)
+  })
+}
+
+fn has_same_details(was: Party, now: Party) -> Bool {
+  was.name == now.name and was.email == now.email
+}
+
 fn keeps_endings(before: State, after: State) -> Bool {
   after.connections.all_changes(before.connections, (_, was, now) => {
     stays(was?.closed_at, now?.closed_at)

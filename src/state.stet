@@ -13,7 +13,7 @@ import ./answer { Answer, Choice }
 import ./pace { Welcome }
 import ./caseload
 import ./connections
-import ./connection { Connection, KnownAs, Relationship, Side }
+import ./connection { Connection, KnownAs, Party, Relationship, Side }
 import ./roles { Role }
 
 // A form shows the message that follows the `where`.
@@ -104,9 +104,37 @@ pub State is saved_state.Stored {
     )
     proved require kept_consent
 
+    kept_refusal =
+      tx.keeps_rule("nobody agrees after a no or a closing", is_agreed_while_invited(before, after))
+    proved require kept_refusal
+
     kept_endings =
       tx.keeps_rule("leaving and closing can't be undone", keeps_endings(before, after))
     proved require kept_endings
+
+    kept_own_word = tx.keeps_rule(
+      "nobody leaves or asks to talk for someone else",
+      speaks_for_themselves(before, after, tx),
+    )
+    proved require kept_own_word
+
+    kept_talks = tx.keeps_rule(
+      "only its intermediary notes a conversation, at the time",
+      is_talk_noted_by_intermediary(before, after, tx),
+    )
+    proved require kept_talks
+
+    kept_closing = tx.keeps_rule(
+      "only its intermediary closes a connection",
+      is_closed_by_intermediary(before, after, tx),
+    )
+    proved require kept_closing
+
+    kept_details = tx.keeps_rule(
+      "only its intermediary changes a connection's details",
+      is_described_by_intermediary(before, after, tx),
+    )
+    proved require kept_details
 
     kept_erased = tx.keeps_rule("leaving and closing erase answers", erases_answers(before, after))
     proved require kept_erased

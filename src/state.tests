@@ -1,6 +1,5 @@
 // These tests break each rule in `State.rules` on purpose. The mutations never do, so nothing else
 // would notice if a rule were weakened or removed.
-import ./connection { Party }
 
 fn party(id: Str) -> Party { Party { id, name: "Someone", email: "{id}@example.com" } }
 
@@ -28,13 +27,21 @@ fn answer_by(owner: Str, lasts: Duration = 24h) -> Answer {
   Answer { choice: Private(owner, answer.first_choice()), lapses_at: Moment.epoch() + lasts }
 }
 
-// Ines looks after Ada's two connections. Ruth hasn't agreed to hers. Sue has, and has answered.
+// Ines looks after Ada's connections. Ruth hasn't agreed to hers. Sue has, and has answered. Una
+// said no and asked to talk, and Val's invitation was closed.
 fn sample_state() -> State {
   var sample = State {}
   sample.connections.insert("1", between("ada", "ruth", "ines"))
   sample.connections.insert("open", agreed())
   sample.answers.insert(("open", "sue"), answer_by("sue"))
   sample.connections.insert("ended", ended())
+
+  var declined = between("ada", "una", "ines")
+  (declined.relative.left_at, declined.relative.asked_to_talk_at) = (Moment.epoch(), Moment.epoch())
+  sample.connections.insert("declined", declined)
+  withdrawn = Connection { ..between("ada", "val", "ines"), closed_at: Moment.epoch() }
+  sample.connections.insert("withdrawn", withdrawn)
+  sample.connections.insert("orphaned", between("cy", "dee", "demoted"))
   sample
 }
 
@@ -140,14 +147,85 @@ test "leaving and closing can't be undone" {
 
 test "leaving and closing erase answers" {
   var over = agreed()
-  if each(true, false) {
+  ender = each("ines", "sue")
+  if ender == "ines" {
     over.closed_at = Moment.epoch()
   } else {
     over.relative.left_at = Moment.epoch()
   }
 
-  expect broken_by("sue", it => it.connections.put("open", over))
+  expect broken_by(ender, it => it.connections.put("open", over))
     == "leaving and closing erase answers"
+}
+
+// The rule that stops `user_id` from editing a connection in this way, if one does.
+fn edit_broken_by(user_id: Str, id: Str, make_edit: fn(edit Connection)) -> Text? {
+  broken_by(user_id, it => { expect it.connections.update(id, make_edit) })
+}
+
+test "nobody agrees after a no or a closing" {
+  (relative, id) = each(("una", "declined"), ("val", "withdrawn"))
+  expect edit_broken_by(relative, id, it => { it.agreed_at = Moment.epoch() })
+    == "nobody agrees after a no or a closing"
+}
+
+test "nobody leaves or asks to talk for someone else" {
+  rule = "nobody leaves or asks to talk for someone else"
+  (side, person, other) = each((Side.adoptee, "ada", "ruth"), (Side.relative, "ruth", "ada"))
+  var spoken = between("ada", "ruth", "ines")
+  if each(true, false) {
+    spoken.party(side).left_at = Moment.epoch()
+  } else {
+    spoken.party(side).asked_to_talk_at = Moment.epoch()
+  }
+
+  expect broken_by(person, it => it.connections.put("1", spoken)) is none
+  expect broken_by(each(other, "ines"), it => it.connections.put("1", spoken)) == rule
+
+  spoken.party(side).id = "sam"
+  expect broken_by("ines", it => it.connections.put("2", spoken)) == rule
+}
+
+test "only its intermediary notes a conversation, at the time" {
+  rule = "only its intermediary notes a conversation, at the time"
+  (side, now) = (each(Side.adoptee, Side.relative), Moment.epoch())
+  expect edit_broken_by("ines", "open", it => { it.party(side).talked_at = now }) is none
+  expect edit_broken_by(each("ada", "sue"), "open", it => { it.party(side).talked_at = now })
+    == rule
+  expect edit_broken_by("ines", "open", it => { it.party(side).talked_at = now + 1ms }) == rule
+}
+
+test "only a conversation settles a request to talk" {
+  expect edit_broken_by(each("ada", "una", "ines"), "declined", it => {
+    it.relative.asked_to_talk_at = none
+  }) == "only its intermediary notes a conversation, at the time"
+
+  expect edit_broken_by("ines", "declined", it => {
+    (it.relative.asked_to_talk_at, it.relative.talked_at) = (none, Moment.epoch())
+  }) is none
+}
+
+test "only its intermediary closes a connection" {
+  rule = "only its intermediary closes a connection"
+  expect edit_broken_by("ines", "1", it => { it.closed_at = Moment.epoch() }) is none
+  expect edit_broken_by(each("ada", "ruth"), "1", it => { it.closed_at = Moment.epoch() }) == rule
+  expect edit_broken_by("demoted", "orphaned", it => { it.closed_at = Moment.epoch() }) == rule
+}
+
+test "only its intermediary changes a connection's details" {
+  var edited = agreed()
+  match each(0..6) {
+    0 => edited.adoptee.name = "Ada Lee"
+    1 => edited.relative.name = "Sue Lee"
+    2 => edited.adoptee.email = "lee@example.com"
+    3 => edited.relative.email = "lee@example.com"
+    4 => edited.relationship = "Aunt"
+    else => edited.set_up_at = Moment.epoch() + 1h
+  }
+
+  expect broken_by("ines", it => it.connections.put("open", edited)) is none
+  expect broken_by(each("ada", "sue"), it => it.connections.put("open", edited))
+    == "only its intermediary changes a connection's details"
 }
 
 test "nobody turns someone else's emails on or off" {
