@@ -119,11 +119,27 @@ fn erases_answers(before: State, after: State) -> Bool {
   })
 }
 
-// Staff may erase an answer, which can only make things quieter.
 fn is_own_answer(before: State, after: State, tx: Tx) -> Bool {
   after.answers.all_changes(before.answers, ((_, person_id), _, now) => {
-    given = now else return person_id == tx.user_id or is_staff(tx)
+    given = now else return true
     person_id == tx.user_id and given.choice.owner == person_id
+  })
+}
+
+fn is_erased_with_cause(before: State, after: State, tx: Tx) -> Bool {
+  after.answers.all_changes(before.answers, ((id, person_id), _, now) => {
+    if now is not none or person_id == tx.user_id { return true }
+    is_closing = after.connections.get(id) is some(saved)
+      and saved.closed_at is not none
+      and is_looked_after_by_caller(saved, tx)
+    is_closing or (is_admin(tx) and tx.members.get(person_id)?.disabled == true)
+  })
+}
+
+// A job removes a reminder when it's due, and has no user.
+fn is_own_reminder(before: State, after: State, tx: Tx) -> Bool {
+  after.reminders.all_changes(before.reminders, ((_, person_id), _, now) => {
+    now is none or person_id == tx.user_id
   })
 }
 

@@ -108,11 +108,14 @@ pub fn State.hand_over(edit self, tx: Tx, from_id: Str, to_id: Str) {
 }
 
 pub fn State.erase_answers_of(edit self, tx: Tx, person_id: Str) {
+  require tx.members.get(person_id)?.disabled == true
+
   check_admin(tx)
   for id in @connections.all_with_key(it => it.person, person_id).keys() {
-    // Answers have only been removed so far.
+    // Nothing has happened so far but that answers of theirs were removed.
     invariant every key: (Text, Text) {
-      @answers.row(key) is none or identical(@answers.row(key), (old @answers).row(key))
+      (key.1 == person_id and @answers.row(key) is none)
+        or identical(@answers.row(key), (old @answers).row(key))
     }
 
     @answers.remove((id, person_id))

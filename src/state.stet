@@ -143,11 +143,25 @@ pub State is saved_state.Stored {
       tx.keeps_rule("nobody answers for someone else", is_own_answer(before, after, tx))
     proved require kept_answers
 
+    kept_from_erasing = tx.keeps_rule(
+      "someone else's answer is only erased by closing or disabling",
+      is_erased_with_cause(before, after, tx),
+    )
+    proved require kept_from_erasing
+
+    kept_reminders = tx.keeps_rule(
+      "nobody sets when someone else is asked again",
+      is_own_reminder(before, after, tx),
+    )
+    proved require kept_reminders
+
     kept_waiting =
       tx.keeps_rule("only those who are taking part can answer", is_answer_invited(before, after))
     proved require kept_waiting
 
-    tx.guard_rule("no answer lasts more than a year", lapses_within_a_year(before, after, tx))
+    kept_year =
+      tx.keeps_rule("no answer lasts more than a year", lapses_within_a_year(before, after, tx))
+    proved require kept_year
 
     tx.guard_rule(
       "nobody both looks after connections and takes part in one",

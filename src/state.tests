@@ -104,7 +104,23 @@ test "nobody answers for someone else" {
   expect broken_by(each("sue", "ines"), it => it.answers.put(("open", "ada"), answer_by("ada")))
     == rule
   expect broken_by("ada", it => it.answers.put(("open", "ada"), answer_by("sue"))) == rule
-  expect broken_by("ada", it => it.answers.remove(("open", "sue"))) == rule
+}
+
+// That an admin can erase the answers of an account that they disable is in people.tests.
+test "someone else's answer is only erased by closing or disabling" {
+  expect broken_by("sue", it => it.answers.remove(("open", "sue"))) is none
+  expect broken_by(each("ada", "ines", "omar", "admin"), it => it.answers.remove(("open", "sue")))
+    == "someone else's answer is only erased by closing or disabling"
+  expect broken_by("ines", it => {
+    it.connections.put("open", Connection { ..agreed(), closed_at: Moment.epoch() })
+    it.answers.remove(("open", "sue"))
+  }) is none
+}
+
+test "nobody sets when someone else is asked again" {
+  expect broken_by("sue", it => it.reminders.put(("open", "sue"), Moment.epoch())) is none
+  expect broken_by(each("ada", "ines"), it => it.reminders.put(("open", "sue"), Moment.epoch()))
+    == "nobody sets when someone else is asked again"
 }
 
 test "only those who are taking part can answer" {
