@@ -16,10 +16,39 @@ pub fn State.seat(self, user: User, id: Str) -> Seat {
   @find_seat(user.id, id) else fail calls.not_found("There's no such connection of yours.")
 }
 
-// The oldest comes first.
 pub fn State.seats(self, user: User) -> List<Seat> {
+  claim every seat in result { identical(@find_seat(user.id, seat.id), some(seat)) }
+  claim every id: Text {
+    if @find_seat(user.id, id) is some(seat) {
+      any listed in result { identical(listed, seat) }
+    }
+  }
+
+  claim result.strictly_sorted((one, other) => @comes_before(one.id, other.id))
+
   ids = @connections.all_with_key(it => it.person, user.id).keys()
-  ids.filter_map(id => @find_seat(user.id, id)).sorted_by(seat => seat.saved.set_up_at)
+  prove ids.all_distinct(id => id)
+  prove every j in 0..ids.size {
+    every i in 0..j { ids[i] < ids[j] }
+  }
+
+  prove every id: Text {
+    if @find_seat(user.id, id) is not none { ids.has(id) }
+  }
+
+  found = ids.filter_map(id => @find_seat(user.id, id))
+  prove every j in 0..found.size {
+    every i in 0..j { found[i].id < found[j].id }
+  }
+
+  found.sorted_by(seat => seat.saved.set_up_at)
+}
+
+// The oldest comes first.
+spec fn State.comes_before(self, id: Str, other_id: Str) -> Bool {
+  @connections.row(id) is some(one)
+    and @connections.row(other_id) is some(other)
+    and (one.set_up_at < other.set_up_at or (one.set_up_at == other.set_up_at and id < other_id))
 }
 
 fn State.find_seat(self, person_id: Str, id: Str) -> Seat? {

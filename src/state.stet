@@ -12,7 +12,8 @@ import ../share/levels { Interval, Level }
 import ./answer { Answer, Choice }
 import ./pace { Welcome }
 import ./caseload
-import ./connections
+import ./check_ins
+import ./connections { MyConnection }
 import ./connection { Connection, KnownAs, Party, Relationship, Side }
 import ./roles { Role }
 
