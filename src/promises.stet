@@ -4,6 +4,13 @@ part of state
 
 // Gives this person an answer in connection `id`, or takes theirs away.
 fn State.suppose(edit self, id: Str, person_id: Str, given: OpenedAnswer?) {
+  claim identical(@answer_of(id, person_id), given)
+  claim every key: (Text, Text) {
+    (key.0 == id and key.1 == person_id) or identical(@answers.row(key), (old @answers).row(key))
+  }
+
+  claim identical(self, State { ..old self, answers: @answers })
+
   if given is some(it) {
     supposed = Answer { choice: Private(person_id, it.choice), lapses_at: it.lapses_at }
     @answers.put((id, person_id), supposed)
@@ -27,8 +34,6 @@ fn level_at(given: OpenedAnswer?, now: Moment) -> Level {
 }
 
 fn reassurance_in(given: OpenedAnswer?) -> Text { given?.choice.reassurance else "" }
-
-// ## What a person is sent
 
 // This is none if it's refused.
 fn shown_to(db: State, user: User, now: Now, id: Text) -> MyConnection? {
@@ -99,7 +104,6 @@ pub fn shows_the_gentler(
   shown = shown_to(db, user, now, id) else return proof_only(false)
   listed = listed_for(db, user, now) else return proof_only(false)
   prove identical(db.answer_of(id, user.id), mine)
-  prove identical(db.answer_of(id, other_than(user, saved)), theirs)
   proof_only(
     (any it in listed { identical(it, shown) })
       and listed.all_distinct(it => it.id)
@@ -133,118 +137,4 @@ pub fn shows_my_own_answer(
       and own.lapses_at == given.lapses_at
       and (own.freshness == :lapsed) == (now >= given.lapses_at)
   )
-}
-
-// ## What stays hidden
-
-// Two answers that the other person might have given, with the same reassurance in each.
-pub data Either { one: OpenedAnswer?, other: OpenedAnswer? }
-  where reassurance_in(one) == reassurance_in(other)
-
-// I can't tell one answer that's at least as high as mine from another.
-pub fn hides_a_higher_choice(
-  edit db: State,
-  user: User,
-  now: Now,
-  id: Text,
-  mine: OpenedAnswer?,
-  theirs: Either,
-) -> ProofOnly<Bool> fails nothing {
-  claim result
-
-  my_level = level_at(mine, now)
-  if not my_level.is_at_most(level_at(theirs.one, now)) { return proof_only(true) }
-  if not my_level.is_at_most(level_at(theirs.other, now)) { return proof_only(true) }
-  db.suppose(id, user.id, mine)
-  looks_the_same(edit db, user, now, id, theirs)
-}
-
-// I can't tell whether the other person chose quiet, let their answer lapse or hasn't answered.
-pub fn hides_a_lapse(
-  edit db: State,
-  user: User,
-  now: Now,
-  id: Text,
-  theirs: Either,
-) -> ProofOnly<Bool> fails nothing {
-  claim result
-
-  if level_at(theirs.one, now) != :quiet or level_at(theirs.other, now) != :quiet {
-    return proof_only(true)
-  }
-
-  looks_the_same(edit db, user, now, id, theirs)
-}
-
-fn looks_the_same(
-  edit db: State,
-  user: User,
-  now: Now,
-  id: Text,
-  theirs: Either,
-) -> ProofOnly<Bool> {
-  saved = db.connections.get(id) else return proof_only(true)
-  their_id = other_than(user, saved)
-  db.suppose(id, their_id, theirs.one)
-  before = reply(() => connections.one(user, db, now, id))
-  db.suppose(id, their_id, theirs.other)
-  after = reply(() => connections.one(user, db, now, id))
-  proof_only(identical(before, after))
-}
-
-// A connection that I'm not in, and the answers in it, make no difference to any that I ask for.
-pub fn hides_other_connections(
-  edit db: State,
-  user: User,
-  now: Now,
-  asked_id: Text,
-  id: Text,
-  added: Connection,
-  person_id: Text,
-  given: OpenedAnswer?,
-) -> ProofOnly<Bool> fails nothing {
-  claim result
-
-  if db.connections.has(id) or added.adoptee.id == user.id or added.relative.id == user.id {
-    return proof_only(true)
-  }
-
-  before = reply(() => connections.one(user, db, now, asked_id))
-  db.connections.put(id, added)
-  db.suppose(id, person_id, given)
-  after = reply(() => connections.one(user, db, now, asked_id))
-  proof_only(identical(before, after))
-}
-
-// What someone chose and wrote makes no difference to what an intermediary is sent.
-pub fn hides_choices_from_staff(
-  edit db: State,
-  staff: Staff,
-  now: Now,
-  asked_id: Text,
-  id: Text,
-  person_id: Text,
-  given: OpenedAnswer,
-  other_choice: Choice,
-) -> ProofOnly<Bool> fails nothing {
-  claim result
-
-  db.suppose(id, person_id, given)
-  before = (
-    reply(() => caseload.one(staff, db, now, asked_id)),
-    reply(() => caseload.list(staff, db, now)),
-  )
-  db.suppose(id, person_id, OpenedAnswer { ..given, choice: other_choice })
-  after = (
-    reply(() => caseload.one(staff, db, now, asked_id)),
-    reply(() => caseload.list(staff, db, now)),
-  )
-  proof_only(identical(before, after))
-}
-
-// A refusal can give a secret away too, so it's compared like any other reply.
-type Reply<T, E> = sent(T) | refused(E)
-
-fn reply<T, E>(ask: fn() -> T fails E) -> Reply<T, E> {
-  :sent(ask() catch refusal { return :refused(refusal) })
 }

@@ -1,8 +1,8 @@
 // What the server saves. rules.stet has the rules that every change follows. access.stet and
-// staff_access.stet say who may see and do what, and promises.stet proves what stays hidden.
-part access, promises, rules, staff_access
+// staff_access.stet say who may see and do what, and the other parts hold only proofs.
+part access, promises, rules, secrets, sight, staff_access, staff_promises
 
-import calls
+import calls { Edit }
 import server/backend { Now, Staff, User }
 import server/members
 import server/private_rows { Private }

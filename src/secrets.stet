@@ -1,0 +1,148 @@
+// Proofs about what an adoptee or a relative can't find out. Each makes two versions of any saved
+// data, which differ in a secret, and shows that any `Call` gets the same reply in both.
+part of state
+
+// Two answers that the other person might have given, with the same reassurance in each.
+pub data Either { one: OpenedAnswer?, other: OpenedAnswer? }
+  where reassurance_in(one) == reassurance_in(other)
+
+fn State.with_answer(self, id: Str, person_id: Str, given: OpenedAnswer?) -> State {
+  var supposed = copy self
+  supposed.suppose(id, person_id, given)
+  supposed
+}
+
+fn State.with_connection(self, id: Str, saved: Connection) -> State {
+  var supposed = copy self
+  supposed.connections.put(id, saved)
+  supposed
+}
+
+// I can't tell one answer that's at least as high as mine from another.
+pub fn hides_a_higher_choice(
+  edit db: State,
+  user: User,
+  tx: Tx,
+  call: Call,
+  id: Text,
+  mine: OpenedAnswer?,
+  theirs: Either,
+) -> ProofOnly<Bool> fails nothing {
+  claim result
+
+  my_level = level_at(mine, tx.now)
+  if not my_level.is_at_most(level_at(theirs.one, tx.now)) { return proof_only(true) }
+  if not my_level.is_at_most(level_at(theirs.other, tx.now)) { return proof_only(true) }
+  their_id = other_than(user, db.connections.get(id) else return proof_only(true))
+  db.suppose(id, user.id, mine)
+  one = db.with_answer(id, their_id, theirs.one)
+  other = db.with_answer(id, their_id, theirs.other)
+  looks_the_same(one, other, user, tx, call)
+}
+
+// I can't tell whether the other person chose quiet, let their answer lapse or hasn't answered.
+pub fn hides_a_lapse(
+  db: State,
+  user: User,
+  tx: Tx,
+  call: Call,
+  id: Text,
+  theirs: Either,
+) -> ProofOnly<Bool> fails nothing {
+  claim result
+
+  if level_at(theirs.one, tx.now) != :quiet or level_at(theirs.other, tx.now) != :quiet {
+    return proof_only(true)
+  }
+
+  their_id = other_than(user, db.connections.get(id) else return proof_only(true))
+  one = db.with_answer(id, their_id, theirs.one)
+  other = db.with_answer(id, their_id, theirs.other)
+  looks_the_same(one, other, user, tx, call)
+}
+
+// A connection that I'm not in, and the answers in it, make no difference to me.
+pub fn hides_other_connections(
+  db: State,
+  user: User,
+  tx: Tx,
+  call: Call,
+  id: Text,
+  added: Connection,
+  adoptees: OpenedAnswer?,
+  relatives: OpenedAnswer?,
+) -> ProofOnly<Bool> fails nothing {
+  claim result
+
+  if db.connections.has(id) or added.adoptee.id == user.id or added.relative.id == user.id {
+    return proof_only(true)
+  }
+
+  other = db.with_connection(id, added)
+    .with_answer(id, added.adoptee.id, adoptees)
+    .with_answer(id, added.relative.id, relatives)
+  looks_the_same(db, other, user, tx, call)
+}
+
+// An adoptee can't tell that a relative has been invited, or has said no.
+pub fn hides_an_invitation(
+  db: State,
+  user: User,
+  tx: Tx,
+  call: Call,
+  id: Text,
+  added: Connection,
+) -> ProofOnly<Bool> fails nothing {
+  claim result
+
+  if db.connections.has(id) or added.adoptee.id != user.id or added.agreed_at is not none {
+    return proof_only(true)
+  }
+
+  looks_the_same(db, db.with_connection(id, added), user, tx, call)
+}
+
+// I can't tell the other person's email address, or whether they've asked to talk or been talked
+// to.
+pub fn hides_their_details(
+  db: State,
+  user: User,
+  tx: Tx,
+  call: Call,
+  id: Text,
+  email: Text,
+  asked_to_talk_at: Moment?,
+  talked_at: Moment?,
+) -> ProofOnly<Bool> fails nothing {
+  claim result
+
+  var saved = db.connections.get(id) else return proof_only(true)
+  side: Side = if saved.adoptee.id == user.id { :relative } else { :adoptee }
+  saved.party(side) = Party { ..saved.party(side), email, asked_to_talk_at, talked_at }
+  looks_the_same(db, db.with_connection(id, saved), user, tx, call)
+}
+
+// I can't tell that the other person has left, and not just gone quiet without a reassurance.
+pub fn hides_a_leaving(
+  edit db: State,
+  user: User,
+  tx: Tx,
+  call: Call,
+  id: Text,
+  leaver: User,
+  edit leavers_tx: Tx,
+  quiet: OpenedAnswer?,
+) -> ProofOnly<Bool> fails nothing {
+  claim result
+
+  if leaver.id == user.id or level_at(quiet, tx.now) != :quiet or reassurance_in(quiet) != "" {
+    return proof_only(true)
+  }
+
+  saved = db.connections.get(id) else return proof_only(true)
+  if not saved.is_open_to(leaver.id) { return proof_only(true) }
+
+  stayed = db.with_answer(id, leaver.id, quiet)
+  connections.leave(leaver, edit db, edit leavers_tx, id) catch _ { return proof_only(true) }
+  looks_the_same(stayed, db, user, tx, call)
+}

@@ -1,0 +1,148 @@
+// All that an adoptee or a relative may learn of a connection, and the proof that nothing else
+// makes a difference to any reply. So a field that's added later stays hidden until it's put here.
+part of state
+
+spec data Sight {
+  side: Side,
+  me: Party,
+  my_answer: OpenedAnswer?,
+  their_id: Text,
+  their_name: Text,
+  relationship: Text,
+  intermediary_id: Text,
+  intermediary_name: Text?,
+  set_up_at: Moment,
+  is_agreed: Bool,
+  is_closed: Bool,
+  shared_level: Level,
+  their_reassurance: Text,
+}
+
+// This is none if they mustn't know that the connection exists.
+spec fn State.sight(self, user: User, now: Moment, id: Str) -> Sight? {
+  saved = @connections.row(id) else return none
+  if not may_know_of(user, saved) { return none }
+  side: Side = if saved.adoptee.id == user.id { :adoptee } else { :relative }
+  (me, them) = if side is :adoptee {
+    (saved.adoptee, saved.relative)
+  } else {
+    (saved.relative, saved.adoptee)
+  }
+
+  (mine, theirs) = (@answer_of(id, me.id), @answer_of(id, them.id))
+  Sight {
+    side,
+    me,
+    my_answer: mine,
+    their_id: them.id,
+    their_name: them.name,
+    relationship: saved.relationship,
+    intermediary_id: saved.intermediary_id,
+    intermediary_name: @names.row(saved.intermediary_id),
+    set_up_at: saved.set_up_at,
+    is_agreed: saved.agreed_at is not none,
+    is_closed: saved.closed_at is not none,
+    shared_level: pace.gentler(level_at(mine, now), level_at(theirs, now)),
+    their_reassurance: reassurance_in(theirs),
+  }
+}
+
+fn may_know_of(user: User, saved: Connection) -> Bool {
+  saved.relative.id == user.id or (saved.adoptee.id == user.id and saved.agreed_at is not none)
+}
+
+// A write may queue an email, which could fail, so the same people have to want those.
+spec fn gives_same_sight(one: State, other: State, user: User, now: Moment) -> Bool {
+  identical(one.wants_no_mail, other.wants_no_mail) and every id: Text {
+    identical(one.sight(user, now, id), other.sight(user, now, id))
+  }
+}
+
+// Every export in connections.stet and check_ins.stet. Add a case for each new one.
+pub type Call =
+  | mine
+  | one(id: Text)
+  | agree(id: Text)
+  | ask_to_talk(id: Text)
+  | leave(id: Text)
+  | latest(id: Text)
+  | check_in(id: Text, change: Edit<Choice>)
+  | step_back(id: Text)
+
+// Makes the same call on two versions of the saved data, and says whether the replies are the same.
+fn looks_the_same(one: State, other: State, user: User, tx: Tx, call: Call) -> ProofOnly<Bool> {
+  proved require gives_same_sight(one, other, user, tx.now)
+  claim result
+
+  match call {
+    :mine => lists_the_same(one, other, user, tx.now)
+    :one(id) => reads_agree(one, other, db => connections.one(user, db, tx.now, id))
+    :latest(id) => reads_agree(one, other, db => check_ins.latest(user, db, id))
+    :agree(id) => writes_agree(
+      one,
+      other,
+      tx,
+      (db, own_tx) => connections.agree(user, edit db, edit own_tx, id),
+    )
+    :ask_to_talk(id) => writes_agree(
+      one,
+      other,
+      tx,
+      (db, own_tx) => connections.ask_to_talk(user, edit db, edit own_tx, id),
+    )
+    :leave(id) => writes_agree(
+      one,
+      other,
+      tx,
+      (db, own_tx) => connections.leave(user, edit db, edit own_tx, id),
+    )
+    :check_in(id, change) => writes_agree(
+      one,
+      other,
+      tx,
+      (db, own_tx) => check_ins.check_in(user, edit db, edit own_tx, id, change),
+    )
+    :step_back(id) =>
+      writes_agree(one, other, tx, (db, _) => check_ins.step_back(user, edit db, id))
+  }
+}
+
+fn lists_the_same(one: State, other: State, user: User, now: Now) -> ProofOnly<Bool> {
+  proved require gives_same_sight(one, other, user, now)
+  claim result
+
+  prove every id: Text {
+    identical(shown_to(one, user, now, id), shown_to(other, user, now, id))
+  }
+
+  ones = listed_for(one, user, now) else return proof_only(false)
+  others = listed_for(other, user, now) else return proof_only(false)
+  proof same_members_sorted(ones, others, (a, b) => one.comes_before(a.id, b.id))
+  proof_only(identical(ones, others))
+}
+
+fn reads_agree<T, E>(one: State, other: State, ask: fn(State) -> T fails E) -> ProofOnly<Bool> {
+  (ones, others) = (reply(() => ask(one)), reply(() => ask(other)))
+  proof_only(identical(ones, others))
+}
+
+fn writes_agree<T, E>(
+  one: State,
+  other: State,
+  tx: Tx,
+  write: fn(edit State, edit Tx) -> T fails E,
+) -> ProofOnly<Bool> {
+  reads_agree(one, other, db => {
+    var own_db = copy db, own_tx = copy tx
+
+    // allow(lost-edit): only the reply is wanted.
+    write(edit own_db, edit own_tx)
+  })
+}
+
+// A refusal can give a secret away too, so it's compared like any other reply.
+type Reply<T, E> = sent(T) | refused(E)
+
+fn reply<T, E>(ask: fn() -> T fails E) -> Reply<T, E> {
+  :sent(ask() catch refusal { return :refused(refusal) })
+}
