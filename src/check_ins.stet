@@ -3,6 +3,7 @@
 import calls { Edit }
 import unicode
 import server/backend { Tx, User }
+import server/store
 import ./answer { Reassurance }
 import ./pace
 import ./state { State }
@@ -25,6 +26,8 @@ export mutation check_in(
   id: Text,
   change: Edit<Choice>,
 ) -> Choice {
+  claim never panics except [store.panic_key_has_wrong_type]
+
   seat = db.seat(user, id)
   seat.check_open()
   var choice = change.over(db.own_answer(seat)?.choice else answer.first_choice())
@@ -38,6 +41,8 @@ export mutation check_in(
 // However out of date the screen is, this is never refused for it. It leaves the day that the
 // answer lapses alone, so the intermediary can't tell that it happened.
 export mutation step_back(user: User, edit db: State, id: Text) {
+  claim never panics
+
   seat = db.seat(user, id)
   own = db.own_answer(seat) else return
   db.put_own_answer(seat, Choice { ..own.choice, level: :quiet }, own.lapses_at)

@@ -1,8 +1,9 @@
 // What the server saves. rules.stet has the rules that every change follows. access.stet and
 // staff_access.stet say who may see and do what, and the other parts hold only proofs.
-part access, promises, rules, secrets, sight, staff_access, staff_promises
+part access, check_in_promises, promises, rules, secrets, sight, staff_access, staff_promises
 
 import calls { Edit }
+import unicode
 import server/backend { Now, Staff, User }
 import server/members
 import server/private_rows { Private }

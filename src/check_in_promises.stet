@@ -1,0 +1,109 @@
+// Proofs about checking in and stepping back. They work as those in promises.stet do.
+part of state
+
+// This doesn't use `Interval.length`, so that a slip there can't change the promise too.
+table days_in(interval: Interval) -> Int {
+  :week         => 7
+  :two_weeks    => 14
+  :month        => 30
+  :three_months => 91
+  :six_months   => 182
+  :year         => 365
+}
+
+spec fn differs_only_in_answer(db: State, was: State, id: Str, person_id: Str) -> Bool {
+  identical(db, State { ..was, answers: db.answers, reminders: db.reminders })
+    and every key: (Text, Text) {
+      (key.0 == id and key.1 == person_id)
+        or (identical(db.answers.row(key), was.answers.row(key))
+          and identical(db.reminders.row(key), was.reminders.row(key)))
+    }
+}
+
+// Someone who is taking part can check in from an up-to-date form. That saves what they asked for,
+// for as long as they asked, to be asked again two days before, and changes nothing else.
+pub fn saves_what_was_asked(
+  edit db: State,
+  user: User,
+  edit tx: Tx,
+  id: Text,
+  asked: Choice,
+) -> ProofOnly<Bool> fails nothing {
+  claim result
+
+  saved = db.connections.get(id) else return proof_only(true)
+  if not saved.is_open_to(user.id) { return proof_only(true) }
+  (was, lapses_at) = (copy db, tx.now + 24h * days_in(asked.ask_again))
+  form = check_ins.latest(user, db, id) catch _ { return proof_only(false) }
+  returned = check_ins.check_in(user, edit db, edit tx, id, Edit.of(form, asked)) catch _ {
+    return proof_only(false)
+  }
+
+  proof_only(
+    db.answer_of(id, user.id) is some(given)
+      and given.choice == returned
+      and given.choice.level == asked.level
+      and given.choice.ask_again == asked.ask_again
+      and given.choice.reassurance == unicode.trim(asked.reassurance)
+      and given.lapses_at == lapses_at
+      and db.reminders.row((id, user.id)) == lapses_at - 48h
+      and differs_only_in_answer(db, was, id, user.id)
+  )
+}
+
+// Someone who is taking part is never refused a step back. From then on both people are sent
+// quiet, whatever either had chosen.
+pub fn steps_back_to_quiet(
+  edit db: State,
+  user: User,
+  id: Text,
+  viewer: User,
+  later: Now,
+) -> ProofOnly<Bool> fails nothing {
+  claim result
+
+  saved = db.connections.get(id) else return proof_only(true)
+  if not saved.is_open_to(user.id) { return proof_only(true) }
+  check_ins.step_back(user, edit db, id) catch _ { return proof_only(false) }
+  shown = shown_to(db, viewer, later, id) else return proof_only(true)
+  proof_only(shown.shared_level == :quiet)
+}
+
+// A step back changes only the level of my answer, so it doesn't move the day that the
+// intermediary sees.
+pub fn steps_back_and_no_more(edit db: State, user: User, id: Text) -> ProofOnly<Bool>
+    fails nothing {
+  claim result
+
+  was = copy db
+  check_ins.step_back(user, edit db, id) catch _ { return proof_only(true) }
+  proof_only(
+    differs_only_in_answer(db, was, id, user.id)
+      and identical(db.reminders, was.reminders)
+      and identical(
+        db.answer_of(id, user.id),
+        was.answer_of(id, user.id)
+          .map(it => OpenedAnswer { ..it, choice: Choice { ..it.choice, level: :quiet } }),
+      )
+  )
+}
+
+// A form that was opened on a level that I've since stepped back from can't undo that.
+pub fn keeps_a_step_back(
+  edit db: State,
+  user: User,
+  edit tx: Tx,
+  id: Text,
+  asked: Choice,
+) -> ProofOnly<Bool> fails nothing {
+  claim result
+
+  form = check_ins.latest(user, db, id) catch _ { return proof_only(true) }
+  if form.level == :quiet { return proof_only(true) }
+  check_ins.step_back(user, edit db, id) catch _ { return proof_only(false) }
+  _ = check_ins.check_in(user, edit db, edit tx, id, Edit.of(form, asked)) catch _ {
+    return proof_only(true)
+  }
+
+  proof_only(db.answer_of(id, user.id)?.choice.level == :quiet)
+}
