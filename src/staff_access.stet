@@ -24,6 +24,19 @@ fn State.case_file_of(self, intermediary_id: Str, id: Str) -> CaseFile {
 }
 
 pub fn State.case_files(self, staff: Staff) -> List<CaseFile> {
+  claim every file in result {
+    identical(@connections.row(file.id), some(file.saved))
+      and file.saved.intermediary_id == staff.id
+  }
+
+  claim every id: Text {
+    if @connections.row(id)?.intermediary_id == staff.id {
+      any file in result { file.id == id }
+    }
+  }
+
+  claim result.strictly_sorted((one, other) => one.id < other.id)
+
   rows = @connections.all_with_key(it => it.intermediary, staff.id).to_list()
   rows.map(((id, saved)) => CaseFile { id, saved })
 }

@@ -1,6 +1,139 @@
 // Proofs about what an intermediary is sent. They work as those in promises.stet do.
 part of state
 
+// This is none if it's refused.
+fn case_for(db: State, staff: Staff, now: Now, id: Text) -> Case? {
+  claim (result is not none) == (db.connections.row(id)?.intermediary_id == staff.id)
+  claim if result is some(shown) { shown.id == id }
+
+  caseload.one(staff, db, now, id) catch _ { return none }
+}
+
+// An intermediary's list has, once each, just what they'd be sent if they asked for every
+// connection.
+spec fn is_caseload_for(listed: [Case], db: State, staff: Staff, now: Now) -> Bool {
+  has_no_more = every it in listed { identical(case_for(db, staff, now, it.id), some(it)) }
+  has_each = every id: Text {
+    if case_for(db, staff, now, id) is some(shown) {
+      any it in listed { identical(it, shown) }
+    }
+  }
+
+  has_no_more
+    and has_each
+    and listed.strictly_sorted((one, other) => db.comes_before(one.id, other.id))
+}
+
+fn caseload_for(db: State, staff: Staff, now: Now) -> List<Case>? {
+  claim result is some(listed) and is_caseload_for(listed, db, staff, now)
+
+  caseload.list(staff, db, now) catch _ { return none }
+}
+
+// My list has each connection that I look after once, and nobody else's.
+pub fn lists_my_cases(db: State, staff: Staff, now: Now, id: Text) -> ProofOnly<Bool>
+    fails nothing {
+  claim result
+
+  is_mine = db.connections.get(id)?.intermediary_id == staff.id
+  listed = caseload_for(db, staff, now) else return proof_only(false)
+  proof_only(listed.all_distinct(it => it.id) and is_mine == any it in listed { it.id == id })
+}
+
+// How this person appears on the intermediary's list.
+fn listed_person(db: State, staff: Staff, now: Now, id: Text, side: Side) -> CasePerson? {
+  claim identical(result, case_for(db, staff, now, id)
+    .map(it => if side is :adoptee { it.adoptee } else { it.relative }))
+
+  listed = try caseload_for(db, staff, now)
+  found = try listed.first_where(it => it.id == id)
+  if side is :adoptee { found.adoptee } else { found.relative }
+}
+
+// My list shows someone as lapsed just when their answer has, and raises that until there's been a
+// conversation since. If they've also asked to talk, that's raised in its place.
+pub fn raises_a_lapse(db: State, staff: Staff, now: Now, id: Text, side: Side) -> ProofOnly<Bool>
+    fails nothing {
+  claim result
+
+  saved = db.connections.get(id) else return proof_only(true)
+  person = if side is :adoptee { saved.adoptee } else { saved.relative }
+  if saved.intermediary_id != staff.id or not saved.is_open_to(person.id) {
+    return proof_only(true)
+  }
+
+  shown = listed_person(db, staff, now, id, side) else return proof_only(false)
+  until = db.answers.get((id, person.id))?.lapses_at
+  if until is some(at) and at <= now {
+    is_settled = person.talked_at is some(talked_at) and talked_at >= at
+    expected: concerns.Reason? = if person.asked_to_talk_at is not none {
+      :asked_to_talk
+    } else if is_settled {
+      none
+    } else {
+      :lapsed
+    }
+
+    return proof_only(
+      shown.name == person.name
+        and shown.standing == :lapsed(at)
+        and shown.concern?.reason == expected
+    )
+  }
+
+  proof_only(shown.standing is not :lapsed(_) and shown.concern?.reason != :lapsed)
+}
+
+// The other person isn't told of these, so they rely on the intermediary's list.
+pub fn raises_a_request_or_a_leaving(
+  db: State,
+  staff: Staff,
+  now: Now,
+  id: Text,
+  side: Side,
+) -> ProofOnly<Bool> fails nothing {
+  claim result
+
+  saved = db.connections.get(id) else return proof_only(true)
+  if saved.intermediary_id != staff.id { return proof_only(true) }
+  person = if side is :adoptee { saved.adoptee } else { saved.relative }
+  shown = listed_person(db, staff, now, id, side) else return proof_only(false)
+  if person.asked_to_talk_at is not none {
+    return proof_only(shown.concern?.reason == :asked_to_talk)
+  }
+
+  has_left = person.left_at is not none and saved.closed_at is none
+  proof_only(has_left == (shown.concern?.reason == :left))
+}
+
+// A colleague's connection, and the answers in it, make no difference to what I'm sent.
+pub fn hides_colleagues_cases(
+  db: State,
+  staff: Staff,
+  now: Now,
+  asked_id: Text,
+  id: Text,
+  added: Connection,
+  adoptees: OpenedAnswer?,
+  relatives: OpenedAnswer?,
+) -> ProofOnly<Bool> fails nothing {
+  claim result
+
+  if db.connections.has(id) or added.intermediary_id == staff.id { return proof_only(true) }
+  other = db.with_connection(id, added)
+    .with_answer(id, added.adoptee.id, adoptees)
+    .with_answer(id, added.relative.id, relatives)
+  prove every any_id: Text {
+    identical(case_for(db, staff, now, any_id), case_for(other, staff, now, any_id))
+  }
+
+  before = caseload_for(db, staff, now) else return proof_only(false)
+  after = caseload_for(other, staff, now) else return proof_only(false)
+  proof same_members_sorted(before, after, (a, b) => db.comes_before(a.id, b.id))
+  is_one_the_same = reads_agree(db, other, it => caseload.one(staff, it, now, asked_id))
+  proof_only(identical(before, after) and is_one_the_same)
+}
+
 // What someone chose and wrote makes no difference to what an intermediary is sent.
 pub fn hides_choices_from_staff(
   edit db: State,
@@ -26,3 +159,28 @@ pub fn hides_choices_from_staff(
   )
   proof_only(identical(before, after))
 }
+
+// Nor does it make a difference to whether a closing or a conversation is accepted, though each is
+// checked against what was on the screen.
+pub fn hides_choices_from_decisions(
+  db: State,
+  staff: Staff,
+  tx: Tx,
+  decision: Decision,
+  id: Text,
+  person_id: Text,
+  given: OpenedAnswer,
+  other_choice: Choice,
+) -> ProofOnly<Bool> fails nothing {
+  claim result
+
+  one = db.with_answer(id, person_id, given)
+  other = db.with_answer(id, person_id, OpenedAnswer { ..given, choice: other_choice })
+  writes_agree(one, other, tx, (own_db, own_tx) => match decision {
+    :close(seen) => caseload.close(staff, edit own_db, edit own_tx, seen)
+    :note(asked_id, side, seen) =>
+      caseload.note_conversation(staff, edit own_db, edit own_tx, asked_id, side, seen)
+  })
+}
+
+pub type Decision = close(Seen<Case>) | note(Text, Side, Seen<concerns.Concern?>)

@@ -2,7 +2,7 @@
 // staff_access.stet say who may see and do what, and the other parts hold only proofs.
 part access, check_in_promises, promises, rules, secrets, sight, staff_access, staff_promises
 
-import calls { Edit }
+import calls { Edit, Seen }
 import unicode
 import server/backend { Now, Staff, User }
 import server/members
@@ -12,8 +12,9 @@ import server/store
 import ../share/levels { Interval, Level }
 import ./answer { Answer, Choice }
 import ./pace { Welcome }
-import ./caseload
+import ./caseload { Case, CasePerson }
 import ./check_ins
+import ./concerns
 import ./connections { MyConnection }
 import ./connection { Connection, KnownAs, Party, Relationship, Side }
 import ./roles { Role }
