@@ -6,6 +6,7 @@ import ./account { signed_in }
 import ./introductions { introducing }
 import ./main { play }
 import ./people { invited }
+import ./caseload { try_staff_decisions }
 import ./check_ins { choose, choosing }
 import ./connections { Family, connected }
 
@@ -62,13 +63,6 @@ test "nobody else can tell how far above the shared level a choice is" with scen
     )
     try_staff_decisions([ada, ines], id)
   })
-}
-
-// two_worlds can't make up the arguments for this by itself.
-fn try_staff_decisions(outsiders: [TestClient], id: Str) {
-  for outsider in outsiders {
-    _ = outsider.post_call(Server.caseload.note_conversation(id, :relative, Seen.of(none)))
-  }
 }
 
 // What an adoptee or a relative may use comes after `except`, so that a route that's added later is

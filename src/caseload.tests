@@ -1,5 +1,5 @@
 import test_tabs { css }
-import server/scenarios { becomes_true, wait }
+import server/scenarios { TestClient, becomes_true, wait }
 import ./account { signed_in }
 import ./check_ins { choose }
 import ./connections { Family, connected, introduced }
@@ -17,6 +17,13 @@ pub fn reasons(family: Family) -> (Reason?, Reason?) {
 pub fn talk_to_ruth(family: Family) {
   seen = Seen.of(family.ines.send(Server.caseload.one(family.id)).relative.concern)
   family.ines.send(Server.caseload.note_conversation(family.id, :relative, seen))
+}
+
+// two_worlds can't make up the arguments for this by itself.
+pub fn try_staff_decisions(outsiders: [TestClient], id: Str) {
+  for outsider in outsiders {
+    _ = outsider.post_call(Server.caseload.note_conversation(id, :relative, Seen.of(none)))
+  }
 }
 
 test "a lapse is raised until there's a conversation, and the next one is raised again" {

@@ -81,3 +81,27 @@ test "a relative who already has an account is told of an invitation, and the ad
     expect mails(since) == [0, 1, 0]
   })
 }
+
+test "only the intermediary is emailed about a no" {
+  play(() => {
+    Family { ruth, id, .. } = introduced()
+    since = from_now()
+    ruth.send(Server.connections.leave(id))
+    expect mails(since) == [0, 0, 1]
+  })
+}
+
+test "the relative isn't emailed when the adoptee lapses, steps back, asks to talk or leaves" {
+  play(() => {
+    Family { ada, ruth, id, .. } = connected()
+    choose(ruth, id, :calls, :year)
+    since = from_now()
+    choose(ada, id, :meeting, :week)
+    ada.send(Server.check_ins.step_back(id))
+    wait(24h * 8)
+    ada.send(Server.connections.ask_to_talk(id))
+    expect mails(since) == [1, 0, 1]
+    ada.send(Server.connections.leave(id))
+    expect mails(since) == [1, 0, 2]
+  })
+}

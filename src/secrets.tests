@@ -1,0 +1,167 @@
+// The secrets of secrets.stet, tried on the whole server. Each scene is played in two worlds, and
+// fails if any route sends an outsider something different, before or after a write of theirs. So
+// these also cover an export that's added later, and one that copies a secret.
+import calls { Seen }
+import test_tabs
+import server/scenarios { Reply, TestClient, wait }
+import server/two_worlds
+import ./caseload { try_staff_decisions }
+import ./check_ins { choose, choosing }
+import ./connections { Family, connected, introduced }
+import ./introductions { Introduction, Person, intermediary, introducing }
+import ./account { address_of, signed_in }
+import ./main { play }
+import ./people { invited }
+
+// The person on this side of the connection, and then the other.
+fn from_side(family: Family, side: Side) -> (TestClient, TestClient) {
+  if side is :adoptee { (family.ada, family.ruth) } else { (family.ruth, family.ada) }
+}
+
+type Silence = never_answered | lapsed | stepped_back | left
+
+fn fall_silent(person: TestClient, id: Str, silence: Silence) -> Reply {
+  match silence {
+    :never_answered => person.post_call(Server.connections.one(id))
+    :lapsed => person.post_call(choosing(person, id, :meeting, :week))
+    :stepped_back => {
+      choose(person, id, :meeting, :month)
+      person.post_call(Server.check_ins.step_back(id))
+    }
+    :left => {
+      choose(person, id, :meeting, :month, "Thinking of you.")
+      person.post_call(Server.connections.leave(id))
+    }
+  }
+}
+
+test "choosing quiet looks the same as never answering, lapsing, stepping back or leaving"
+    with scenarios {
+  set_time_limit(5m)
+  (side, silence) = (each(Side.adoptee, Side.relative), each(Silence.all))
+  two_worlds.run(play, worlds => {
+    family = connected()
+    ((keeper, other), id) = (from_side(family, side), family.id)
+    choose(other, id, :calls, :year)
+    _ = worlds.secretly_either(
+      owner: keeper,
+      outsiders: [other],
+      () => keeper.post_call(choosing(keeper, id, :quiet, :year)),
+      () => fall_silent(keeper, id, silence),
+    )
+    wait(24h * 8)
+    try_staff_decisions([other], id)
+  })
+}
+
+test "the adoptee can't tell that a relative has said no" with scenarios {
+  set_time_limit(5m)
+  two_worlds.run(play, worlds => {
+    Family { ada, ruth, id, .. } = introduced()
+    _ = worlds.secretly(
+      owner: ruth,
+      outsiders: [ada],
+      () => ruth.post_call(Server.connections.leave(id)),
+    )
+    try_staff_decisions([ada], id)
+  })
+}
+
+test "neither can tell that the other has asked to talk, or been talked to" with scenarios {
+  set_time_limit(5m)
+  (side, is_answered) = (each(Side.adoptee, Side.relative), each(false, true))
+  two_worlds.run(play, worlds => {
+    family = connected()
+    ((keeper, other), id) = (from_side(family, side), family.id)
+    for person in [copy keeper, copy other] { choose(person, id, :calls) }
+    _ = worlds.secretly(owner: family.ines, outsiders: [other], () => if is_answered {
+      family.ines.post_call(Server.caseload.note_conversation(id, side, Seen.of(none)))
+    } else {
+      keeper.post_call(Server.connections.ask_to_talk(id))
+    })
+
+    try_staff_decisions([other], id)
+  })
+}
+
+// Connects Ada, on `side`, to someone she knows as Sam, who is really this account.
+fn connect_to_sam(
+  ines: TestClient,
+  ada: TestClient,
+  side: Side,
+  sam: TestClient,
+  account: Str,
+) -> Reply {
+  (her, him) = (
+    Person { name: "Ada", email: address_of("Ada") },
+    Person { name: "Sam", email: address_of(account) },
+  )
+  (adoptee, relative) = if side is :adoptee { (her, him) } else { (him, her) }
+  id = ines.send(Server.introductions.set_up(Introduction {
+    adoptee,
+    relative,
+    relationship: "Sibling",
+  }))
+
+  agreeing = Server.connections.agree(id)
+  if side is :adoptee { sam.send(agreeing) } else { ada.send(agreeing) }
+  choose(sam, id, :letters, reassurance: "Hello")
+  ines.post_call(Server.caseload.one(id))
+}
+
+test "neither can tell the other's address, or which account is theirs" with scenarios {
+  set_time_limit(5m)
+  side = each(Side.adoptee, Side.relative)
+  two_worlds.run(play, worlds => {
+    (ines, ada, lee, kim) =
+      (intermediary("Ines"), invited("Ada").0, invited("Lee").0, invited("Kimberly").0)
+    _ = worlds.secretly_either(
+      owner: ines,
+      outsiders: [ada],
+      () => connect_to_sam(ines, ada, side, lee, "Lee"),
+      () => connect_to_sam(ines, ada, side, kim, "Kimberly"),
+    )
+    choose(ada, ada.send(Server.connections.mine())[0].id, :calls)
+    try_staff_decisions([ada], "none")
+  })
+}
+
+test "an intermediary can't tell what anyone chose or wrote, or that they stepped back"
+    with scenarios {
+  set_time_limit(5m)
+  two_worlds.run(play, worlds => {
+    Family { ines, ada, ruth, id } = connected()
+    choose(ada, id, :meeting)
+    _ = worlds.secretly_either(
+      owner: ruth,
+      outsiders: [ines, signed_in("admin")],
+      () => ruth.post_call(choosing(ruth, id, :calls, :month, "Thinking of you.")),
+      () => fall_silent(ruth, id, :stepped_back),
+    )
+    try_staff_decisions([ines], id)
+  })
+}
+
+// two_worlds doesn't follow a page. If its stream stirred at each save, that would give away when
+// the other person, or another relative, did something.
+test "an open screen is sent nothing when only a secret changes" with scenarios, test_tabs {
+  play(() => {
+    family = connected()
+    Family { ada, ruth, id, .. } = family
+    (sam, sams_id) = family.add_relative("Sam")
+    for person in [copy ada, copy ruth] { choose(person, id, :letters) }
+    tab = ruth.open_tab(each("/", "/connections/{id}"))
+    wait(2s)
+    received = tab.received_text()
+
+    choose(ada, id, :meeting, :year)
+    ada.send(Server.connections.ask_to_talk(id))
+    for person in [copy ada, sam] { choose(person, sams_id, :calls) }
+    wait(2s)
+    expect tab.received_text() == received
+
+    ada.send(Server.check_ins.step_back(id))
+    wait(2s)
+    expect tab.received_text() != received
+  })
+}
