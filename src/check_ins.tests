@@ -1,5 +1,4 @@
 import calls { ExportCall }
-import tasks
 import test_tabs { BrowserTab, css }
 import server/scenarios { TestClient, becomes_true, kill, start, wait }
 import ../share/levels { Interval, Level }
@@ -101,20 +100,6 @@ test "a check-in that arrives late doesn't undo a step back" {
     ruth.send(Server.check_ins.step_back(id))
     expect ruth.send(late) fails e and e.code == "changed_elsewhere"
     expect shared_by(family) == :quiet
-  })
-}
-
-test "two people who check in at once are both heard" {
-  play(() => {
-    family = connected()
-    Family { ada, ruth, id, .. } = family
-    (people, asked) =
-      ([copy ada, copy ruth], [choosing(ada, id, :meeting), choosing(ruth, id, :calls)])
-    simulate(only: [], () => {
-      replies = tasks.map_index(2, i => people[i].post_call(asked[i]))
-      expect replies.all(reply => reply.status() == 200)
-      expect shared_by(family) == :calls
-    })
   })
 }
 

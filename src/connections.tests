@@ -1,5 +1,4 @@
 import calls { Seen }
-import tasks
 import test_tabs { css }
 import server/scenarios { TestClient, anonymous, becomes_true, checkpoint }
 import ./caseload { reasons, talk_to_ruth }
@@ -121,24 +120,5 @@ test "an invitation isn't closed from a screen that missed the yes" {
     expect ines.send(Server.caseload.close(seen)) fails e and e.code == "changed_elsewhere"
     expect ruth.send(Server.caseload.close(seen)) fails e and e.kind is :forbidden
     expect intermediary("Omar").send(Server.caseload.close(seen)) fails e and e.kind is :not_found
-  })
-}
-
-test "of a check-in and a closing at the same moment, just one goes through" {
-  play(() => {
-    Family { ines, ruth, id, .. } = connected()
-    closing = Server.caseload.close(Seen.of(ines.send(Server.caseload.one(id))))
-    checking_in = choosing(ruth, id, :meeting)
-    simulate(only: [], () => {
-      replies = tasks.map_index(2, i => if i == 0 {
-        ines.post_call(closing)
-      } else {
-        ruth.post_call(checking_in)
-      })
-
-      expect replies.count(reply => reply.status() == 200) == 1
-      seen = ruth.send(Server.connections.one(id))
-      expect (seen.stage is :closed) == (seen.my_answer is none)
-    })
   })
 }

@@ -1,0 +1,125 @@
+// Two calls about one connection at the same moment.
+import calls { ExportCall, Seen }
+import tasks
+import server/scenarios { TestClient, wait }
+import ./caseload
+import ./check_ins { choose, choosing, shared_by }
+import ./connections { Family, connected, introduced }
+import ./introductions { intermediary, introducing }
+import ./main { play }
+
+with scenarios
+
+// Starting the server takes most of a run, so one `simulate` only gets about ten orders of tasks.
+// Each head start gets its own ten, and they're as short as the delays between a call's steps.
+fn each_head_start() -> Duration { 1ms * each(-8..=8) }
+
+// Returns "ok", or why the call was refused.
+fn send_after<T: Owned>(delay: Duration, person: TestClient, call: ExportCall<T>) -> Text {
+  wait(max(delay, 0ms))
+  _ = person.send(call) catch refusal { return refusal.code else refusal.kind.name }
+  "ok"
+}
+
+// With a head start that's negative, `second` is sent first.
+fn race<A: Owned, B: Owned>(
+  head_start: Duration,
+  first: (TestClient, ExportCall<A>),
+  second: (TestClient, ExportCall<B>),
+) -> (Text, Text) {
+  simulate(
+    only: [],
+    () => tasks.all(
+      () => send_after(0ms - head_start, first.0, first.1),
+      () => send_after(head_start, second.0, second.1),
+    ),
+  )
+}
+
+test "two people who check in at once are both heard" {
+  head_start = each_head_start()
+  play(() => {
+    family = connected()
+    Family { ada, ruth, id, .. } = family
+    (adas, ruths) = (choosing(ada, id, :meeting), choosing(ruth, id, :calls))
+    expect race(head_start, (ada, adas), (ruth, ruths)) == ("ok", "ok")
+    expect shared_by(family) == :calls
+    expect ada.send(Server.check_ins.latest(id)).level == :meeting
+  })
+}
+
+test "of a check-in and a closing at the same moment, just one goes through" {
+  head_start = each_head_start()
+  play(() => {
+    Family { ines, ruth, id, .. } = connected()
+    closing = Server.caseload.close(Seen.of(ines.send(Server.caseload.one(id))))
+    outcomes = race(head_start, (ines, closing), (ruth, choosing(ruth, id, :meeting)))
+    seen = ruth.send(Server.connections.one(id))
+    if seen.stage is :closed {
+      expect outcomes == ("ok", "forbidden") and seen.my_answer is none
+    } else {
+      expect outcomes == ("changed_elsewhere", "ok") and seen.my_answer?.choice.level == :meeting
+    }
+  })
+}
+
+test "a step back wins over a check-in from another device at the same moment" {
+  head_start = each_head_start()
+  play(() => {
+    family = connected()
+    Family { ada, ruth, id, .. } = family
+    for person in [copy ada, copy ruth] { choose(person, id, :calls) }
+    checking_in = choosing(ruth, id, :meeting, :year)
+    outcomes = race(head_start, (ruth, Server.check_ins.step_back(id)), (ruth, checking_in))
+    if ruth.send(Server.check_ins.latest(id)).ask_again == :year {
+      expect outcomes == ("ok", "ok")
+    } else {
+      expect outcomes == ("ok", "changed_elsewhere")
+    }
+
+    expect shared_by(family) == :quiet
+  })
+}
+
+test "a leaving wins over a check-in from another device at the same moment" {
+  head_start = each_head_start()
+  play(() => {
+    Family { ada, ruth, id, .. } = connected()
+    choose(ada, id, :meeting)
+    checking_in = choosing(ruth, id, :meeting, :year, "Hello")
+    outcomes = race(head_start, (ruth, Server.connections.leave(id)), (ruth, checking_in))
+    expect outcomes == ("ok", "ok") or outcomes == ("ok", "forbidden")
+    seen = ada.send(Server.connections.one(id))
+    expect seen.shared_level == :quiet and seen.their_reassurance == ""
+  })
+}
+
+test "of a yes and a closing at the same moment, just one goes through" {
+  head_start = each_head_start()
+  play(() => {
+    Family { ines, ada, ruth, id } = introduced()
+    closing = Server.caseload.close(Seen.of(ines.send(Server.caseload.one(id))))
+    outcomes = race(head_start, (ines, closing), (ruth, Server.connections.agree(id)))
+    stages = ada.send(Server.connections.mine()).map(it => it.stage)
+    if stages.is_empty() {
+      expect outcomes == ("ok", "not_found")
+    } else {
+      expect outcomes == ("changed_elsewhere", "ok") and stages == [:open]
+    }
+  })
+}
+
+test "two intermediaries who connect the same two people at once make one connection" {
+  head_start = each_head_start()
+  play(() => {
+    (ines, omar) = (intermediary("Ines"), intermediary("Omar"))
+    outcomes =
+      race(head_start, (ines, introducing("Ada", "Ruth")), (omar, introducing("Ruth", "Ada")))
+    counts = (ines.send(Server.caseload.list()).size, omar.send(Server.caseload.list()).size)
+    if counts.0 == 1 {
+      expect outcomes == ("ok", "invalid") and counts.1 == 0
+    } else {
+      expect outcomes == ("invalid", "ok") and counts == (0, 1)
+    }
+  })
+}
