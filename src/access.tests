@@ -84,7 +84,10 @@ fn set_up_users(name: Str) -> Customer {
 
   (leaver, leaver_id) = invited("left-{name}", :intermediary)
   _ = leaver.send(introducing(name, "old-{name}"))
-  choose(relative, id, :calls, reassurance: "Dear {name}")
+  spare_id = invited("spare-{name}").1
+  for role in [Role.admin, :intermediary] { admin.send(Server.people.set_role(spare_id, role)) }
+  for level in Level.all { choose(relative, id, level) }
+  for interval in Interval.all { choose(relative, id, :calls, interval, "Dear {name}") }
   clerk.send(Server.caseload.note_conversation(id, :relative, Seen.of(none)))
   Customer {
     people: [copy adoptee, relative, clerk],
