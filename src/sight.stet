@@ -59,17 +59,10 @@ spec fn gives_same_sight(one: State, other: State, user: User, now: Moment) -> B
 }
 
 // Every export in connections.stet and check_ins.stet. Add a case for each new one.
-pub type Call =
-  | mine
-  | one(id: Text)
-  | agree(id: Text)
-  | ask_to_talk(id: Text)
-  | leave(id: Text)
-  | latest(id: Text)
-  | check_in(id: Text, change: Edit<Choice>)
-  | step_back(id: Text)
+pub type Call = mine | one(id: Text) | latest(id: Text) | write(id: Text, write: Write)
+pub type Write = agree | ask_to_talk | leave | check_in(change: Edit<Choice>) | step_back
 
-// Makes the same call on two versions of the saved data, and says whether the replies are the same.
+// Makes the same call on two versions of the saved data, and says whether they can't be told apart.
 fn looks_the_same(one: State, other: State, user: User, tx: Tx, call: Call) -> ProofOnly<Bool> {
   proved require gives_same_sight(one, other, user, tx.now)
   claim result
@@ -78,32 +71,7 @@ fn looks_the_same(one: State, other: State, user: User, tx: Tx, call: Call) -> P
     :mine => lists_the_same(one, other, user, tx.now)
     :one(id) => reads_agree(one, other, db => connections.one(user, db, tx.now, id))
     :latest(id) => reads_agree(one, other, db => check_ins.latest(user, db, id))
-    :agree(id) => writes_agree(
-      one,
-      other,
-      tx,
-      (db, own_tx) => connections.agree(user, edit db, edit own_tx, id),
-    )
-    :ask_to_talk(id) => writes_agree(
-      one,
-      other,
-      tx,
-      (db, own_tx) => connections.ask_to_talk(user, edit db, edit own_tx, id),
-    )
-    :leave(id) => writes_agree(
-      one,
-      other,
-      tx,
-      (db, own_tx) => connections.leave(user, edit db, edit own_tx, id),
-    )
-    :check_in(id, change) => writes_agree(
-      one,
-      other,
-      tx,
-      (db, own_tx) => check_ins.check_in(user, edit db, edit own_tx, id, change),
-    )
-    :step_back(id) =>
-      writes_agree(one, other, tx, (db, _) => check_ins.step_back(user, edit db, id))
+    :write(id, write) => writes_the_same(one, other, user, tx, id, write)
   }
 }
 
@@ -121,23 +89,68 @@ fn lists_the_same(one: State, other: State, user: User, now: Now) -> ProofOnly<B
   proof_only(identical(ones, others))
 }
 
+// Nor does a write copy a secret to where its writer can see it. The shared level is left out of
+// that, since choosing higher is meant to raise it as far as the other person welcomes.
+fn writes_the_same(
+  one: State,
+  other: State,
+  user: User,
+  tx: Tx,
+  id: Text,
+  write: Write,
+) -> ProofOnly<Bool> {
+  proved require gives_same_sight(one, other, user, tx.now)
+  claim result
+
+  (ones, one_after) = tried_on(one, tx, (db, own_tx) => send(user, edit db, edit own_tx, id, write))
+  (others, other_after) =
+    tried_on(other, tx, (db, own_tx) => send(user, edit db, edit own_tx, id, write))
+  prove identical(ones, others) by { cases write }
+  prove differ_only_in_level(one_after, other_after, user, tx.now) by { cases write }
+  proof_only(identical(ones, others) and differ_only_in_level(one_after, other_after, user, tx.now))
+}
+
+fn send(user: User, edit db: State, edit tx: Tx, id: Text, write: Write) -> Choice? {
+  match write {
+    :agree => connections.agree(user, edit db, edit tx, id)
+    :ask_to_talk => connections.ask_to_talk(user, edit db, edit tx, id)
+    :leave => connections.leave(user, edit db, edit tx, id)
+    :check_in(change) => return check_ins.check_in(user, edit db, edit tx, id, change)
+    :step_back => check_ins.step_back(user, edit db, id)
+  }
+
+  none
+}
+
+spec fn differ_only_in_level(one: State, other: State, user: User, now: Moment) -> Bool {
+  every id: Text {
+    identical(without_level(one.sight(user, now, id)), without_level(other.sight(user, now, id)))
+  }
+}
+
+spec fn without_level(sight: Sight?) -> Sight? {
+  seen = sight else return none
+  Sight { ..seen, shared_level: :quiet }
+}
+
+// ## Comparing replies
+
 fn reads_agree<T, E>(one: State, other: State, ask: fn(State) -> T fails E) -> ProofOnly<Bool> {
   (ones, others) = (reply(() => ask(one)), reply(() => ask(other)))
   proof_only(identical(ones, others))
 }
 
-fn writes_agree<T, E>(
-  one: State,
-  other: State,
+// Returns the reply to a write, and the data as it would be afterward.
+fn tried_on<T, E>(
+  db: State,
   tx: Tx,
   write: fn(edit State, edit Tx) -> T fails E,
-) -> ProofOnly<Bool> {
-  reads_agree(one, other, db => {
-    var own_db = copy db, own_tx = copy tx
+) -> (Reply<T, E>, State) {
+  var own_db = copy db, own_tx = copy tx
 
-    // allow(lost-edit): only the reply is wanted.
-    write(edit own_db, edit own_tx)
-  })
+  // allow(lost-edit): nothing here is meant to be saved.
+  sent = reply(() => write(edit own_db, edit own_tx))
+  (sent, own_db)
 }
 
 // A refusal can give a secret away too, so it's compared like any other reply.

@@ -176,11 +176,18 @@ pub fn hides_choices_from_decisions(
 
   one = db.with_answer(id, person_id, given)
   other = db.with_answer(id, person_id, OpenedAnswer { ..given, choice: other_choice })
-  writes_agree(one, other, tx, (own_db, own_tx) => match decision {
-    :close(seen) => caseload.close(staff, edit own_db, edit own_tx, seen)
-    :note(asked_id, side, seen) =>
-      caseload.note_conversation(staff, edit own_db, edit own_tx, asked_id, side, seen)
-  })
+  (ones, _) =
+    tried_on(one, tx, (own_db, own_tx) => decide(staff, edit own_db, edit own_tx, decision))
+  (others, _) =
+    tried_on(other, tx, (own_db, own_tx) => decide(staff, edit own_db, edit own_tx, decision))
+  proof_only(identical(ones, others))
 }
 
 pub type Decision = close(Seen<Case>) | note(Text, Side, Seen<concerns.Concern?>)
+
+fn decide(staff: Staff, edit db: State, edit tx: Tx, decision: Decision) {
+  match decision {
+    :close(seen) => caseload.close(staff, edit db, edit tx, seen)
+    :note(id, side, seen) => caseload.note_conversation(staff, edit db, edit tx, id, side, seen)
+  }
+}
