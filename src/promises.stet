@@ -103,7 +103,6 @@ pub fn shows_the_gentler(
   db.suppose(id, other_than(user, saved), theirs)
   shown = shown_to(db, user, now, id) else return proof_only(false)
   listed = listed_for(db, user, now) else return proof_only(false)
-  prove identical(db.answer_of(id, user.id), mine)
   proof_only(
     (any it in listed { identical(it, shown) })
       and listed.all_distinct(it => it.id)

@@ -105,8 +105,8 @@ fn writes_the_same(
   (ones, one_after) = tried_on(one, tx, (db, own_tx) => send(user, edit db, edit own_tx, id, write))
   (others, other_after) =
     tried_on(other, tx, (db, own_tx) => send(user, edit db, edit own_tx, id, write))
-  prove identical(ones, others) by { cases write }
-  prove differ_only_in_level(one_after, other_after, user, tx.now) by { cases write }
+  prove identical(ones, others)
+  prove differ_only_in_level(one_after, other_after, user, tx.now)
   proof_only(identical(ones, others) and differ_only_in_level(one_after, other_after, user, tx.now))
 }
 
