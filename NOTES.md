@@ -3,6 +3,7 @@
 ## Open questions about the spec
 - **Can someone find out the other's choice by trying a higher one?** Yes, and no design that always shows the lower choice can prevent it. Whoever chooses meeting sees just what the other welcomes. So a choice is treated as a real offer: it takes effect for both at once, and the form says so. Changes aren't rationed or delayed, since nobody should have to wait to step back.
 - **May a reassurance be in someone's own words?** We assume so, up to 160 characters, and it's shown at every level, including quiet. Its writer could use it to say that they'd like more. The form asks them not to, and offers phrases that don't. A fixed list of phrases would close that gap.
+- **Should a reassurance go when its writer leaves?** We assume so, since leaving erases their answer. The other person sees it go, just as if its writer had removed it, and might guess why. A reassurance also shows that its writer has answered at some time.
 - **When does an answer lapse?** At the time that its giver chose to be asked again, with no grace after it. They're asked two days before, so that they can answer without a gap.
 - **How much does the intermediary see?** The spec gives them only whose answer has lapsed. So they see no choice, no reassurance, and not even the shared level.
 
@@ -11,24 +12,28 @@
 - What we share is always the gentler of our two choices.
 - An answer that has lapsed, or was never given, counts as quiet.
 - Nobody can answer for me, and no answer lasts more than a year.
+- Nobody else erases my answer, except my intermediary by closing the connection, or an admin by disabling my account.
 - I can always step back to quiet, at once.
 
 **What an adoptee or a relative sees**
 - I see my own answer, the level that we share, and the other person's reassurance.
 - I'm never shown that the other person chose something higher than I did.
 - I'm never shown whether the other person chose quiet, let their answer lapse or hasn't answered.
+- I'm never shown that the other person has left, said no, asked to talk or been talked to.
 - I see only the connections that I'm in. A relative can't tell whether the adoptee has others.
 - The other person knows me by the name that the intermediary gave for this connection, and never sees my email address.
 
 **Taking part**
 - Only an intermediary can set up a connection, and the two people in it never change.
 - Only the relative can agree to take part. Until they do, nobody can check in, and the adoptee sees nothing of the connection.
-- Either of us can leave. Leaving and closing erase answers, and can't be undone.
+- A relative who has said no can't agree to that invitation later.
+- Either of us can leave or ask to talk, and nobody can do that for us. Leaving and closing erase answers, and can't be undone.
 - Two people have at most one connection that isn't closed.
 
 **What an intermediary sees and does**
 - I see only the connections that I look after: who has agreed, whose answer has lapsed, who has asked to talk and who has left.
 - I never see what anyone chose or wrote.
+- Only I can close one of my connections, change its names or note a conversation in it.
 - Nobody both looks after connections and takes part in one.
 
 **What an admin does**

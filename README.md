@@ -11,26 +11,57 @@ NOTES.md has the rules in full, and the open questions.
 Those need Node 22.15 or later. Sign in as that admin, who is also an intermediary, and set up a connection. Everyone else comes by invitation, and `stet run` prints each email in place of sending it. The server starts with no settings too, but then has no accounts. Admins invite intermediaries under People, and can demote or disable each other.
 
 ## What's proved
-These hold for any saved data, of what the server sends for one connection (src/promises.stet, src/pace.stet):
+These hold for any saved data, of the queries and mutations that the page calls.
+
+**What an adoptee or a relative is sent** (src/promises.stet)
+- Their list has each of their connections once, and no other. Each entry is just what they get by opening it.
 - Someone who is taking part is sent the gentler of the two choices, where a lapsed or missing answer counts as quiet, and the other's reassurance.
-- Given the same reassurance, they're sent the same reply whether the other chose their level or any higher one. The same goes for whether the other chose quiet, lapsed or hasn't answered.
-- A connection that they aren't in makes no difference to that reply.
-- What anyone chose or wrote makes no difference to an intermediary's list, or to their view of a connection.
+- The answer that they're shown as theirs is theirs. Their check-in form starts from it, or else from quiet.
 
-These hold for every change that the server can save (src/state.stet, src/rules.stet):
+**What they can't find out** (src/secrets.stet, src/sight.stet). None of these makes a difference to their list, to any connection or form that they open, or to the reply or the refusal when they agree, check in, step back, ask to talk or leave:
+- Whether the other chose their level or any higher one, given the same reassurance.
+- Whether the other chose quiet, lapsed or hasn't answered, given the same reassurance.
+- Whether the other has left, or is quiet with no reassurance.
+- The other's email address, and whether they've asked to talk or been talked to.
+- A connection that they aren't in.
+- For an adoptee, an invitation that the relative hasn't agreed to, or has said no to.
+
+Nor does one of those five writes copy a secret into what its writer sees next. The exception is the shared level, which rises when they choose higher (see NOTES.md).
+
+**Checking in and stepping back** (src/check_in_promises.stet)
+- Someone who is taking part can check in from an up-to-date form. That saves the level, the length and the trimmed reassurance that they asked for, sets their reminder for two days before it lapses, and changes nothing else.
+- They're never refused a step back, and both people are then sent quiet. It changes only their level.
+- A form that was opened on a level above quiet can't undo a step back that was made since. One that was opened on quiet may still raise it.
+
+**What an intermediary is sent** (src/staff_promises.stet)
+- Their list has each connection that they look after once, and nobody else's. A colleague's makes no difference to it, or to any connection that they open.
+- It shows someone who is taking part as lapsed just when their answer has, and raises that until there has been a conversation since. It raises a leaving until the connection is closed. A request to talk is always raised, in place of either.
+- What anyone chose or wrote makes no difference to that list, to a connection that they open, or to the reply when they close one or note a conversation.
+
+**Every change that the server can save** (src/state.stet, src/rules.stet)
 - Only an intermediary sets up a connection, and its two people never change. Only they and its intermediary can change it, except that an admin can hand it over.
-- Only the relative can agree, and nobody answers before that, or after leaving or closing.
-- Nobody gives an answer for someone else, though staff can erase one.
+- Only the relative can agree, and not after a no or a closing. Nobody answers before that, or after leaving or closing.
+- Nobody answers, leaves, asks to talk or sets a reminder for someone else.
+- Only its intermediary closes a connection, changes its names or addresses, or notes a conversation. A conversation is dated when it's noted, and nothing else clears a request to talk.
+- Someone else's answer is only erased by their intermediary on closing the connection, or by an admin once their account is disabled.
 - Leaving and closing erase answers, and can't be undone.
+- No answer lasts more than 366 days.
 
-The function that picks out who may need a conversation is proved to raise someone whose answer has lapsed until there has been a conversation since (src/concerns.stet). The proofs trust Stet's store and sign-in, and say nothing of how long a reply takes.
+**Where the proofs stop.** They trust Stet's store, sign-in and routing, and end at the value that an export returns. They say nothing of how long a reply takes, or of a call that panics, except that a step back never does. The rules on changes don't look back at rows that an earlier release saved. A new export has to follow those rules, but the proofs of secrets only cover it once it's added to `Call` in src/sight.stet.
+
+## What's checked on every change, and not proved
+- Nobody both looks after connections and takes part in one.
+- Two people have at most one connection that isn't closed.
+- Only staff set the name on someone else's account, and nobody turns someone else's emails on or off.
 
 ## What's only tested
-- Everything on the page, and all email.
-- That a check-in or a step back saves what was asked for, including from a stale screen, at the same moment as another change, or across a crash.
-- That a person's list of connections, and the replies to their writes, give away no more than the proved reply does. src/access.tests compares worlds that differ only in the secret.
-- That intermediaries can't see each other's connections, and that lapses reach the right one's list.
-- That no answer lasts more than a year, and that nobody both looks after connections and takes part in one. Those two are checked on every change.
+- Everything on the page, including that an open screen is sent nothing when only a secret changes.
+- All email, including that a reminder is sent when it's due.
+- That setting up, agreeing, asking to talk, leaving, noting a conversation, renaming and closing are accepted, and save what was asked for. That two weeks of silence is raised.
+- Accounts and what admins do, including handing over, and that disabling someone erases their answers.
+- That no other route gives a secret away. src/secrets.tests and src/access.tests compare every route in two worlds, which differ in one of the secrets above or in what an intermediary mustn't see. They also try each route as a stranger and as a colleague.
+- That a step back outlasts a crash, a failed disk or a bad network.
+- Two calls at the same moment. src/races.tests tries six pairs, each in 170 orders with `--thorough`.
 
 Whoever can read the server's data folder can read everything in it, and its log keeps erased answers for a time.
 
