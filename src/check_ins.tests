@@ -228,6 +228,28 @@ test "a form that was left open doesn't undo a step back on another device" with
   })
 }
 
+test "a check-in that was held up doesn't undo a raise and a step back since" with test_tabs {
+  play(() => {
+    family = connected()
+    Family { ada, ruth, id, .. } = family
+    choose(ada, id, :meeting)
+    phone = ruth.open_tab("/connections/{id}/check-in")
+    phone.click("Meeting")
+    phone.set_network(:offline)
+    phone.click("Save my answer")
+
+    choose(ruth, id, :meeting)
+    ruth.send(Server.check_ins.step_back(id))
+    phone.set_network(:ok)
+    wait(20s)
+    expect shared_by(family) == :quiet
+
+    // If she does mean it, her choice is still in the form.
+    phone.click("Save my answer")
+    expect shared_by(family) == :meeting
+  })
+}
+
 test "each interval lasts as long as it says" {
   expect Interval.all.map(it => it.length().ms() / 86_400_000) == [7, 14, 30, 91, 182, 365]
 }
