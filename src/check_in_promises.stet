@@ -88,22 +88,45 @@ pub fn steps_back_and_no_more(edit db: State, user: User, id: Text) -> ProofOnly
   )
 }
 
-// A form that was opened on a level that I've since stepped back from can't undo that.
-pub fn keeps_a_step_back(
+// What I may say from another device while a form is open, or on its way.
+pub type Word = step_back | check_in(change: Edit<Choice>)
+
+// Returns false if it's refused.
+fn say(edit db: State, user: User, edit tx: Tx, id: Text, word: Word) -> Bool {
+  match word {
+    :step_back => check_ins.step_back(user, edit db, id) catch _ { return false }
+    :check_in(change) => _ = check_ins.check_in(user, edit db, edit tx, id, change) catch _ {
+      return false
+    }
+  }
+
+  true
+}
+
+// My last word stands. A form can't change a level that I've set since it was opened, whatever it
+// was opened on, and however many times I've changed my mind in between.
+pub fn keeps_my_last_word(
   edit db: State,
   user: User,
   edit tx: Tx,
   id: Text,
+  in_between: [Word],
+  last: Word,
   asked: Choice,
 ) -> ProofOnly<Bool> fails nothing {
   claim result
 
   form = check_ins.latest(user, db, id) catch _ { return proof_only(true) }
-  if form.level == :quiet { return proof_only(true) }
-  check_ins.step_back(user, edit db, id) catch _ { return proof_only(false) }
+  for word in in_between { _ = say(edit db, user, edit tx, id, word) }
+  if not say(edit db, user, edit tx, id, last) { return proof_only(true) }
+  was = copy db
   _ = check_ins.check_in(user, edit db, edit tx, id, Edit.of(form, asked)) catch _ {
     return proof_only(true)
   }
 
-  proof_only(db.answer_of(id, user.id)?.choice.level == :quiet)
+  // Someone who has no answer has had nothing to step back from.
+  proof_only(
+    was.answer_of(id, user.id) is none
+      or db.answer_of(id, user.id)?.choice.level == was.answer_of(id, user.id)?.choice.level
+  )
 }
