@@ -69,8 +69,12 @@ pub fn steps_back_to_quiet(
   proof_only(shown.shared_level == :quiet)
 }
 
-// A step back changes only the level of my answer, so it doesn't move the day that the
-// intermediary sees.
+spec fn State.revision_of(self, id: Str, person_id: Str) -> u64 {
+  @answer_of(id, person_id)?.choice.revision else 0
+}
+
+// A step back changes only the level of my answer and its revision, so it doesn't move the day that
+// the intermediary sees.
 pub fn steps_back_and_no_more(edit db: State, user: User, id: Text) -> ProofOnly<Bool>
     fails nothing {
   claim result
@@ -82,8 +86,10 @@ pub fn steps_back_and_no_more(edit db: State, user: User, id: Text) -> ProofOnly
       and identical(db.reminders, was.reminders)
       and identical(
         db.answer_of(id, user.id),
-        was.answer_of(id, user.id)
-          .map(it => OpenedAnswer { ..it, choice: Choice { ..it.choice, level: :quiet } }),
+        was.answer_of(id, user.id).map(it => OpenedAnswer {
+          ..it,
+          choice: Choice { ..it.choice, level: :quiet, revision: db.revision_of(id, user.id) },
+        }),
       )
   )
 }
@@ -93,6 +99,12 @@ pub type Word = step_back | check_in(change: Edit<Choice>)
 
 // Returns false if it's refused.
 fn say(edit db: State, user: User, edit tx: Tx, id: Text, word: Word) -> Bool {
+  claim if result and db.answer_of(id, user.id) is not none {
+    db.revision_of(id, user.id) == (old db).revision_of(id, user.id) +% 1
+  } else {
+    db.revision_of(id, user.id) == (old db).revision_of(id, user.id)
+  }
+
   match word {
     :step_back => check_ins.step_back(user, edit db, id) catch _ { return false }
     :check_in(change) => _ = check_ins.check_in(user, edit db, edit tx, id, change) catch _ {
@@ -117,7 +129,13 @@ pub fn keeps_my_last_word(
   claim result
 
   form = check_ins.latest(user, db, id) catch _ { return proof_only(true) }
-  for word in in_between { _ = say(edit db, user, edit tx, id, word) }
+  for i, word in in_between {
+    // No list is long enough to bring the revision back round to the form's.
+    invariant Int(db.revision_of(id, user.id) -% form.revision) <= i
+
+    _ = say(edit db, user, edit tx, id, word)
+  }
+
   if not say(edit db, user, edit tx, id, last) { return proof_only(true) }
   was = copy db
   _ = check_ins.check_in(user, edit db, edit tx, id, Edit.of(form, asked)) catch _ {

@@ -30,7 +30,8 @@ export mutation check_in(
 
   seat = db.seat(user, id)
   seat.check_open()
-  var choice = change.over(db.own_answer(seat)?.choice else answer.first_choice())
+  saved = db.own_answer(seat)?.choice else answer.first_choice()
+  var choice = change.over(saved).following(saved)
   choice.reassurance = Reassurance.of(unicode.trim(choice.reassurance)) else panic("it's no longer")
   lapses_at = tx.now + choice.ask_again.length()
   db.put_own_answer(seat, choice, lapses_at)
@@ -45,5 +46,6 @@ export mutation step_back(user: User, edit db: State, id: Text) {
 
   seat = db.seat(user, id)
   own = db.own_answer(seat) else return
-  db.put_own_answer(seat, Choice { ..own.choice, level: :quiet }, own.lapses_at)
+  quiet = Choice { ..own.choice, level: :quiet }
+  db.put_own_answer(seat, quiet.following(own.choice), own.lapses_at)
 }
