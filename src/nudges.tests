@@ -1,11 +1,12 @@
 import test_tabs
-import server/scenarios { Checkpoint, checkpoint, kill, last_as_reply, start, wait }
-import ./account { address_of }
+import server/scenarios { Checkpoint, anonymous, checkpoint, kill, last_as_reply, start, wait }
+import ./account { address_of, mailed_code, signed_in }
 import ./check_ins { choose }
 import ./connections { Family, connected, introduced }
 import ./introductions { intermediary, introducing }
 import ./main { play }
 import ./people { invited }
+import ./reset
 
 with scenarios
 
@@ -103,5 +104,23 @@ test "the relative isn't emailed when the adoptee lapses, steps back, asks to ta
     expect mails(since) == [1, 0, 1]
     ada.send(Server.connections.leave(id))
     expect mails(since) == [1, 0, 2]
+  })
+}
+
+// ## People who haven't chosen a password yet
+
+fn use_link(name: Str, since: Checkpoint) {
+  anonymous().send(Server.reset.set_password(mailed_code(name, since), "a-password"))
+}
+
+test "a relative whose invitation has expired is invited again for a new connection" {
+  play(() => {
+    ines = intermediary("Ines")
+    _ = ines.send(introducing("Bea", "Ruth"))
+    wait(24h * 8)
+    since = checkpoint()
+    id = ines.send(introducing("Ada", "Ruth"))
+    use_link("Ruth", since)
+    expect signed_in("Ruth").send(Server.connections.one(id)).stage is :invited
   })
 }
