@@ -124,3 +124,36 @@ test "a relative whose invitation has expired is invited again for a new connect
     expect signed_in("Ruth").send(Server.connections.one(id)).stage is :invited
   })
 }
+
+type Account = missing | invited | expired | in_use
+
+fn prepare_accounts(accounts: [(Str, Account)]) {
+  for stage in [Account.expired, :invited, :in_use] {
+    for (name, account) in accounts {
+      if account != stage { continue }
+      since = checkpoint()
+      signed_in("admin").send(Server.people.invite(name, address_of(name), :member))
+      if account is :in_use { use_link(name, since) }
+    }
+
+    if stage is :expired { wait(24h * 8) }
+  }
+}
+
+test "whatever state their account is in, whoever's turn it is gets one email, and can get in" {
+  (adas, ruths, days_to_agree) = (each(Account.all), each(Account.all), each(0, 8))
+  play(() => {
+    prepare_accounts([("Ada", adas), ("Ruth", ruths)])
+    (ines, before_set_up) = (intermediary("Ines"), from_now())
+    id = ines.send(introducing("Ada", "Ruth"))
+    expect mails(before_set_up) == [if adas is :missing { 1 } else { 0 }, 1, 0]
+    if ruths is not :in_use { use_link("Ruth", before_set_up) }
+
+    wait(24h * days_to_agree)
+    before_yes = from_now()
+    signed_in("Ruth").send(Server.connections.agree(id))
+    expect mails(before_yes) == [1, 0, 0]
+    if adas is not :in_use { use_link("Ada", before_yes) }
+    expect signed_in("Ada").send(Server.connections.one(id)).stage is :open
+  })
+}
