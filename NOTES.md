@@ -40,7 +40,7 @@
 - An admin is an intermediary who also manages accounts, and can hand all of one intermediary's connections to another, or to themselves. They see everyone's name and email address, and no more of a connection than any intermediary would.
 
 ## Other rules that a user would notice
-- Nobody joins by themselves. Setting up a connection invites whichever of the two has no account. That link lasts a week, and the intermediary's reminder sends a new one.
+- Nobody joins by themselves. Setting up a connection invites whichever of the two has no account. That link lasts a week. Someone who hasn't used theirs gets a new one, which ends the old, in place of any email below or the intermediary's reminder.
 - An intermediary who tries to connect two people who already have a connection is told so, even if a colleague looks after it.
 - If someone leaves, or a relative says no, only the intermediary is told. The other person sees quiet, or nothing, until the intermediary closes the connection. One that's closed before the relative agreed disappears for both.
 - A reassurance stays after its answer lapses or steps back, until its writer changes it or leaves.

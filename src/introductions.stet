@@ -30,6 +30,7 @@ data NewConnection { id: Text, introduction: Introduction }
 NewConnection is backend.Change {
   fn save(self, staff: Staff, edit db: State, edit tx: Tx) -> Text {
     asked = @introduction
+    relative_had_account = tx.members.by_name(asked.relative.email.trim()) is not none
     adoptee = find_or_invite(staff, edit db, edit tx, asked.adoptee, "adoptee.email")
     relative = find_or_invite(staff, edit db, edit tx, asked.relative, "relative.email")
     if adoptee.id == relative.id {
@@ -37,7 +38,7 @@ NewConnection is backend.Change {
     }
 
     // Someone who has only just been invited gets that email instead.
-    if tx.members.get(relative.id)?.invited == false { nudges.queue(db, edit tx, relative.id) }
+    if relative_had_account { nudges.queue(db, edit tx, relative.id) }
     db.add_connection(tx, @id, Connection {
       adoptee,
       relative,

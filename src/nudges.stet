@@ -5,7 +5,9 @@ import smtp
 import server/backend { Tx, User }
 import server/jobs
 import server/mail
+import server/password_reset
 import ./mail_settings
+import ./roles { Role }
 import ./state { database, State }
 
 // A job holds only the id of the person to write to.
@@ -24,7 +26,7 @@ export mutation set_wanted(user: User, edit db: State, is_wanted: Bool) {
 
 pub fn add_jobs(edit router: backend.Router) {
   router.background(() => jobs.when_due(database, db => db.reminder_times(), remind))
-  router.background(() => Nudges {}.run_calls(database, :one_peer, send))
+  router.background(() => Nudges {}.run(database, :one_peer, send, follow_up))
 }
 
 // `key` is a connection's id and a person's.
@@ -32,10 +34,13 @@ fn remind(edit db: State, edit tx: Tx, key: (Text, Text)) {
   if db.use_up_reminder(key) { queue(db, edit tx, key.1) }
 }
 
+type Outcome = done | needs_a_link
+
 // If this fails, it's called again later.
-fn send(job: jobs.Job<Text>) {
-  member = database.members().get(job.value) else return
-  if member.disabled or member.invited { return }
+fn send(job: jobs.Job<Text>) -> Outcome {
+  member = database.members().get(job.value) else return :done
+  if member.disabled { return :done }
+  if member.invited { return :needs_a_link }
   (mailer, site_url) = (mail_settings.mailer(), mail_settings.site_url())
   address = smtp.Address.parse_international(member.name)
     else fail jobs.give_up(error.other("the address can't be written to"))
@@ -48,4 +53,15 @@ fn send(job: jobs.Job<Text>) {
   }
 
   jobs.require_sent(mail.try_send_smtp(mailer.relay, job.idempotency_key, message))
+  :done
+}
+
+// Someone who has no password yet couldn't come and look, and their link may have expired, so
+// they're invited again. Only an admin renews an invitation that gives a role.
+fn follow_up(edit _db: State, edit tx: Tx, person_id: Text, outcome: Outcome) {
+  if outcome is :done { return }
+  member = tx.members.get(person_id) else return
+  if member.invited and member.role == Role.member.rank() {
+    password_reset.queue_code(edit tx, person_id, database)
+  }
 }
