@@ -1,5 +1,7 @@
 import test_tabs
-import server/scenarios { Checkpoint, anonymous, checkpoint, kill, last_as_reply, start, wait }
+import server/scenarios {
+  Checkpoint, anonymous, checkpoint, kill, last_as_reply, set_peer, start, wait,
+}
 import ./account { address_of, mailed_code, signed_in }
 import ./check_ins { choose }
 import ./connections { Family, connected, introduced }
@@ -57,6 +59,20 @@ test "nobody is asked again who has left, or has turned emails off" with test_ta
     since = from_now()
     wait(24h * 8)
     expect mails(since) == [0, 0, 0]
+  })
+}
+
+test "turning emails off stops one that's waiting for the mail relay, and nobody else's" {
+  play(() => {
+    Family { ada, ruth, id, .. } = connected()
+    for person in [copy ada, ruth] { choose(person, id, :calls, :week) }
+    since = from_now()
+    set_peer("smtp", :down)
+    wait(24h * 5 + 1h)
+    ada.send(Server.nudges.set_wanted(false))
+    set_peer("smtp", :ok)
+    wait(1h)
+    expect mails(since) == [0, 1, 0]
   })
 }
 
