@@ -46,5 +46,5 @@
 - A reassurance stays after its answer lapses or steps back, until its writer changes it or leaves.
 - Stepping back doesn't move the day on which an answer lapses. A month is 30 days, three months 91 and six months 182.
 - The intermediary is prompted to talk to someone who has asked to, has left, has let an answer lapse, or has gone two weeks without replying to an invitation or giving a first answer. Noting a conversation settles that, except that a leaving is only settled by closing.
-- One wording of email, with no names, goes to someone two days before their answer lapses, to a relative with an account who is invited, to the adoptee when a relative agrees, and to the intermediary when someone asks to talk or leaves. Anyone can turn it off. No email says that the other person has checked in.
+- One wording of email, with no names, goes to someone two days before their answer lapses, to a relative with an account who is invited, to the adoptee when a relative agrees, and to the intermediary when someone asks to talk or leaves. Anyone can turn it off, which also stops any that are waiting to be sent. No email says that the other person has checked in.
 - Disabling an account erases its answers, since its owner can no longer step back.

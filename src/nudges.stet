@@ -20,8 +20,13 @@ pub fn queue(db: State, edit tx: Tx, person_id: Str) {
 
 export query are_wanted(user: User, db: State) -> Bool { not db.wants_no_mail.has(user.id) }
 
-export mutation set_wanted(user: User, edit db: State, is_wanted: Bool) {
-  if is_wanted { db.wants_no_mail.remove(user.id) } else { db.wants_no_mail.put(user.id, true) }
+export mutation set_wanted(user: User, edit db: State, edit tx: Tx, is_wanted: Bool) {
+  if is_wanted {
+    db.wants_no_mail.remove(user.id)
+  } else {
+    db.wants_no_mail.put(user.id, true)
+    Nudges {}.remove_for(edit tx, user.id)  // One can wait for days if the relay is down.
+  }
 }
 
 pub fn add_jobs(edit router: backend.Router) {
