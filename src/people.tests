@@ -1,5 +1,5 @@
 import test_tabs { css }
-import server/scenarios { TestClient, anonymous, checkpoint }
+import server/scenarios { TestClient, anonymous, checkpoint, wait }
 import ./account { address_of, mailed_code, signed_in }
 import ./check_ins { choose, shared_by }
 import ./connections { Family, connected }
@@ -110,5 +110,19 @@ test "someone in a connection can't be made an intermediary, or be removed" with
       and e.message.contains("take part")
     expect admin.send(Server.people.withdraw(ruth_id)) fails e
       and e.message.contains("disable their account")
+  })
+}
+
+// ## Someone always looks after a connection
+
+test "a lapse is still seen after its intermediary is disabled" with scenarios {
+  play(() => {
+    (Family { ruth, id, .. }, admin) = (connected(), signed_in("admin"))
+    choose(ruth, id, :calls, :week)
+    admin.send(Server.people.set_disabled(id_of(admin, "Ines"), true))
+    wait(24h * 8)
+    cases = admin.send(Server.caseload.list())
+    expect cases.size == 1 and cases[0].relative.standing is :lapsed(_)
+    expect ruth.send(Server.connections.one(id)).intermediary == "Admin"
   })
 }
