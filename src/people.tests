@@ -126,3 +126,67 @@ test "a lapse is still seen after its intermediary is disabled" with scenarios {
     expect ruth.send(Server.connections.one(id)).intermediary == "Admin"
   })
 }
+
+// Ines looks after the connection at first. Pia has been invited, and hasn't accepted.
+type Colleague = admin | ines | omar | pia
+
+type AdminStep =
+  | set_role(Colleague, Role)
+  | invite_again(Colleague, Role)
+  | set_disabled(Colleague, Bool)
+  | withdraw(Colleague)
+  | hand_over(Colleague, Colleague)
+
+type AdminSteps = List<AdminStep> where it.size <= 8
+
+fn take_step(admin: TestClient, ids: [Text], step: AdminStep) {
+  reply = match step {
+    :set_role(who, role) => admin.post_call(Server.people.set_role(ids[Int(who)], role))
+    :invite_again(who, role) =>
+      admin.post_call(Server.people.invite(who.name, address_of(who.name), role))
+    :set_disabled(who, is_disabled) =>
+      admin.post_call(Server.people.set_disabled(ids[Int(who)], is_disabled))
+    :withdraw(who) => admin.post_call(Server.people.withdraw(ids[Int(who)]))
+    :hand_over(giver, taker) =>
+      admin.post_call(Server.people.hand_over(ids[Int(giver)], ids[Int(taker)]))
+  }
+
+  expect reply.status() < 500  // It may be refused.
+}
+
+// The names of those who can sign in and find this connection on their list.
+fn who_looks_after(id: Str) -> List<Text> {
+  Colleague.all.filter_map(who => {
+    anonymous().send(Server.account.sign_in(address_of(who.name), "a-password")) catch _ {
+      return none
+    }
+
+    colleague = signed_in(who.name)
+    if not colleague.send(Server.account.is_staff()) { return none }
+    if not colleague.send(Server.caseload.list()).any(it => it.id == id) { return none }
+    some(Text(colleague.send(Server.account.my_name())))
+  })
+}
+
+fn check_looked_after(steps: [AdminStep]) {
+  play(() => {
+    (Family { ada, id, .. }, admin) = (connected(), signed_in("admin"))
+    _ = invited("Omar", :intermediary)
+    admin.send(Server.people.invite("Pia", address_of("Pia"), :intermediary))
+    ids = Colleague.all.map(who => id_of(admin, who.name))
+    for step in steps {
+      take_step(admin, ids, step)
+      expect who_looks_after(id) == [ada.send(Server.connections.one(id)).intermediary]
+    }
+  })
+}
+
+test "whatever an admin does, the intermediary that Ada is shown can open her connection" (
+  steps: AdminSteps,
+) with scenarios {
+  check_looked_after(steps)
+}
+
+test "a connection is looked after following a demotion, or a handover to an invitee" with scenarios {
+  check_looked_after([each(AdminStep.set_role(:ines, :member), AdminStep.hand_over(:ines, :pia))])
+}
