@@ -38,6 +38,7 @@
 
 **What an admin does**
 - An admin is an intermediary who also manages accounts, and can hand all of one intermediary's connections to another, or to themselves. They see everyone's name and email address, and no more of a connection than any intermediary would.
+- Every connection is looked after by someone who can sign in and open it. An admin who disables an intermediary, or makes them a member, takes over their connections, and enabling them doesn't give those back. Nothing is handed to a colleague who hasn't accepted their invitation.
 
 ## Other rules that a user would notice
 - Nobody joins by themselves. Setting up a connection invites whichever of the two has no account. That link lasts a week. Someone who hasn't used theirs gets a new one, which ends the old, in place of any email below or the intermediary's reminder.

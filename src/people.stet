@@ -2,6 +2,10 @@
 // change their own, so an admin is always left. An intermediary has none of this, since the list
 // would show who their colleagues' people are.
 //
+// Someone has to be watching each connection for lapses and requests to talk. So an admin who
+// demotes or disables an intermediary takes theirs over. Refusing would let them put that off by
+// adding more.
+//
 // Nothing here sets a password or an address, since whoever can do that can sign in as anyone, and
 // read what's private to them. People choose their own passwords, by a link that's mailed to them.
 import calls
@@ -102,6 +106,7 @@ export mutation set_role(staff: Staff, edit db: State, edit tx: Tx, id: Text, ro
   roles.check_at_least(staff.role, :admin)
   check_may_have(db, id, role)
   members.set_role(edit tx, id, role.rank(), members.as_staff(staff), database)
+  if role is :member { db.hand_over(tx, id, staff.id) }
 }
 
 // They're signed out and can't sign in. They then have no way to step back, so their answers go.
@@ -116,6 +121,7 @@ export mutation set_disabled(
   if is_disabled {
     members.disable(edit tx, id, members.as_staff(staff), database)
     db.erase_answers_of(tx, id)
+    db.hand_over(tx, id, staff.id)
   } else {
     members.enable(edit tx, id, members.as_staff(staff), database)
   }
@@ -126,7 +132,7 @@ export mutation hand_over(staff: Staff, edit db: State, edit tx: Tx, from_id: Te
   roles.check_at_least(staff.role, :admin)
   is_able = tx.members.get(to_id) is some(colleague)
     and colleague.role >= Role.intermediary.rank()
-    and not colleague.disabled
+    and not (colleague.disabled or colleague.invited)
   if not is_able {
     fail calls.invalid("Choose an intermediary who can sign in.", field: "to_id")
   }

@@ -127,6 +127,17 @@ test "a lapse is still seen after its intermediary is disabled" with scenarios {
   })
 }
 
+test "an admin is warned before they take over someone's connections" with scenarios, test_tabs {
+  (item, accept) = each(("Make member", "Make them a member"), ("Disable", "Disable them"))
+  play(() => {
+    (_, office) = (connected(), signed_in("admin").open_tab("/people"))
+    for button in ["Change ines@example.com", item] { office.click(button) }
+    expect office.has_text(css("dialog"), "You'll look after their connections.")
+    office.click(accept)
+    expect office.has_text(css("tr", showing: "admin@example.com"), "1 connection")
+  })
+}
+
 // Ines looks after the connection at first. Pia has been invited, and hasn't accepted.
 type Colleague = admin | ines | omar | pia
 
@@ -187,6 +198,7 @@ test "whatever an admin does, the intermediary that Ada is shown can open her co
   check_looked_after(steps)
 }
 
-test "a connection is looked after following a demotion, or a handover to an invitee" with scenarios {
+test "a connection is looked after following a demotion, or a handover to an invitee"
+    with scenarios {
   check_looked_after([each(AdminStep.set_role(:ines, :member), AdminStep.hand_over(:ines, :pia))])
 }

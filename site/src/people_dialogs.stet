@@ -33,8 +33,9 @@ pub view InviteDialog(on.close) {
 }
 
 pub view HandOverDialog(leaver: Person, everyone: List<Person>, on.close) {
-  live colleagues =
-    everyone.filter(it => it.role is not :member and not it.is_disabled and it.id != leaver.id)
+  live colleagues = everyone.filter(it => {
+    it.role is not :member and not (it.is_disabled or it.is_invited) and it.id != leaver.id
+  })
 
   <dialog.Dialog aria-label="Hand over connections" on.close={on.close()}>
     <form

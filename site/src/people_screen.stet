@@ -98,9 +98,7 @@ view Actions(person: Person, on.hand_over) {
 
 view AccountActions(person: Person) {
   for role in Role.all.filter(it => it != person.role and not person.takes_part) key role {
-    <menus.MenuItem on.click={Server.people.set_role(person.id, role)}>
-      "Make {role.name}"
-    </menus.MenuItem>
+    <menus.MenuItem on.click={offer_role(person, role)}>"Make {role.name}"</menus.MenuItem>
   }
   if person.is_disabled {
     <menus.MenuItem on.click={Server.people.set_disabled(person.id, false)}>
@@ -116,10 +114,31 @@ view AccountActions(person: Person) {
   }
 }
 
+const takeover_warning =
+  "You'll look after their connections. To give those to a colleague, hand them over first."
+
+action offer_role(person: Person, role: Role) {
+  queue if running
+
+  if role is :member and person.looks_after > 0 {
+    question = "Make {person.name} a member?"
+    if not await dialog.confirm(question, detail: takeover_warning, accept: "Make them a member") {
+      return
+    }
+  }
+
+  await Server.people.set_role(person.id, role)
+}
+
 action offer_to_disable(person: Person) {
   skip if running
 
-  detail = "They're signed out, and any answers of theirs are erased, so they count as quiet."
+  detail = if person.looks_after > 0 {
+    "They're signed out. {takeover_warning}"
+  } else {
+    "They're signed out, and any answers of theirs are erased, so they count as quiet."
+  }
+
   if await dialog.confirm(
     "Disable {person.name}?",
     detail: detail,
