@@ -61,7 +61,7 @@ Nor does one of those five writes copy a secret into what its writer sees next. 
 - Accounts and what admins do, including handing over, and that disabling someone erases their answers.
 - That no other route gives a secret away. src/secrets.tests and src/access.tests compare every route in two worlds, which differ in one of the secrets above or in what an intermediary mustn't see. They also try each route as a stranger and as a colleague.
 - That a step back outlasts a crash, a failed disk or a bad network.
-- Two calls at the same moment. src/races.tests tries six pairs, each in 170 orders with `--thorough`.
+- Two calls at the same moment. src/races.tests tries nine pairs, each in 170 orders with `--thorough`.
 
 Whoever can read the server's data folder can read everything in it, and its log keeps erased answers for a time.
 

@@ -2,11 +2,13 @@
 import calls { ExportCall, Seen }
 import tasks
 import server/scenarios { TestClient, wait }
+import ./account { signed_in }
 import ./caseload
 import ./check_ins { choose, choosing, shared_by }
 import ./connections { Family, connected, introduced }
 import ./introductions { intermediary, introducing }
 import ./main { play }
+import ./people { id_of, invited }
 
 with scenarios
 
@@ -121,5 +123,43 @@ test "two intermediaries who connect the same two people at once make one connec
     } else {
       expect outcomes == ("invalid", "ok") and counts == (0, 1)
     }
+  })
+}
+
+test "a connection that's set up as its intermediary is removed is refused or taken over" {
+  (head_start, is_disabled) = (each_head_start(), each(false, true))
+  play(() => {
+    ((ines, ines_id), admin) = (invited("Ines", :intermediary), signed_in("admin"))
+    removing = if is_disabled {
+      Server.people.set_disabled(ines_id, true)
+    } else {
+      Server.people.set_role(ines_id, :member)
+    }
+
+    outcomes = race(head_start, (admin, removing), (ines, introducing("Ada", "Ruth")))
+    if admin.send(Server.caseload.list()).size == 1 {
+      expect outcomes == ("ok", "ok")
+    } else if is_disabled {
+      expect outcomes == ("ok", "signed_out")
+    } else {
+      // The second is for a call that had begun when she was demoted.
+      expect outcomes == ("ok", "forbidden") or outcomes == ("ok", "right_ended")
+    }
+  })
+}
+
+test "of two admins who disable each other at once, one is left, with the connections" {
+  head_start = each_head_start()
+  play(() => {
+    ((ann, ann_id), first) = (invited("Ann", :admin), signed_in("admin"))
+    _ = ann.send(introducing("Ada", "Ruth"))
+    outcomes = race(
+      head_start,
+      (first, Server.people.set_disabled(ann_id, true)),
+      (ann, Server.people.set_disabled(id_of(ann, "admin"), true)),
+    )
+    expect outcomes == ("ok", "signed_out") or outcomes == ("signed_out", "ok")
+    left = if outcomes.0 == "ok" { first } else { ann }
+    expect left.send(Server.caseload.list()).size == 1
   })
 }
