@@ -154,3 +154,21 @@ test "someone who asks to talk goes to the top, and the other isn't told" with t
     expect becomes_true(5s, () => ruths.is_visible("Ask to talk"))
   })
 }
+
+test "a lapse is raised beside a request to talk, and isn't settled unread" with test_tabs {
+  play(() => {
+    Family { ines, ruth, id, .. } = connected()
+    choose(ruth, id, :calls, :week)
+    ruth.send(Server.connections.ask_to_talk(id))
+    wait(24h * 7 - 10s)
+    office = ines.open_tab("/")
+    wait(20s)
+    office.click("We've talked: Ruth")
+    expect office.texts(css(".concerns li small"))
+      == ["They asked to talk with you on Mar 1, 2027.", "Their answer lapsed on Mar 8, 2027."]
+
+    wait(2s)
+    office.click("We've talked: Ruth")
+    expect office.is_visible("Nobody is waiting on you just now.")
+  })
+}
