@@ -50,8 +50,12 @@ fn listed_person(db: State, staff: Staff, now: Now, id: Text, side: Side) -> Cas
   if side is :adoptee { found.adoptee } else { found.relative }
 }
 
+fn is_raised(person: CasePerson, reason: concerns.Reason) -> Bool {
+  person.concern?.reason == reason
+}
+
 // My list shows someone as lapsed just when their answer has, and raises that until there's been a
-// conversation since. If they've also asked to talk, that's raised in its place.
+// conversation since, whatever else is raised.
 pub fn raises_a_lapse(db: State, staff: Staff, now: Now, id: Text, side: Side) -> ProofOnly<Bool>
     fails nothing {
   claim result
@@ -66,22 +70,14 @@ pub fn raises_a_lapse(db: State, staff: Staff, now: Now, id: Text, side: Side) -
   until = db.answers.get((id, person.id))?.lapses_at
   if until is some(at) and at <= now {
     is_settled = person.talked_at is some(talked_at) and talked_at >= at
-    expected: concerns.Reason? = if person.asked_to_talk_at is not none {
-      :asked_to_talk
-    } else if is_settled {
-      none
-    } else {
-      :lapsed
-    }
-
     return proof_only(
       shown.name == person.name
         and shown.standing == :lapsed(at)
-        and shown.concern?.reason == expected
+        and is_raised(shown, :lapsed) != is_settled
     )
   }
 
-  proof_only(shown.standing is not :lapsed(_) and shown.concern?.reason != :lapsed)
+  proof_only(shown.standing is not :lapsed(_) and not is_raised(shown, :lapsed))
 }
 
 // The other person isn't told of these, so they rely on the intermediary's list.
@@ -98,12 +94,9 @@ pub fn raises_a_request_or_a_leaving(
   if saved.intermediary_id != staff.id { return proof_only(true) }
   person = if side is :adoptee { saved.adoptee } else { saved.relative }
   shown = listed_person(db, staff, now, id, side) else return proof_only(false)
-  if person.asked_to_talk_at is not none {
-    return proof_only(shown.concern?.reason == :asked_to_talk)
-  }
-
+  has_asked = person.asked_to_talk_at is not none
   has_left = person.left_at is not none and saved.closed_at is none
-  proof_only(has_left == (shown.concern?.reason == :left))
+  proof_only(is_raised(shown, :asked_to_talk) == has_asked and is_raised(shown, :left) == has_left)
 }
 
 // A colleague's connection, and the answers in it, make no difference to what I'm sent.
