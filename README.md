@@ -35,7 +35,7 @@ Nor does one of those five writes copy a secret into what its writer sees next. 
 
 **What an intermediary is sent** (src/staff_promises.stet)
 - Their list has each connection that they look after once, and nobody else's. A colleague's makes no difference to it, or to any connection that they open.
-- It shows someone who is taking part as lapsed just when their answer has, and raises that until there has been a conversation since. It raises a leaving until the connection is closed. A request to talk is always raised, in place of either.
+- It shows someone who is taking part as lapsed just when their answer has, and raises that until there has been a conversation since. It raises a leaving until the connection is closed. A request to talk is raised beside either, and hides neither.
 - What anyone chose or wrote makes no difference to that list, to a connection that they open, or to the reply when they close one or note a conversation.
 
 **Every change that the server can save** (src/state.stet, src/rules.stet)

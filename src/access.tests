@@ -88,7 +88,7 @@ fn set_up_users(name: Str) -> Customer {
   for role in [Role.admin, :intermediary] { admin.send(Server.people.set_role(spare_id, role)) }
   for level in Level.all { choose(relative, id, level) }
   for interval in Interval.all { choose(relative, id, :calls, interval, "Dear {name}") }
-  clerk.send(Server.caseload.note_conversation(id, :relative, Seen.of(none)))
+  clerk.send(Server.caseload.note_conversation(id, :relative, Seen.of([])))
   Customer {
     people: [copy adoptee, relative, clerk],
     staff: [copy admin],

@@ -15,7 +15,7 @@ pub data CasePerson {
   name: Text,
   email: Text,
   standing: Standing,
-  concern: Concern?,
+  concerns: List<Concern>,
   talked_at: Moment?,
 }
 
@@ -47,7 +47,7 @@ fn describe_person(db: State, file: CaseFile, side: Side, now: Moment) -> CasePe
     name: party.name,
     email: party.email,
     standing: concerns.standing(file.saved, side, lapses_at, now),
-    concern: concerns.concern(file.saved, side, lapses_at, now),
+    concerns: concerns.raised(file.saved, side, lapses_at, now),
     talked_at: party.talked_at,
   }
 }
@@ -61,17 +61,17 @@ export query one(staff: Staff, db: State, now: Now, id: Text) -> Case {
   describe(db, db.case_file(staff, id), now)
 }
 
-// This takes the concern that was on the screen, so that it can't settle a newer one unread.
+// This takes the concerns that were on the screen, so that it can't settle a newer one unread.
 export mutation note_conversation(
   staff: Staff,
   edit db: State,
   edit tx: Tx,
   id: Text,
   side: Side,
-  seen: Seen<Concern?>,
+  seen: Seen<List<Concern>>,
 ) {
   file = db.case_file_to_change(staff, tx, id)
-  seen.check_unchanged(describe_person(db, file, side, tx.now).concern)
+  seen.check_unchanged(describe_person(db, file, side, tx.now).concerns)
   db.note_conversation(file, side, tx.now)
 }
 

@@ -8,21 +8,22 @@ import ./main { play }
 
 with scenarios
 
-// Why Ines should talk to Ada, and to Ruth.
+// Why Ines should talk to Ada, and to Ruth, in a scene where each has one reason at most.
 pub fn reasons(family: Family) -> (Reason?, Reason?) {
   shown = family.ines.send(Server.caseload.one(family.id))
-  (shown.adoptee.concern?.reason, shown.relative.concern?.reason)
+  expect shown.adoptee.concerns.size <= 1 and shown.relative.concerns.size <= 1
+  (shown.adoptee.concerns.first()?.reason, shown.relative.concerns.first()?.reason)
 }
 
 pub fn talk_to_ruth(family: Family) {
-  seen = Seen.of(family.ines.send(Server.caseload.one(family.id)).relative.concern)
+  seen = Seen.of(family.ines.send(Server.caseload.one(family.id)).relative.concerns)
   family.ines.send(Server.caseload.note_conversation(family.id, :relative, seen))
 }
 
 // two_worlds can't make up the arguments for this by itself.
 pub fn try_staff_decisions(outsiders: [TestClient], id: Str) {
   for outsider in outsiders {
-    _ = outsider.post_call(Server.caseload.note_conversation(id, :relative, Seen.of(none)))
+    _ = outsider.post_call(Server.caseload.note_conversation(id, :relative, Seen.of([])))
   }
 }
 
@@ -67,7 +68,7 @@ test "a screen that's out of date can't settle a lapse that it didn't show" {
     family = connected()
     choose(family.ruth, family.id, :calls, :week)
     wait(24h * 8)
-    noting = Server.caseload.note_conversation(family.id, :relative, Seen.of(none))
+    noting = Server.caseload.note_conversation(family.id, :relative, Seen.of([]))
     expect family.ines.send(noting) fails e and e.code == "changed_elsewhere"
   })
 }
@@ -75,7 +76,7 @@ test "a screen that's out of date can't settle a lapse that it didn't show" {
 test "only its own intermediary sees a connection, and not another, an admin or its people" {
   play(() => {
     Family { ada, id, .. } = connected()
-    noting = Server.caseload.note_conversation(id, :relative, Seen.of(none))
+    noting = Server.caseload.note_conversation(id, :relative, Seen.of([]))
     for colleague in [intermediary("Omar"), signed_in("admin")] {
       expect colleague.send(Server.caseload.list()).is_empty()
       expect colleague.send(Server.caseload.one(id)) fails e and e.kind is :not_found

@@ -29,7 +29,18 @@ pub fn standing(saved: Connection, side: Side, lapses_at: Moment?, now: Moment) 
   if pace.has_lapsed(until, now) { :lapsed(until) } else { :answered(until) }
 }
 
-pub fn concern(saved: Connection, side: Side, lapses_at: Moment?, now: Moment) -> Concern? {
+// A request to talk comes first. One conversation settles both, so neither may hide the other.
+pub fn raised(saved: Connection, side: Side, lapses_at: Moment?, now: Moment) -> List<Concern> {
+  var found = List<Concern>()
+  if saved.party(side).asked_to_talk_at is some(since) {
+    found.push(Concern { reason: :asked_to_talk, since })
+  }
+
+  if unsettled(saved, side, lapses_at, now) is some(concern) { found.push(concern) }
+  found
+}
+
+fn unsettled(saved: Connection, side: Side, lapses_at: Moment?, now: Moment) -> Concern? {
   // Nobody's lapse goes unnoticed: it's raised until there has been a conversation since.
   claim if saved.is_open_to(saved.party(side).id) and lapses_at is some(at) and at <= now {
     result is not none or (saved.party(side).talked_at is some(talked) and talked >= at)
@@ -38,16 +49,12 @@ pub fn concern(saved: Connection, side: Side, lapses_at: Moment?, now: Moment) -
   // Nobody is said to have lapsed while their answer holds.
   claim if result?.reason == :lapsed { lapses_at is some(at) and at <= now }
 
-  if saved.party(side).asked_to_talk_at is some(since) {
-    return Concern { reason: :asked_to_talk, since }
-  }
-
-  raised = try from_standing(standing(saved, side, lapses_at, now))
+  concern = try from_standing(standing(saved, side, lapses_at, now))
 
   // The other person doesn't know yet, so only closing the connection settles this.
-  if raised.reason is :left { return raised }
-  is_settled = saved.party(side).talked_at is some(talked_at) and talked_at >= raised.since
-  if raised.since <= now and not is_settled { raised } else { none }
+  if concern.reason is :left { return concern }
+  is_settled = saved.party(side).talked_at is some(talked_at) and talked_at >= concern.since
+  if concern.since <= now and not is_settled { concern } else { none }
 }
 
 // The result's time may still be to come.

@@ -75,7 +75,7 @@ test "neither can tell that the other has asked to talk, or been talked to" with
     ((keeper, other), id) = (from_side(family, side), family.id)
     for person in [copy keeper, copy other] { choose(person, id, :calls) }
     _ = worlds.secretly(owner: family.ines, outsiders: [other], () => if is_answered {
-      family.ines.post_call(Server.caseload.note_conversation(id, side, Seen.of(none)))
+      family.ines.post_call(Server.caseload.note_conversation(id, side, Seen.of([])))
     } else {
       keeper.post_call(Server.connections.ask_to_talk(id))
     })

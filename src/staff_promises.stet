@@ -51,7 +51,7 @@ fn listed_person(db: State, staff: Staff, now: Now, id: Text, side: Side) -> Cas
 }
 
 fn is_raised(person: CasePerson, reason: concerns.Reason) -> Bool {
-  person.concern?.reason == reason
+  person.concerns.any(it => it.reason == reason)
 }
 
 // My list shows someone as lapsed just when their answer has, and raises that until there's been a
@@ -176,7 +176,7 @@ pub fn hides_choices_from_decisions(
   proof_only(identical(ones, others))
 }
 
-pub type Decision = close(Seen<Case>) | note(Text, Side, Seen<concerns.Concern?>)
+pub type Decision = close(Seen<Case>) | note(Text, Side, Seen<List<concerns.Concern>>)
 
 fn decide(staff: Staff, edit db: State, edit tx: Tx, decision: Decision) {
   match decision {

@@ -40,7 +40,7 @@ pub fn concern_text(concern: Concern) -> Text {
 }
 
 pub view TalkedButton(case_id: Text, person: CasePerson) {
-  live decision = calls.deciding_on(person.concern)
+  live decision = calls.deciding_on(person.concerns)
 
   <button
     aria-label="We've talked: {person.name}"

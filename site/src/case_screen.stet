@@ -42,7 +42,7 @@ view PersonCard(shown: Case, person: CasePerson, role: Str) {
       <Avatar name={person.name}/>
       <hgroup><h2>{person.name}</h2><p>{role}</p></hgroup>
     </div>
-    if person.concern is some(concern) {
+    for concern in person.concerns key concern.reason {
       <p class="alert warning">{case_parts.concern_text(concern)}</p>
     }
     <dl class="facts">

@@ -36,19 +36,19 @@ view CaseloadScreen() at "/caseload" in Shell {
   }
 }
 
-data Waiting { case_id: Text, person: CasePerson, other_name: Text, concern: Concern }
+data Waiting { case_id: Text, person: CasePerson, other_name: Text, first: Concern }
 
 // Those who have asked come first, and then whoever has waited longest.
 fn who_is_waiting(cases: [Case]) -> List<Waiting> {
   var waiting = List<Waiting>()
   for shown in cases {
     for (person, other) in [(shown.adoptee, shown.relative), (shown.relative, shown.adoptee)] {
-      concern = person.concern else continue
-      waiting.push(Waiting { case_id: shown.id, person, other_name: other.name, concern })
+      first = person.concerns.first() else continue
+      waiting.push(Waiting { case_id: shown.id, person, other_name: other.name, first })
     }
   }
 
-  waiting.sorted_by(row => (row.concern.reason != :asked_to_talk, row.concern.since))
+  waiting.sorted_by(row => (row.first.reason != :asked_to_talk, row.first.since))
 }
 
 view WaitingRow(row: Waiting) {
@@ -58,9 +58,11 @@ view WaitingRow(row: Waiting) {
       <a href="/caseload/{row.case_id}">
         <strong>{row.person.name}</strong>", with {row.other_name}"
       </a>
-      <small>{case_parts.concern_text(row.concern)}</small>
+      for concern in row.person.concerns key concern.reason {
+        <small>{case_parts.concern_text(concern)}</small>
+      }
     </div>
-    if row.concern.reason is :left {
+    if row.first.reason is :left {
       <a class="button" href="/caseload/{row.case_id}">"Review and close"</a>
     } else {
       <TalkedButton case_id={row.case_id} person={row.person}/>
