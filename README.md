@@ -32,6 +32,7 @@ Nor does one of those five writes copy a secret into what its writer sees next. 
 - Someone who is taking part can check in from an up-to-date form. That saves the level, the length and the trimmed reassurance that they asked for, sets their reminder for two days before it lapses, and changes nothing else.
 - They're never refused a step back, and both people are then sent quiet. It changes only their level, and makes their open forms out of date.
 - A form can't change their level if they've checked in, or stepped back from an answer, since it was opened. That holds even if they've come back to what it was opened on.
+- Agreeing, asking to talk, stepping back and leaving never raise their answer, or make it last longer.
 
 **What an intermediary is sent** (src/staff_promises.stet)
 - Their list has each connection that they look after once, and nobody else's. A colleague's makes no difference to it, or to any connection that they open.

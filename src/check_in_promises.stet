@@ -148,3 +148,25 @@ pub fn keeps_my_last_word(
       or db.answer_of(id, user.id)?.choice.level == was.answer_of(id, user.id)?.choice.level
   )
 }
+
+// Only a check-in says that I'd welcome more, or for longer. So nothing else that I do raises my
+// answer in any connection, or brings back one that has lapsed.
+pub fn raises_only_by_checking_in(
+  edit db: State,
+  user: User,
+  edit tx: Tx,
+  id: Text,
+  write: Write,
+  any_id: Text,
+  later: Moment,
+) -> ProofOnly<Bool> fails nothing {
+  claim result
+
+  if write is :check_in(_) { return proof_only(true) }
+  was = copy db
+  _ = send(user, edit db, edit tx, id, write) catch _ { return proof_only(true) }
+  proof_only(
+    level_at(db.answer_of(any_id, user.id), later) == :quiet
+      or identical(db.answer_of(any_id, user.id), was.answer_of(any_id, user.id))
+  )
+}
