@@ -1,11 +1,16 @@
 # Notes
 
 ## Open questions about the spec
-- **Can someone find out the other's choice by trying a higher one?** Yes, and no design that always shows the lower choice can prevent it. Whoever chooses meeting sees just what the other welcomes. So a choice is treated as a real offer: it takes effect for both at once, and the form says so. Changes aren't rationed or delayed, since nobody should have to wait to step back.
+- **Can someone find out the other's choice by trying a higher one?** Yes, and no design that always shows the lower choice can prevent it. Whoever chooses meeting sees just what the other welcomes. So a choice is treated as a real offer: it takes effect for both at once, and the form says so. But they can step back a second later, and the other won't know unless their screen is open. Having a raise wait a day would make that harder, and needn't delay a step back. Today nothing waits.
 - **May a reassurance be in someone's own words?** We assume so, up to 160 characters, and it's shown at every level, including quiet. Its writer could use it to say that they'd like more. The form asks them not to, and offers phrases that don't. A fixed list of phrases would close that gap.
-- **Should a reassurance go when its writer leaves?** We assume so, since leaving erases their answer. The other person sees it go, just as if its writer had removed it, and might guess why. A reassurance also shows that its writer has answered at some time.
+- **Should a reassurance go when its writer leaves?** We assume so, since leaving erases their answer. The other person sees it go, just as if its writer had removed it, and might guess why. The same happens when its writer is disabled. Keeping it until the connection is closed would hide both, but would show words that their writer can no longer take back. A reassurance also shows that its writer has answered at some time.
 - **When does an answer lapse?** At the time that its giver chose to be asked again, with no grace after it. They're asked two days before, so that they can answer without a gap.
-- **How much does the intermediary see?** The spec gives them only whose answer has lapsed. So they see no choice, no reassurance, and not even the shared level.
+- **How much does the intermediary see?** The spec gives them only whose answer has lapsed. So they see no level, no reassurance, and not even the shared level. They do see the day that an answer will lapse, which tells them the length that was chosen.
+- **Should a new adoptee be invited before the relative agrees?** Today they are, as the connection is set up. So they can tell that someone has been asked, and may read a screen that stays empty as a no. Their invitation could wait for the first yes.
+- **May the server's log show a step back?** Today it has the kind of each write, with the ids of the account and the connection. So whoever reads it can tell who stepped back to quiet, even after that answer is erased. Turning off `audit_before_write` would stop that, but would also lose the record of what staff did, and of which step backs to repeat after restoring a backup.
+- **May an intermediary learn of a colleague's connection?** Today, one who tries to connect the same two addresses is told that they already have one. Hiding that would let two people have two connections, with different levels.
+- **Should an intermediary be told that someone's account is disabled?** Today that person just shows as having no answer, and a lapse of theirs goes from the list. If they've been talked to before, nothing may prompt another conversation. It could be raised as a leaving is.
+- **Who should get a removed intermediary's connections?** We assume the admin who removes them, so that no lapse goes unseen. They're mixed with that admin's own, and can then only be handed on all together. The alternative is to refuse the removal until they've been handed over.
 
 ## Rules that must always hold
 **The pace**

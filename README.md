@@ -37,7 +37,7 @@ Nor does one of those five writes copy a secret into what its writer sees next. 
 **What an intermediary is sent** (src/staff_promises.stet)
 - Their list has each connection that they look after once, and nobody else's. A colleague's makes no difference to it, or to any connection that they open.
 - It shows someone who is taking part as lapsed just when their answer has, and raises that until there has been a conversation since. It raises a leaving until the connection is closed. A request to talk is raised beside either, and hides neither.
-- What anyone chose or wrote makes no difference to that list, to a connection that they open, or to the reply when they close one or note a conversation.
+- The level that anyone chose, and what they wrote, make no difference to that list, to a connection that they open, or to the reply when they close one or note a conversation.
 
 **Every change that the server can save** (src/state.stet, src/rules.stet)
 - Only an intermediary sets up a connection, and its two people never change. Only they and its intermediary can change it, except that an admin can hand it over.
@@ -48,7 +48,7 @@ Nor does one of those five writes copy a secret into what its writer sees next. 
 - Leaving and closing erase answers, and can't be undone.
 - No answer lasts more than 366 days.
 
-**Where the proofs stop.** They trust Stet's store, sign-in and routing, and end at the value that an export returns. They say nothing of how long a reply takes, or of a call that panics, except that a step back never does. The rules on changes don't look back at rows that an earlier release saved. A new export has to follow those rules, but the proofs of secrets only cover it once it's added to `Call` in src/sight.stet.
+**Where the proofs stop.** They trust Stet's store, sign-in and routing, and end at the value that an export returns. Each proof of a secret compares one moment, so it doesn't rule out a guess from when things change: a level that falls exactly a week after it rose has probably lapsed. Nor do they cover email or the log. They say nothing of how long a reply takes, or of a call that panics, except that a step back never does. The rules on changes don't look back at rows that an earlier release saved. A new export has to follow those rules, but the proofs of secrets only cover it once it's added to `Call` in src/sight.stet.
 
 ## What's checked on every change, and not proved
 - Nobody both looks after connections and takes part in one.
@@ -58,13 +58,13 @@ Nor does one of those five writes copy a secret into what its writer sees next. 
 ## What's only tested
 - Everything on the page, including that an open screen is sent nothing when only a secret changes.
 - All email, including that a reminder is sent when it's due.
-- That setting up, agreeing, asking to talk, leaving, noting a conversation, renaming and closing are accepted, and save what was asked for. That two weeks of silence is raised.
-- Accounts and what admins do, including handing over, and that disabling someone erases their answers.
+- That setting up, agreeing, asking to talk, leaving, noting a conversation, renaming and closing are accepted, and save what was asked for. That two weeks of silence is raised, and that an out-of-date screen can't settle what it didn't show.
+- Accounts and what admins do, including handing over, that disabling someone erases their answers, and that every connection keeps an intermediary who can sign in.
 - That no other route gives a secret away. src/secrets.tests and src/access.tests compare every route in two worlds, which differ in one of the secrets above or in what an intermediary mustn't see. They also try each route as a stranger and as a colleague.
 - That a step back outlasts a crash, a failed disk or a bad network.
 - Two calls at the same moment. src/races.tests tries nine pairs, each in 170 orders with `--thorough`.
 
-Whoever can read the server's data folder can read everything in it, and its log keeps erased answers for a time.
+Whoever can read the server's data folder can read everything in it, and the journal there keeps erased answers for a time. Whoever can read the server's log can tell which account stepped back or left (see NOTES.md).
 
 ## The code
 src/ is the server. Start at pace.stet, and then state.stet and access.stet. site/src/ is the page, with a file for each screen, and share/ has the levels that both use.
