@@ -23,6 +23,11 @@ pub fn id_of(staff: TestClient, name: Str) -> Text {
   copy (everyone.first_where(it => it.email == address_of(name)) else panic("not listed")).id
 }
 
+pub fn set_account_disabled(name: Str, is_disabled: Bool) {
+  admin = signed_in("admin")
+  admin.send(Server.people.set_disabled(id_of(admin, name), is_disabled))
+}
+
 test "an admin invites an intermediary, demotes them, and disables them" with scenarios, test_tabs {
   play(() => {
     (office, since) = (signed_in("admin").open_tab("/account"), checkpoint())
