@@ -1,10 +1,12 @@
-// What an intermediary is told of someone whose account is disabled.
+// What an intermediary is told as people fall silent, and as their accounts are disabled and
+// enabled.
+import calls { Seen }
 import test_tabs { BrowserTab, css }
 import server/scenarios { wait }
 import ./account { signed_in }
 import ./caseload { talk_to_ruth }
 import ./check_ins { choose }
-import ./connections { Family, connected }
+import ./connections { Family, connected, introduced }
 import ./main { play }
 import ./people { set_account_disabled }
 
@@ -47,4 +49,166 @@ test "a disabled account is raised in place of a lapse, and no conversation sett
       office.close()
     }
   })
+}
+
+// ## Any run of events, against a model of the rules in NOTES.md
+
+type Event =
+  | agree
+  | check_in_for_a_week(Side)
+  | ask_to_talk(Side)
+  | leave(Side)
+  | note_conversation(Side)
+  | disable(Side)
+  | enable(Side)
+  | close
+
+// Each event comes after a gap of so many days.
+type Gap = Int where 0 <= it <= 15
+type Events = List<(Gap, Event)> where it.size <= 10
+
+// Times are in days from the set-up.
+data Someone {
+  is_disabled: Bool = false,
+  has_left: Bool = false,
+  has_asked: Bool = false,
+  answered_until: Int? = none,
+  awaited_from: Int = 0,
+  is_silence_settled: Bool = false,
+}
+
+data Story {
+  day: Int = 0,
+  is_agreed: Bool = false,
+  is_closed: Bool = false,
+  ada: Someone = Someone {},
+  ruth: Someone = Someone {},
+}
+
+fn Story.person(self, side: Side) -> edit Someone {
+  if side is :adoptee { @ada } else { @ruth }
+}
+
+fn Story.silence(self, side: Side) -> Text? {
+  person = @person(side)
+  if person.answered_until is some(until) {
+    return if @day >= until { "lapsed" } else { none }
+  }
+
+  if @day < person.awaited_from + 14 { return none }
+  if @is_agreed { return "no_first_answer" }
+  if side is :relative { "invitation_unanswered" } else { none }
+}
+
+fn Story.reasons(self, side: Side) -> List<Text> {
+  person = @person(side)
+  request: List<Text> = if person.has_asked { ["asked_to_talk"] } else { [] }
+  if @is_closed { return request }
+  if person.has_left { return request + ["left"] }
+  if person.is_disabled { return request + ["disabled"] }
+  if not person.is_silence_settled and @silence(side) is some(reason) { return request + [reason] }
+  request
+}
+
+fn Story.allows(self, event: Event) -> Bool {
+  match event {
+    :agree => not (@is_agreed or @is_closed or @ruth.has_left or @ruth.is_disabled)
+    :check_in_for_a_week(side) =>
+      @is_agreed and not (@is_closed or @person(side).has_left or @person(side).is_disabled)
+    :ask_to_talk(side) | :leave(side) =>
+      not @person(side).is_disabled and (@is_agreed or (side is :relative and not @is_closed))
+    :note_conversation(_) | :disable(_) | :enable(_) | :close => true
+  }
+}
+
+fn Someone.await_afresh(edit self, day: Int) { (@awaited_from, @is_silence_settled) = (day, false) }
+
+fn Story.add(edit self, event: Event) {
+  day = @day
+  match event {
+    :agree => {
+      @is_agreed = true
+      @ada.await_afresh(day)
+      @ruth.await_afresh(day)
+    }
+    :check_in_for_a_week(side) => {
+      @person(side).answered_until = day + 7
+      @person(side).is_silence_settled = false
+    }
+    :ask_to_talk(side) => @person(side).has_asked = true
+    :leave(side) => @person(side).has_left = true
+    :note_conversation(side) => {
+      @person(side).has_asked = false
+      if @silence(side) is not none { @person(side).is_silence_settled = true }
+    }
+    :disable(side) => {
+      @person(side).is_disabled = true
+      @person(side).answered_until = none
+    }
+    :enable(side) => if @person(side).is_disabled {
+      @person(side).is_disabled = false
+      @person(side).await_afresh(day)
+    }
+    :close => @is_closed = true
+  }
+}
+
+table name_on(side: Side) -> Str {
+  :adoptee  => "Ada"
+  :relative => "Ruth"
+}
+
+fn concerns_about(id: Str, side: Side) -> List<Concern> {
+  shown = signed_in("Ines").send(Server.caseload.one(id))
+  if side is :adoptee { shown.adoptee.concerns } else { shown.relative.concerns }
+}
+
+fn act_out(id: Str, event: Event) {
+  match event {
+    :agree => signed_in("Ruth").send(Server.connections.agree(id))
+    :check_in_for_a_week(side) => choose(signed_in(name_on(side)), id, :calls, :week)
+    :ask_to_talk(side) => signed_in(name_on(side)).send(Server.connections.ask_to_talk(id))
+    :leave(side) => signed_in(name_on(side)).send(Server.connections.leave(id))
+    :note_conversation(side) => {
+      seen = Seen.of(concerns_about(id, side))
+      signed_in("Ines").send(Server.caseload.note_conversation(id, side, seen))
+    }
+    :disable(side) => set_account_disabled(name_on(side), true)
+    :enable(side) => set_account_disabled(name_on(side), false)
+    :close => {
+      ines = signed_in("Ines")
+      ines.send(Server.caseload.close(Seen.of(ines.send(Server.caseload.one(id)))))
+    }
+  }
+}
+
+fn check_raised(id: Str, story: Story) {
+  for side in Side.all {
+    expect concerns_about(id, side).map(it => Text(it.reason.name)) == story.reasons(side)
+  }
+}
+
+fn check_story(events: [(Gap, Event)]) {
+  play(() => {
+    id = introduced().id
+    var story = Story {}
+    for (gap, event) in events {
+      wait(24h * gap)
+      story.day += gap
+      check_raised(id, story)
+      if not story.allows(event) { continue }
+      act_out(id, event)
+      story.add(event)
+      check_raised(id, story)
+    }
+  })
+}
+
+test "whatever anyone does, the intermediary is prompted just when the rules say" (
+  begins_agreed: Bool,
+  events: Events,
+) {
+  set_time_limit(5m)
+  beginning: List<(Gap, Event)> = if begins_agreed { [(0, :agree)] } else { [] }
+  check_story(beginning + events)
 }
