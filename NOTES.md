@@ -9,7 +9,6 @@
 - **Should a new adoptee be invited before the relative agrees?** Today they are, as the connection is set up. So they can tell that someone has been asked, and may read a screen that stays empty as a no. Their invitation could wait for the first yes.
 - **May the server's log show a step back?** Today it has the kind of each write, with the ids of the account and the connection. So whoever reads it can tell who stepped back to quiet, even after that answer is erased. Turning off `audit_before_write` would stop that, but would also lose the record of what staff did, and of which step backs to repeat after restoring a backup.
 - **May an intermediary learn of a colleague's connection?** Today, one who tries to connect the same two addresses is told that they already have one. Hiding that would let two people have two connections, with different levels.
-- **Should an intermediary be told that someone's account is disabled?** Today that person just shows as having no answer, and a lapse of theirs goes from the list. If they've been talked to before, nothing may prompt another conversation. It could be raised as a leaving is.
 - **Who should get a removed intermediary's connections?** We assume the admin who removes them, so that no lapse goes unseen. They're mixed with that admin's own, and can then only be handed on all together. The alternative is to refuse the removal until they've been handed over.
 
 ## Rules that must always hold
@@ -24,7 +23,7 @@
 - I see my own answer, the level that we share, and the other person's reassurance.
 - I'm never shown that the other person chose something higher than I did.
 - I'm never shown whether the other person chose quiet, let their answer lapse or hasn't answered.
-- I'm never shown that the other person has left, said no, asked to talk or been talked to.
+- I'm never shown that the other person has left, said no, been disabled, asked to talk or been talked to.
 - I see only the connections that I'm in. A relative can't tell whether the adoptee has others.
 - The other person knows me by the name that the intermediary gave for this connection, and never sees my email address.
 
@@ -36,7 +35,8 @@
 - Two people have at most one connection that isn't closed.
 
 **What an intermediary sees and does**
-- I see only the connections that I look after: who has agreed, whose answer has lapsed, who has asked to talk and who has left.
+- I see only the connections that I look after: who has agreed, whose answer has lapsed, who has asked to talk, who has left and whose account is disabled.
+- Someone whose account is disabled is raised with the intermediary of each connection that isn't closed, and never with the other person.
 - I never see what anyone chose or wrote.
 - Only I can close one of my connections, change its names or note a conversation in it.
 - Nobody both looks after connections and takes part in one.
@@ -51,6 +51,7 @@
 - If someone leaves, or a relative says no, only the intermediary is told. The other person sees quiet, or nothing, until the intermediary closes the connection. One that's closed before the relative agreed disappears for both.
 - A reassurance stays after its answer lapses or steps back, until its writer changes it or leaves.
 - Stepping back doesn't move the day on which an answer lapses. A month is 30 days, three months 91 and six months 182.
-- The intermediary is prompted to talk to someone who has asked to, has left, has let an answer lapse, or has gone two weeks without replying to an invitation or giving a first answer. Noting a conversation settles that, except that a leaving is only settled by closing.
+- The intermediary is prompted to talk to someone who has asked to, has left, is disabled, has let an answer lapse, or has gone two weeks without replying to an invitation or giving a first answer. Noting a conversation settles that, except that a leaving is only settled by closing, and a disabled account by closing or enabling it.
 - One wording of email, with no names, goes to someone two days before their answer lapses, to a relative with an account who is invited, to the adoptee when a relative agrees, and to the intermediary when someone asks to talk or leaves. Anyone can turn it off, which also stops any that are waiting to be sent. No email says that the other person has checked in.
-- Disabling an account erases its answers, since its owner can no longer step back.
+- Disabling an account erases its answers, since its owner can no longer step back. No email is sent. The intermediary sees "Account disabled" in place of a lapse, a missing answer or an unanswered invitation, with any request to talk beside it. Someone who had left still shows as left.
+- Enabling a disabled account starts its two weeks to reply or answer afresh, whatever conversations were noted before. Earlier releases kept no such dates, so an account that one of them enabled gets no fresh start, and one that it left disabled takes its place among the prompts from the day of the upgrade.

@@ -42,12 +42,13 @@ fn describe(db: State, file: CaseFile, now: Moment) -> Case {
 
 fn describe_person(db: State, file: CaseFile, side: Side, now: Moment) -> CasePerson {
   (party, lapses_at) = (file.saved.party(side), db.lapses_at(file, side))
+  account = db.account_change(file, side)
   CasePerson {
     side,
     name: party.name,
     email: party.email,
-    standing: concerns.standing(file.saved, side, lapses_at, now),
-    concerns: concerns.raised(file.saved, side, lapses_at, now),
+    standing: concerns.standing(file.saved, side, lapses_at, account, now),
+    concerns: concerns.raised(file.saved, side, lapses_at, account, now),
     talked_at: party.talked_at,
   }
 }

@@ -2,13 +2,18 @@
 // enabled.
 import calls { Seen }
 import test_tabs { BrowserTab, css }
-import server/scenarios { wait }
+import server/members
+import server/rules
+import server/saved_state
+import server/scenarios { kill, main_host, start, wait }
 import ./account { signed_in }
-import ./caseload { talk_to_ruth }
+import ./caseload { reasons, talk_to_ruth }
 import ./check_ins { choose }
 import ./connections { Family, connected, introduced }
+import ./introductions { intermediary, introducing }
 import ./main { play }
-import ./people { set_account_disabled }
+import ./people { id_of, invited, set_account_disabled }
+import ./state { database }
 
 with scenarios
 
@@ -48,6 +53,127 @@ test "a disabled account is raised in place of a lapse, and no conversation sett
       ]
       office.close()
     }
+  })
+}
+
+test "enabling an account starts its two weeks afresh, whatever was noted before" with test_tabs {
+  play(() => {
+    var family = lapsed_again()
+    set_account_disabled("Ruth", true)
+    wait(24h * 7)
+    set_account_disabled("Ruth", false)
+    family.ines = signed_in("Ines")
+    office = open_office()
+    expect office.texts(css("td .status")) == ["Answered until Feb 29, 2028", "No answer yet"]
+    office.close()
+
+    wait(24h * 13)
+    expect reasons(family) == (none, none)
+    set_account_disabled("Ruth", false)  // She already is enabled, so this puts nothing off.
+    wait(24h * 2)
+    expect reasons(family) == (none, some(:no_first_answer))
+    talk_to_ruth(family)
+    expect reasons(family) == (none, none)
+  })
+}
+
+test "enabling a relative gives them two more weeks to reply to their invitation" {
+  play(() => {
+    family = introduced()
+    wait(24h * 14)
+    talk_to_ruth(family)
+    invited_on = family.ines.send(Server.caseload.one(family.id)).relative.standing
+    set_account_disabled("Ruth", true)
+    expect reasons(family) == (none, some(:disabled))
+    set_account_disabled("Ruth", false)
+    wait(24h * 14 - 1m)
+    expect reasons(family) == (none, none)
+    wait(1m)
+    expect reasons(family) == (none, some(:invitation_unanswered))
+    expect family.ines.send(Server.caseload.one(family.id)).relative.standing == invited_on
+  })
+}
+
+test "a disabled adoptee is raised in each connection that she hasn't left, until it's closed"
+    with test_tabs {
+  play(() => {
+    family = connected()
+    Family { ines, ada, id, .. } = family
+    ((_, toms_id), (_, beas_id)) = (family.add_relative("Tom"), family.add_relative("Bea"))
+    (omar, _) = (intermediary("Omar"), invited("Sam"))
+    _ = omar.send(introducing("Ada", "Sam"))
+    ada.send(Server.connections.ask_to_talk(id))
+    ada.send(Server.connections.leave(toms_id))
+    ines.send(Server.caseload.close(Seen.of(ines.send(Server.caseload.one(beas_id)))))
+    set_account_disabled("Ada", true)
+
+    office = open_office()
+    expect [id, toms_id, beas_id].map(it => {
+      office.visit("/caseload/{it}")
+      copy office.texts(css(".status"))[0]
+    }) == ["Account disabled", "Left Mar 1, 2027", "Closed"]
+
+    office.visit("/")
+    disabled = "Their account is disabled. The other person hasn't been told."
+    left = "On Mar 1, 2027 they chose not to go any further. The other person hasn't been told."
+    expect prompts(office) == [
+      "Ada, with Ruth",
+      "They asked to talk with you on Mar 1, 2027.",
+      disabled,
+      "We've talked",
+      "Ada, with Tom",
+      left,
+      "Review and close",
+    ]
+    office.click("We've talked: Ada")
+    expect prompts(office) == [
+      "Ada, with Tom", left, "Review and close",
+      "Ada, with Ruth", disabled, "Review and close",
+    ]
+
+    omars = omar.open_tab("/")
+    expect omars.texts(css("td .status")) == ["Account disabled", "Invited Mar 1, 2027"]
+    expect prompts(omars) == ["Ada, with Sam", disabled, "Review and close"]
+    omars.click("Review and close")
+    expect not omars.is_visible("Email a reminder to Ada")
+      and omars.is_visible("Email a reminder to Sam")
+    for button in ["Close the connection", "Close it"] { omars.click(button) }
+    omars.visit("/")
+    expect omars.is_visible("Nobody is waiting on you just now.")
+  })
+}
+
+// This leaves the data as a release did that had no `account_changes`.
+fn disable_unrecorded(person_id: Str) {
+  kill()
+  main_host().run_function(() => {
+    with saved_state.Store = database.open(state.store_options) {
+      database.change(rules.no_caller(), (_, tx) => {
+        members.disable(edit tx, person_id, members.allowed_by_app(), database)
+      })
+    }
+  })
+}
+
+test "an account that an earlier release disabled is raised too, and can be enabled" {
+  play(() => {
+    family = connected()
+    wait(24h * 15)
+    talk_to_ruth(family)
+    disable_unrecorded(id_of(signed_in("admin"), "Ruth"))
+    start([])
+    expect reasons(family) == (some(:no_first_answer), some(:disabled))
+
+    shown = family.ines.send(Server.caseload.one(family.id))
+    kill()
+    wait(1h)
+    start([])
+    expect family.ines.send(Server.caseload.one(family.id)) == shown
+
+    set_account_disabled("Ruth", false)
+    expect reasons(family) == (some(:no_first_answer), none)
+    wait(24h * 14)
+    expect reasons(family) == (some(:no_first_answer), some(:no_first_answer))
   })
 }
 

@@ -10,6 +10,7 @@ import server/compression
 import server/config
 import server/earlier_pages
 import server/http
+import server/members
 import server/private_rows
 import server/saved_state
 import ./people
@@ -19,6 +20,10 @@ import ./state { database }
 // Only these two can look inside a saved choice. The first reads a person's own, and the second
 // gives out only the shared level and the other person's reassurance.
 claim never uses private_rows.read_as except [state.State.own_answer, state.State.together]
+
+// This is the one place that records either for the intermediary's list.
+claim never uses members.disable except [people.set_disabled]
+claim never uses members.enable except [people.set_disabled]
 
 fn main() {
   system.private_file_modes()  // so that this machine's other users can't read what it saves
@@ -30,6 +35,7 @@ fn main() {
     // After a deploy, a returning visitor then downloads only what has changed in the scripts.
     earlier_pages.remember(edit page, database.upload_folder().path)
     people.add_first_admin()
+    people.record_disabled_accounts()
 
     // Up to four cores serve requests. They share what's provided above, and each has its own
     // copy of anything that's created inside this call (stet doc SERVICE.cores).

@@ -12,6 +12,7 @@ import calls
 import server/backend { After, Staff, Tx }
 import server/members
 import server/password_reset
+import server/rules
 import ./account
 import ./account { UserName }
 import ./account_mail
@@ -29,6 +30,15 @@ pub fn add_first_admin() {
     Role.admin.rank(),
     (draft, admin) => { draft.state.names.insert(admin.id, "Admin") },
   )
+}
+
+// An earlier release disabled accounts without recording it, so those are dated from this start.
+pub fn record_disabled_accounts() {
+  for member in database.members().list().items {
+    if member.disabled and not database.state().is_recorded_as_disabled(member.id) {
+      database.change(rules.no_caller(), (db, tx) => db.record_account_change(tx, member.id))
+    }
+  }
 }
 
 pub data Person {
@@ -100,6 +110,7 @@ export mutation withdraw(staff: Staff, edit db: State, edit tx: Tx, id: Text) {
 
   members.withdraw_invitation(edit tx, id, members.as_staff(staff), database)
   db.names.remove(id)
+  db.record_account_change(tx, id)
 }
 
 export mutation set_role(staff: Staff, edit db: State, edit tx: Tx, id: Text, role: Role) {
@@ -125,6 +136,8 @@ export mutation set_disabled(
   } else {
     members.enable(edit tx, id, members.as_staff(staff), database)
   }
+
+  db.record_account_change(tx, id)
 }
 
 // For an intermediary who is leaving or away.

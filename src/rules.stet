@@ -153,6 +153,18 @@ fn lapses_within_a_year(before: State, after: State, tx: Tx) -> Bool {
   after.answers.all_new_values(before.answers, it => it.lapses_at, at => at <= tx.now + 24h * 366)
 }
 
+// Enabling an account puts off its prompts, so that's only recorded of one that was disabled.
+fn is_true_of_account(before: State, after: State, tx: Tx) -> Bool {
+  after.account_changes.all_changes(before.account_changes, (id, was, now) => {
+    is_disabled = tx.members.get(id)?.disabled
+    match now {
+      some(:disabled(at)) => is_disabled == true and at == tx.now
+      some(:enabled(at)) => is_disabled == false and at == tx.now and was is some(:disabled(_))
+      none => is_disabled is none
+    }
+  })
+}
+
 // A relative who was also an intermediary could be handed the adoptee's other connections.
 fn keeps_roles_apart(before: State, after: State) -> Bool {
   after.connections.all_changes(before.connections, (_, _, now) => {

@@ -46,6 +46,10 @@ pub fn State.lapses_at(self, file: CaseFile, side: Side) -> Moment? {
   @answers.get((file.id, file.saved.party(side).id))?.lapses_at
 }
 
+pub fn State.account_change(self, file: CaseFile, side: Side) -> AccountChange? {
+  @account_changes.get(file.saved.party(side).id)
+}
+
 pub fn State.note_conversation(edit self, file: CaseFile, side: Side, now: Moment) {
   var saved = copy file.saved
   saved.party(side).talked_at = now
@@ -133,4 +137,25 @@ pub fn State.erase_answers_of(edit self, tx: Tx, person_id: Str) {
 
     @answers.remove((id, person_id))
   }
+}
+
+// ## Accounts
+
+pub fn State.is_recorded_as_disabled(self, person_id: Str) -> Bool {
+  @account_changes.get(person_id) is some(:disabled(_))
+}
+
+// Call this after disabling, enabling or removing an account. If that changed nothing, nor does
+// this.
+pub fn State.record_account_change(edit self, tx: Tx, person_id: Str) {
+  member = tx.members.get(person_id) else {
+    @account_changes.remove(person_id)
+    return
+  }
+
+  if member.disabled == @is_recorded_as_disabled(person_id) { return }
+  @account_changes.put(
+    person_id,
+    if member.disabled { :disabled(tx.now) } else { :enabled(tx.now) },
+  )
 }

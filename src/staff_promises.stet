@@ -54,8 +54,8 @@ fn is_raised(person: CasePerson, reason: concerns.Reason) -> Bool {
   person.concerns.any(it => it.reason == reason)
 }
 
-// My list shows someone as lapsed just when their answer has, and raises that until there's been a
-// conversation since, whatever else is raised.
+// Unless they're disabled, my list shows someone as lapsed just when their answer has, and raises
+// that until there's been a conversation since, whatever else is raised.
 pub fn raises_a_lapse(db: State, staff: Staff, now: Now, id: Text, side: Side) -> ProofOnly<Bool>
     fails nothing {
   claim result
@@ -68,7 +68,8 @@ pub fn raises_a_lapse(db: State, staff: Staff, now: Now, id: Text, side: Side) -
 
   shown = listed_person(db, staff, now, id, side) else return proof_only(false)
   until = db.answers.get((id, person.id))?.lapses_at
-  if until is some(at) and at <= now {
+  is_disabled = db.account_changes.get(person.id) is some(:disabled(_))
+  if not is_disabled and until is some(at) and at <= now {
     is_settled = person.talked_at is some(talked_at) and talked_at >= at
     return proof_only(
       shown.name == person.name

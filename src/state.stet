@@ -10,6 +10,7 @@ import server/private_rows { Private }
 import server/saved_state { Tx }
 import server/store
 import ../share/levels { Interval, Level }
+import ./account_change { AccountChange }
 import ./answer { Answer, Choice }
 import ./pace { Welcome }
 import ./caseload { Case, CasePerson }
@@ -55,6 +56,9 @@ pub type State {
 
   // When to ask again, under the same key as the answer. It's removed when that time comes.
   reminders: store.Table<(Text, Text), Moment, store.InMemory, ReminderIndexes> = store.Table(),
+
+  // By account id. One that has never been disabled has no row.
+  account_changes: store.Table<Text, AccountChange> = store.Table(),
 }
 
 pub State is store.Tables
@@ -79,7 +83,8 @@ pub State is saved_state.Stored {
   // is saved. Each `proved require` has `stet prove` show that no change can break that rule.
   fn rules(before: State, after: State, edit tx: Tx) {
     // A new table won't compile until it's listed here. Give it a rule, or write `name: _`.
-    State { names, wants_no_mail, connections: _, answers: _, reminders: _ } = after
+    State { names, wants_no_mail, connections: _, answers: _, reminders: _, account_changes: _ } =
+      after
 
     only_own_name = names.all_changes(before.names, (member_id, _, _) => member_id == tx.user_id)
     tx.guard_rule("only staff can set someone else's name", only_own_name or is_staff(tx))
@@ -165,6 +170,12 @@ pub State is saved_state.Stored {
     kept_year =
       tx.keeps_rule("no answer lasts more than a year", lapses_within_a_year(before, after, tx))
     proved require kept_year
+
+    kept_accounts = tx.keeps_rule(
+      "an account is only recorded as disabled or enabled when it is",
+      is_true_of_account(before, after, tx),
+    )
+    proved require kept_accounts
 
     tx.guard_rule(
       "nobody both looks after connections and takes part in one",

@@ -249,3 +249,10 @@ test "nobody turns someone else's emails on or off" {
   expect broken_by("ines", it => it.wants_no_mail.put("ada", true))
     == "nobody turns someone else's emails on or off"
 }
+
+// These accounts don't exist. That real ones are recorded is in concerns.tests.
+test "an account is only recorded as disabled or enabled when it is" {
+  change = each(AccountChange.disabled(Moment.epoch()), AccountChange.enabled(Moment.epoch()))
+  expect broken_by(each("admin", "ada", ""), it => it.account_changes.put("sue", change))
+    == "an account is only recorded as disabled or enabled when it is"
+}

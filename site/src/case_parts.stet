@@ -13,6 +13,7 @@ pub fn standing_text(standing: Standing) -> Text {
     :no_answer(_) => "No answer yet"
     :answered(until) => "Answered until {day(until)}"
     :lapsed(since) => "Lapsed {day(since)}"
+    :disabled(_) => "Account disabled"
     :left(since) => "Left {day(since)}"
     :closed => "Closed"
   }
@@ -22,7 +23,7 @@ pub view StandingText(standing: Standing) {
   <span
     class="status"
     class.success={standing is :answered(_)}
-    class.warning={standing is :lapsed(_) | :left(_)}
+    class.warning={standing is :lapsed(_) | :disabled(_) | :left(_)}
   >
     {standing_text(standing)}
   </span>
@@ -33,6 +34,7 @@ pub fn concern_text(concern: Concern) -> Text {
     :asked_to_talk => "They asked to talk with you on {day(concern.since)}."
     :left =>
       "On {day(concern.since)} they chose not to go any further. The other person hasn't been told."
+    :disabled => "Their account is disabled. The other person hasn't been told."
     :lapsed => "Their answer lapsed on {day(concern.since)}."
     :no_first_answer => "They have no answer, and have had over two weeks to give one."
     :invitation_unanswered => "They haven't replied to their invitation in over two weeks."

@@ -55,7 +55,7 @@ view PersonCard(shown: Case, person: CasePerson, role: Str) {
     </dl>
     <div class="row">
       <TalkedButton case_id={shown.id} person={person}/>
-      if person.standing is not (:left(_) | :closed) {
+      if person.standing is not (:disabled(_) | :left(_) | :closed) {
         <button
           aria-label="Email a reminder to {person.name}"
           on.click={

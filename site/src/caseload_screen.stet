@@ -62,7 +62,7 @@ view WaitingRow(row: Waiting) {
         <small>{case_parts.concern_text(concern)}</small>
       }
     </div>
-    if row.first.reason is :left {
+    if row.first.reason is :left | :disabled {
       <a class="button" href="/caseload/{row.case_id}">"Review and close"</a>
     } else {
       <TalkedButton case_id={row.case_id} person={row.person}/>
