@@ -7,7 +7,7 @@ import ./check_ins { choose }
 import ./connections { Family, connected, introduced }
 import ./introductions { intermediary, introducing }
 import ./main { play }
-import ./people { invited }
+import ./people { invited, set_account_disabled }
 import ./reset
 
 with scenarios
@@ -120,6 +120,19 @@ test "the relative isn't emailed when the adoptee lapses, steps back, asks to ta
     expect mails(since) == [1, 0, 1]
     ada.send(Server.connections.leave(id))
     expect mails(since) == [1, 0, 2]
+  })
+}
+
+test "nobody is emailed about a disabling or an enabling, or asked about the answer it erased" {
+  is_enabled_again = each(false, true)
+  play(() => {
+    Family { ruth, id, .. } = connected()
+    choose(ruth, id, :calls, :week)
+    since = from_now()
+    set_account_disabled("Ruth", true)
+    if is_enabled_again { set_account_disabled("Ruth", false) }
+    wait(24h * 15)
+    expect mails(since) == [0, 0, 0]
   })
 }
 

@@ -163,3 +163,21 @@ test "of two admins who disable each other at once, one is left, with the connec
     expect left.send(Server.caseload.list()).size == 1
   })
 }
+
+test "a connection isn't closed for a disabled account that's enabled at the same moment" {
+  head_start = each_head_start()
+  play(() => {
+    (Family { ines, id, .. }, admin) = (connected(), signed_in("admin"))
+    ruth_id = id_of(admin, "Ruth")
+    admin.send(Server.people.set_disabled(ruth_id, true))
+    closing = Server.caseload.close(Seen.of(ines.send(Server.caseload.one(id))))
+    enabling = Server.people.set_disabled(ruth_id, false)
+    outcomes = race(head_start, (ines, closing), (admin, enabling))
+    standing = ines.send(Server.caseload.one(id)).relative.standing
+    if standing is :closed {
+      expect outcomes == ("ok", "ok")
+    } else {
+      expect outcomes == ("changed_elsewhere", "ok") and standing is :no_answer(_)
+    }
+  })
+}

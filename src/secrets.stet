@@ -18,6 +18,12 @@ fn State.with_connection(self, id: Str, saved: Connection) -> State {
   supposed
 }
 
+fn State.with_account_change(self, person_id: Str, change: AccountChange) -> State {
+  var supposed = copy self
+  supposed.account_changes.put(person_id, change)
+  supposed
+}
+
 // I can't tell one answer that's at least as high as mine from another.
 pub fn hides_a_higher_choice(
   edit db: State,
@@ -145,4 +151,19 @@ pub fn hides_a_leaving(
   stayed = db.with_answer(id, leaver.id, quiet)
   connections.leave(leaver, edit db, edit leavers_tx, id) catch _ { return proof_only(true) }
   looks_the_same(stayed, db, user, tx, call)
+}
+
+// Nor can I tell that their account has been disabled, or enabled again. Disabling also erases
+// their answer, which `hides_a_lapse` covers.
+pub fn hides_a_disabled_account(
+  db: State,
+  user: User,
+  tx: Tx,
+  call: Call,
+  person_id: Text,
+  change: AccountChange,
+) -> ProofOnly<Bool> fails nothing {
+  claim result
+
+  looks_the_same(db, db.with_account_change(person_id, change), user, tx, call)
 }

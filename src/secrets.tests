@@ -11,7 +11,7 @@ import ./connections { Family, connected, introduced }
 import ./introductions { Introduction, Person, intermediary, introducing }
 import ./account { address_of, signed_in }
 import ./main { play }
-import ./people { invited }
+import ./people { id_of, invited }
 
 // The person on this side of the connection, and then the other.
 fn from_side(family: Family, side: Side) -> (TestClient, TestClient) {
@@ -50,6 +50,31 @@ test "choosing quiet looks the same as never answering, lapsing, stepping back o
       () => fall_silent(keeper, id, silence),
     )
     wait(24h * 8)
+    try_staff_decisions([other], id)
+  })
+}
+
+test "being disabled looks the same as leaving, even once it's undone" with scenarios {
+  set_time_limit(5m)
+  (side, is_enabled_again) = (each(Side.adoptee, Side.relative), each(false, true))
+  two_worlds.run(play, worlds => {
+    (family, admin) = (connected(), signed_in("admin"))
+    ((keeper, other), id) = (from_side(family, side), family.id)
+    keeper_id = id_of(admin, if side is :adoptee { "Ada" } else { "Ruth" })
+    for person in [copy keeper, copy other] { choose(person, id, :calls, :month, "I'm here.") }
+
+    // Everyone starts with one password, and signing in as someone does show that they're disabled.
+    changing = Server.account.change_password("a-password", "a-secret-password")
+    leaver = keeper.with_login(keeper.post_call(changing))
+    _ = worlds.secretly_either(
+      owner: family.ines,
+      outsiders: [other],
+      () => leaver.post_call(Server.connections.leave(id)),
+      () => {
+        admin.send(Server.people.set_disabled(keeper_id, true))
+        admin.post_call(Server.people.set_disabled(keeper_id, not is_enabled_again))
+      },
+    )
     try_staff_decisions([other], id)
   })
 }

@@ -100,6 +100,91 @@ pub fn raises_a_request_or_a_leaving(
   proof_only(is_raised(shown, :asked_to_talk) == has_asked and is_raised(shown, :left) == has_left)
 }
 
+// Someone who is disabled is shown and raised as that until the connection is closed, whatever has
+// been noted. If they'd left, they're raised as that instead. Nobody else is said to be disabled.
+pub fn raises_a_disabled_account(
+  db: State,
+  staff: Staff,
+  now: Now,
+  id: Text,
+  side: Side,
+) -> ProofOnly<Bool> fails nothing {
+  claim result
+
+  saved = db.connections.get(id) else return proof_only(true)
+  if saved.intermediary_id != staff.id { return proof_only(true) }
+  person = if side is :adoptee { saved.adoptee } else { saved.relative }
+  shown = listed_person(db, staff, now, id, side) else return proof_only(false)
+  is_disabled = db.account_changes.get(person.id) is some(:disabled(_))
+  if is_disabled and saved.closed_at is none and person.left_at is none {
+    return proof_only(
+      shown.standing is :disabled(_)
+        and is_raised(shown, :disabled)
+        and shown.concerns.all(it => it.reason is :disabled | :asked_to_talk)
+    )
+  }
+
+  proof_only(shown.standing is not :disabled(_) and not is_raised(shown, :disabled))
+}
+
+// The harm: an admin never takes someone out of a connection without its intermediary being
+// prompted about them.
+pub fn prompts_after_a_disabling(
+  edit db: State,
+  admin: Staff,
+  edit tx: Tx,
+  person_id: Text,
+  staff: Staff,
+  later: Now,
+  id: Text,
+  side: Side,
+) -> ProofOnly<Bool> fails nothing {
+  claim result
+
+  people.set_disabled(admin, edit db, edit tx, person_id, true) catch _ { return proof_only(true) }
+  prove db.account_changes.row(person_id) is some(:disabled(_))
+  saved = db.connections.get(id) else return proof_only(true)
+  person = if side is :adoptee { saved.adoptee } else { saved.relative }
+  if person.id != person_id or saved.intermediary_id != staff.id or saved.closed_at is not none {
+    return proof_only(true)
+  }
+
+  shown = listed_person(db, staff, later, id, side) else return proof_only(false)
+  proof_only(is_raised(shown, :disabled) or is_raised(shown, :left))
+}
+
+// Someone who has been enabled has two weeks to reply or answer. Their silence is then raised
+// until there's been a conversation since, so none from before can settle it.
+pub fn waits_afresh_after_enabling(
+  db: State,
+  staff: Staff,
+  now: Now,
+  id: Text,
+  side: Side,
+) -> ProofOnly<Bool> fails nothing {
+  claim result
+
+  saved = db.connections.get(id) else return proof_only(true)
+  person = if side is :adoptee { saved.adoptee } else { saved.relative }
+  some(:enabled(enabled_at)) = db.account_changes.get(person.id) else return proof_only(true)
+  is_awaited = saved.closed_at is none
+    and person.left_at is none
+    and not db.answers.has((id, person.id))
+    and (side is :relative or saved.agreed_at is not none)
+  if saved.intermediary_id != staff.id or not is_awaited { return proof_only(true) }
+
+  shown = listed_person(db, staff, now, id, side) else return proof_only(false)
+  due_at = max(enabled_at, saved.agreed_at else saved.set_up_at) + 24h * 14
+  is_settled = person.talked_at is some(talked_at) and talked_at >= due_at
+  reason: concerns.Reason = if saved.agreed_at is none {
+    :invitation_unanswered
+  } else {
+    :no_first_answer
+  }
+
+  proof_only(is_raised(shown, reason) == (now >= due_at and not is_settled))
+}
+
 // A colleague's connection, and the answers in it, make no difference to what I'm sent.
 pub fn hides_colleagues_cases(
   db: State,

@@ -18,6 +18,7 @@ import ./check_ins
 import ./concerns
 import ./connections { MyConnection }
 import ./connection { Connection, KnownAs, Party, Relationship, Side }
+import ./people
 import ./roles { Role }
 
 // A form shows the message that follows the `where`.
