@@ -1,9 +1,9 @@
 import calls { Seen }
 import test_tabs { css }
-import server/scenarios { TestClient, anonymous, becomes_true, checkpoint }
+import server/scenarios { TestClient, anonymous, becomes_true, checkpoint, wait }
 import ./caseload { reasons, talk_to_ruth }
 import ./check_ins { choose, choosing }
-import ./introductions { intermediary, introducing }
+import ./introductions { intermediary, introducing, relabeling }
 import ./main { play }
 import ./people { invited }
 
@@ -61,6 +61,32 @@ test "the adoptee sees each of her connections, and a relative only their own" w
     }
 
     expect anonymous().send(Server.connections.one(family.id)) fails e and e.kind is :signed_out
+  })
+}
+
+test "a relative's browser is never sent the relationship, which may name another" with test_tabs {
+  play(() => {
+    (Family { ines, ada, .. }, sam) = (connected(), invited("Sam").0)
+    id = ines.send(introducing("Ada", "Sam", "Half-brother (Ruth's son)"))
+    sams = sam.open_tab("/")
+    sams.click("Ada")
+    expect not sams.received_text().contains("Ruth")
+
+    for button in ["I agree to take part", "Check in", "Save my answer"] { sams.click(button) }
+    expect ada.open_tab("/connections/{id}").texts(css(".who p")) == ["Half-brother (Ruth's son)"]
+    expect ines.open_tab("/caseload/{id}").texts(css(".who p"))
+      == ["Adoptee", "Half-brother (Ruth's son)"]
+
+    wait(2s)
+    received = sams.received_text()
+    _ = ines.send(relabeling(ines, id, "Brother (Ruth's eldest)"))
+    wait(2s)
+    expect sams.received_text() == received
+
+    ines.send(Server.caseload.close(Seen.of(ines.send(Server.caseload.one(id)))))
+    expect becomes_true(5s, () => sams.is_visible("This connection has been closed"))
+    sams.visit("/")
+    expect not sams.received_text().contains("Ruth")
   })
 }
 

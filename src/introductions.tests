@@ -9,12 +9,22 @@ import ./reset
 
 with scenarios
 
-pub fn introducing(adoptee: Str, relative: Str) -> ExportCall<Text> {
+pub fn introducing(
+  adoptee: Str,
+  relative: Str,
+  relationship: Relationship = "Birth mother",
+) -> ExportCall<Text> {
   Server.introductions.set_up(Introduction {
     adoptee: Person { name: adoptee, email: address_of(adoptee) },
     relative: Person { name: relative, email: address_of(relative) },
-    relationship: "Birth mother",
+    relationship,
   })
+}
+
+// The call that changes only the relationship.
+pub fn relabeling(ines: TestClient, id: Str, relationship: Relationship) -> ExportCall<Names> {
+  shown = ines.send(Server.introductions.names(id))
+  Server.introductions.rename(id, Edit.of(shown, Names { ..shown, relationship }))
 }
 
 pub fn intermediary(name: Str) -> TestClient { invited(name, :intermediary).0 }
