@@ -128,6 +128,22 @@ pub fn hides_their_details(
   looks_the_same(db, db.with_connection(id, saved), user, tx, call)
 }
 
+// A relative can't tell what the intermediary wrote as their relationship to the adoptee.
+pub fn hides_the_relationship(
+  db: State,
+  user: User,
+  tx: Tx,
+  call: Call,
+  id: Text,
+  relationship: Relationship,
+) -> ProofOnly<Bool> fails nothing {
+  claim result
+
+  saved = db.connections.get(id) else return proof_only(true)
+  if saved.relative.id != user.id { return proof_only(true) }
+  looks_the_same(db, db.with_connection(id, Connection { ..saved, relationship }), user, tx, call)
+}
+
 // I can't tell that the other person has left, and not just gone quiet without a reassurance.
 pub fn hides_a_leaving(
   edit db: State,

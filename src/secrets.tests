@@ -8,7 +8,7 @@ import server/two_worlds
 import ./caseload { try_staff_decisions }
 import ./check_ins { choose, choosing }
 import ./connections { Family, connected, introduced }
-import ./introductions { Introduction, Person, intermediary, introducing }
+import ./introductions { Introduction, Person, intermediary, introducing, relabeling }
 import ./account { address_of, signed_in }
 import ./main { play }
 import ./people { id_of, invited }
@@ -148,6 +148,28 @@ test "neither can tell the other's address, or which account is theirs" with sce
     )
     choose(ada, ada.send(Server.connections.mine())[0].id, :calls)
     try_staff_decisions([ada], "none")
+  })
+}
+
+test "a relative can't tell what their relationship is given as, at any stage" with scenarios {
+  set_time_limit(5m)
+  stage = each(Stage.all)
+  two_worlds.run(play, worlds => {
+    Family { ines, ruth, id, .. } = if stage is :invited { introduced() } else { connected() }
+    _ = worlds.secretly_either(
+      owner: ines,
+      outsiders: [ruth],
+      () => ines.post_call(relabeling(ines, id, "Mother")),
+      () => ines.post_call(relabeling(ines, id, "Birth mother (and Sam's)")),
+    )
+
+    match stage {
+      :invited | :open => {}
+      :left => ruth.send(Server.connections.leave(id))
+      :closed => ines.send(Server.caseload.close(Seen.of(ines.send(Server.caseload.one(id)))))
+    }
+
+    try_staff_decisions([ruth], id)
   })
 }
 

@@ -8,7 +8,7 @@ spec data Sight {
   my_answer: OpenedAnswer?,
   their_id: Text,
   their_name: Text,
-  relationship: Text,
+  relationship: Text?,  // Only the adoptee may know it, since it can name another relative.
   intermediary_id: Text,
   intermediary_name: Text?,
   set_up_at: Moment,
@@ -36,7 +36,7 @@ spec fn State.sight(self, user: User, now: Moment, id: Str) -> Sight? {
     my_answer: mine,
     their_id: them.id,
     their_name: them.name,
-    relationship: saved.relationship,
+    relationship: if side is :adoptee { saved.relationship } else { none },
     intermediary_id: saved.intermediary_id,
     intermediary_name: @names.row(saved.intermediary_id),
     set_up_at: saved.set_up_at,
