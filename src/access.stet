@@ -78,7 +78,11 @@ pub fn Seat.their_name(self) -> Str { @saved.party(@side.other()).name }
 pub fn Seat.has_asked_to_talk(self) -> Bool { @saved.party(@side).asked_to_talk_at is not none }
 pub fn Seat.intermediary_id(self) -> Str { @saved.intermediary_id }
 pub fn Seat.adoptee_id(self) -> Str { @saved.adoptee.id }
-pub fn Seat.relationship(self) -> Str { @saved.relationship }
+
+// This is none for the relative, since it may name another, as "Half-brother (Ruth's son)" does.
+pub fn Seat.relationship(self) -> Text? {
+  if @side is :adoptee { @saved.relationship } else { none }
+}
 
 pub fn State.intermediary_name(self, seat: Seat) -> Text {
   @names.get(seat.saved.intermediary_id) else panic("an intermediary's name is never removed")

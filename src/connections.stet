@@ -23,7 +23,7 @@ pub data MyConnection {
   stage: Stage,
   my_name: Text,
   their_name: Text,
-  relationship: Text,
+  relationship: Text?,  // Only the adoptee is sent this.
   intermediary: Text,
   has_asked_to_talk: Bool,
   my_answer: MyAnswer?,

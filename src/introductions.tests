@@ -1,5 +1,5 @@
 import calls { ExportCall }
-import test_tabs
+import test_tabs { css }
 import server/scenarios { TestClient, anonymous, checkpoint, wait }
 import ./account { address_of, mailed_code, signed_in }
 import ./connections { Family, connected, introduced }
@@ -93,8 +93,22 @@ test "people know each other by the connection's names, and not their accounts'"
     office.type("Relationship", "Sister")
     office.click("Save")
     seen = ada.send(Server.connections.one(id))
-    expect [seen.my_name, seen.their_name, seen.relationship, seen.intermediary]
-      == ["Ada", "Ruthie", "Sister", "Ines Silva"]
+    expect [seen.my_name, seen.their_name, seen.intermediary] == ["Ada", "Ruthie", "Ines Silva"]
+    expect seen.relationship == "Sister"
+    expect ruth.open_tab("/").texts(css(".who h2, .who p"))
+      == ["Ada", "With Ines Silva as your intermediary"]
+  })
+}
+
+test "both forms that ask for the relationship say that the relative doesn't see it"
+    with test_tabs {
+  play(() => {
+    Family { ines, id, .. } = connected()
+    hint = "The adoptee sees this, but the relative doesn't."
+    expect ines.open_tab("/introduce").is_visible(hint)
+    office = ines.open_tab("/caseload/{id}")
+    office.click("Change names")
+    expect office.has_text(css("dialog"), hint)
   })
 }
 

@@ -1,8 +1,9 @@
-// The pieces that an intermediary's list shares with a connection's own screen.
+// The pieces that an intermediary's screens share.
 import calls
 import locale
 import widgets/toasts
 import ../../src/caseload { CasePerson, Concern, Standing }
+import ./layout { Field }
 
 fn day(at: Moment) -> Text { locale.moment_date(at) }
 
@@ -53,4 +54,11 @@ pub view TalkedButton(case_id: Text, person: CasePerson) {
   >
     "We've talked"
   </button>
+}
+
+pub view RelationshipField(...input) {
+  <div>
+    <Field label="Relationship" required aria-describedby="relationship-hint" .../>
+    <small id="relationship-hint" class="muted">"The adoptee sees this, but the relative doesn't."</small>
+  </div>
 }

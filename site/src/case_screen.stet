@@ -7,7 +7,7 @@ import widgets/dialog
 import widgets/toasts
 import ../../src/caseload { Case, CasePerson }
 import ../../src/introductions { Names }
-import ./case_parts { StandingText, TalkedButton }
+import ./case_parts { RelationshipField, StandingText, TalkedButton }
 import ./layout { Field, Shell }
 
 view CaseScreen(id: Text) at "/caseload/{id}" in Shell {
@@ -107,7 +107,7 @@ view RenameDialog(id: Text, names: Names, on.close) {
       </hgroup>
       <Field label="Adoptee's name" value={edit @draft.adoptee} required/>
       <Field label="Relative's name" value={edit @draft.relative} required/>
-      <Field label="Relationship" value={edit @draft.relationship} required/>
+      <RelationshipField value={edit @draft.relationship}/>
       <footer>
         <button type="button" on.click={on.close()}>"Cancel"</button>
         <button class="primary">"Save"</button>

@@ -9,9 +9,9 @@ pub view Who(connection: MyConnection, children: view()) {
     <hgroup>
       children()
       <p>
-        match connection.side {
-          :adoptee => "{connection.relationship}"
-          :relative => "With {connection.intermediary} as your intermediary"
+        match connection.relationship {
+          some(relationship) => "{relationship}"
+          none => "With {connection.intermediary} as your intermediary"
         }
       </p>
     </hgroup>

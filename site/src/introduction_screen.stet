@@ -3,6 +3,7 @@ import router
 import widgets/toasts
 import ../../src/caseload
 import ../../src/introductions
+import ./case_parts { RelationshipField }
 import ./layout { Field, Shell }
 
 const relationships: [Str] = [
@@ -60,13 +61,7 @@ view IntroductionScreen(beside: Text? = none) at "/introduce" in Shell {
           required
           autocomplete="off"
         />
-        <Field
-          label="Relationship"
-          name="relationship"
-          list="relationships"
-          required
-          autocomplete="off"
-        />
+        <RelationshipField name="relationship" list="relationships" autocomplete="off"/>
         <datalist id="relationships">
           for relationship in relationships { <option value={relationship}></option> }
         </datalist>
