@@ -210,6 +210,30 @@ test "a reassurance that's too long is explained, and stays in its field" with t
   })
 }
 
+test "a suggested phrase replaces another, and is added to typed words, uncut" with test_tabs {
+  play(() => {
+    Family { ada, ruth, id, .. } = connected()
+    tab = ada.open_tab("/connections/{id}/check-in")
+    for phrase in ["There's no rush.", "I'm thinking of you."] { tab.click(phrase) }
+    expect tab.value("Reassurance") == "I'm thinking of you."
+    tab.type("Reassurance", "I read your letter twice.")
+    tab.click("There's no rush.")
+    expect tab.value("Reassurance") == "I read your letter twice. There's no rush."
+
+    tab.type("Reassurance", "a".repeat(150))
+    for button in ["There's no rush.", "Save my answer"] { tab.click(button) }
+    expect tab.is_visible("Keep your reassurance to 160 characters.")
+    expect tab.is_visible("167 of 160 characters")
+    expect tab.value("Reassurance") == "{"a".repeat(150)} There's no rush."
+    expect ada.send(Server.connections.one(id)).my_answer is none
+
+    tab.type("Reassurance", "a".repeat(143))
+    for button in ["There's no rush.", "Save my answer"] { tab.click(button) }
+    expect ruth.send(Server.connections.one(id)).their_reassurance
+      == "{"a".repeat(143)} There's no rush."
+  })
+}
+
 test "a form that was left open doesn't undo a step back on another device" with test_tabs {
   play(() => {
     family = connected()

@@ -59,6 +59,8 @@ pub view TalkedButton(case_id: Text, person: CasePerson) {
 pub view RelationshipField(...input) {
   <div>
     <Field label="Relationship" required aria-describedby="relationship-hint" .../>
-    <small id="relationship-hint" class="muted">"The adoptee sees this, but the relative doesn't."</small>
+    <small id="relationship-hint" class="muted">
+      "The adoptee sees this, but the relative doesn't."
+    </small>
   </div>
 }
