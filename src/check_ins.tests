@@ -234,6 +234,33 @@ test "a suggested phrase replaces another, and is added to typed words, uncut" w
   })
 }
 
+test "no button on the form loses someone's own words, whatever is in the box" with test_tabs {
+  (before, after) = each(("", ""), ("", " "), (" ", "  \n"), ("\u{a0}", "\u{3000}"))
+  play(() => {
+    Family { ada, id, .. } = connected()
+    tab = ada.open_tab("/connections/{id}/check-in")
+    phrases = tab.texts(css(".suggestions button"))
+    expect phrases.size == 5
+
+    own_words: List<Text> = ["x", "Één.\n\nTwee  drie 🌱", "é".repeat(160), "é".repeat(400)]
+    for phrase in phrases {
+      for replaceable in phrases + [""] {
+        tab.type("Reassurance", "{before}{replaceable}{after}")
+        tab.click(phrase)
+        expect tab.value("Reassurance") == phrase
+      }
+
+      // Anything more or less than one whole phrase is theirs too.
+      near_phrases: List<Text> = ["{phrase} {phrases[0]}", "Mum, {phrase}", phrase.first_bytes(6)]
+      for words in own_words + near_phrases {
+        tab.type("Reassurance", "{before}{words}{after}")
+        for button in ["Calls", phrase, "A year"] { tab.click(button) }
+        expect tab.value("Reassurance") == "{before}{words} {phrase}"
+      }
+    }
+  })
+}
+
 test "a form that was left open doesn't undo a step back on another device" with test_tabs {
   play(() => {
     family = connected()
