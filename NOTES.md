@@ -51,6 +51,7 @@
 - An intermediary who tries to connect two people who already have a connection is told so, even if a colleague looks after it.
 - If someone leaves, or a relative says no, only the intermediary is told. The other person sees quiet, or nothing, until the intermediary closes the connection. One that's closed before the relative agreed disappears for both.
 - A reassurance stays after its answer lapses or steps back, until its writer changes it or leaves.
+- A suggested phrase fills a box that's blank or holds only one such phrase. Otherwise it goes at the end, after one space, which takes the place of any that were there. Nothing is cut to fit, so saving is refused if that makes more than 160 characters.
 - Stepping back doesn't move the day on which an answer lapses. A month is 30 days, three months 91 and six months 182.
 - The intermediary is prompted to talk to someone who has asked to, has left, is disabled, has let an answer lapse, or has gone two weeks without replying to an invitation or giving a first answer. Noting a conversation settles that, except that a leaving is only settled by closing, and a disabled account by closing or enabling it.
 - One wording of email, with no names, goes to someone two days before their answer lapses, to a relative with an account who is invited, to the adoptee when a relative agrees, and to the intermediary when someone asks to talk or leaves. Anyone can turn it off, which also stops any that are waiting to be sent. No email says that the other person has checked in.

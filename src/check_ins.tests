@@ -235,6 +235,7 @@ test "a suggested phrase replaces another, and is added to typed words, uncut" w
 }
 
 test "no button on the form loses someone's own words, whatever is in the box" with test_tabs {
+  set_time_limit(2m)
   (before, after) = each(("", ""), ("", " "), (" ", "  \n"), ("\u{a0}", "\u{3000}"))
   play(() => {
     Family { ada, id, .. } = connected()

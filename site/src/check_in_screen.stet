@@ -1,6 +1,7 @@
 // The check-in form.
 import editing { Draft }
 import router
+import unicode
 import widgets/toasts
 import ../../share/levels { Interval, Level, max_reassurance }
 import ../../src/check_ins { Choice }
@@ -84,6 +85,12 @@ view IntervalField(edit draft: Draft<Choice>) {
 view ReassuranceField(edit draft: Draft<Choice>, them: Str) {
   live length = @draft.reassurance.text().char_count()
 
+  // This enters the text as typing would, since it may now be too long to be a Reassurance.
+  fn suggest(phrase: Str) {
+    suggested = with_phrase(@draft.reassurance.text(), phrase)
+    editing.enter(edit @draft.reassurance, suggested)
+  }
+
   <fieldset>
     <legend>"Would you like to leave a reassurance?"</legend>
     <p class="muted">
@@ -95,10 +102,16 @@ view ReassuranceField(edit draft: Draft<Choice>, them: Str) {
     </small>
     <div class="row suggestions">
       for phrase in wording.reassurances {
-        <button type="button" class="small" on.click={@draft.reassurance.set(phrase)}>
-          {phrase}
-        </button>
+        <button type="button" class="small" on.click={suggest(phrase)}>{phrase}</button>
       }
     </div>
   </fieldset>
+}
+
+// A phrase takes the place of another, but never of someone's own words.
+fn with_phrase(typed: Str, phrase: Str) -> Text {
+  words = unicode.trim(typed)
+  if words.is_empty() or wording.reassurances.has(words) { return phrase }
+  (kept, _) = unicode.split_suffix_where(typed, char => char.is_space())
+  "{kept} {phrase}"
 }
