@@ -1,13 +1,15 @@
+import calls { Seen }
 import test_tabs
 import server/scenarios {
   Checkpoint, anonymous, checkpoint, kill, last_as_reply, set_peer, start, wait,
 }
 import ./account { address_of, mailed_code, signed_in }
+import ./caseload { Side }
 import ./check_ins { choose }
 import ./connections { Family, connected, introduced }
-import ./introductions { intermediary, introducing }
+import ./introductions { intermediary, introducing, relabeling }
 import ./main { play }
-import ./people { invited, set_account_disabled }
+import ./people { id_of, invited, set_account_disabled }
 import ./reset
 
 with scenarios
@@ -133,6 +135,91 @@ test "nobody is emailed about a disabling or an enabling, or asked about the ans
     if is_enabled_again { set_account_disabled("Ruth", false) }
     wait(24h * 15)
     expect mails(since) == [0, 0, 0]
+  })
+}
+
+// ## Nobody else stops me being asked again
+
+test "Ada is still asked again after Ruth has left" {
+  play(() => {
+    Family { ada, ruth, id, .. } = connected()
+    choose(ada, id, :calls, :week)
+    choose(ruth, id, :calls, :month)
+    ruth.send(Server.connections.leave(id))
+    since = from_now()
+    wait(24h * 5 - 1h)
+    expect mails(since) == [0, 0, 0]
+    wait(1h)
+    expect mails(since) == [1, 0, 0]
+    wait(24h * 30)
+    expect mails(since) == [1, 0, 0]
+  })
+}
+
+// What others can do, short of closing this connection or disabling me. The first five are the
+// other person's.
+type Deed =
+  | check_in
+  | step_back
+  | ask_to_talk
+  | turn_emails_off
+  | leave
+  | note_conversations
+  | rename
+  | close_my_other_connection
+  | disable_the_other
+  | enable_me
+  | hand_over
+
+fn carry_out(deed: Deed, family: Family, me: Str, them: Str) {
+  Family { ines, id, .. } = family
+  match deed {
+    :check_in => choose(signed_in(them), id, :letters, :year)
+    :step_back => signed_in(them).send(Server.check_ins.step_back(id))
+    :ask_to_talk => signed_in(them).send(Server.connections.ask_to_talk(id))
+    :turn_emails_off => signed_in(them).send(Server.nudges.set_wanted(false))
+    :leave => signed_in(them).send(Server.connections.leave(id))
+    :note_conversations => for side in Side.all {
+      ines.send(Server.caseload.note_conversation(id, side, Seen.of([])))
+    }
+    :rename => _ = ines.send(relabeling(ines, id, "Mother"))
+    :close_my_other_connection => {
+      sams_id = ines.send(introducing(me, "Sam"))
+      ines.send(Server.caseload.close(Seen.of(ines.send(Server.caseload.one(sams_id)))))
+    }
+    :disable_the_other => set_account_disabled(them, true)
+    :enable_me => set_account_disabled(me, false)
+    :hand_over => {
+      admin = signed_in("admin")
+      admin.send(Server.people.hand_over(id_of(admin, "Ines"), id_of(admin, "admin")))
+    }
+  }
+}
+
+test "whatever anyone else does, I'm asked again once, and on time" {
+  set_time_limit(2m)
+  ((me, them), deed) = (each(("Ada", "Ruth"), ("Ruth", "Ada")), each(Deed.all))
+  is_email_waiting = each(false, true)
+  play(() => {
+    family = connected()
+    choose(signed_in(me), family.id, :calls, :week)
+    choose(signed_in(them), family.id, :calls, :month)
+    (since, to_me) = (from_now(), "MAIL {address_of(me)}")
+    if not is_email_waiting { carry_out(deed, family, me, them) }
+    wait(24h * 5 - 1h)
+    expect since.outgoing_calls(to_me).size == 0
+
+    if is_email_waiting {
+      set_peer("smtp", :down)
+      wait(1h)
+      carry_out(deed, family, me, them)
+      set_peer("smtp", :ok)
+    }
+
+    wait(1h)
+    expect since.outgoing_calls(to_me).size == 1
+    wait(24h * 3)
+    expect since.outgoing_calls(to_me).size == 1
   })
 }
 
