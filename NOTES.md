@@ -17,6 +17,7 @@
 - An answer that has lapsed, or was never given, counts as quiet.
 - Nobody can answer for me, and no answer lasts more than a year.
 - Nobody else erases my answer, except my intermediary by closing the connection, or an admin by disabling my account.
+- Nothing that the other person does changes when I'm asked again. Nobody else can stop me being asked, except by closing the connection or disabling my account.
 - I can always step back to quiet, at once, and a check-in that I sent earlier can't undo that.
 
 **What an adoptee or a relative sees**

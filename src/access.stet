@@ -164,7 +164,10 @@ pub fn State.remind_at(edit self, seat: Seat, at: Moment) {
 pub fn State.reminder_times(self) -> store.Times<(Text, Text)> { @reminders.times(it => it.due) }
 
 // Returns false if its answer has been erased since, so that there's nothing to ask about.
-pub fn State.use_up_reminder(edit self, key: (Text, Text)) -> Bool {
+pub fn State.use_up_reminder(edit self, tx: Tx, key: (Text, Text)) -> Bool {
+  require tx.user_id == "" and @reminders.get(key) is some(due_at) and due_at <= tx.now
+  claim result == (old @answers).has(key)
+
   @reminders.remove(key)
   @answers.has(key)
 }

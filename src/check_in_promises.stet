@@ -170,3 +170,25 @@ pub fn raises_only_by_checking_in(
       or identical(db.answer_of(any_id, user.id), was.answer_of(any_id, user.id))
   )
 }
+
+// Nothing that I do changes when anyone else is asked again, or drops an email that's waiting.
+pub fn leaves_others_to_be_asked(
+  edit db: State,
+  user: User,
+  edit tx: Tx,
+  id: Text,
+  write: Write,
+  key: (Text, Text),
+) -> ProofOnly<Bool> fails nothing {
+  claim result
+  claim never uses jobs.Queue.remove_for
+
+  if key.1 == user.id { return proof_only(true) }
+  was = copy db
+  _ = send(user, edit db, edit tx, id, write) catch _ { return proof_only(true) }
+  proof_only(
+    identical(db.reminders.row(key), was.reminders.row(key))
+      and identical(db.answers.row(key), was.answers.row(key))
+      and identical(db.wants_no_mail, was.wants_no_mail)
+  )
+}

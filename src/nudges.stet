@@ -15,12 +15,16 @@ data Nudges {}
 Nudges is jobs.Queue { name = "nudges" }
 
 pub fn queue(db: State, edit tx: Tx, person_id: Str) {
+  claim if not db.wants_no_mail.has(person_id) { jobs.Queue.add(owner: person_id) called }
+
   if not db.wants_no_mail.has(person_id) { Nudges {}.add(edit tx, person_id, person_id) }
 }
 
 export query are_wanted(user: User, db: State) -> Bool { not db.wants_no_mail.has(user.id) }
 
 export mutation set_wanted(user: User, edit db: State, edit tx: Tx, is_wanted: Bool) {
+  claim before jobs.Queue.remove_for(_, _, owner) { owner == user.id }
+
   if is_wanted {
     db.wants_no_mail.remove(user.id)
   } else {
@@ -36,7 +40,9 @@ pub fn add_jobs(edit router: backend.Router) {
 
 // `key` is a connection's id and a person's.
 fn remind(edit db: State, edit tx: Tx, key: (Text, Text)) {
-  if db.use_up_reminder(key) { queue(db, edit tx, key.1) }
+  claim after State.use_up_reminder(_, _, _) returned true { queue(person_id: key.1) called }
+
+  if db.use_up_reminder(tx, key) { queue(db, edit tx, key.1) }
 }
 
 type Outcome = done | needs_a_link

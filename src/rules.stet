@@ -136,10 +136,19 @@ fn is_erased_with_cause(before: State, after: State, tx: Tx) -> Bool {
   })
 }
 
-// A job removes a reminder when it's due, and has no user.
 fn is_own_reminder(before: State, after: State, tx: Tx) -> Bool {
   after.reminders.all_changes(before.reminders, ((_, person_id), _, now) => {
     now is none or person_id == tx.user_id
+  })
+}
+
+// The job that sends a reminder has no user. Once an answer is erased, there's nothing to ask
+// about.
+fn is_reminder_removed_with_cause(before: State, after: State, tx: Tx) -> Bool {
+  after.reminders.all_changes(before.reminders, (key, was, now) => {
+    if now is not none or key.1 == tx.user_id { return true }
+    is_used_up = tx.user_id == "" and was is some(due_at) and due_at <= tx.now
+    is_used_up or not after.answers.has(key)
   })
 }
 

@@ -5,6 +5,7 @@ part access, check_in_promises, promises, rules, secrets, sight, staff_access, s
 import calls { Edit, Seen }
 import unicode
 import server/backend { Now, Staff, User }
+import server/jobs
 import server/members
 import server/private_rows { Private }
 import server/saved_state { Tx }
@@ -163,6 +164,12 @@ pub State is saved_state.Stored {
       is_own_reminder(before, after, tx),
     )
     proved require kept_reminders
+
+    kept_from_removing = tx.keeps_rule(
+      "nobody stops someone else being asked again",
+      is_reminder_removed_with_cause(before, after, tx),
+    )
+    proved require kept_from_removing
 
     kept_waiting =
       tx.keeps_rule("only those who are taking part can answer", is_answer_invited(before, after))

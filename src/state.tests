@@ -28,12 +28,17 @@ fn answer_by(owner: Str, lasts: Duration = 24h) -> Answer {
 }
 
 // Ines looks after Ada's connections. Ruth hasn't agreed to hers. Sue has, and has answered. Una
-// said no and asked to talk, and Val's invitation was closed.
+// said no and asked to talk, and Val's invitation was closed. Sue is due to be asked again about
+// Ada, and will be about Bea in a moment.
 fn sample_state() -> State {
   var sample = State {}
   sample.connections.insert("1", between("ada", "ruth", "ines"))
   sample.connections.insert("open", agreed())
   sample.answers.insert(("open", "sue"), answer_by("sue"))
+  sample.reminders.insert(("open", "sue"), Moment.epoch())
+  sample.connections.insert("later", Connection { ..agreed(), adoptee: party("bea") })
+  sample.answers.insert(("later", "sue"), answer_by("sue"))
+  sample.reminders.insert(("later", "sue"), Moment.epoch() + 1ms)
   sample.connections.insert("ended", ended())
 
   var declined = between("ada", "una", "ines")
@@ -118,9 +123,24 @@ test "someone else's answer is only erased by closing or disabling" {
 }
 
 test "nobody sets when someone else is asked again" {
-  expect broken_by("sue", it => it.reminders.put(("open", "sue"), Moment.epoch())) is none
-  expect broken_by(each("ada", "ines"), it => it.reminders.put(("open", "sue"), Moment.epoch()))
-    == "nobody sets when someone else is asked again"
+  expect broken_by("sue", it => it.reminders.put(("open", "sue"), Moment.epoch() + 1h)) is none
+  expect broken_by(
+    each("ada", "ines"),
+    it => it.reminders.put(("open", "sue"), Moment.epoch() + 1h),
+  ) == "nobody sets when someone else is asked again"
+}
+
+test "nobody stops someone else being asked again" {
+  rule = "nobody stops someone else being asked again"
+  due: (Text, Text) = ("open", "sue")
+  not_due: (Text, Text) = ("later", "sue")
+  expect broken_by("sue", it => it.reminders.remove(not_due)) is none
+  expect broken_by("", it => it.reminders.remove(due)) is none
+  expect broken_by("", it => it.reminders.remove(not_due)) == rule
+  expect broken_by(
+    each("ada", "bea", "ines", "admin"),
+    it => it.reminders.remove(each(due, not_due)),
+  ) == rule
 }
 
 test "only those who are taking part can answer" {
