@@ -27,7 +27,7 @@
 - I'm never shown that the other person has left, said no, been disabled, asked to talk or been talked to.
 - I see only the connections that I'm in. A relative can't tell whether the adoptee has others.
 - The other person knows me by the name that the intermediary gave for this connection, and never sees my email address.
-- If I'm the relative, nothing that I'm sent depends on the relationship. The adoptee sees it once I've agreed.
+- Nothing that I'm sent depends on the other person's email preference or, if I'm the relative, on the relationship. The adoptee sees that once the relative has agreed.
 
 **Taking part**
 - Only an intermediary can set up a connection, and the two people in it never change.

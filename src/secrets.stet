@@ -18,6 +18,12 @@ fn State.with_connection(self, id: Str, saved: Connection) -> State {
   supposed
 }
 
+fn State.with_emails_off(self, person_id: Str) -> State {
+  var supposed = copy self
+  supposed.wants_no_mail.put(person_id, true)
+  supposed
+}
+
 fn State.with_account_change(self, person_id: Str, change: AccountChange) -> State {
   var supposed = copy self
   supposed.account_changes.put(person_id, change)
@@ -126,6 +132,20 @@ pub fn hides_their_details(
   side: Side = if saved.adoptee.id == user.id { :relative } else { :adoptee }
   saved.party(side) = Party { ..saved.party(side), email, asked_to_talk_at, talked_at }
   looks_the_same(db, db.with_connection(id, saved), user, tx, call)
+}
+
+// I can't tell whether anyone else has turned their emails off, even by a write that emails them.
+pub fn hides_email_preferences(
+  db: State,
+  user: User,
+  tx: Tx,
+  call: Call,
+  person_id: Text,
+) -> ProofOnly<Bool> fails nothing {
+  claim result
+
+  if person_id == user.id { return proof_only(true) }
+  looks_the_same(db, db.with_emails_off(person_id), user, tx, call)
 }
 
 // A relative can't tell what the intermediary wrote as their relationship to the adoptee.

@@ -12,6 +12,7 @@ import ./introductions { Introduction, Person, intermediary, introducing, relabe
 import ./account { address_of, signed_in }
 import ./main { play }
 import ./people { id_of, invited }
+import ./nudges
 
 // The person on this side of the connection, and then the other.
 fn from_side(family: Family, side: Side) -> (TestClient, TestClient) {
@@ -105,6 +106,25 @@ test "neither can tell that the other has asked to talk, or been talked to" with
       keeper.post_call(Server.connections.ask_to_talk(id))
     })
 
+    try_staff_decisions([other], id)
+  })
+}
+
+test "neither can tell that the other has turned their emails off" with scenarios {
+  set_time_limit(5m)
+  (side, is_agreed) = (each(Side.adoptee, Side.relative), each(false, true))
+  two_worlds.run(play, worlds => {
+    family = if is_agreed { connected() } else { introduced() }
+    ((keeper, other), id) = (from_side(family, side), family.id)
+    if is_agreed {
+      for person in [copy keeper, copy other] { choose(person, id, :calls) }
+    }
+
+    _ = worlds.secretly(
+      owner: keeper,
+      outsiders: [other],
+      () => keeper.post_call(Server.nudges.set_wanted(false)),
+    )
     try_staff_decisions([other], id)
   })
 }
@@ -203,6 +223,7 @@ test "an open screen is sent nothing when only a secret changes" with scenarios,
 
     choose(ada, id, :meeting, :year)
     ada.send(Server.connections.ask_to_talk(id))
+    ada.send(Server.nudges.set_wanted(false))
     for person in [copy ada, sam] { choose(person, sams_id, :calls) }
     wait(2s)
     expect tab.received_text() == received

@@ -51,9 +51,9 @@ fn may_know_of(user: User, saved: Connection) -> Bool {
   saved.relative.id == user.id or (saved.adoptee.id == user.id and saved.agreed_at is not none)
 }
 
-// A write may queue an email, which could fail, so the same people have to want those.
+// Of who has turned their emails off, they may only know whether they have.
 spec fn gives_same_sight(one: State, other: State, user: User, now: Moment) -> Bool {
-  identical(one.wants_no_mail, other.wants_no_mail) and every id: Text {
+  one.wants_no_mail.row(user.id) == other.wants_no_mail.row(user.id) and every id: Text {
     identical(one.sight(user, now, id), other.sight(user, now, id))
   }
 }
