@@ -1,8 +1,8 @@
 # At the Pace We Choose
 
-A private check-in for an adoptee and their newly found relatives. An intermediary sets up a connection with each relative, who agrees to take part. Both people say what they'd welcome for now (quiet, letters, calls or meeting) and when to be asked again. Each sees only the gentler choice, and any reassurance that the other left. The intermediary sees whose answer has lapsed, and never what anyone chose or wrote.
+A private check-in for an adoptee and their newly found relatives. An intermediary sets up a connection with each relative, who agrees to take part. Both people say what they'd welcome for now (quiet, letters, calls or meeting) and when to be asked again. Each sees only the gentler choice, and any reassurance that the other left. The intermediary sees whose answer has lapsed or whose account is disabled, and never what anyone chose or wrote.
 
-NOTES.md has the rules in full, and the open questions.
+NOTES.md has the rules in full, and the known limits.
 
 ## Starting it
     ADMIN_EMAIL=you@example.com ADMIN_PASSWORD=… stet run --watch    # at http://127.0.0.1:8081
@@ -22,7 +22,9 @@ These hold for any saved data, of the queries and mutations that the page calls.
 - Whether the other chose their level or any higher one, given the same reassurance.
 - Whether the other chose quiet, lapsed or hasn't answered, given the same reassurance.
 - Whether the other has left, or is quiet with no reassurance.
-- The other's email address, and whether they've asked to talk or been talked to.
+- Whether the other's account is disabled, or has been. Disabling also erases their answer, which looks as it does when they leave.
+- The other's email address, whether they've turned emails off, and whether they've asked to talk or been talked to.
+- For a relative, the relationship that the intermediary gave.
 - A connection that they aren't in.
 - For an adoptee, an invitation that the relative hasn't agreed to, or has said no to.
 
@@ -34,9 +36,15 @@ Nor does one of those five writes copy a secret into what its writer sees next. 
 - A form can't change their level if they've checked in, or stepped back from an answer, since it was opened. That holds even if they've come back to what it was opened on.
 - Agreeing, asking to talk, stepping back and leaving never raise their answer, or make it last longer.
 
+**Being asked again** (src/check_in_promises.stet, src/nudges.stet)
+- None of the other person's five writes changes someone's reminder, or drops an email that's waiting for them.
+- When the job takes a reminder, it queues an email, unless the answer has been erased or its giver has turned emails off. That the job runs on time, and that the email is sent, are only tested.
+
 **What an intermediary is sent** (src/staff_promises.stet)
 - Their list has each connection that they look after once, and nobody else's. A colleague's makes no difference to it, or to any connection that they open.
-- It shows someone who is taking part as lapsed just when their answer has, and raises that until there has been a conversation since. It raises a leaving until the connection is closed. A request to talk is raised beside either, and hides neither.
+- It shows someone who is taking part, and isn't disabled, as lapsed just when their answer has, and raises that until there has been a conversation since. It raises a leaving until the connection is closed. A request to talk is raised beside either, and hides neither.
+- Once an admin disables someone, it raises them in each connection that isn't closed: as having left if they had, and otherwise as disabled. Whatever has been noted, that lasts for as long as the account is recorded as disabled, and only a request to talk is raised beside it.
+- From when an account is recorded as enabled, its owner has two weeks to reply or answer. Their silence is then raised, whatever was noted before. That enabling is recorded, and that a start records the accounts that an earlier release disabled, are only tested.
 - The level that anyone chose, and what they wrote, make no difference to that list, to a connection that they open, or to the reply when they close one or note a conversation.
 
 **Every change that the server can save** (src/state.stet, src/rules.stet)
@@ -45,6 +53,8 @@ Nor does one of those five writes copy a secret into what its writer sees next. 
 - Nobody answers, leaves, asks to talk or sets a reminder for someone else.
 - Only its intermediary closes a connection, changes its names or addresses, or notes a conversation. A conversation is dated when it's noted, and nothing else clears a request to talk.
 - Someone else's answer is only erased by their intermediary on closing the connection, or by an admin once their account is disabled.
+- Someone else's reminder is only removed by a change with no user, such as the job's, once it's due, or else when its answer is gone.
+- An account is only recorded as disabled or enabled when it is, and at that time.
 - Leaving and closing erase answers, and can't be undone.
 - No answer lasts more than 366 days.
 
@@ -56,13 +66,13 @@ Nor does one of those five writes copy a secret into what its writer sees next. 
 - Only staff set the name on someone else's account, and nobody turns someone else's emails on or off.
 
 ## What's only tested
-- Everything on the page, including that an open screen is sent nothing when only a secret changes.
-- All email, including that a reminder is sent when it's due.
-- That setting up, agreeing, asking to talk, leaving, noting a conversation, renaming and closing are accepted, and save what was asked for. That two weeks of silence is raised, and that an out-of-date screen can't settle what it didn't show.
+- Everything on the page, including what a suggested phrase does to typed words, and that an open screen is sent nothing when only a secret changes.
+- Sending email, including that a reminder arrives once and on time, whatever anyone else does, and that disabling someone sends none.
+- That setting up, agreeing, asking to talk, leaving, noting a conversation, renaming and closing are accepted, and save what was asked for. That two weeks of silence is raised, and that an out-of-date screen can't settle what it didn't show. src/concerns.tests compares the prompts with a model, over drawn runs of events.
 - Accounts and what admins do, including handing over, that disabling someone erases their answers, and that every connection keeps an intermediary who can sign in.
 - That no other route gives a secret away. src/secrets.tests and src/access.tests compare every route in two worlds, which differ in one of the secrets above or in what an intermediary mustn't see. They also try each route as a stranger and as a colleague.
 - That a step back outlasts a crash, a failed disk or a bad network.
-- Two calls at the same moment. src/races.tests tries nine pairs, each in 170 orders with `--thorough`.
+- Two calls at the same moment. src/races.tests tries ten pairs, each in 170 orders with `--thorough`.
 
 Whoever can read the server's data folder can read everything in it, and the journal there keeps erased answers for a time. Whoever can read the server's log can tell which account stepped back or left (see NOTES.md).
 
