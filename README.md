@@ -22,7 +22,7 @@ These hold for any saved data, of the queries and mutations that the page calls.
 - Whether the other chose their level or any higher one, given the same reassurance.
 - Whether the other chose quiet, lapsed or hasn't answered, given the same reassurance.
 - Whether the other has left, or is quiet with no reassurance.
-- Whether the other's account is disabled, or has been. Disabling also erases their answer, which looks as it does when they leave.
+- Whether the other's account is recorded as disabled or enabled. That a whole disabling looks just like a leaving is only tested.
 - The other's email address, whether they've turned emails off, and whether they've asked to talk or been talked to.
 - For a relative, the relationship that the intermediary gave.
 - A connection that they aren't in.
