@@ -14,13 +14,23 @@ There are none.
 - I can always step back to quiet, at once, and a check-in that I sent earlier can't undo that.
 
 **What an adoptee or a relative sees**
-- I see my own answer, the level that we share, and the other person's reassurance.
+- I see my own answer, the level that we share, the other person's reassurance, my own copies of our letters, my draft and my wait.
 - I'm never shown that the other person chose something higher than I did.
 - I'm never shown whether the other person chose quiet, let their answer lapse or hasn't answered.
 - I'm never shown that the other person has left, said no, been disabled, asked to talk or been talked to.
 - I see only the connections that I'm in. A relative can't tell whether the adoptee has others.
 - The other person knows me by the name that the intermediary gave for this connection, and never sees my email address.
 - Nothing that I'm sent depends on the other person's email preference or, if I'm the relative, on the relationship. The adoptee sees that once the relative has agreed.
+
+**Letters**
+- A letter only ever goes while both of us welcome at least letters, at the moment that the server receives it. A draft is never sent by itself.
+- After I send a letter, I can't send another in that connection until the other person sends one or seven days have passed. Opening or removing a letter changes nobody's wait.
+- Nobody else can write in my name, or change or remove my copy of a letter or my draft. Those outlast a lapse, a step back, a leaving, a disabling and a closing.
+- I'm sent none of a letter's words until I open it, which I can do at any level.
+- Nothing that I'm sent depends on whether the other person has opened or removed a letter, or has a draft. Nothing that anyone else is sent, even an intermediary or an admin, depends on our letters or drafts at all.
+- An out-of-date screen can't replace or erase a newer draft unseen, and a send that's repeated makes one letter.
+- Nothing done with letters changes an answer, or when anyone is asked again.
+- The log never has a letter's or a draft's words.
 
 **Taking part**
 - Only an intermediary can set up a connection, and the two people in it never change.
@@ -46,19 +56,24 @@ There are none.
 - If someone leaves, or a relative says no, only the intermediary is told. The other person sees quiet, or nothing, until the intermediary closes the connection. One that's closed before the relative agreed disappears for both.
 - A reassurance may be in someone's own words, up to 160 characters, and is shown at every level. It stays after its answer lapses or steps back, until its writer changes it, leaves or is disabled.
 - A suggested phrase fills a box that's blank or holds only one such phrase. Otherwise it goes at the end, after one space, which takes the place of any that were there. Nothing is cut to fit, so saving is refused if that makes more than 160 characters.
+- A letter is plain text of 1 to 10,000 characters, once the space at each end is trimmed. It keeps its line breaks, and is never cut to fit. A draft is trimmed and limited in the same way, and saving a blank one discards it.
+- Someone who is taking part can save one draft in that connection, at any level. After they leave, or it's closed, they can only read or discard it. A new connection for the same two people starts with no letters, drafts or wait.
+- The page asks before sending, and offers no sending at quiet or during a wait. A send is refused first for quiet, then for the wait, and then for a newer draft, and its words stay in the box. Quiet always gets "It's quiet for now, so this hasn't been sent.", even from someone who has left or whose connection is closed. Sending clears the draft.
+- Each person's letters are listed newest first, with who wrote each and the day. The connection's screen shows the newest ten until all are asked for. While any is sealed, its card on the home screen says "A letter is waiting", even after a leaving or a closing. Either person can remove their own copy for good, sealed or not, after being asked.
 - Stepping back doesn't move the day on which an answer lapses. A month is 30 days, three months 91 and six months 182.
 - The intermediary is prompted to talk to someone who has asked to, has left, is disabled, has let an answer lapse, or has gone two weeks without replying to an invitation or giving a first answer. Noting a conversation settles that, except that a leaving is only settled by closing, and a disabled account by closing or enabling it.
-- One wording of email, with no names, goes to someone two days before their answer lapses, to a relative with an account who is invited, to the adoptee when a relative agrees, and to the intermediary when someone asks to talk or leaves. Anyone can turn it off, which also stops any that are waiting to be sent. No email says that the other person has checked in.
+- One wording of email, with no names, goes to someone two days before their answer lapses, to a relative with an account who is invited, to the adoptee when a relative agrees, to a letter's reader when it arrives, and to the intermediary when someone asks to talk or leaves. Anyone can turn it off, which also stops any that are waiting to be sent. No email says that the other person has checked in.
 - Disabling an account erases its answers, since its owner can no longer step back. No email is sent. The intermediary sees "Account disabled" in place of a lapse, a missing answer or an unanswered invitation, with any request to talk beside it. Someone who had left still shows as left.
 - Enabling a disabled account starts its two weeks to reply or answer afresh, whatever conversations were noted before.
 
 **Known limits**
 - Someone who chooses meeting sees just what the other welcomes, and can step back a second later. The other won't know unless their screen is open.
 - A reassurance can say that its writer would like more. The form asks them not to, and offers phrases that don't.
+- People may say what they like in a letter, including what they chose, their address or who else they've found. Nobody checks it.
 - A reassurance shows that its writer has answered at some time. When it goes, the other person may guess that they've left or been disabled.
 - The intermediary sees the day that an answer will lapse, which tells them the length that was chosen.
 - A new adoptee can tell that someone has been asked, and may read a screen that stays empty as a no.
-- The server's log has the kind of each write, with the ids of the account and the connection. So whoever reads it can tell who stepped back or left, even after that answer is erased.
+- The server's log has the kind of each write, with the ids of the account and the connection. So whoever reads it can tell who stepped back or left, even after that answer is erased, and who saved a draft or sent, opened or removed a letter.
 - An intermediary can learn of a colleague's connection by trying to connect the same two addresses.
 - Connections that an admin takes over are mixed with their own, and can only be handed on all together.
 - Earlier releases didn't record when an account was disabled or enabled. One that they left disabled is ordered among the prompts by the day of the upgrade, and one that they enabled gets no fresh two weeks.
