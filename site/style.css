@@ -44,8 +44,12 @@ main .brand { display: flex; align-items: center; gap: 0.5rem; font-weight: 600;
 .who { display: flex; align-items: center; gap: 1rem; overflow-wrap: anywhere }
 .who .avatar { width: 3.25rem; height: 3.25rem; font-size: 1.2rem }
 
-.connection { display: grid; grid-template-columns: minmax(0, 3fr) minmax(0, 2fr); gap: 1.25rem; align-items: start }
+.connection { display: grid; grid-auto-flow: dense; grid-template-columns: minmax(0, 3fr) minmax(0, 2fr); gap: 1.25rem; align-items: start }
 .connection > .stack { --gap: 1.25rem }
+.connection > .own-answer { align-self: stretch; align-content: start }
+.connection > .correspondence { grid-column: 1 }
+.connection > .correspondence:empty { display: none }
+.connection > .aside { grid-row: span 2 }
 .leave { align-self: start; justify-self: start; margin-inline: 1.25rem; color: var(--muted-foreground) }
 .support p { color: var(--muted-foreground) }
 .invitation { padding: 2rem }
@@ -61,6 +65,12 @@ main .brand { display: flex; align-items: center; gap: 0.5rem; font-weight: 600;
 .reassurance { margin: 0; padding: 1rem 1.25rem; border-radius: var(--radius); background: var(--paper) }
 .reassurance blockquote { margin: 0; padding: 0; border: 0; color: var(--foreground); font: italic 1.25rem/1.4 var(--font-heading); overflow-wrap: anywhere }
 .reassurance figcaption { margin-block-start: 0.25rem; color: var(--muted-foreground); font-size: 0.875rem }
+
+/* ## Letters */
+.paper, .letter-box textarea { padding: 1.25rem; border-radius: var(--radius); background: var(--paper); font: 1.125rem/1.6 var(--font-heading) }
+.paper { white-space: pre-wrap; overflow-wrap: anywhere }
+.letter-box { max-width: none }
+.letter-box textarea { width: 100%; min-height: 14rem; max-height: none }
 
 /* ## Stepping stones */
 .stones { display: grid; grid-template-columns: repeat(4, 1fr); margin: 0; padding: 0; list-style: none; pointer-events: none }
@@ -90,7 +100,10 @@ main .brand { display: flex; align-items: center; gap: 0.5rem; font-weight: 600;
 
 @media (width < 52rem) {
   .connection { grid-template-columns: minmax(0, 1fr) }
+  .connection > .aside { grid-row: auto }
   .together { padding: 1.75rem 1rem }
+  .correspondence > .card { padding-inline: 0.75rem }
+  .paper, .letter-box textarea { padding: 0.875rem }
 }
 
 /* ## The intermediary's screens */

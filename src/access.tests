@@ -69,7 +69,7 @@ test "nobody else can tell how far above the shared level a choice is" with scen
 // refused too.
 const only_for_staff = """
   /_calls/* except /_calls/account/* /_calls/reset/* /_calls/nudges/* /_calls/connections/*
-  /_calls/check_ins/* /_calls/session /_calls/sign_out
+  /_calls/check_ins/* /_calls/letters/* /_calls/session /_calls/sign_out
   """
 
 // This is called twice on one server, each time for an intermediary and the people that they look

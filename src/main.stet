@@ -17,9 +17,13 @@ import ./people
 import ./routes
 import ./state { database }
 
-// Only these two can look inside a saved choice. The first reads a person's own, and the second
-// gives out only the shared level and the other person's reassurance.
-claim never uses private_rows.read_as except [state.State.own_answer, state.State.together]
+// Only these can look inside a saved choice or draft. `together` gives out only the shared level
+// and the other person's reassurance, and the rest read a person's own.
+claim never uses private_rows.read_as except [
+  state.State.own_answer,
+  state.State.own_draft,
+  state.State.together,
+]
 
 // This is the one place that records either for the intermediary's list.
 claim never uses members.disable except [people.set_disabled]

@@ -7,6 +7,7 @@ import ./caseload
 import ./check_ins
 import ./connections
 import ./introductions
+import ./letters
 import ./nudges
 import ./people
 import ./reset
@@ -26,6 +27,7 @@ pub fn add(edit router: backend.Router) {
   check_ins.add_routes(edit router)
   connections.add_routes(edit router)
   introductions.add_routes(edit router)
+  letters.add_routes(edit router)
   nudges.add_routes(edit router)
   people.add_routes(edit router)
   reset.add_routes(edit router)

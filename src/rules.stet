@@ -183,3 +183,11 @@ fn keeps_roles_apart(before: State, after: State) -> Bool {
       or after.looks_after_any(saved.relative.id))
   })
 }
+
+// ## Letters
+
+fn is_own_draft(before: State, after: State, tx: Tx) -> Bool {
+  after.drafts.all_changes(before.drafts, ((_, person_id), _, now) => {
+    person_id == tx.user_id and (now is none or now?.owner == person_id)
+  })
+}

@@ -1,6 +1,14 @@
-// What the server saves. rules.stet has the rules that every change follows. access.stet and
-// staff_access.stet say who may see and do what, and the other parts hold only proofs.
-part access, check_in_promises, promises, rules, secrets, sight, staff_access, staff_promises
+// What the server saves. rules.stet has the rules that every change follows. The parts whose names
+// end in "access" say who may see and do what, and the others hold only proofs.
+part access
+part check_in_promises
+part letter_access
+part promises
+part rules
+part secrets
+part sight
+part staff_access
+part staff_promises
 
 import calls { Edit, Seen }
 import unicode
@@ -19,6 +27,7 @@ import ./check_ins
 import ./concerns
 import ./connections { MyConnection }
 import ./connection { Connection, KnownAs, Party, Relationship, Side }
+import ./letter { SavedDraft }
 import ./people
 import ./roles { Role }
 
@@ -61,6 +70,9 @@ pub type State {
 
   // By account id. One that has never been disabled has no row.
   account_changes: store.Table<Text, AccountChange> = store.Table(),
+
+  // By connection and person.
+  drafts: store.Table<(Text, Text), Private<SavedDraft>> = store.Table(),
 }
 
 pub State is store.Tables
@@ -85,8 +97,15 @@ pub State is saved_state.Stored {
   // is saved. Each `proved require` has `stet prove` show that no change can break that rule.
   fn rules(before: State, after: State, edit tx: Tx) {
     // A new table won't compile until it's listed here. Give it a rule, or write `name: _`.
-    State { names, wants_no_mail, connections: _, answers: _, reminders: _, account_changes: _ } =
-      after
+    State {
+      names,
+      wants_no_mail,
+      connections: _,
+      answers: _,
+      reminders: _,
+      account_changes: _,
+      drafts: _,
+    } = after
 
     only_own_name = names.all_changes(before.names, (member_id, _, _) => member_id == tx.user_id)
     tx.guard_rule("only staff can set someone else's name", only_own_name or is_staff(tx))
@@ -184,6 +203,10 @@ pub State is saved_state.Stored {
       is_true_of_account(before, after, tx),
     )
     proved require kept_accounts
+
+    kept_drafts =
+      tx.keeps_rule("nobody changes someone else's draft", is_own_draft(before, after, tx))
+    proved require kept_drafts
 
     tx.guard_rule(
       "nobody both looks after connections and takes part in one",

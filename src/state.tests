@@ -36,6 +36,7 @@ fn sample_state() -> State {
   sample.connections.insert("open", agreed())
   sample.answers.insert(("open", "sue"), answer_by("sue"))
   sample.reminders.insert(("open", "sue"), Moment.epoch())
+  sample.drafts.insert(("open", "ada"), Private("ada", SavedDraft { words: "Dear" }))
   sample.connections.insert("later", Connection { ..agreed(), adoptee: party("bea") })
   sample.answers.insert(("later", "sue"), answer_by("sue"))
   sample.reminders.insert(("later", "sue"), Moment.epoch() + 1ms)
@@ -275,4 +276,17 @@ test "an account is only recorded as disabled or enabled when it is" {
   change = each(AccountChange.disabled(Moment.epoch()), AccountChange.enabled(Moment.epoch()))
   expect broken_by(each("admin", "ada", ""), it => it.account_changes.put("sue", change))
     == "an account is only recorded as disabled or enabled when it is"
+}
+
+// ## Letters
+
+test "nobody changes someone else's draft" {
+  rule = "nobody changes someone else's draft"
+  changed = SavedDraft { words: "Dear Sue," }
+  expect broken_by("ada", it => it.drafts.put(("open", "ada"), Private("ada", changed))) is none
+  expect broken_by("ada", it => it.drafts.put(("open", "ada"), Private("sue", changed))) == rule
+
+  other = each("sue", "ines", "admin", "")
+  expect broken_by(other, it => it.drafts.put(("open", "ada"), Private("ada", changed))) == rule
+  expect broken_by(other, it => it.drafts.remove(("open", "ada"))) == rule
 }

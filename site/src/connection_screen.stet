@@ -1,7 +1,9 @@
 // One connection, as the adoptee or the relative sees it.
 import ../../src/connections { MyConnection }
+import ../../src/letters
 import ./connection_parts { Who }
 import ./layout { Shell }
+import ./letter_box { LetterBox }
 import ./own_answer { OwnAnswer }
 import ./pace_parts { Reassurance, SteppingStones }
 import ./support { Support }
@@ -9,6 +11,7 @@ import ./wording
 
 view ConnectionScreen(id: Text) at "/connections/{id}" in Shell {
   live connection = await Server.connections.one(id)
+  live draft = await Server.letters.draft(id)
 
   <Who connection={@connection}><h1>"You and {@connection.their_name}"</h1></Who>
   <div class="connection">
@@ -22,10 +25,9 @@ view ConnectionScreen(id: Text) at "/connections/{id}" in Shell {
         "Both of your answers have been erased. You can still ask {@connection.intermediary} to talk it through."
       </Ending>
     }
-    <div class="stack">
-      if @connection.stage is :open { <OwnAnswer connection={@connection}/> }
-      <Support connection={@connection}/>
-    </div>
+    if @connection.stage is :open { <OwnAnswer connection={@connection}/> }
+    <div class="stack correspondence"><LetterBox connection={@connection} saved={@draft}/></div>
+    <div class="stack aside"><Support connection={@connection}/></div>
   </div>
 }
 

@@ -1,0 +1,125 @@
+// The box in which a letter is written. It isn't a form that `edits`, since on a clash that quotes
+// only the start of the newer text, and calls it "theirs".
+import router
+import widgets/dialog
+import widgets/toasts
+import ../../share/letter_text { max_letter }
+import ../../src/connections { MyConnection }
+import ../../src/letters { Writing }
+
+pub view LetterBox(connection: MyConnection, saved: Writing) {
+  // Until something is typed, the box follows the saved draft.
+  var typed: Writing? = none
+  live writing = if @typed is some(own) and own.words != saved.words { own } else { saved }
+  live is_unsaved = @writing.words != saved.words
+  live is_open = connection.stage is :open
+  live length = letter_text.length_of(@writing.words)
+
+  // The layout keeps typing off the device, so nothing else would bring it back.
+  task ask_before_leaving {
+    run while @is_unsaved
+
+    await router.ask_before_leaving("Your letter isn't saved as a draft. Leave it?")
+  }
+
+  // This keeps the words in the box if they're refused, whatever the saved draft has become.
+  fn hold() -> Writing {
+    held = copy @writing
+    @typed = held
+    held
+  }
+
+  fn save() {
+    held = hold()
+    is_blank = letter_text.draft_from(held.words).is_empty()
+    await Server.letters.save_draft(connection.id, held)
+    @typed = none
+    toasts.show(if is_blank { "You have no draft now." } else { "Your draft is saved." })
+  }
+
+  fn offer_to_discard() {
+    blank = Writing { words: "", revision: saved.revision }
+    detail = "This can't be undone."
+    if await dialog.confirm(
+      "Discard your draft?",
+      detail: detail,
+      accept: "Discard",
+      is_destructive: true,
+    ) {
+      await Server.letters.save_draft(connection.id, blank)
+      @typed = none
+    }
+  }
+
+  if not @is_open and @writing.words.is_empty() and saved.words.is_empty() { return }
+
+  <form class="card letter-box" key={connection.id} on.submit={await save()}>
+    <hgroup>
+      <h2>
+        if @is_open { "Write to {connection.their_name}" } else { "Your draft" }
+      </h2>
+      <p>
+        if @is_open {
+          "Only you can see a draft, and it's never sent by itself."
+        } else {
+          "You can read or discard it, but it can't be changed or sent now."
+        }
+      </p>
+    </hgroup>
+    <textarea
+      aria-label="Your letter"
+      readonly={not @is_open}
+      value={@writing.words}
+      on.input={@typed = Writing { words: value, revision: @writing.revision }}
+    ></textarea>
+    if @is_open {
+      <small class="muted length" class.danger={@length > max_letter}>
+        "{@length.with_commas()} of {max_letter.with_commas()} characters"
+      </small>
+      if @writing.revision != saved.revision {
+        <NewerDraft saved={saved} in_box={@writing.words} on.choose={@typed = value}/>
+      }
+      <footer><button>"Save draft"</button></footer>
+    } else {
+      if @is_unsaved {
+        <p class="alert warning">
+          "The words in the box weren't saved, so copy any that you'd like to keep."
+        </p>
+        if not saved.words.is_empty() {
+          <p>"This is the draft that you saved:"</p>
+          <div class="paper">{saved.words}</div>
+        }
+      }
+      <footer>
+        <button type="button" on.click={await offer_to_discard()}>"Discard my draft"</button>
+      </footer>
+    }
+  </form>
+}
+
+// Shows all of a draft that was saved elsewhere. Each choice only changes what's in the box.
+view NewerDraft(saved: Writing, in_box: Text, on.choose: Writing) {
+  live is_gone = saved.words.is_empty()
+
+  fn choose(words: Text) { on.choose(Writing { words, revision: saved.revision }) }
+
+  <div class="stack newer-draft">
+    <p class="alert warning" role="status">
+      if @is_gone {
+        "Since you began this, you've sent a letter or discarded your draft on another screen."
+      } else {
+        "You've saved a newer draft on another screen. Here it is:"
+      }
+    </p>
+    if not @is_gone { <div class="paper">{saved.words}</div> }
+    <div class="row">
+      if not @is_gone {
+        <button type="button" on.click={choose("{saved.words}\n\n{in_box}")}>"Keep both"</button>
+      }
+      <button type="button" on.click={choose(in_box)}>"Keep what's in the box"</button>
+      <button type="button" on.click={choose(saved.words)}>
+        if @is_gone { "Clear the box" } else { "Use the newer draft" }
+      </button>
+    </div>
+  </div>
+}
