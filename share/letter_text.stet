@@ -12,3 +12,9 @@ pub fn length_of(typed: Str) -> Int { unicode.trim(typed).char_count() }
 pub fn draft_from(typed: Str) -> Words {
   Words.of(unicode.trim(typed)) else fail calls.invalid("Keep your letter to 10,000 characters.")
 }
+
+pub fn letter_from(typed: Str) -> Words {
+  words = draft_from(typed)
+  if words.is_empty() { fail calls.invalid("Write something before you send it.") }
+  words
+}

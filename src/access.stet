@@ -74,6 +74,7 @@ pub fn Seat.stage(self) -> Stage {
 }
 
 fn Seat.own_id(self) -> Str { @saved.party(@side).id }
+pub fn Seat.their_id(self) -> Str { @saved.party(@side.other()).id }
 pub fn Seat.own_name(self) -> Str { @saved.party(@side).name }
 pub fn Seat.their_name(self) -> Str { @saved.party(@side.other()).name }
 pub fn Seat.has_asked_to_talk(self) -> Bool { @saved.party(@side).asked_to_talk_at is not none }

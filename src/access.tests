@@ -4,6 +4,7 @@ import server/scenarios { TestClient, anonymous }
 import server/two_worlds
 import ./account { signed_in }
 import ./introductions { introducing }
+import ./letters { saving, write }
 import ./main { play }
 import ./people { invited }
 import ./caseload { try_staff_decisions }
@@ -88,6 +89,10 @@ fn set_up_users(name: Str) -> Customer {
   for role in [Role.admin, :intermediary] { admin.send(Server.people.set_role(spare_id, role)) }
   for level in Level.all { choose(relative, id, level) }
   for interval in Interval.all { choose(relative, id, :calls, interval, "Dear {name}") }
+  choose(adoptee, id, :letters)
+  write(adoptee, id, "From {name}")
+  write(relative, id, "To {name}")
+  for person in [copy adoptee, copy relative] { person.send(saving(person, id, "Draft of {name}")) }
   clerk.send(Server.caseload.note_conversation(id, :relative, Seen.of([])))
   Customer {
     people: [copy adoptee, relative, clerk],

@@ -29,6 +29,7 @@ pub data MyConnection {
   my_answer: MyAnswer?,
   shared_level: Level,
   their_reassurance: Text,
+  has_sealed_letter: Bool,
 }
 
 fn describe(db: State, seat: Seat, now: Moment) -> MyConnection {
@@ -49,6 +50,7 @@ fn describe(db: State, seat: Seat, now: Moment) -> MyConnection {
     }),
     shared_level: together.level,
     their_reassurance: together.their_reassurance,
+    has_sealed_letter: db.has_sealed_letter(seat),
   }
 }
 

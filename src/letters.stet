@@ -1,14 +1,14 @@
 // Writing, sending and reading letters.
 import calls
-import server/backend { User }
+import server/backend { Tx, User }
 import ../share/letter_text { Words }
 import ./letter { SavedDraft }
+import ./nudges
 import ./state { Seat, State }
 
 // ## Drafts
 
-// The page is sent the draft as it's saved. It sends back what's in the box, with the revision of
-// the draft that this began from.
+// Some words, and the revision of the draft that they began from.
 pub data Writing { words: Text, revision: u64 }
 
 export query draft(user: User, db: State, id: Text) -> Writing {
@@ -33,4 +33,52 @@ fn replace_draft(edit db: State, seat: Seat, began_from: u64, words: Words) {
   }
 
   db.put_own_draft(seat, SavedDraft { words, revision: revision +% 1 })
+}
+
+// ## Sending
+
+// Quiet has one refusal, so that it can't show what made it so. Clearing the draft changes its
+// revision, so the same send is never accepted twice.
+export mutation send(user: User, edit db: State, edit tx: Tx, id: Text, writing: Writing) {
+  seat = db.seat(user, id)
+  if db.together(seat, tx.now).level is :quiet {
+    fail calls.forbidden("It's quiet for now, so this hasn't been sent.")
+  }
+
+  replace_draft(edit db, seat, writing.revision, "")
+  db.deliver(seat, letter_text.letter_from(writing.words), tx.now)
+  nudges.queue(db, edit tx, seat.their_id())
+}
+
+// ## Reading
+
+pub type Envelope = state.Envelope
+
+// `total` also counts those that are too old to be listed.
+pub data Letters { envelopes: List<Envelope>, total: Int }
+
+const listed_at_first = 10
+
+// The newest comes first. No words are in it, so that it stays small.
+export query list(user: User, db: State, id: Text, wants_all: Bool) -> Letters {
+  seat = db.seat(user, id)
+  numbers = db.own_letter_numbers(seat)
+  count = if wants_all { numbers.size } else { min(numbers.size, listed_at_first) }
+  Letters {
+    envelopes: numbers[..count].filter_map(number => db.own_envelope(seat, number)),
+    total: numbers.size,
+  }
+}
+
+export query read(user: User, db: State, id: Text, number: Int) -> Text {
+  db.own_words(db.seat(user, id), number)
+}
+
+export mutation open(user: User, edit db: State, id: Text, number: Int) {
+  db.open_own_letter(db.seat(user, id), number)
+}
+
+// A letter never changes and its number is never used again, so no screen is too old for this.
+export mutation remove(user: User, edit db: State, id: Text, number: Int) {
+  db.remove_own_letter(db.seat(user, id), number)
 }

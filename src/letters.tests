@@ -3,7 +3,11 @@ import test_tabs { BrowserTab, css }
 import server/scenarios { TestClient, becomes_true, kill, start, wait }
 import ./check_ins { choose }
 import ./connections { Family, connected, introduced }
+import ./introductions { introducing }
 import ./main { play }
+import ./nudges { from_now, mails }
+import ./people { set_account_disabled }
+import ./account { signed_in }
 import ./caseload
 
 with scenarios
@@ -19,12 +23,34 @@ pub fn saving(person: TestClient, id: Str, words: Str) -> ExportCall<()> {
 
 pub fn draft_of(person: TestClient, id: Str) -> Text { person.send(Server.letters.draft(id)).words }
 
+pub fn sending(person: TestClient, id: Str, words: Str) -> ExportCall<()> {
+  Server.letters.send(id, typing(person, id, words))
+}
+
+pub fn write(person: TestClient, id: Str, words: Str) { person.send(sending(person, id, words)) }
+
+// The words of each letter that they have, newest first, or "sealed".
+pub fn letters_of(person: TestClient, id: Str) -> List<Text> {
+  person.send(Server.letters.list(id, true)).envelopes.map(it => {
+    if it.is_sealed { "sealed" } else { person.send(Server.letters.read(id, it.number)) }
+  })
+}
+
+// Ruth has chosen letters for a month, and Ada calls.
+pub fn at_letters() -> Family {
+  family = connected()
+  choose(family.ruth, family.id, :letters)
+  choose(family.ada, family.id, :calls)
+  family
+}
+
 pub fn close(family: Family) {
   Family { ines, id, .. } = family
   ines.send(Server.caseload.close(Seen.of(ines.send(Server.caseload.one(id)))))
 }
 
 const box = "Your letter"
+const quiet = "It's quiet for now, so this hasn't been sent."
 
 // ## Drafts
 
@@ -157,5 +183,145 @@ test "unsaved words aren't left without asking, and don't get in the way of a st
     expect tab.texts(css(".facts dd"))[0] == "Quiet" and tab.value(box) == "Dear Ruth,"
     for press in ["Save draft", "Check in"] { tab.click(press) }
     expect tab.address() == "/connections/{id}/check-in"
+  })
+}
+
+// ## Sending and reading
+
+test "a letter arrives sealed, with one email, and each person has a copy of their own" {
+  play(() => {
+    Family { ada, ruth, id, .. } = at_letters()
+    since = from_now()
+    ada.send(saving(ada, id, "Dear"))
+    write(ada, id, " Dear Ruth,\n\nHello.\n")
+    expect draft_of(ada, id) == "" and mails(since) == [0, 1, 0]
+    expect letters_of(ada, id) == ["Dear Ruth,\n\nHello."] and letters_of(ruth, id) == ["sealed"]
+    expect ruth.send(Server.letters.read(id, 1)) fails e and e.kind is :forbidden
+
+    for _ in 0..2 { ruth.send(Server.letters.open(id, 1)) }
+    for _ in 0..2 { ada.send(Server.letters.remove(id, 1)) }
+    expect letters_of(ada, id).is_empty() and letters_of(ruth, id) == ["Dear Ruth,\n\nHello."]
+    expect ada.send(Server.letters.open(id, 1)) fails e and e.kind is :not_found
+    expect mails(since) == [0, 1, 0]
+  })
+}
+
+type Hush = chose_quiet | lapsed | never_answered | left | disabled | own_step_back
+
+test "whatever made it quiet, a send gets the same refusal, and nothing goes by itself later" {
+  hush = each(Hush.all)
+  play(() => {
+    Family { ada, ruth, id, .. } = connected()
+    choose(ada, id, :calls)
+    match hush {
+      :never_answered => {}
+      :lapsed => choose(ruth, id, :letters, :week)
+      else => choose(ruth, id, :letters)
+    }
+
+    wait(24h * 8)
+    match hush {
+      :chose_quiet => choose(ruth, id, :quiet)
+      :left => ruth.send(Server.connections.leave(id))
+      :disabled => set_account_disabled("Ruth", true)
+      :own_step_back => ada.send(Server.check_ins.step_back(id))
+      :lapsed | :never_answered => {}
+    }
+
+    since = from_now()
+    expect write(ada, id, "Hello") fails e
+      and (e.kind, e.code) == (:forbidden, none)
+      and e.message == quiet
+    ada.send(saving(ada, id, "Hello"))
+    expect mails(since) == [0, 0, 0] and letters_of(ada, id).is_empty()
+    if hush is :left | :disabled | :own_step_back { return }
+
+    choose(ruth, id, :letters)
+    wait(24h)
+    expect mails(since) == [0, 0, 0] and letters_of(ruth, id).is_empty()
+    write(ada, id, draft_of(ada, id))
+    expect mails(since) == [0, 1, 0] and letters_of(ruth, id) == ["sealed"]
+  })
+}
+
+test "a letter has 1 to 10,000 characters, and one that's refused leaves the draft alone" {
+  play(() => {
+    Family { ada, ruth, id, .. } = at_letters()
+    stale = sending(ada, id, "Hello")
+    ada.send(saving(ada, id, "Dear Ruth,"))
+    expect ada.send(stale) fails e and e.code == "newer_draft"
+    for blank in ["", " \n\r\n\t\u{a0} "] {
+      expect write(ada, id, blank) fails e and e.message == "Write something before you send it."
+    }
+
+    expect write(ada, id, "é".repeat(10_001)) fails e
+      and e.message == "Keep your letter to 10,000 characters."
+    expect draft_of(ada, id) == "Dear Ruth," and letters_of(ruth, id).is_empty()
+
+    write(ada, id, " {"é".repeat(10_000)} ")
+    write(ruth, id, "x")
+    ruth.send(Server.letters.open(id, 1))
+    expect letters_of(ruth, id) == ["x", "é".repeat(10_000)]
+  })
+}
+
+test "letters and drafts outlast every ending, and a new connection starts without them" {
+  play(() => {
+    family = at_letters()
+    Family { ines, ada, ruth, id } = family
+    write(ada, id, "Dear Ruth")
+    write(ruth, id, "Dear Ada")
+    ruth.send(saving(ruth, id, "Ruth's draft"))
+    ruth.send(Server.connections.leave(id))
+    expect write(ruth, id, "One more") fails e and e.message == quiet
+    ada.send(Server.letters.open(id, 2))
+    ada.send(saving(ada, id, "Ada's draft"))
+    close(family)
+    expect write(ada, id, "Ada's draft") fails e and e.message == quiet
+
+    for is_disabled in [true, false] { set_account_disabled("Ruth", is_disabled) }
+    kill()
+    start([])
+    returned = signed_in("Ruth")
+    returned.send(Server.letters.open(id, 1))
+    for person in [copy ada, copy returned] {
+      expect letters_of(person, id) == ["Dear Ada", "Dear Ruth"]
+    }
+
+    expect (draft_of(ada, id), draft_of(returned, id)) == ("Ada's draft", "Ruth's draft")
+
+    again = ines.send(introducing("Ada", "Ruth"))
+    returned.send(Server.connections.agree(again))
+    for person in [copy ada, copy returned] {
+      choose(person, again, :letters)
+      expect letters_of(person, again).is_empty() and draft_of(person, again) == ""
+    }
+
+    write(returned, again, "Hello again")
+    expect letters_of(ada, again) == ["sealed"]
+  })
+}
+
+test "nobody else reads, opens or removes a letter, or writes in that connection" {
+  play(() => {
+    family = at_letters()
+    Family { ines, ada, ruth, id } = family
+    (sam, sams_id) = family.add_relative("Sam")
+    write(ada, id, "Dear Ruth")
+    for outsider in [copy sam, ines, signed_in("admin")] {
+      expect outsider.send(Server.letters.list(id, true)) fails e and e.kind is :not_found
+      expect outsider.send(Server.letters.read(id, 1)) fails e and e.kind is :not_found
+      expect outsider.send(Server.letters.draft(id)) fails e and e.kind is :not_found
+      for call in [
+        Server.letters.open(id, 1),
+        Server.letters.remove(id, 1),
+        sending(ruth, id, "Hi"),
+      ] {
+        expect outsider.send(call) fails e and e.kind is :not_found
+      }
+    }
+
+    sam.send(Server.letters.remove(sams_id, 1))
+    expect letters_of(ada, id) == ["Dear Ruth"] and letters_of(ruth, id) == ["sealed"]
   })
 }

@@ -17,11 +17,13 @@ import ./people
 import ./routes
 import ./state { database }
 
-// Only these can look inside a saved choice or draft. `together` gives out only the shared level
-// and the other person's reassurance, and the rest read a person's own.
+// Only these can look inside a saved choice, draft or letter. `together` gives out only the shared
+// level and the other person's reassurance, `rules` nothing, and the rest a person's own.
 claim never uses private_rows.read_as except [
   state.State.own_answer,
   state.State.own_draft,
+  state.State.own_words,
+  state.State.rules,
   state.State.together,
 ]
 

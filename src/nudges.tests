@@ -15,13 +15,13 @@ import ./reset
 with scenarios
 
 // How many emails each of Ada, Ruth and Ines has been sent.
-fn mails(since: Checkpoint) -> List<Int> {
+pub fn mails(since: Checkpoint) -> List<Int> {
   wait(1m)
   ["Ada", "Ruth", "Ines"].map(name => Int(since.outgoing_calls("MAIL {address_of(name)}").size))
 }
 
 // Starts counting emails, once those that are on their way have gone.
-fn from_now() -> Checkpoint {
+pub fn from_now() -> Checkpoint {
   wait(1m)
   checkpoint()
 }

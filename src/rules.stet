@@ -191,3 +191,38 @@ fn is_own_draft(before: State, after: State, tx: Tx) -> Bool {
     person_id == tx.user_id and (now is none or now?.owner == person_id)
   })
 }
+
+// This doesn't use `together`, so that a slip there can't change the rule too.
+fn is_letter_welcome(before: State, after: State, tx: Tx) -> Bool {
+  after.letters.all_changes(before.letters, ((id, holder_id, _), was, _) => {
+    if was is not none { return true }
+    saved = before.connections.get(id) else return false
+    is_between_them = (holder_id == saved.adoptee.id or holder_id == saved.relative.id)
+      and saved.is_open_to(tx.user_id)
+    is_between_them
+      and before.welcomes_letters(id, saved.adoptee.id, tx.now)
+      and before.welcomes_letters(id, saved.relative.id, tx.now)
+  })
+}
+
+fn State.welcomes_letters(self, id: Str, person_id: Str, now: Moment) -> Bool {
+  given = @answers.get((id, person_id)) else return false
+  now < given.lapses_at
+    and given.choice.read(private_rows.read_as(person_id))?.level
+      is some(:letters | :calls | :meeting)
+}
+
+fn is_in_own_name(before: State, after: State, tx: Tx) -> Bool {
+  after.letters.all_changes(before.letters, ((_, holder_id, _), was, now) => {
+    if was is not none { return true }
+    sent = now else return true
+    sent.writer_id == tx.user_id and sent.sent_at == tx.now and sent.words.owner == holder_id
+  })
+}
+
+fn is_own_copy(before: State, after: State, tx: Tx) -> Bool {
+  after.letters.all_changes(before.letters, ((_, holder_id, _), was, now) => {
+    held = was else return true
+    holder_id == tx.user_id and (now is none or now == Letter { ..held, is_sealed: false })
+  })
+}

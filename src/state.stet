@@ -18,6 +18,7 @@ import server/members
 import server/private_rows { Private }
 import server/saved_state { Tx }
 import server/store
+import ../share/letter_text { Words }
 import ../share/levels { Interval, Level }
 import ./account_change { AccountChange }
 import ./answer { Answer, Choice }
@@ -27,7 +28,7 @@ import ./check_ins
 import ./concerns
 import ./connections { MyConnection }
 import ./connection { Connection, KnownAs, Party, Relationship, Side }
-import ./letter { SavedDraft }
+import ./letter { LastLetter, Letter, SavedDraft }
 import ./people
 import ./roles { Role }
 
@@ -58,6 +59,17 @@ pub ReminderIndexes is store.Indexes<(Text, Text), Moment> {
   fn add_keys(edit self, _key: (Text, Text), at: Moment) { @due.add(at) }
 }
 
+// A connection, the person whose copy it is, and the letter's number.
+pub type LetterKey = (Text, Text, Int)
+
+pub data LetterIndexes { sealed: store.Index<(Text, Text)> }
+
+pub LetterIndexes is store.Indexes<LetterKey, Letter> {
+  fn add_keys(edit self, key: LetterKey, saved: Letter) {
+    if saved.is_sealed { @sealed.add((key.0, key.1)) }
+  }
+}
+
 // A table that isn't `pub` can only be reached through this module.
 pub type State {
   pub names: store.Table<Text, UserName> = store.Table(),      // by account id
@@ -71,8 +83,9 @@ pub type State {
   // By account id. One that has never been disabled has no row.
   account_changes: store.Table<Text, AccountChange> = store.Table(),
 
-  // By connection and person.
-  drafts: store.Table<(Text, Text), Private<SavedDraft>> = store.Table(),
+  drafts: store.Table<(Text, Text), Private<SavedDraft>> = store.Table(),  // as answers are
+  letters: store.Table<LetterKey, Letter, store.InMemory, LetterIndexes> = store.Table(),
+  last_letters: store.Table<Text, LastLetter> = store.Table(),  // by connection
 }
 
 pub State is store.Tables
@@ -105,6 +118,8 @@ pub State is saved_state.Stored {
       reminders: _,
       account_changes: _,
       drafts: _,
+      letters: _,
+      last_letters: _,
     } = after
 
     only_own_name = names.all_changes(before.names, (member_id, _, _) => member_id == tx.user_id)
@@ -207,6 +222,22 @@ pub State is saved_state.Stored {
     kept_drafts =
       tx.keeps_rule("nobody changes someone else's draft", is_own_draft(before, after, tx))
     proved require kept_drafts
+
+    kept_welcome = tx.keeps_rule(
+      "a letter only goes while both people welcome letters",
+      is_letter_welcome(before, after, tx),
+    )
+    proved require kept_welcome
+
+    kept_signatures =
+      tx.keeps_rule("nobody writes in someone else's name", is_in_own_name(before, after, tx))
+    proved require kept_signatures
+
+    kept_copies = tx.keeps_rule(
+      "a copy of a letter is only opened or removed, and by its holder",
+      is_own_copy(before, after, tx),
+    )
+    proved require kept_copies
 
     tx.guard_rule(
       "nobody both looks after connections and takes part in one",

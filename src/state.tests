@@ -27,6 +27,15 @@ fn answer_by(owner: Str, lasts: Duration = 24h) -> Answer {
   Answer { choice: Private(owner, answer.first_choice()), lapses_at: Moment.epoch() + lasts }
 }
 
+fn letter_by(writer_id: Str, holder_id: Str) -> Letter {
+  Letter {
+    writer_id,
+    sent_at: Moment.epoch(),
+    is_sealed: true,
+    words: Private(holder_id, Words("Hello")),
+  }
+}
+
 // Ines looks after Ada's connections. Ruth hasn't agreed to hers. Sue has, and has answered. Una
 // said no and asked to talk, and Val's invitation was closed. Sue is due to be asked again about
 // Ada, and will be about Bea in a moment.
@@ -37,6 +46,7 @@ fn sample_state() -> State {
   sample.answers.insert(("open", "sue"), answer_by("sue"))
   sample.reminders.insert(("open", "sue"), Moment.epoch())
   sample.drafts.insert(("open", "ada"), Private("ada", SavedDraft { words: "Dear" }))
+  sample.letters.insert(("open", "sue", 1), letter_by("ada", "sue"))
   sample.connections.insert("later", Connection { ..agreed(), adoptee: party("bea") })
   sample.answers.insert(("later", "sue"), answer_by("sue"))
   sample.reminders.insert(("later", "sue"), Moment.epoch() + 1ms)
@@ -54,13 +64,16 @@ fn sample_state() -> State {
 // Returns the name of the rule that stops `user_id` from making this edit, if one does. Ines and
 // Omar are intermediaries.
 fn broken_by(user_id: Str, make_edit: fn(edit State)) -> Text? {
+  broken_in(sample_state(), user_id, make_edit)
+}
+
+fn broken_in(before: State, user_id: Str, make_edit: fn(edit State)) -> Text? {
   role: Role = match user_id {
     "admin" => :admin
     "ines" | "omar" => :intermediary
     else => :member
   }
 
-  before = sample_state()
   var after = copy before, tx = saved_state.fake_tx(user_id, Moment.epoch(), role.rank())
   make_edit(edit after)
   saved_state.run_rules(before, after, edit tx)
@@ -289,4 +302,65 @@ test "nobody changes someone else's draft" {
   other = each("sue", "ines", "admin", "")
   expect broken_by(other, it => it.drafts.put(("open", "ada"), Private("ada", changed))) == rule
   expect broken_by(other, it => it.drafts.remove(("open", "ada"))) == rule
+}
+
+fn at_levels(adas: Level, sues: Level) -> State {
+  var sample = sample_state()
+  for (person_id, level) in [("ada", adas), ("sue", sues)] {
+    choice = Private(person_id, Choice { ..answer.first_choice(), level })
+    sample.answers.put(("open", person_id), Answer { ..answer_by(person_id), choice })
+  }
+
+  sample
+}
+
+// Makes `sent` the second letter between Ada and Sue, in the hands of its words' owner.
+fn post(edit db: State, sent: Letter) {
+  db.letters.put(("open", sent.words.owner, 2), sent)
+  db.last_letters.put("open", LastLetter {
+    number: 2,
+    writer_id: sent.writer_id,
+    sent_at: sent.sent_at,
+  })
+}
+
+test "a letter only goes while both people welcome letters" {
+  rule = "a letter only goes while both people welcome letters"
+  (adas, sues) = (each(Level.all), each(Level.all))
+  broken = broken_in(at_levels(adas, sues), "ada", it => post(edit it, letter_by("ada", "sue")))
+  expect if adas is :quiet or sues is :quiet { broken == rule } else { broken is none }
+
+  var before = at_levels(:calls, :calls)
+  expect broken_in(before, "ines", it => post(edit it, letter_by("ines", "sue"))) == rule
+  expect broken_in(before, "ada", it => post(edit it, letter_by("ada", "ines"))) == rule
+
+  silent: (Text, Text) = ("open", each("ada", "sue"))
+  expect before.answers.update(silent, it => { it.lapses_at = Moment.epoch() })
+  expect broken_in(before, "ada", it => post(edit it, letter_by("ada", "sue"))) == rule
+  before.answers.remove(silent)
+  expect broken_in(before, "ada", it => post(edit it, letter_by("ada", "sue"))) == rule
+}
+
+test "nobody writes in someone else's name" {
+  forged = each(letter_by("sue", "sue"), letter_by("sue", "ada"), Letter {
+    ..letter_by("ada", "sue"),
+    sent_at: Moment.epoch() - 1h,
+  })
+
+  expect broken_in(at_levels(:letters, :letters), "ada", it => post(edit it, forged))
+    == "nobody writes in someone else's name"
+}
+
+test "a copy of a letter is only opened or removed, and by its holder" {
+  rule = "a copy of a letter is only opened or removed, and by its holder"
+  key: LetterKey = ("open", "sue", 1)
+  opened = Letter { ..letter_by("ada", "sue"), is_sealed: false }
+  expect broken_by("sue", it => it.letters.put(key, opened)) is none
+  expect broken_by("sue", it => it.letters.remove(key)) is none
+
+  reworded = Letter { ..opened, words: Private("sue", Words("Goodbye")) }
+  expect broken_by("sue", it => it.letters.put(key, reworded)) == rule
+  other = each("ada", "ines", "admin", "")
+  expect broken_by(other, it => it.letters.put(key, opened)) == rule
+  expect broken_by(other, it => it.letters.remove(key)) == rule
 }
