@@ -69,6 +69,11 @@ main .brand { display: flex; align-items: center; gap: 0.5rem; font-weight: 600;
 /* ## Letters */
 .paper, .letter-box textarea { padding: 1.25rem; border-radius: var(--radius); background: var(--paper); font: 1.125rem/1.6 var(--font-heading) }
 .paper { white-space: pre-wrap; overflow-wrap: anywhere }
+.letters ul { margin: 0; padding: 0; list-style: none }
+.letters li { display: grid; grid-template-columns: minmax(0, 1fr); gap: 0.75rem; margin: 0; padding-block: 0.75rem; border-block-start: 1px solid var(--border) }
+.envelope { display: grid; grid-template-columns: auto minmax(0, 1fr) auto; align-items: center; gap: 0.75rem; overflow-wrap: anywhere }
+.envelope small { display: block }
+.envelope > .row { --gap: 0.25rem }
 .letter-box { max-width: none }
 .letter-box textarea { width: 100%; min-height: 14rem; max-height: none }
 

@@ -16,7 +16,7 @@ pub fn State.put_own_draft(edit self, seat: Seat, draft: SavedDraft) {
 // ## Sending
 
 // Gives each of the two a copy. `State.rules` says when that may be done.
-pub fn State.deliver(edit self, seat: Seat, words: Words, now: Moment) {
+pub fn State.deliver(edit self, seat: Seat, take words: Words, now: Moment) {
   (writer_id, reader_id) = (seat.own_id(), seat.their_id())
   number = (@last_letters.get(seat.id)?.number else 0) + 1
   kept = Letter { writer_id, sent_at: now, is_sealed: false, words: Private(writer_id, words) }

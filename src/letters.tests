@@ -1,6 +1,6 @@
 import calls { ExportCall, Seen }
 import test_tabs { BrowserTab, css }
-import server/scenarios { TestClient, becomes_true, kill, start, wait }
+import server/scenarios { TestClient, becomes_true, kill, last_as_reply, start, wait }
 import ./check_ins { choose }
 import ./connections { Family, connected, introduced }
 import ./introductions { introducing }
@@ -324,4 +324,219 @@ test "nobody else reads, opens or removes a letter, or writes in that connection
     sam.send(Server.letters.remove(sams_id, 1))
     expect letters_of(ada, id) == ["Dear Ruth"] and letters_of(ruth, id) == ["sealed"]
   })
+}
+
+// ## Through the page
+
+fn send_from(tab: BrowserTab) {
+  for button in ["Send", "Send it"] { tab.click(button) }
+}
+
+fn envelopes(tab: BrowserTab) -> List<Text> { tab.texts(css(".envelope :is(strong, small)")) }
+
+test "a letter is written, sent, opened and removed, and its writer learns none of that"
+    with test_tabs {
+  play(() => {
+    Family { ada, ruth, id, .. } = at_letters()
+    (words, since) = ("Dear Ruth,\n\nI have <b>your</b> eyes.", from_now())
+    ada.send(saving(ada, id, "Dear Ruth,"))
+    (adas, ruths) = (ada.open_tab("/connections/{id}"), ruth.open_tab("/"))
+    adas.type(box, words)
+    for button in ["Send", "Cancel"] { adas.click(button) }
+    expect adas.value(box) == words and letters_of(ruth, id).is_empty()
+    wait(1s)
+    send_from(adas)
+    expect adas.value(box) == "" and draft_of(ada, id) == ""
+    expect envelopes(adas) == ["From you", "March 1, 2027"]
+    expect mails(since) == [0, 1, 0] and ruths.is_visible("A letter is waiting")
+    expect last_as_reply(since.outgoing_calls("MAIL ruth@example.com")).body.lines()[0]
+      == "There's something for you to look at, whenever you're ready."
+
+    received = adas.received_text()
+    ruths.click("Ada")
+    expect envelopes(ruths) == ["From Ada", "March 1, 2027 · Sealed"]
+    expect not ruths.received_text().contains("eyes")
+    ruths.click("Open the letter from Ada of March 1, 2027")
+
+    // `texts` folds line breaks, so the next test measures those.
+    folded = "Dear Ruth, I have <b>your</b> eyes."
+    expect ruths.texts(css(".paper")) == [folded] and ruths.count(css(".paper b")) == 0
+    expect letters_of(ruth, id) == [words]
+    ruths.click("Connections")
+    expect not ruths.is_visible("A letter is waiting")
+    for button in ["Ada", "Remove the letter from Ada of March 1, 2027", "Remove it"] {
+      ruths.click(button)
+    }
+
+    expect envelopes(ruths).is_empty()
+    wait(5s)
+    expect adas.received_text() == received
+    adas.click("Show the letter from you of March 1, 2027")
+    expect adas.texts(css(".paper")) == [folded]
+  })
+}
+
+test "on a phone, a letter keeps its lines, and a long one is shown whole" with test_tabs {
+  set_time_limit(2m)
+  play(() => {
+    Family { ada, ruth, id, .. } = at_letters()
+    longest = "{"w".repeat(500)}\n{"A line of a long letter. ".repeat(379)}"
+    letters: List<Text> = ["One", "One\nTwo", "One\n\nThree", longest]
+    for i, words in letters {
+      write(if i % 2 == 0 { ruth } else { ada }, id, words)
+      wait(24h)
+    }
+
+    tab = ada.open_tab("/connections/{id}")
+    tab.resize(360, 740)
+    tab.paste(box, longest)
+    for day in [1, 3] { tab.click("Open the letter from Ruth of March {day}, 2027") }
+    for day in [2, 4] { tab.click("Show the letter from you of March {day}, 2027") }
+
+    // A line is 28.8 pixels high.
+    heights = tab.bounding_boxes(css(".paper")).map(it => it.height)
+    expect heights[1..].map(it => ((it - heights[3]) / 28.8).round()) == [2.0, 1.0, 0.0]
+    expect heights[0] > 5_000.0 and tab.bounding_box(box).height > 5_000.0
+    for part in ["html", ".paper", "textarea"] { expect not tab.overflows_horizontally(css(part)) }
+  })
+}
+
+test "a send that's held up until after a step back is refused, and stays in the box"
+    with test_tabs {
+  play(() => {
+    Family { ada, ruth, id, .. } = at_letters()
+    tab = ada.open_tab("/connections/{id}")
+    tab.type(box, "Dear Ruth,")
+    tab.set_network(:offline)
+    send_from(tab)
+    ruth.send(Server.check_ins.step_back(id))
+    tab.set_network(:ok)
+    wait(20s)
+    expect tab.texts(css(".letter-box .form-error")) == [quiet] and tab.value(box) == "Dear Ruth,"
+    expect tab.texts(css(".letter-box button")) == ["Save draft"]
+
+    choose(ruth, id, :letters)
+    wait(1m)
+    expect letters_of(ruth, id).is_empty() and tab.is_visible("Send")
+  })
+}
+
+test "a send whose reply is lost makes one letter, even across a restart" with test_tabs {
+  play(() => {
+    Family { ada, ruth, id, .. } = at_letters()
+    (tab, since) = (ada.open_tab("/connections/{id}"), from_now())
+    tab.type(box, "Dear Ruth,")
+    tab.set_network(:lost_reply(1))
+    send_from(tab)
+    expect letters_of(ruth, id) == ["sealed"] and not tab.is_visible("Your letter is sent.")
+    kill()
+    start([])
+    expect becomes_true(30s, () => tab.is_visible("Your letter is sent."))
+    expect tab.value(box) == "" and envelopes(tab) == ["From you", "March 1, 2027"]
+    expect letters_of(ruth, id) == ["sealed"] and mails(since) == [0, 1, 0]
+  })
+}
+
+test "a letter that's blank, too long or behind a newer draft stays in the box" with test_tabs {
+  play(() => {
+    Family { ada, ruth, id, .. } = at_letters()
+    tab = ada.open_tab("/connections/{id}")
+    for (words, refusal) in [
+      (Text(" \n \n"), "Write something before you send it."),
+      ("é".repeat(10_001), "Keep your letter to 10,000 characters."),
+    ] {
+      tab.type(box, "")
+      tab.paste(box, words)
+      tab.click("Send")
+      expect tab.texts(css(".form-error")) == [refusal] and tab.value(box) == words
+    }
+
+    longest = " {"é".repeat(10_000)} "
+    tab.type(box, "")
+    tab.paste(box, longest)
+    ada.send(saving(ada, id, "From the laptop"))
+    wait(2s)
+    send_from(tab)
+    expect tab.texts(css(".newer-draft .paper")) == ["From the laptop"]
+      and tab.value(box) == longest
+    expect draft_of(ada, id) == "From the laptop" and letters_of(ada, id).is_empty()
+
+    tab.click("Keep what's in the box")
+    send_from(tab)
+    expect letters_of(ada, id) == ["é".repeat(10_000)] and letters_of(ruth, id) == ["sealed"]
+  })
+}
+
+test "a draft that changes while she's being asked isn't sent unseen, or erased" with test_tabs {
+  play(() => {
+    Family { ada, id, .. } = at_letters()
+    ada.send(saving(ada, id, "Old"))
+    tab = ada.open_tab("/connections/{id}")
+    tab.click("Send")
+    ada.send(saving(ada, id, "New"))
+    wait(2s)
+    tab.click("Send it")
+    expect (tab.value(box), draft_of(ada, id)) == ("Old", "New") and letters_of(ada, id).is_empty()
+  })
+}
+
+test "a box with nothing of its own in it follows the draft" with test_tabs {
+  play(() => {
+    Family { ada, id, .. } = at_letters()
+    ada.send(saving(ada, id, "Old"))
+    tab = ada.open_tab("/connections/{id}")
+    for words in ["Older", "Old"] { tab.type(box, words) }
+    for button in ["Send", "Cancel"] { tab.click(button) }
+    write(ada, id, "Old")
+    expect becomes_true(5s, () => tab.value(box) == "") and tab.count(css(".newer-draft")) == 0
+  })
+}
+
+test "a sealed letter still waits after a closing, and can be opened" with test_tabs {
+  play(() => {
+    family = at_letters()
+    write(family.ruth, family.id, "Dear Ada")
+    close(family)
+    tab = family.ada.open_tab("/")
+    expect tab.is_visible("A letter is waiting")
+    for button in ["Ruth", "Open the letter from Ruth of March 1, 2027"] { tab.click(button) }
+    expect tab.texts(css(".paper")) == ["Dear Ada"] and tab.count(css(".letter-box")) == 0
+  })
+}
+
+test "400 letters of the full length add little to a screen, and the oldest can be read"
+    with test_tabs {
+  set_time_limit(2m)
+  play(() => {
+    Family { ada, ruth, id, .. } = at_letters()
+    addresses: List<Text> = ["/", "/connections/{id}"]
+    with_none = addresses.map(address => downloaded(ruth, address, "before {address}"))
+    for number in 1..=400 {
+      writer = if number % 2 == 1 { ada } else { ruth }
+      write(writer, id, "{number.zero_pad(3)}{"é".repeat(9_997)}")
+      if number % 2 == 1 and number > 1 { ruth.send(Server.letters.open(id, number)) }
+      if number == 1 { wait(24h) }
+    }
+
+    for i, address in addresses {
+      expect downloaded(ruth, address, "after {address}") - with_none[i] < 20_000
+    }
+
+    tab = ruth.open_tab("/connections/{id}")
+    expect tab.count(css(".envelope")) == 10 and tab.is_visible("An older letter is waiting")
+    tab.type(box, "Unsaved")
+    tab.click("Show all 400 letters")
+    expect tab.count(css(".envelope")) == 400 and tab.value(box) == "Unsaved"
+    expect envelopes(tab)[798..] == ["From Ada", "March 1, 2027 · Sealed"]
+    tab.click("Open the letter from Ada of March 1, 2027")
+    expect tab.texts(css(".paper")) == ["001{"é".repeat(9_997)}"]
+  })
+}
+
+fn downloaded(person: TestClient, address: Str, browser: Str) -> Int {
+  tab = person.open_tab(address, browser: browser)
+  wait(5s)
+  size = tab.received_text().size
+  tab.close()
+  size
 }

@@ -4,13 +4,15 @@ import ../../src/letters
 import ./connection_parts { Who }
 import ./layout { Shell }
 import ./letter_box { LetterBox }
+import ./letter_list { LetterList }
 import ./own_answer { OwnAnswer }
 import ./pace_parts { Reassurance, SteppingStones }
 import ./support { Support }
 import ./wording
 
-view ConnectionScreen(id: Text) at "/connections/{id}" in Shell {
+view ConnectionScreen(id: Text, edit all_letters: Bool = false) at "/connections/{id}" in Shell {
   live connection = await Server.connections.one(id)
+  live listed = await Server.letters.list(id, @all_letters)
   live draft = await Server.letters.draft(id)
 
   <Who connection={@connection}><h1>"You and {@connection.their_name}"</h1></Who>
@@ -26,7 +28,10 @@ view ConnectionScreen(id: Text) at "/connections/{id}" in Shell {
       </Ending>
     }
     if @connection.stage is :open { <OwnAnswer connection={@connection}/> }
-    <div class="stack correspondence"><LetterBox connection={@connection} saved={@draft}/></div>
+    <div class="stack correspondence">
+      <LetterList connection={@connection} listed={@listed} on.show_all={@all_letters = true}/>
+      <LetterBox connection={@connection} saved={@draft}/>
+    </div>
     <div class="stack aside"><Support connection={@connection}/></div>
   </div>
 }

@@ -42,6 +42,9 @@ view ConnectionCard(connection: MyConnection) {
     <Who connection={connection}>
       <h2><a href="/connections/{connection.id}">{connection.their_name}</a></h2>
     </Who>
+    if connection.has_sealed_letter {
+      <p class="badge primary"><Icon name={icons.mail}/>"A letter is waiting"</p>
+    }
     match connection.stage {
       :invited => <p class="badge primary">"An invitation for you"</p>
       :left => <p class="muted">"You're no longer taking part."</p>

@@ -13,6 +13,7 @@ pub view LetterBox(connection: MyConnection, saved: Writing) {
   live writing = if @typed is some(own) and own.words != saved.words { own } else { saved }
   live is_unsaved = @writing.words != saved.words
   live is_open = connection.stage is :open
+  live is_quiet = connection.shared_level is :quiet
   live length = letter_text.length_of(@writing.words)
 
   // The layout keeps typing off the device, so nothing else would bring it back.
@@ -21,6 +22,8 @@ pub view LetterBox(connection: MyConnection, saved: Writing) {
 
     await router.ask_before_leaving("Your letter isn't saved as a draft. Leave it?")
   }
+
+  fn enter(entered: Writing) { @typed = if entered.words == saved.words { none } else { entered } }
 
   // This keeps the words in the box if they're refused, whatever the saved draft has become.
   fn hold() -> Writing {
@@ -35,6 +38,23 @@ pub view LetterBox(connection: MyConnection, saved: Writing) {
     await Server.letters.save_draft(connection.id, held)
     @typed = none
     toasts.show(if is_blank { "You have no draft now." } else { "Your draft is saved." })
+  }
+
+  fn offer_to_send() {
+    (held, them) = (hold(), connection.their_name)
+    _ = letter_text.letter_from(held.words)
+    detail = "It arrives at once, and you can't change it or take it back."
+    if not await dialog.confirm("Send this letter to {them}?", detail: detail, accept: "Send it") {
+      return enter(held)
+    }
+
+    await Server.letters.send(connection.id, held)
+    @typed = none
+    toasts.show("Your letter is sent.", kind: :success)
+  }
+
+  fn submit(is_sending: Bool?) {
+    if is_sending == true { await offer_to_send() } else { await save() }
   }
 
   fn offer_to_discard() {
@@ -53,7 +73,7 @@ pub view LetterBox(connection: MyConnection, saved: Writing) {
 
   if not @is_open and @writing.words.is_empty() and saved.words.is_empty() { return }
 
-  <form class="card letter-box" key={connection.id} on.submit={await save()}>
+  <form class="card letter-box" key={connection.id} on.submit={await submit(form)}>
     <hgroup>
       <h2>
         if @is_open { "Write to {connection.their_name}" } else { "Your draft" }
@@ -68,18 +88,29 @@ pub view LetterBox(connection: MyConnection, saved: Writing) {
     </hgroup>
     <textarea
       aria-label="Your letter"
+      dir="auto"
       readonly={not @is_open}
       value={@writing.words}
-      on.input={@typed = Writing { words: value, revision: @writing.revision }}
+      on.input={enter(Writing { words: value, revision: @writing.revision })}
     ></textarea>
     if @is_open {
       <small class="muted length" class.danger={@length > max_letter}>
         "{@length.with_commas()} of {max_letter.with_commas()} characters"
       </small>
       if @writing.revision != saved.revision {
-        <NewerDraft saved={saved} in_box={@writing.words} on.choose={@typed = value}/>
+        <NewerDraft saved={saved} in_box={@writing.words} on.choose={enter(value)}/>
       }
-      <footer><button>"Save draft"</button></footer>
+      if @is_quiet {
+        <p class="muted">
+          "It's quiet for now, so letters can't be sent. You can still keep a draft."
+        </p>
+      }
+      <footer>
+        <button>"Save draft"</button>
+        if not @is_quiet {
+          <button class="primary" name="is_sending" value="true">"Send"</button>
+        }
+      </footer>
     } else {
       if @is_unsaved {
         <p class="alert warning">
@@ -87,7 +118,7 @@ pub view LetterBox(connection: MyConnection, saved: Writing) {
         </p>
         if not saved.words.is_empty() {
           <p>"This is the draft that you saved:"</p>
-          <div class="paper">{saved.words}</div>
+          <div class="paper" dir="auto">{saved.words}</div>
         }
       }
       <footer>
@@ -111,7 +142,7 @@ view NewerDraft(saved: Writing, in_box: Text, on.choose: Writing) {
         "You've saved a newer draft on another screen. Here it is:"
       }
     </p>
-    if not @is_gone { <div class="paper">{saved.words}</div> }
+    if not @is_gone { <div class="paper" dir="auto">{saved.words}</div> }
     <div class="row">
       if not @is_gone {
         <button type="button" on.click={choose("{saved.words}\n\n{in_box}")}>"Keep both"</button>
