@@ -1,4 +1,4 @@
-// What a letter or a draft may hold. The page and the server both go by this.
+// What a letter or a draft may hold, and the refusals that both the page and the server give.
 import calls
 import unicode
 
@@ -17,4 +17,12 @@ pub fn letter_from(typed: Str) -> Words {
   words = draft_from(typed)
   if words.is_empty() { fail calls.invalid("Write something before you send it.") }
   words
+}
+
+pub fn too_soon(them: Str, until: Str) -> Text {
+  "This hasn't been sent. {wait_notice(them, until)}"
+}
+
+pub fn wait_notice(them: Str, until: Str) -> Text {
+  "You can send another letter on {until}, or sooner if {them} writes."
 }

@@ -30,6 +30,7 @@ pub data MyConnection {
   shared_level: Level,
   their_reassurance: Text,
   has_sealed_letter: Bool,
+  waits_until: Moment?,  // When they may send another letter, if they may not yet.
 }
 
 fn describe(db: State, seat: Seat, now: Moment) -> MyConnection {
@@ -51,6 +52,7 @@ fn describe(db: State, seat: Seat, now: Moment) -> MyConnection {
     shared_level: together.level,
     their_reassurance: together.their_reassurance,
     has_sealed_letter: db.has_sealed_letter(seat),
+    waits_until: db.waits_until(seat, now),
   }
 }
 

@@ -15,6 +15,10 @@ pub fn State.put_own_draft(edit self, seat: Seat, draft: SavedDraft) {
 
 // ## Sending
 
+pub fn State.waits_until(self, seat: Seat, now: Moment) -> Moment? {
+  letter.wait_after(@last_letters.get(seat.id), seat.own_id(), now)
+}
+
 // Gives each of the two a copy. `State.rules` says when that may be done.
 pub fn State.deliver(edit self, seat: Seat, take words: Words, now: Moment) {
   (writer_id, reader_id) = (seat.own_id(), seat.their_id())

@@ -1,5 +1,6 @@
 // Writing, sending and reading letters.
 import calls
+import time
 import server/backend { Tx, User }
 import ../share/letter_text { Words }
 import ./letter { SavedDraft }
@@ -45,9 +46,21 @@ export mutation send(user: User, edit db: State, edit tx: Tx, id: Text, writing:
     fail calls.forbidden("It's quiet for now, so this hasn't been sent.")
   }
 
+  if db.waits_until(seat, tx.now) is some(until) {
+    message = letter_text.too_soon(seat.their_name(), in_utc(until))
+    fail calls.forbidden(message).with_code("too_soon")
+  }
+
   replace_draft(edit db, seat, writing.revision, "")
   db.deliver(seat, letter_text.letter_from(writing.words), tx.now)
   nudges.queue(db, edit tx, seat.their_id())
+}
+
+// The server doesn't know anyone's time zone, so the page puts this in theirs.
+fn in_utc(at: Moment) -> Text {
+  (day, clock) = (time.date(at), time.time_of_day(at))
+  month = time.month_names[day.month - 1]
+  "{month} {day.day}, {day.year} at {clock.hour.zero_pad(2)}:{clock.minute.zero_pad(2)} UTC"
 }
 
 // ## Reading

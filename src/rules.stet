@@ -226,3 +226,25 @@ fn is_own_copy(before: State, after: State, tx: Tx) -> Bool {
     holder_id == tx.user_id and (now is none or now == Letter { ..held, is_sealed: false })
   })
 }
+
+// A new copy is of the connection's next letter, whose writer didn't send the last within a week.
+fn is_sent_in_turn(before: State, after: State, tx: Tx) -> Bool {
+  after.letters.all_changes(before.letters, ((id, _, number), was, _) => {
+    if was is not none { return true }
+    last = before.last_letters.get(id)
+    is_too_soon = last is some(it) and it.writer_id == tx.user_id and tx.now < it.sent_at + 168h
+    not is_too_soon
+      and number > (last?.number else 0)
+      and after.last_letters.get(id)
+        == LastLetter { number, writer_id: tx.user_id, sent_at: tx.now }
+  })
+}
+
+fn is_turn_taken_by_letter(before: State, after: State, tx: Tx) -> Bool {
+  after.last_letters.all_changes(before.last_letters, (id, _, now) => {
+    (last, saved) = (now else return false, after.connections.get(id) else return false)
+    reader_id = if saved.adoptee.id == tx.user_id { saved.relative.id } else { saved.adoptee.id }
+    key: LetterKey = (id, reader_id, last.number)
+    after.letters.has(key) and not before.letters.has(key)
+  })
+}

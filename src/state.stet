@@ -239,6 +239,16 @@ pub State is saved_state.Stored {
     )
     proved require kept_copies
 
+    kept_wait = tx.keeps_rule(
+      "a second letter waits for a reply, or for seven days",
+      is_sent_in_turn(before, after, tx),
+    )
+    proved require kept_wait
+
+    kept_turns =
+      tx.keeps_rule("only a letter changes a wait", is_turn_taken_by_letter(before, after, tx))
+    proved require kept_turns
+
     tx.guard_rule(
       "nobody both looks after connections and takes part in one",
       keeps_roles_apart(before, after),

@@ -364,3 +364,30 @@ test "a copy of a letter is only opened or removed, and by its holder" {
   expect broken_by(other, it => it.letters.put(key, opened)) == rule
   expect broken_by(other, it => it.letters.remove(key)) == rule
 }
+
+fn after_a_letter(writer_id: Str, ago: Duration, number: Int = 1) -> State {
+  var sample = at_levels(:letters, :letters)
+  sample.last_letters.put("open", LastLetter { number, writer_id, sent_at: Moment.epoch() - ago })
+  sample
+}
+
+test "a second letter waits for a reply, or for seven days" {
+  rule = "a second letter waits for a reply, or for seven days"
+  (sent, week) = (letter_by("ada", "sue"), 24h * 7)
+  expect broken_in(after_a_letter("sue", 0s), "ada", it => post(edit it, sent)) is none
+  expect broken_in(after_a_letter("ada", week), "ada", it => post(edit it, sent)) is none
+  expect broken_in(after_a_letter("ada", week - 1ms), "ada", it => post(edit it, sent)) == rule
+
+  // Nor does a letter reuse a number, or go without starting a wait.
+  expect broken_in(after_a_letter("sue", 0s, number: 2), "ada", it => post(edit it, sent)) == rule
+  expect broken_in(after_a_letter("sue", 0s), "ada", it => it.letters.put(("open", "sue", 2), sent))
+    == rule
+}
+
+test "only a letter changes a wait" {
+  (rule, before) = ("only a letter changes a wait", after_a_letter("ada", 1h))
+  user_id = each("ada", "sue", "ines")
+  replied = LastLetter { number: each(1, 2), writer_id: "sue", sent_at: Moment.epoch() }
+  expect broken_in(before, user_id, it => it.last_letters.remove("open")) == rule
+  expect broken_in(before, user_id, it => it.last_letters.put("open", replied)) == rule
+}

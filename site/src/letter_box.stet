@@ -1,5 +1,7 @@
 // The box in which a letter is written. It isn't a form that `edits`, since on a clash that quotes
 // only the start of the newer text, and calls it "theirs".
+import calls
+import locale
 import router
 import widgets/dialog
 import widgets/toasts
@@ -23,7 +25,9 @@ pub view LetterBox(connection: MyConnection, saved: Writing) {
     await router.ask_before_leaving("Your letter isn't saved as a draft. Leave it?")
   }
 
-  fn enter(entered: Writing) { @typed = if entered.words == saved.words { none } else { entered } }
+  fn enter(entered: Writing) {
+    @typed = if entered.words == saved.words { none } else { entered }
+  }
 
   // This keeps the words in the box if they're refused, whatever the saved draft has become.
   fn hold() -> Writing {
@@ -48,7 +52,15 @@ pub view LetterBox(connection: MyConnection, saved: Writing) {
       return enter(held)
     }
 
-    await Server.letters.send(connection.id, held)
+    await Server.letters.send(connection.id, held) catch refusal {
+      if refusal.code != "too_soon" { fail refusal }
+
+      // The server's own words are in UTC.
+      latest = await Server.connections.one(connection.id)
+      until = latest.waits_until else fail refusal
+      fail calls.forbidden(letter_text.too_soon(them, locale.date_time(until, :long)))
+    }
+
     @typed = none
     toasts.show("Your letter is sent.", kind: :success)
   }
@@ -104,10 +116,12 @@ pub view LetterBox(connection: MyConnection, saved: Writing) {
         <p class="muted">
           "It's quiet for now, so letters can't be sent. You can still keep a draft."
         </p>
+      } else if connection.waits_until is some(until) {
+        <p class="muted">{letter_text.wait_notice(connection.their_name, locale.date_time(until, :long))}</p>
       }
       <footer>
         <button>"Save draft"</button>
-        if not @is_quiet {
+        if not @is_quiet and connection.waits_until is none {
           <button class="primary" name="is_sending" value="true">"Send"</button>
         }
       </footer>
