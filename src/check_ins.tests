@@ -144,7 +144,7 @@ test "a check-in shows on both screens, but a higher choice only on its owner's"
 
     expect adas.texts(css(".together h2, .stones [aria-current]")) == ["Letters", "Letters"]
     expect adas.texts(css(".facts dd")) == ["Meeting", "March 15, 2027", "“There's no rush.”"]
-    expect adas.has_text(css(".together"), "You'd both welcome a letter or an email.")
+    expect adas.has_text(css(".together"), "You'd both welcome a letter, and can write one here.")
     expect adas.count(css(".reassurance")) == 0
     expect becomes_true(5s, () => lit_stones(ruths) == ["Quiet", "Letters"])
     expect ruths.texts(css(".reassurance > *")) == ["There's no rush.", "From Ada"]

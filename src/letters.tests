@@ -608,6 +608,17 @@ test "a box with nothing of its own in it follows the draft" with test_tabs {
   })
 }
 
+test "the questions before leaving and closing say that letters stay" with test_tabs {
+  play(() => {
+    Family { ines, ada, id, .. } = connected()
+    (adas, office) = (ada.open_tab("/connections/{id}"), ines.open_tab("/caseload/{id}"))
+    adas.click("Leave this connection")
+    expect adas.has_text(css("dialog"), "Any letters stay, for both of you.")
+    office.click("Close the connection")
+    expect office.has_text(css("dialog"), "Any letters stay, for both of them.")
+  })
+}
+
 test "a sealed letter still waits after a closing, and can be opened" with test_tabs {
   play(() => {
     family = at_letters()

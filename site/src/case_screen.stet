@@ -75,7 +75,7 @@ view CloseButton(shown: Case) {
 
   <button
     on.click={
-      detail = "Their answers are erased, and if it had opened, both will see that it's closed. So talk with them first. This can't be undone."
+      detail = "Their answers are erased, and if it had opened, both will see that it's closed. So talk with them first. Any letters stay, for both of them. This can't be undone."
       if await dialog.confirm(
         "Close this connection?",
         detail: detail,

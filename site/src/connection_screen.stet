@@ -59,6 +59,7 @@ view Invitation(connection: MyConnection) {
     <ul>
       <li>"You each say what you'd welcome for now: quiet, letters, calls or meeting."</li>
       <li>"You both see only the gentler of the two choices. It starts at quiet."</li>
+      <li>"While you both welcome letters, you can write to each other here."</li>
       <li>"You can step back, or leave, whenever you need to."</li>
       <li>
         "{@them} will know you as “{connection.my_name}”, and sees nothing here unless you agree."

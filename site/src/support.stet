@@ -40,7 +40,7 @@ pub fn offer_to_leave(connection: MyConnection) {
   } else {
     (
       "Leave this connection?",
-      "Your answer is erased, and {them} sees quiet until {intermediary} has talked with them. This can't be undone. If you only need time, choose quiet instead.",
+      "Your answer is erased, and {them} sees quiet until {intermediary} has talked with them. Any letters stay, for both of you. This can't be undone. If you only need time, choose quiet instead.",
       "Leave",
     )
   }

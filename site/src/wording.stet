@@ -12,7 +12,7 @@ pub table title(level: Level) -> Str {
 // What someone is saying by choosing it.
 pub table offer(level: Level) -> Str {
   :quiet   => "No contact for now. The connection stays."
-  :letters => "Letters or emails, to read in my own time."
+  :letters => "Letters, sent here, to open in my own time."
   :calls   => "A phone or video call, as well as letters."
   :meeting => "Meeting in person, as well as calls and letters."
 }
@@ -20,7 +20,7 @@ pub table offer(level: Level) -> Str {
 // What it means when it's shared. These are the same whatever either person chose.
 pub table meaning(level: Level) -> Str {
   :quiet   => "No contact for the moment. Quiet is a place to rest, and it's where every connection begins."
-  :letters => "You'd both welcome a letter or an email. Take your time writing, and give each other time to reply."
+  :letters => "You'd both welcome a letter, and can write one here. Take your time writing, and give each other time to reply."
   :calls   => "You'd both welcome a call, as well as letters. It helps to agree on a time first."
   :meeting => "You'd both welcome meeting in person. Your intermediary can help you plan where and when."
 }
