@@ -1,6 +1,6 @@
 import calls { ExportCall, Seen }
 import test_tabs { BrowserTab, css }
-import server/scenarios { TestClient, becomes_true, kill, last_as_reply, start, wait }
+import server/scenarios { TestClient, becomes_true, checkpoint, kill, last_as_reply, start, wait }
 import ./check_ins { choose }
 import ./connections { Family, connected, introduced }
 import ./introductions { introducing }
@@ -323,6 +323,43 @@ test "nobody else reads, opens or removes a letter, or writes in that connection
 
     sam.send(Server.letters.remove(sams_id, 1))
     expect letters_of(ada, id) == ["Dear Ruth"] and letters_of(ruth, id) == ["sealed"]
+  })
+}
+
+test "a send that's repeated after a crash or a failed disk makes one letter" {
+  play(() => {
+    Family { ada, ruth, id, .. } = at_letters()
+    ada.send(saving(ada, id, "Dear"))
+    (same_call, call) = (ada.with_header("idempotency-key", "letter"), sending(ada, id, "Hello"))
+    _ = simulate(() => same_call.post_call(call))
+    same_call.send(call)
+    expect letters_of(ada, id) == ["Hello"] and letters_of(ruth, id) == ["sealed"]
+    expect draft_of(ada, id) == ""
+  })
+}
+
+test "no words reach the log or an email, even from a call that's refused or malformed" {
+  play(() => {
+    Family { ines, ada, ruth, id } = at_letters()
+    (since, words) = (checkpoint(), "Marmalade")
+    stale = saving(ada, id, words)
+    ada.send(stale)
+    write(ada, id, words)
+    ruth.send(Server.letters.open(id, 1))
+    expect letters_of(ruth, id) == [words]
+    for call in [stale, sending(ada, id, words), saving(ada, id, words.repeat(2_000))] {
+      for person in [copy ada, copy ines] { expect person.send(call) fails _ }
+    }
+
+    for body in ["\{\"id\":\"{id}\",\"writing\":\"{words}\"}", words] {
+      expect ada.with_header("idempotency-key", "k{body.size}")
+          .post("/_calls/letters/send", body)
+          .status()
+        == 400
+    }
+
+    wait(1m)
+    expect since.places_reached(words).is_empty() and since.places_reached(id) == [:log]
   })
 }
 

@@ -7,6 +7,7 @@ import ./caseload
 import ./check_ins { choose, choosing, shared_by }
 import ./connections { Family, connected, introduced }
 import ./introductions { intermediary, introducing }
+import ./letters { at_letters, draft_of, letters_of, saving, sending }
 import ./main { play }
 import ./people { id_of, invited }
 
@@ -178,6 +179,64 @@ test "a connection isn't closed for a disabled account that's enabled at the sam
       expect outcomes == ("ok", "ok")
     } else {
       expect outcomes == ("changed_elsewhere", "ok") and standing is :no_answer(_)
+    }
+  })
+}
+
+test "a letter that meets a step back either goes before it or not at all" {
+  head_start = each_head_start()
+  play(() => {
+    Family { ada, ruth, id, .. } = at_letters()
+    ada.send(saving(ada, id, "Hello"))
+    stepping_back = Server.check_ins.step_back(id)
+    outcomes = race(head_start, (ruth, stepping_back), (ada, sending(ada, id, "Hello")))
+    if letters_of(ruth, id).is_empty() {
+      expect outcomes == ("ok", "forbidden") and draft_of(ada, id) == "Hello"
+    } else {
+      expect outcomes == ("ok", "ok") and draft_of(ada, id) == ""
+    }
+  })
+}
+
+test "of two letters from one person at the same moment, just one goes" {
+  head_start = each_head_start()
+  play(() => {
+    Family { ada, ruth, id, .. } = at_letters()
+    outcomes = race(head_start, (ada, sending(ada, id, "One")), (ada, sending(ada, id, "Two")))
+    expect letters_of(ruth, id) == ["sealed"]
+    if letters_of(ada, id) == ["One"] {
+      expect outcomes == ("ok", "too_soon")
+    } else {
+      expect outcomes == ("too_soon", "ok") and letters_of(ada, id) == ["Two"]
+    }
+  })
+}
+
+test "letters that cross both arrive, and only the later one's writer waits" {
+  head_start = each_head_start()
+  play(() => {
+    Family { ada, ruth, id, .. } = at_letters()
+    (adas, ruths) = (sending(ada, id, "Ada's"), sending(ruth, id, "Ruth's"))
+    expect race(head_start, (ada, adas), (ruth, ruths)) == ("ok", "ok")
+    waiting = [ada, ruth].map(it => it.send(Server.connections.one(id)).waits_until is not none)
+    if letters_of(ada, id) == ["Ada's", "sealed"] {
+      expect letters_of(ruth, id) == ["sealed", "Ruth's"] and waiting == [true, false]
+    } else {
+      expect letters_of(ada, id) == ["sealed", "Ada's"]
+      expect letters_of(ruth, id) == ["Ruth's", "sealed"] and waiting == [false, true]
+    }
+  })
+}
+
+test "a send doesn't erase a draft that another device saves at the same moment" {
+  head_start = each_head_start()
+  play(() => {
+    Family { ada, id, .. } = at_letters()
+    outcomes = race(head_start, (ada, saving(ada, id, "Draft")), (ada, sending(ada, id, "Letter")))
+    if letters_of(ada, id).is_empty() {
+      expect outcomes == ("ok", "newer_draft") and draft_of(ada, id) == "Draft"
+    } else {
+      expect outcomes == ("newer_draft", "ok") and draft_of(ada, id) == ""
     }
   })
 }

@@ -10,6 +10,7 @@ import ./check_ins { choose, choosing }
 import ./connections { Family, connected, introduced }
 import ./introductions { Introduction, Person, intermediary, introducing, relabeling }
 import ./account { address_of, signed_in }
+import ./letters { at_letters, saving, sending, write }
 import ./main { play }
 import ./people { id_of, invited }
 import ./nudges
@@ -17,6 +18,12 @@ import ./nudges
 // The person on this side of the connection, and then the other.
 fn from_side(family: Family, side: Side) -> (TestClient, TestClient) {
   if side is :adoptee { (family.ada, family.ruth) } else { (family.ruth, family.ada) }
+}
+
+// two_worlds wouldn't think of the draft's revision.
+fn try_writing(person: TestClient, id: Str) {
+  _ = person.post_call(saving(person, id, "Dear you,"))
+  _ = person.post_call(sending(person, id, "Dear you, hello."))
 }
 
 type Silence = never_answered | lapsed | stepped_back | left
@@ -51,6 +58,7 @@ test "choosing quiet looks the same as never answering, lapsing, stepping back o
       () => fall_silent(keeper, id, silence),
     )
     wait(24h * 8)
+    try_writing(other, id)
     try_staff_decisions([other], id)
   })
 }
@@ -76,6 +84,7 @@ test "being disabled looks the same as leaving, even once it's undone" with scen
         admin.post_call(Server.people.set_disabled(keeper_id, not is_enabled_again))
       },
     )
+    try_writing(other, id)
     try_staff_decisions([other], id)
   })
 }
@@ -125,6 +134,7 @@ test "neither can tell that the other has turned their emails off" with scenario
       outsiders: [other],
       () => keeper.post_call(Server.nudges.set_wanted(false)),
     )
+    if is_agreed { try_writing(other, id) }
     try_staff_decisions([other], id)
   })
 }
@@ -231,5 +241,74 @@ test "an open screen is sent nothing when only a secret changes" with scenarios,
     ada.send(Server.check_ins.step_back(id))
     wait(2s)
     expect tab.received_text() != received
+  })
+}
+
+// ## Letters
+
+type Unseen = opening | removing_unopened | removing_their_own | drafting
+
+test "neither can tell that the other has opened or removed a letter, or has a draft"
+    with scenarios {
+  set_time_limit(5m)
+  (side, unseen) = (each(Side.adoptee, Side.relative), each(Unseen.all))
+  two_worlds.run(play, worlds => {
+    family = at_letters()
+    ((keeper, other), id) = (from_side(family, side), family.id)
+    write(other, id, "Hello")
+    write(keeper, id, "Hello to you")
+    _ = worlds.secretly(owner: keeper, outsiders: [other], () => keeper.post_call(match unseen {
+      :opening => Server.letters.open(id, 1)
+      :removing_unopened => Server.letters.remove(id, 1)
+      :removing_their_own => Server.letters.remove(id, 2)
+      :drafting => saving(keeper, id, "Perhaps")
+    }))
+
+    other.send(Server.letters.open(id, 2))
+    for _ in 0..2 { try_writing(other, id) }
+    try_staff_decisions([other], id)
+  })
+}
+
+test "another relative, the intermediary and an admin can't tell of a letter or a draft"
+    with scenarios {
+  set_time_limit(5m)
+  two_worlds.run(play, worlds => {
+    (family, admin) = (at_letters(), signed_in("admin"))
+    Family { ines, ada, ruth, id } = family
+    (sam, sams_id) = family.add_relative("Sam")
+    for person in [copy ada, copy sam] { choose(person, sams_id, :letters) }
+    _ = worlds.secretly(owner: ada, outsiders: [sam, ines, admin], () => {
+      write(ada, id, "Dear Ruth")
+      ruth.post_call(saving(ruth, id, "Dear Ada"))
+    })
+
+    write(ada, sams_id, "Dear Sam")
+    try_writing(sam, sams_id)
+    for outsider in [copy sam, copy ines, copy admin] {
+      _ = outsider.post_call(Server.letters.open(id, 1))
+      _ = outsider.post_call(Server.letters.remove(id, 1))
+    }
+
+    _ = invited("Lee")
+    try_staff_decisions([sam, ines, admin], id)
+  })
+}
+
+test "after letters, a leaving still looks the same as a step back" with scenarios {
+  set_time_limit(5m)
+  two_worlds.run(play, worlds => {
+    Family { ada, ruth, id, .. } = at_letters()
+    write(ada, id, "Dear Ruth")
+    write(ruth, id, "Dear Ada")
+    _ = worlds.secretly_either(
+      owner: ruth,
+      outsiders: [ada],
+      () => ruth.post_call(Server.check_ins.step_back(id)),
+      () => ruth.post_call(Server.connections.leave(id)),
+    )
+    ada.send(Server.letters.open(id, 2))
+    try_writing(ada, id)
+    try_staff_decisions([ada], id)
   })
 }

@@ -117,7 +117,9 @@ pub view LetterBox(connection: MyConnection, saved: Writing) {
           "It's quiet for now, so letters can't be sent. You can still keep a draft."
         </p>
       } else if connection.waits_until is some(until) {
-        <p class="muted">{letter_text.wait_notice(connection.their_name, locale.date_time(until, :long))}</p>
+        <p class="muted">
+          {letter_text.wait_notice(connection.their_name, locale.date_time(until, :long))}
+        </p>
       }
       <footer>
         <button>"Save draft"</button>
