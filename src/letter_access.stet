@@ -37,7 +37,19 @@ pub data Envelope { key number: Int, is_mine: Bool, sent_at: Moment, is_sealed: 
 
 // The newest comes first.
 pub fn State.own_letter_numbers(self, seat: Seat) -> List<Int> {
-  @letters.all().under((seat.id, seat.own_id())).reversed().keys().map(key => key.2)
+  claim every number: Int {
+    result.has(number) == (@letters.row((seat.id, seat.own_id(), number)) is not none)
+  }
+
+  claim result.strictly_sorted((one, other) => one > other)
+
+  keys = @letters.all().under((seat.id, seat.own_id())).keys()
+  prove every key in keys { key.0 == seat.id and key.1 == seat.own_id() }
+  prove every j in 0..keys.size {
+    every i in 0..j { keys[i].2 < keys[j].2 }
+  }
+
+  keys.map(key => key.2).reversed()
 }
 
 pub fn State.own_envelope(self, seat: Seat, number: Int) -> Envelope? {
@@ -50,6 +62,10 @@ pub fn State.own_envelope(self, seat: Seat, number: Int) -> Envelope? {
 }
 
 pub fn State.has_sealed_letter(self, seat: Seat) -> Bool {
+  claim result == any number: Int {
+    @letters.row((seat.id, seat.own_id(), number))?.is_sealed == true
+  }
+
   @letters.count_by(it => it.sealed, (seat.id, seat.own_id())) > 0
 }
 

@@ -13,6 +13,7 @@ import server/http
 import server/members
 import server/private_rows
 import server/saved_state
+import ./letters
 import ./people
 import ./routes
 import ./state { database }
@@ -26,6 +27,9 @@ claim never uses private_rows.read_as except [
   state.State.rules,
   state.State.together,
 ]
+
+// So a draft is never sent by itself.
+claim never uses state.State.deliver except [letters.send]
 
 // This is the one place that records either for the intermediary's list.
 claim never uses members.disable except [people.set_disabled]

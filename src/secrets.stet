@@ -203,3 +203,26 @@ pub fn hides_a_disabled_account(
 
   looks_the_same(db, db.with_account_change(person_id, change), user, tx, call)
 }
+
+// I can't tell that anyone else has saved a draft, or opened or removed a letter. Nor can I tell
+// that they've sent one, unless it's in a connection of mine.
+pub fn hides_what_others_do_with_letters(
+  edit db: State,
+  user: User,
+  tx: Tx,
+  call: Call,
+  id: Text,
+  doer: User,
+  edit doers_tx: Tx,
+  deed: Deed,
+) -> ProofOnly<Bool> fails nothing {
+  claim result
+
+  saved = db.connections.get(id) else return proof_only(true)
+  is_mine = saved.adoptee.id == user.id or saved.relative.id == user.id
+  if doer.id == user.id or (is_mine and deed is :send(_)) { return proof_only(true) }
+
+  was = copy db
+  carry_out(doer, edit db, edit doers_tx, id, deed) catch _ { return proof_only(true) }
+  looks_the_same(was, db, user, tx, call)
+}

@@ -53,14 +53,46 @@ fn may_know_of(user: User, saved: Connection) -> Bool {
 
 // Of who has turned their emails off, they may only know whether they have.
 spec fn gives_same_sight(one: State, other: State, user: User, now: Moment) -> Bool {
-  one.wants_no_mail.row(user.id) == other.wants_no_mail.row(user.id) and every id: Text {
-    identical(one.sight(user, now, id), other.sight(user, now, id))
+  one.wants_no_mail.row(user.id) == other.wants_no_mail.row(user.id)
+    and has_same_letters(one, other, user)
+    and every id: Text {
+      identical(one.sight(user, now, id), other.sight(user, now, id))
+    }
+}
+
+// They may know their own copies and drafts, and who last wrote in a connection of theirs, and
+// when.
+spec fn has_same_letters(one: State, other: State, user: User) -> Bool {
+  has_same_copies = every key: LetterKey {
+    key.1 != user.id or identical(one.letters.row(key), other.letters.row(key))
+  }
+
+  has_same_drafts = every id: Text {
+    identical(one.drafts.row((id, user.id)), other.drafts.row((id, user.id)))
+  }
+
+  has_same_copies and has_same_drafts and every id: Text {
+    if one.connections.row(id) is some(saved) and may_know_of(user, saved) {
+      identical(one.last_letters.row(id), other.last_letters.row(id))
+    }
   }
 }
 
-// Every export in connections.stet and check_ins.stet. Add a case for each new one.
-pub type Call = mine | one(id: Text) | latest(id: Text) | write(id: Text, write: Write)
+// Every export in connections.stet, check_ins.stet and letters.stet. Add a case for each new one.
+pub type Call =
+  | mine
+  | one(id: Text)
+  | latest(id: Text)
+  | write(id: Text, write: Write)
+  | draft(id: Text)
+  | list(id: Text, wants_all: Bool)
+  | read(id: Text, number: Int)
+  | deed(id: Text, deed: Deed)
+
 pub type Write = agree | ask_to_talk | leave | check_in(change: Edit<Choice>) | step_back
+
+// The writes in letters.stet.
+pub type Deed = save_draft(Writing) | send(Writing) | open(number: Int) | remove(number: Int)
 
 // Makes the same call on two versions of the saved data, and says whether they can't be told apart.
 fn looks_the_same(one: State, other: State, user: User, tx: Tx, call: Call) -> ProofOnly<Bool> {
@@ -72,6 +104,10 @@ fn looks_the_same(one: State, other: State, user: User, tx: Tx, call: Call) -> P
     :one(id) => reads_agree(one, other, db => connections.one(user, db, tx.now, id))
     :latest(id) => reads_agree(one, other, db => check_ins.latest(user, db, id))
     :write(id, write) => writes_the_same(one, other, user, tx, id, write)
+    :draft(id) => reads_agree(one, other, db => letters.draft(user, db, id))
+    :list(id, wants_all) => lists_the_same_letters(one, other, user, tx.now, id, wants_all)
+    :read(id, number) => reads_agree(one, other, db => letters.read(user, db, id, number))
+    :deed(id, deed) => does_the_same(one, other, user, tx, id, deed)
   }
 }
 
@@ -80,7 +116,9 @@ fn lists_the_same(one: State, other: State, user: User, now: Now) -> ProofOnly<B
   claim result
 
   prove every id: Text {
-    identical(shown_to(one, user, now, id), shown_to(other, user, now, id))
+    if shown_to(one, user, now, id) returns shown {
+      if shown_to(other, user, now, id) returns other_shown { identical(shown, other_shown) }
+    }
   }
 
   ones = listed_for(one, user, now) else return proof_only(false)
@@ -107,7 +145,12 @@ fn writes_the_same(
     tried_on(other, tx, (db, own_tx) => send(user, edit db, edit own_tx, id, write))
   prove identical(ones, others)
   prove differ_only_in_level(one_after, other_after, user, tx.now)
-  proof_only(identical(ones, others) and differ_only_in_level(one_after, other_after, user, tx.now))
+  prove has_same_letters(one_after, other_after, user)
+  proof_only(
+    identical(ones, others)
+      and differ_only_in_level(one_after, other_after, user, tx.now)
+      and has_same_letters(one_after, other_after, user)
+  )
 }
 
 fn send(user: User, edit db: State, edit tx: Tx, id: Text, write: Write) -> Choice? {
@@ -131,6 +174,72 @@ spec fn differ_only_in_level(one: State, other: State, user: User, now: Moment) 
 spec fn without_level(sight: Sight?) -> Sight? {
   seen = sight else return none
   Sight { ..seen, shared_level: :quiet }
+}
+
+// ## Letters
+
+fn lists_the_same_letters(
+  one: State,
+  other: State,
+  user: User,
+  now: Now,
+  id: Text,
+  wants_all: Bool,
+) -> ProofOnly<Bool> {
+  proved require gives_same_sight(one, other, user, now)
+  claim result
+
+  prove (one.find_seat(user.id, id) is none) == (other.find_seat(user.id, id) is none)
+  if one.find_seat(user.id, id) is some(ones) and other.find_seat(user.id, id) is some(others) {
+    prove every number: Int {
+      identical(one.own_envelope(ones, number), other.own_envelope(others, number))
+    }
+
+    (numbers, other_numbers) = (one.own_letter_numbers(ones), other.own_letter_numbers(others))
+    proof same_members_sorted(numbers, other_numbers, (a, b) => a > b)
+  }
+
+  reads_agree(one, other, db => letters.list(user, db, id, wants_all))
+}
+
+// Nothing that I do with letters gets a different reply, or copies a secret to where I can see it.
+fn does_the_same(
+  one: State,
+  other: State,
+  user: User,
+  tx: Tx,
+  id: Text,
+  deed: Deed,
+) -> ProofOnly<Bool> {
+  proved require gives_same_sight(one, other, user, tx.now)
+  claim result
+
+  (ones, one_after) =
+    tried_on(one, tx, (db, own_tx) => carry_out(user, edit db, edit own_tx, id, deed))
+  (others, other_after) =
+    tried_on(other, tx, (db, own_tx) => carry_out(user, edit db, edit own_tx, id, deed))
+  prove identical(ones, others)
+  prove has_same_letters(one_after, other_after, user)
+  proof_only(identical(ones, others) and gives_same_sight(one_after, other_after, user, tx.now))
+}
+
+fn carry_out(user: User, edit db: State, edit tx: Tx, id: Text, deed: Deed) {
+  // Nothing done with letters changes an answer or a reminder, or drops an email that's waiting.
+  claim identical(db, State {
+    ..old db,
+    drafts: db.drafts,
+    letters: db.letters,
+    last_letters: db.last_letters,
+  })
+
+  claim never uses jobs.Queue.remove_for
+
+  match deed {
+    :save_draft(writing) => letters.save_draft(user, edit db, id, writing)
+    :send(writing) => letters.send(user, edit db, edit tx, id, writing)
+    :open(number) => letters.open(user, edit db, id, number)
+    :remove(number) => letters.remove(user, edit db, id, number)
+  }
 }
 
 // ## Comparing replies

@@ -262,6 +262,31 @@ pub fn hides_choices_from_decisions(
   proof_only(identical(ones, others))
 }
 
+// Letters, drafts and waits make no difference to an intermediary's list, to a connection that they
+// open, or to whether a closing or a conversation is accepted.
+pub fn hides_letters_from_staff(
+  db: State,
+  supposed: State,
+  staff: Staff,
+  tx: Tx,
+  asked_id: Text,
+  decision: Decision,
+) -> ProofOnly<Bool> fails nothing {
+  claim result
+
+  var other = copy db
+  other.drafts = copy supposed.drafts
+  other.letters = copy supposed.letters
+  other.last_letters = copy supposed.last_letters
+  (ones, _) =
+    tried_on(db, tx, (own_db, own_tx) => decide(staff, edit own_db, edit own_tx, decision))
+  (others, _) =
+    tried_on(other, tx, (own_db, own_tx) => decide(staff, edit own_db, edit own_tx, decision))
+  is_list_the_same = reads_agree(db, other, it => caseload.list(staff, it, tx.now))
+  is_one_the_same = reads_agree(db, other, it => caseload.one(staff, it, tx.now, asked_id))
+  proof_only(identical(ones, others) and is_list_the_same and is_one_the_same)
+}
+
 pub type Decision = close(Seen<Case>) | note(Text, Side, Seen<List<concerns.Concern>>)
 
 fn decide(staff: Staff, edit db: State, edit tx: Tx, decision: Decision) {

@@ -29,6 +29,7 @@ import ./concerns
 import ./connections { MyConnection }
 import ./connection { Connection, KnownAs, Party, Relationship, Side }
 import ./letter { LastLetter, Letter, SavedDraft }
+import ./letters { Letters, Writing }
 import ./people
 import ./roles { Role }
 
