@@ -3,6 +3,7 @@
 part access
 part check_in_promises
 part letter_access
+part letter_promises
 part promises
 part rules
 part secrets
