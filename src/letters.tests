@@ -694,6 +694,7 @@ test "400 letters of the full length add little to a screen, and the oldest can 
     expect envelopes(tab)[798..] == ["From Ada", "March 1, 2027 · Sealed"]
     tab.click("Open the letter from Ada of March 1, 2027")
     expect tab.texts(css(".paper")) == ["001{"é".repeat(9_997)}"]
+    expect tab.address() == "/connections/{id}"
   })
 }
 

@@ -10,9 +10,9 @@ import ./pace_parts { Reassurance, SteppingStones }
 import ./support { Support }
 import ./wording
 
-view ConnectionScreen(id: Text, edit all_letters: Bool = false) at "/connections/{id}" in Shell {
+view ConnectionScreen(id: Text) at "/connections/{id}" in Shell {
   live connection = await Server.connections.one(id)
-  live listed = await Server.letters.list(id, @all_letters)
+  live newest = await Server.letters.list(id, false)
   live draft = await Server.letters.draft(id)
 
   <Who connection={@connection}><h1>"You and {@connection.their_name}"</h1></Who>
@@ -29,7 +29,7 @@ view ConnectionScreen(id: Text, edit all_letters: Bool = false) at "/connections
     }
     if @connection.stage is :open { <OwnAnswer connection={@connection}/> }
     <div class="stack correspondence">
-      <LetterList connection={@connection} listed={@listed} on.show_all={@all_letters = true}/>
+      <LetterList connection={@connection} newest={@newest}/>
       <LetterBox connection={@connection} saved={@draft}/>
     </div>
     <div class="stack aside"><Support connection={@connection}/></div>

@@ -6,8 +6,13 @@ import widgets/toasts
 import ../../src/connections { MyConnection }
 import ../../src/letters { Envelope, Letters }
 
-pub view LetterList(connection: MyConnection, listed: Letters, on.show_all) {
-  if listed.total == 0 { return }
+pub view LetterList(connection: MyConnection, newest: Letters) {
+  // This isn't in the address, so that opening the screen never fetches them all.
+  var wants_all = false
+  live asked_for = Server.letters.list(connection.id, @wants_all)
+  live shown = @asked_for else newest
+
+  if @shown.total == 0 { return }
 
   <div class="card stack letters">
     <hgroup>
@@ -15,14 +20,14 @@ pub view LetterList(connection: MyConnection, listed: Letters, on.show_all) {
       <p>"Neither of you is told when a letter is opened, so take your time."</p>
     </hgroup>
     <ul>
-      for envelope in listed.envelopes {
+      for envelope in @shown.envelopes {
         <LetterRow id={connection.id} them={connection.their_name} envelope={envelope}/>
       }
     </ul>
-    if listed.envelopes.size < listed.total {
+    if @shown.envelopes.size < @shown.total {
       <div class="row">
-        <button on.click={on.show_all()}>"Show all {listed.total.with_commas()} letters"</button>
-        if connection.has_sealed_letter and not listed.envelopes.any(it => it.is_sealed) {
+        <button on.click={@wants_all = true}>"Show all {@shown.total.with_commas()} letters"</button>
+        if connection.has_sealed_letter and not @shown.envelopes.any(it => it.is_sealed) {
           <span class="badge primary">"An older letter is waiting"</span>
         }
       </div>
