@@ -1,7 +1,7 @@
 # Notes
 
 ## Open questions about the spec
-There are none.
+- Should there be a limit on how many letters a connection keeps? The ticket gives none, so there's none. But they're kept in memory, and two people who take turns can send without end. A full server refuses most changes. A step back or a leaving may use its reserve, but can still be refused for a moment while it's tidying its files.
 
 ## Rules that must always hold
 **The pace**

@@ -56,6 +56,7 @@ pub fn saves_what_was_asked(
 pub fn steps_back_to_quiet(
   edit db: State,
   user: User,
+  edit tx: Tx,
   id: Text,
   viewer: User,
   later: Now,
@@ -64,7 +65,7 @@ pub fn steps_back_to_quiet(
 
   saved = db.connections.get(id) else return proof_only(true)
   if not saved.is_open_to(user.id) { return proof_only(true) }
-  check_ins.step_back(user, edit db, id) catch _ { return proof_only(false) }
+  check_ins.step_back(user, edit db, edit tx, id) catch _ { return proof_only(false) }
   shown = shown_to(db, viewer, later, id) else return proof_only(true)
   proof_only(shown.shared_level == :quiet)
 }
@@ -75,12 +76,12 @@ spec fn State.revision_of(self, id: Str, person_id: Str) -> u64 {
 
 // A step back changes only the level of my answer and its revision, so it doesn't move the day that
 // the intermediary sees.
-pub fn steps_back_and_no_more(edit db: State, user: User, id: Text) -> ProofOnly<Bool>
+pub fn steps_back_and_no_more(edit db: State, user: User, edit tx: Tx, id: Text) -> ProofOnly<Bool>
     fails nothing {
   claim result
 
   was = copy db
-  check_ins.step_back(user, edit db, id) catch _ { return proof_only(true) }
+  check_ins.step_back(user, edit db, edit tx, id) catch _ { return proof_only(true) }
   proof_only(
     differs_only_in_answer(db, was, id, user.id)
       and identical(db.reminders, was.reminders)
@@ -106,7 +107,7 @@ fn say(edit db: State, user: User, edit tx: Tx, id: Text, word: Word) -> Bool {
   }
 
   match word {
-    :step_back => check_ins.step_back(user, edit db, id) catch _ { return false }
+    :step_back => check_ins.step_back(user, edit db, edit tx, id) catch _ { return false }
     :check_in(change) => _ = check_ins.check_in(user, edit db, edit tx, id, change) catch _ {
       return false
     }

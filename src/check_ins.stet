@@ -41,9 +41,11 @@ export mutation check_in(
 
 // However out of date the screen is, this is never refused for it. It leaves the day that the
 // answer lapses alone, so the intermediary can't tell that it happened.
-export mutation step_back(user: User, edit db: State, id: Text) {
+export mutation step_back(user: User, edit db: State, edit tx: Tx, id: Text) {
   claim never panics
+  claim Tx.allow_when_full called  // Letters can fill the store.
 
+  tx.allow_when_full()
   seat = db.seat(user, id)
   own = db.own_answer(seat) else return
   quiet = Choice { ..own.choice, level: :quiet }

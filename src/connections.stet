@@ -89,6 +89,7 @@ export mutation ask_to_talk(user: User, edit db: State, edit tx: Tx, id: Text) {
 export mutation leave(user: User, edit db: State, edit tx: Tx, id: Text) {
   seat = db.seat(user, id)
   if seat.stage() is :left | :closed { return }
+  tx.allow_when_full()  // Letters can fill the store.
   db.leave(seat, tx.now)
   nudges.queue(db, edit tx, seat.intermediary_id())
 }

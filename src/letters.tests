@@ -451,7 +451,7 @@ test "the page and its refusal say until when, in her own time zone" with test_t
   play(() => {
     Family { ada, ruth, id, .. } = at_letters()
     ada.open_tab("/", browser: "laptop").close()
-    tab = test_tabs.open_blank_tab("laptop")
+    var tab = test_tabs.open_blank_tab("laptop")
     tab.set_time_zone("America/New_York")
     tab.visit("/connections/{id}")
     tab.type(box, "Second")
@@ -467,9 +467,9 @@ test "the page and its refusal say until when, in her own time zone" with test_t
     if is_answered {
       write(ruth, id, "Reply")
     } else {
-      tab.hide()
+      tab.close()
       wait(24h * 7 - 1m)
-      tab.show()
+      tab = ada.open_tab("/connections/{id}")
       wait(5s)
       expect not tab.is_visible("Send")
     }

@@ -159,7 +159,7 @@ fn send(user: User, edit db: State, edit tx: Tx, id: Text, write: Write) -> Choi
     :ask_to_talk => connections.ask_to_talk(user, edit db, edit tx, id)
     :leave => connections.leave(user, edit db, edit tx, id)
     :check_in(change) => return check_ins.check_in(user, edit db, edit tx, id, change)
-    :step_back => check_ins.step_back(user, edit db, id)
+    :step_back => check_ins.step_back(user, edit db, edit tx, id)
   }
 
   none

@@ -26,7 +26,9 @@ pub view LetterList(connection: MyConnection, newest: Letters) {
     </ul>
     if @shown.envelopes.size < @shown.total {
       <div class="row">
-        <button on.click={@wants_all = true}>"Show all {@shown.total.with_commas()} letters"</button>
+        <button on.click={@wants_all = true}>
+          "Show all {@shown.total.with_commas()} letters"
+        </button>
         if connection.has_sealed_letter and not @shown.envelopes.any(it => it.is_sealed) {
           <span class="badge primary">"An older letter is waiting"</span>
         }
