@@ -206,6 +206,16 @@ test "a letter arrives sealed, with one email, and each person has a copy of the
   })
 }
 
+test "a reader who has turned emails off gets the letter, and no email" {
+  play(() => {
+    Family { ada, ruth, id, .. } = at_letters()
+    ruth.send(Server.nudges.set_wanted(false))
+    since = from_now()
+    write(ada, id, "Dear Ruth")
+    expect letters_of(ruth, id) == ["sealed"] and mails(since) == [0, 0, 0]
+  })
+}
+
 type Hush = chose_quiet | lapsed | never_answered | left | disabled | own_step_back
 
 test "whatever made it quiet, a send gets the same refusal, and nothing goes by itself later" {

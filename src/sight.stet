@@ -234,6 +234,13 @@ fn carry_out(user: User, edit db: State, edit tx: Tx, id: Text, deed: Deed) {
 
   claim never uses jobs.Queue.remove_for
 
+  // Only a send makes a letter.
+  claim if deed is not :send(_) {
+    every key: LetterKey {
+      db.letters.row(key) is none or (old db).letters.row(key) is not none
+    }
+  }
+
   match deed {
     :save_draft(writing) => letters.save_draft(user, edit db, id, writing)
     :send(writing) => letters.send(user, edit db, edit tx, id, writing)
