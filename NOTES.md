@@ -58,6 +58,7 @@
 - A suggested phrase fills a box that's blank or holds only one such phrase. Otherwise it goes at the end, after one space, which takes the place of any that were there. Nothing is cut to fit, so saving is refused if that makes more than 160 characters.
 - A letter is plain text of 1 to 10,000 characters, once the space at each end is trimmed. It keeps its line breaks, and is never cut to fit. A draft is trimmed and limited in the same way, and saving a blank one discards it.
 - Someone who is taking part can save one draft in that connection, at any level. After they leave, or it's closed, they can only read or discard it. A new connection for the same two people starts with no letters, drafts or wait.
+- If a draft is saved or sent on another screen while someone is typing, their page shows all of the newer one. They can't save or send until they've chosen to keep both, or one. Unsaved words aren't kept on the device, so the page asks before they're left.
 - The page asks before sending, and offers no sending at quiet or during a wait. A send is refused first for quiet, then for the wait, and then for a newer draft, and its words stay in the box. Quiet always gets "It's quiet for now, so this hasn't been sent.", even from someone who has left or whose connection is closed. Sending clears the draft.
 - Each person's letters are listed newest first, with who wrote each and the day. The connection's screen shows the newest ten until all are asked for. While any is sealed, its card on the home screen says "A letter is waiting", even after a leaving or a closing. Either person can remove their own copy for good, sealed or not, after being asked.
 - Stepping back doesn't move the day on which an answer lapses. A month is 30 days, three months 91 and six months 182.

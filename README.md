@@ -1,6 +1,6 @@
 # At the Pace We Choose
 
-A private check-in for an adoptee and their newly found relatives. An intermediary sets up a connection with each relative, who agrees to take part. Both people say what they'd welcome for now (quiet, letters, calls or meeting) and when to be asked again. Each sees only the gentler choice, and any reassurance that the other left. The intermediary sees whose answer has lapsed or whose account is disabled, and never what anyone chose or wrote.
+A private check-in for an adoptee and their newly found relatives. An intermediary sets up a connection with each relative, who agrees to take part. Both people say what they'd welcome for now (quiet, letters, calls or meeting) and when to be asked again. Each sees only the gentler choice, and any reassurance that the other left. While both welcome at least letters, they can write to each other here. The intermediary sees whose answer has lapsed or whose account is disabled, and never what anyone chose or wrote.
 
 NOTES.md has the rules in full, and the known limits.
 
@@ -18,17 +18,18 @@ These hold for any saved data, of the queries and mutations that the page calls.
 - Someone who is taking part is sent the gentler of the two choices, where a lapsed or missing answer counts as quiet, and the other's reassurance.
 - The answer that they're shown as theirs is theirs. Their check-in form starts from it, or else from quiet.
 
-**What they can't find out** (src/secrets.stet, src/sight.stet). None of these makes a difference to their list, to any connection or form that they open, or to the reply or the refusal when they agree, check in, step back, ask to talk or leave:
+**What they can't find out** (src/secrets.stet, src/sight.stet). None of these makes a difference to their list, to any connection, form, letter or draft that they open, or to the reply or the refusal when they agree, check in, step back, ask to talk, leave, save a draft, or send, open or remove a letter:
 - Whether the other chose their level or any higher one, given the same reassurance.
 - Whether the other chose quiet, lapsed or hasn't answered, given the same reassurance.
 - Whether the other has left, or is quiet with no reassurance.
 - Whether the other's account is recorded as disabled or enabled. That a whole disabling looks just like a leaving is only tested.
 - The other's email address, whether they've turned emails off, and whether they've asked to talk or been talked to.
 - For a relative, the relationship that the intermediary gave.
-- A connection that they aren't in.
+- Whether anyone else has saved a draft, or opened or removed a letter.
+- A connection that they aren't in, or a letter that's sent in it.
 - For an adoptee, an invitation that the relative hasn't agreed to, or has said no to.
 
-Nor does one of those five writes copy a secret into what its writer sees next. The exception is the shared level, which rises when they choose higher (see NOTES.md).
+Nor does one of those writes copy a secret into what its writer sees next. The exception is the shared level, which rises when they choose higher (see NOTES.md).
 
 **Checking in and stepping back** (src/check_in_promises.stet)
 - Someone who is taking part can check in from an up-to-date form. That saves the level, the length and the trimmed reassurance that they asked for, sets their reminder for two days before it lapses, and changes nothing else.
@@ -36,8 +37,16 @@ Nor does one of those five writes copy a secret into what its writer sees next. 
 - A form can't change their level if they've checked in, or stepped back from an answer, since it was opened. That holds even if they've come back to what it was opened on.
 - Agreeing, asking to talk, stepping back and leaving never raise their answer, or make it last longer.
 
+**Letters and drafts** (src/letter_promises.stet, src/sight.stet)
+- Someone who is taking part is refused a send at quiet, always in the same words, and otherwise for seven days after a letter of theirs that's the latest. Apart from that it goes, just when their screen's draft is up to date and it has 1 to 10,000 characters once trimmed.
+- A letter that goes clears its writer's draft, and gives both people all of its trimmed words. The reader is refused them until they open it. No other write of theirs makes a letter, so saving a draft never sends it.
+- A letter that someone holds is in their full list, and can be opened and read, at any level and after any ending. The list's order, the sign on the home screen and the date that's shown for a wait are only tested.
+- Someone who is taking part can save a draft at any level, and then finds it. After they leave, or it's closed, only a blank one is accepted.
+- Once someone has saved, discarded or sent, a screen from before that can't save or send. So a send that's repeated makes no second letter.
+- Nothing done with letters changes an answer or a reminder, or drops an email that's waiting. Agreeing, checking in, stepping back, asking to talk and leaving change no letter, draft or wait.
+
 **Being asked again** (src/check_in_promises.stet, src/nudges.stet)
-- None of the other person's five writes changes someone's reminder, or drops an email that's waiting for them.
+- None of the other person's writes changes someone's reminder, or drops an email that's waiting for them.
 - When the job takes a reminder, it queues an email, unless the answer has been erased or its giver has turned emails off. That the job runs on time, and that the email is sent, are only tested.
 
 **What an intermediary is sent** (src/staff_promises.stet)
@@ -45,7 +54,7 @@ Nor does one of those five writes copy a secret into what its writer sees next. 
 - It shows someone who is taking part, and isn't disabled, as lapsed just when their answer has, and raises that until there has been a conversation since. It raises a leaving until the connection is closed. A request to talk is raised beside either, and hides neither.
 - Once an admin disables someone, it raises them in each connection that isn't closed: as having left if they had, and otherwise as disabled. Whatever has been noted, that lasts for as long as the account is recorded as disabled, and only a request to talk is raised beside it.
 - From when an account is recorded as enabled, its owner has two weeks to reply or answer. Their silence is then raised, whatever was noted before. That enabling is recorded, and that a start records the accounts that an earlier release disabled, are only tested.
-- The level that anyone chose, and what they wrote, make no difference to that list, to a connection that they open, or to the reply when they close one or note a conversation.
+- The level that anyone chose, their reassurance, and all letters, drafts and waits make no difference to that list, to a connection that they open, or to the reply when they close one or note a conversation.
 
 **Every change that the server can save** (src/state.stet, src/rules.stet)
 - Only an intermediary sets up a connection, and its two people never change. Only they and its intermediary can change it, except that an admin can hand it over.
@@ -57,6 +66,9 @@ Nor does one of those five writes copy a secret into what its writer sees next. 
 - An account is only recorded as disabled or enabled when it is, and at that time.
 - Leaving and closing erase answers, and can't be undone.
 - No answer lasts more than 366 days.
+- A letter only goes between the two people in a connection, from one who is taking part, while both have an answer of letters or higher that hasn't lapsed. It's in its sender's name, and dated when it goes.
+- Nobody sends a second letter until the other has written or seven days have passed, and only a letter changes that wait.
+- Only its holder opens or removes a copy of a letter, and nothing else changes one. Only its owner changes a draft.
 
 **Where the proofs stop.** They trust Stet's store, sign-in and routing, and end at the value that an export returns. Each proof of a secret compares one moment, so it doesn't rule out a guess from when things change: a level that falls exactly a week after it rose has probably lapsed. Nor do they cover email or the log. They say nothing of how long a reply takes, or of a call that panics, except that a step back never does. The rules on changes don't look back at rows that an earlier release saved. A new export has to follow those rules, but the proofs of secrets only cover it once it's added to `Call` in src/sight.stet.
 
@@ -66,20 +78,22 @@ Nor does one of those five writes copy a secret into what its writer sees next. 
 - Only staff set the name on someone else's account, and nobody turns someone else's emails on or off.
 
 ## What's only tested
-- Everything on the page, including what a suggested phrase does to typed words, and that an open screen is sent nothing when only a secret changes.
-- Sending email, including that a reminder arrives once and on time, whatever anyone else does, and that disabling someone sends none.
+- Everything on the page, including what a suggested phrase does to typed words, that a refusal leaves a letter in its box, and that an open screen is sent nothing when only a secret changes.
+- Sending email, including that a reminder arrives once and on time, whatever anyone else does, that a letter sends its reader one, and that disabling someone sends none.
+- That removing a letter removes it, that an admin's list of people doesn't depend on letters, and that the log has none of their words.
+- That 400 letters of the full length add under 200 KB to a screen. test/longest_letters.py runs those through the built server.
 - That setting up, agreeing, asking to talk, leaving, noting a conversation, renaming and closing are accepted, and save what was asked for. That two weeks of silence is raised, and that an out-of-date screen can't settle what it didn't show. src/concerns.tests compares the prompts with a model, over drawn runs of events.
 - Accounts and what admins do, including handing over, that disabling someone erases their answers, and that every connection keeps an intermediary who can sign in.
 - That no other route gives a secret away. src/secrets.tests and src/access.tests compare every route in two worlds, which differ in one of the secrets above or in what an intermediary mustn't see. They also try each route as a stranger and as a colleague.
-- That a step back outlasts a crash, a failed disk or a bad network.
-- Two calls at the same moment. src/races.tests tries ten pairs, each in 170 orders with `--thorough`.
+- That a step back outlasts a crash, a failed disk or a bad network, and that a send which is tried again after one makes one letter.
+- Two calls at the same moment. src/races.tests tries fourteen pairs, each in 170 orders with `--thorough`.
 
-Whoever can read the server's data folder can read everything in it, and the journal there keeps erased answers for a time. Whoever can read the server's log can tell which account stepped back or left (see NOTES.md).
+Whoever can read the server's data folder can read everything in it, including letters and drafts, and the journal there keeps erased answers and removed letters for a time. Whoever can read the server's log can tell which account stepped back, left or wrote (see NOTES.md).
 
 ## The code
-src/ is the server. Start at pace.stet, and then state.stet and access.stet. site/src/ is the page, with a file for each screen, and share/ has the levels that both use.
+src/ is the server. Start at pace.stet, and then state.stet and access.stet. site/src/ is the page, with a file for each screen, and share/ has the levels and a letter's limit, which both use.
 
-The page uses Stet's look, data tables, dialogs, menus, toasts, avatars and icons. It leaves widgets/combobox, since the browser's own list is enough to suggest a relationship or pick from a few colleagues. It leaves widgets/relative_time, since a date presses less than a countdown does.
+The page uses Stet's look, data tables, dialogs, menus, toasts, avatars and icons. It leaves widgets/combobox, since the browser's own list is enough to suggest a relationship or pick from a few colleagues. It leaves widgets/relative_time, since a date presses less than a countdown does. The list of letters leaves extra/data_table, since it has one order and each row unfolds into a page of text. The letter box leaves `editing`'s form, which on a clash quotes only the start of the newer draft, and `drafts.Autosave` and `typing.saver`, which keep words on a device that may be shared.
 
 ## Putting it online
 Stet's pages are experimental, and `stet doc KNOWN.pages` lists their known bugs.
@@ -88,5 +102,6 @@ For a hosting service, run `stet release --verify --target x86_64-linux-gnu` and
 - HOST=0.0.0.0 serves other machines, and PORT is 8080 by default. HOSTS lists the names that people call it by, separated by commas, such as notes.example.com or a router's nas.lan or nas.fritz.box. The server refuses any other, apart from an address or a local name such as localhost.
 - STET_BEHIND_PROXY=https says that a proxy in front of it handles TLS. With no proxy, as on a local network, set it to `none`. Passwords and cookies then travel unencrypted.
 - DATA is the folder that it saves in, which has to be on a disk that lasts. After the first start, set DATA_THERE=1, so that it won't start empty if that disk is missing. Back it up with `out/backup --from FOLDER --to NEW_FOLDER`, and never with cp.
+- STET_MEMORY is how much memory it may use. Letters are kept there, and one of the full length takes 20 to 90 KB for its two copies.
 - ADMIN_EMAIL and ADMIN_PASSWORD add an admin. Use an address that's yours, since its mail can reset the password. If no admin can sign in, a new address adds another.
 - SMTP is the mail relay's HOST:PORT, and SMTP_LOGIN is user:password@HOST if it needs a login. MAIL_FROM is the sender's address, and SITE_URL is where a mail's links lead.
