@@ -1,7 +1,7 @@
 # Notes
 
 ## Open questions about the spec
-- Should there be a limit on how many letters a connection keeps? The ticket gives none, so there's none. But they're kept in memory, and two people who take turns can send without end. A full server refuses most changes. A step back or a leaving may use its reserve, but can still be refused for a moment while it's tidying its files.
+- Is it right that a lapse, a leaving and a disabling also email the other person, when they lower the shared level? The ticket names only a step back and a gentler check-in. But if only those sent one, quiet with an email would mean "they chose this", and quiet without one "they lapsed, left or were disabled", which two rules below forbid. So every such fall sends the same email. Stopping that means giving up those two rules.
 
 ## Rules that must always hold
 **The pace**
@@ -12,6 +12,12 @@
 - Nobody else erases my answer, except my intermediary by closing the connection, or an admin by disabling my account.
 - Nothing that the other person does changes when I'm asked again. Nobody else can stop me being asked, except by closing the connection or disabling my account.
 - I can always step back to quiet, at once, and a check-in that I sent earlier can't undo that.
+
+**Emails**
+- When my step back or my gentler check-in lowers the level that we share, the other person is sent one email, unless they've turned those off. It goes at once, even if the level then rises again. I get none, and nor does anyone else.
+- They're sent just the same when it falls because my answer lapses, I leave or I'm disabled, so an email never shows which it was.
+- A change to my answer that doesn't lower the shared level emails nobody, so an email never shows that I'd chosen something higher.
+- No email names anyone, or says what happened.
 
 **What an adoptee or a relative sees**
 - I see my own answer, the level that we share, the other person's reassurance, my own copies of our letters, my draft and my wait.
@@ -53,22 +59,27 @@
 ## Other rules that a user would notice
 - Nobody joins by themselves. Setting up a connection invites whichever of the two has no account, so a new adoptee is invited before the relative agrees. That link lasts a week. Someone who hasn't used theirs gets a new one, which ends the old, in place of any email below or the intermediary's reminder.
 - A second connection for the same two people is refused, even if a colleague looks after the first.
-- If someone leaves, or a relative says no, only the intermediary is told. The other person sees quiet, or nothing, until the intermediary closes the connection. One that's closed before the relative agreed disappears for both.
+- If someone leaves, or a relative says no, only the intermediary is told of that. The other person sees quiet, or nothing, until the intermediary closes the connection. One that's closed before the relative agreed disappears for both.
 - A reassurance may be in someone's own words, up to 160 characters, and is shown at every level. It stays after its answer lapses or steps back, until its writer changes it, leaves or is disabled.
 - A suggested phrase fills a box that's blank or holds only one such phrase. Otherwise it goes at the end, after one space, which takes the place of any that were there. Nothing is cut to fit, so saving is refused if that makes more than 160 characters.
 - A letter is plain text of 1 to 10,000 characters, once the space at each end is trimmed. It keeps its line breaks, and is never cut to fit. A draft is trimmed and limited in the same way, and saving a blank one discards it.
+- There's no limit on how many letters a connection keeps, since people keep these for life. The owner has decided that.
 - Someone who is taking part can save one draft in that connection, at any level. After they leave, or it's closed, they can only read or discard it. A new connection for the same two people starts with no letters, drafts or wait.
 - If a draft is saved or sent on another screen while someone is typing, their page shows all of the newer one. They can't save or send until they've chosen to keep both, or one. Unsaved words aren't kept on the device, so the page asks before they're left.
 - The page asks before sending, and offers no sending at quiet or during a wait. A send is refused first for quiet, then for the wait, and then for a newer draft, and its words stay in the box. Quiet always gets "It's quiet for now, so this hasn't been sent.", even from someone who has left or whose connection is closed. Sending clears the draft.
 - Each person's letters are listed newest first, with who wrote each and the day. The connection's screen shows the newest ten until all are asked for. While any is sealed, its card on the home screen says "A letter is waiting", even after a leaving or a closing. Either person can remove their own copy for good, sealed or not, after being asked.
 - Stepping back doesn't move the day on which an answer lapses. A month is 30 days, three months 91 and six months 182.
 - The intermediary is prompted to talk to someone who has asked to, has left, is disabled, has let an answer lapse, or has gone two weeks without replying to an invitation or giving a first answer. Noting a conversation settles that, except that a leaving is only settled by closing, and a disabled account by closing or enabling it.
-- One wording of email, with no names, goes to someone two days before their answer lapses, to a relative with an account who is invited, to the adoptee when a relative agrees, to a letter's reader when it arrives, and to the intermediary when someone asks to talk or leaves. Anyone can turn it off, which also stops any that are waiting to be sent. No email says that the other person has checked in.
-- Disabling an account erases its answers, since its owner can no longer step back. No email is sent. The intermediary sees "Account disabled" in place of a lapse, a missing answer or an unanswered invitation, with any request to talk beside it. Someone who had left still shows as left.
+- One wording of email, with no names, goes to someone two days before their answer lapses, to a relative with an account who is invited, to the adoptee when a relative agrees, to a letter's reader when it arrives, to someone whose shared level falls with the other's answer, and to the intermediary when someone asks to talk or leaves. Anyone can turn it off, which also stops any that are waiting to be sent, and turning it on again sends none that were missed. Closing a connection sends none.
+- The page says that the other person will be emailed if the level falls, and may not see it: beside the step back, on the check-in form, and when it asks about leaving or disabling. Beside the switch for emails, it says that someone who turns them off may not hear when the level falls.
+- Disabling an account erases its answers, since its owner can no longer step back. Neither they nor the intermediary is emailed. The intermediary sees "Account disabled" in place of a lapse, a missing answer or an unanswered invitation, with any request to talk beside it. Someone who had left still shows as left.
 - Enabling a disabled account starts its two weeks to reply or answer afresh, whatever conversations were noted before.
 
 **Known limits**
-- Someone who chooses meeting sees just what the other welcomes, and can step back a second later. The other won't know unless their screen is open.
+- Someone who chooses meeting sees just what the other welcomes, and can step back a second later. If that raised the level, the other is emailed, but won't know why unless their screen is open. Nothing limits how often someone can do that.
+- An email may not be seen. It's given up if the relay refuses it, or is down for three days, and whoever stepped back isn't told. It can arrive twice if the server stops just as the relay takes it.
+- An email shows when the level fell. Someone who knows when the other last checked in may guess a lapse from that.
+- Letters are kept in memory, so two people who take turns can fill a server. A full server refuses most changes, including a gentler check-in. A step back or a leaving may use its reserve, but can still be refused for a moment while it's tidying its files. Emails may wait until there's room.
 - A reassurance can say that its writer would like more. The form asks them not to, and offers phrases that don't.
 - People may say what they like in a letter, including what they chose, their address or who else they've found. Nobody checks it.
 - A reassurance shows that its writer has answered at some time. When it goes, the other person may guess that they've left or been disabled.
