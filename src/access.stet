@@ -142,10 +142,9 @@ fn State.opened_answer(self, seat: Seat, side: Side) -> OpenedAnswer? {
   OpenedAnswer { choice, lapses_at: saved.lapses_at }
 }
 
-pub fn State.put_own_answer(edit self, seat: Seat, choice: Choice, lapses_at: Moment) {
+pub fn State.put_own_answer(edit self, edit tx: Tx, seat: Seat, choice: Choice, lapses_at: Moment) {
   seat.check_open()
-  person_id = seat.saved.party(seat.side).id
-  @answers.put((seat.id, person_id), Answer { choice: Private(person_id, choice), lapses_at })
+  @set_answer(edit tx, seat, Answer { choice: Private(seat.own_id(), choice), lapses_at })
 }
 
 pub fn Seat.check_open(self) {

@@ -1,5 +1,5 @@
-// Saying what you'd welcome. Nothing here depends on the other person's answer, so no reply or
-// refusal can give it away.
+// Saying what you'd welcome. The other person's answer decides only whether they're emailed, so no
+// reply or refusal can give it away.
 import calls { Edit }
 import unicode
 import server/backend { Tx, User }
@@ -34,7 +34,7 @@ export mutation check_in(
   var choice = change.over(saved).following(saved)
   choice.reassurance = Reassurance.of(unicode.trim(choice.reassurance)) else panic("it's no longer")
   lapses_at = tx.now + choice.ask_again.length()
-  db.put_own_answer(seat, choice, lapses_at)
+  db.put_own_answer(edit tx, seat, choice, lapses_at)
   db.remind_at(seat, lapses_at - pace.notice)
   choice
 }
@@ -49,5 +49,5 @@ export mutation step_back(user: User, edit db: State, edit tx: Tx, id: Text) {
   seat = db.seat(user, id)
   own = db.own_answer(seat) else return
   quiet = Choice { ..own.choice, level: :quiet }
-  db.put_own_answer(seat, quiet.following(own.choice), own.lapses_at)
+  db.put_own_answer(edit tx, seat, quiet.following(own.choice), own.lapses_at)
 }

@@ -44,7 +44,7 @@ test "someone is asked again once, two days before their answer lapses, even aft
 
     ada.send(Server.check_ins.step_back(id))
     wait(24h * 5)
-    expect mails(since) == [1, 0, 0]
+    expect mails(since) == [1, 1, 0]  // Ruth's is for the fall.
   })
 }
 
@@ -110,18 +110,19 @@ test "only the intermediary is emailed about a no" {
   })
 }
 
-test "the relative isn't emailed when the adoptee lapses, steps back, asks to talk or leaves" {
+test "after a step back, the relative isn't emailed when the adoptee lapses, asks to talk or leaves" {
   play(() => {
     Family { ada, ruth, id, .. } = connected()
     choose(ruth, id, :calls, :year)
     since = from_now()
     choose(ada, id, :meeting, :week)
     ada.send(Server.check_ins.step_back(id))
+    expect mails(since) == [0, 1, 0]
     wait(24h * 8)
     ada.send(Server.connections.ask_to_talk(id))
-    expect mails(since) == [1, 0, 1]
+    expect mails(since) == [1, 1, 1]
     ada.send(Server.connections.leave(id))
-    expect mails(since) == [1, 0, 2]
+    expect mails(since) == [1, 1, 2]
   })
 }
 
@@ -200,14 +201,18 @@ test "whatever anyone else does, I'm asked again once, and on time" {
   set_time_limit(2m)
   ((me, them), deed) = (each(("Ada", "Ruth"), ("Ruth", "Ada")), each(Deed.all))
   is_email_waiting = each(false, true)
+  for_the_fall = if deed is :check_in | :step_back { 1 } else { 0 }
   play(() => {
     family = connected()
     choose(signed_in(me), family.id, :calls, :week)
     choose(signed_in(them), family.id, :calls, :month)
     (since, to_me) = (from_now(), "MAIL {address_of(me)}")
     if not is_email_waiting { carry_out(deed, family, me, them) }
+    wait(1m)
+    sent_at_once = if is_email_waiting { 0 } else { for_the_fall }
+    expect since.outgoing_calls(to_me).size == sent_at_once
     wait(24h * 5 - 1h)
-    expect since.outgoing_calls(to_me).size == 0
+    expect since.outgoing_calls(to_me).size == sent_at_once
 
     if is_email_waiting {
       set_peer("smtp", :down)
@@ -217,9 +222,9 @@ test "whatever anyone else does, I'm asked again once, and on time" {
     }
 
     wait(1h)
-    expect since.outgoing_calls(to_me).size == 1
+    expect since.outgoing_calls(to_me).size == for_the_fall + 1
     wait(24h * 3)
-    expect since.outgoing_calls(to_me).size == 1
+    expect since.outgoing_calls(to_me).size == for_the_fall + 1
   })
 }
 

@@ -1,7 +1,9 @@
 // What the server saves. rules.stet has the rules that every change follows. The parts whose names
-// end in "access" say who may see and do what, and the others hold only proofs.
+// end in "access" say who may see and do what, falls.stet says who is emailed when an answer
+// changes, and the others hold only proofs.
 part access
 part check_in_promises
+part falls
 part letter_access
 part letter_promises
 part promises
@@ -31,6 +33,7 @@ import ./connections { MyConnection }
 import ./connection { Connection, KnownAs, Party, Relationship, Side }
 import ./letter { LastLetter, Letter, SavedDraft }
 import ./letters { Letters, Writing }
+import ./nudges
 import ./people
 import ./roles { Role }
 

@@ -1,0 +1,168 @@
+// The email that goes when the shared level falls.
+import test_tabs { css }
+import server/scenarios { Checkpoint, becomes_true, checkpoint, kill, set_peer, start, wait }
+import ./account { address_of, signed_in }
+import ./check_ins { choose, choosing, shared_by }
+import ./connections { Family, connected }
+import ./letters { write }
+import ./main { play }
+import ./nudges { from_now, mails }
+
+with scenarios
+
+// On day 0 both choose calls for a month. It's now day 3, and emails are counted from day 1.
+fn at_calls() -> (Family, Checkpoint) {
+  family = connected()
+  for person in [family.ada, family.ruth] { choose(person, family.id, :calls) }
+  wait(24h)
+  since = from_now()
+  wait(48h)
+  (family, since)
+}
+
+// From day 3, this waits until just before anyone is asked again.
+fn mails_by_day_27(since: Checkpoint) -> List<Int> {
+  wait(24h * 24)
+  mails(since)
+}
+
+// The subject and the text of each email that they've been sent.
+fn inbox(name: Str, since: Checkpoint) -> List<(Text, Text)> {
+  wait(1m)
+  since.outgoing_calls("MAIL {address_of(name)}").map(it => (it.header("subject"), it.body))
+}
+
+test "a step back emails the other person once, in the same words as for a letter" {
+  (stepper, other, counts) = each(("Ruth", "Ada", [1, 0, 0]), ("Ada", "Ruth", [0, 1, 0]))
+  play(() => {
+    (Family { id, .. }, before_letter) = at_calls()
+    write(signed_in(stepper), id, "Until Sunday")
+    for_a_letter = inbox(other, before_letter)
+    expect for_a_letter.map(it => it.0) == ["For when you have a moment"]
+
+    since = from_now()
+    signed_in(stepper).send(Server.check_ins.step_back(id))
+    expect inbox(other, since) == for_a_letter
+    expect signed_in(other).send(Server.connections.one(id)).shared_level == :quiet
+    expect mails_by_day_27(since) == counts
+  })
+}
+
+test "each gentler check-in that lowers the level sends an email" {
+  play(() => {
+    (Family { ruth, id, .. }, since) = at_calls()
+    choose(ruth, id, :letters)
+    expect mails(since) == [1, 0, 0]
+    wait(1h)
+    choose(ruth, id, :quiet)
+    expect mails(since) == [2, 0, 0] and mails_by_day_27(since) == [2, 0, 0]
+  })
+}
+
+test "only a fall sends an email, and each does, even if the level rises again" {
+  play(() => {
+    (Family { ruth, id, .. }, since) = at_calls()
+    choose(ruth, id, :calls)
+    choose(ruth, id, :calls, :month, "There's no rush.")
+    choose(ruth, id, :calls, :three_months, "There's no rush.")
+    choose(ruth, id, :meeting, :three_months, "There's no rush.")
+    expect mails(since) == [0, 0, 0]
+
+    ruth.send(Server.check_ins.step_back(id))
+    wait(1s)
+    choose(ruth, id, :calls)
+    ruth.send(Server.check_ins.step_back(id))
+    expect mails(since) == [2, 0, 0] and mails_by_day_27(since) == [2, 0, 0]
+  })
+}
+
+test "a gentler choice that leaves the shared level alone sends nothing" {
+  play(() => {
+    (Family { ada, ruth, id, .. }, since) = at_calls()
+    choose(ruth, id, :meeting)
+    choose(ruth, id, :calls)
+    expect mails(since) == [0, 0, 0]
+    ada.send(Server.check_ins.step_back(id))
+    ruth.send(Server.check_ins.step_back(id))
+    expect mails_by_day_27(since) == [0, 1, 0]
+  })
+}
+
+test "someone with emails off gets none for a fall, then or later" with test_tabs {
+  play(() => {
+    (family, since) = at_calls()
+    adas = family.ada.open_tab("/account")
+    adas.click("Email me when something is waiting")
+    family.ruth.send(Server.check_ins.step_back(family.id))
+    expect mails(since) == [0, 0, 0] and shared_by(family) == :quiet
+    adas.click("Email me when something is waiting")
+    adas.close()
+    expect family.ada.send(Server.nudges.are_wanted()) and mails_by_day_27(since) == [0, 0, 0]
+  })
+}
+
+test "a step back that's repeated, and a check-in that's refused, send no more" with test_tabs {
+  play(() => {
+    (family, since) = at_calls()
+    Family { ruth, id, .. } = family
+    stale_form = choosing(ruth, id, :letters)
+    (phone, laptop) =
+      (ruth.open_tab("/connections/{id}"), ruth.open_tab("/connections/{id}", browser: "laptop"))
+    laptop.set_network(:offline)
+
+    phone.set_network(:lost_reply(1))
+    phone.click("Step back to quiet")
+    kill()
+    start([])
+    restarted = checkpoint()
+    expect becomes_true(20s, () => restarted.was_logged("/check_ins/step_back"))
+    expect becomes_true(20s, () => phone.texts(css(".facts dd")) == ["Quiet", "March 31, 2027"])
+
+    laptop.click("Step back to quiet")
+    laptop.set_network(:ok)
+    wait(20s)
+    expect ruth.send(Server.check_ins.latest(id)).revision == 3  // Her answer, and two steps back.
+    expect ruth.send(stale_form) fails e and e.code == "changed_elsewhere"
+    for tab in [phone, laptop] { tab.close() }
+    expect shared_by(family) == :quiet and mails_by_day_27(since) == [1, 0, 0]
+  })
+}
+
+test "a step back doesn't wait for the mail relay, and its email goes once that's back" {
+  is_restarted = each(false, true)
+  play(() => {
+    (family, since) = at_calls()
+    set_peer("smtp", :down)
+    family.ruth.send(Server.check_ins.step_back(family.id))
+    expect shared_by(family) == :quiet
+    if is_restarted {
+      kill()
+      start([])
+    }
+
+    wait(1h)
+    expect mails(since) == [0, 0, 0]
+    set_peer("smtp", :ok)
+    wait(10m)
+    expect mails(since) == [1, 0, 0] and mails_by_day_27(since) == [1, 0, 0]
+  })
+}
+
+test "a step back emails no other relative, and both people are still asked again" with test_tabs {
+  play(() => {
+    (family, _) = at_calls()
+    Family { ada, id, .. } = family
+    (sam, sams_id) = family.add_relative("Sam")
+    for person in [copy ada, copy sam] { choose(person, sams_id, :calls) }
+    (sams, after_sam) = (sam.open_tab("/"), from_now())
+    received = sams.received_text()
+
+    ada.send(Server.check_ins.step_back(id))
+    wait(2s)
+    expect sams.received_text() == received
+    sams.close()
+    expect mails_by_day_27(after_sam) == [0, 1, 0]
+    wait(24h)
+    expect mails(after_sam) == [1, 2, 0] and inbox("Sam", after_sam).is_empty()
+  })
+}
