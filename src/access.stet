@@ -96,12 +96,12 @@ pub fn State.agree(edit self, seat: Seat, now: Moment) {
   @connections.put(seat.id, Connection { ..seat.saved, agreed_at: now })
 }
 
-pub fn State.leave(edit self, seat: Seat, now: Moment) {
+pub fn State.leave(edit self, edit tx: Tx, seat: Seat) {
   require seat.stage() is :invited | :open
 
   var saved = copy seat.saved
-  saved.party(seat.side).left_at = now
-  @answers.remove((seat.id, saved.party(seat.side).id))
+  saved.party(seat.side).left_at = tx.now
+  @set_answer(edit tx, seat, none)
   @connections.put(seat.id, saved)
 }
 

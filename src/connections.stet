@@ -90,6 +90,6 @@ export mutation leave(user: User, edit db: State, edit tx: Tx, id: Text) {
   seat = db.seat(user, id)
   if seat.stage() is :left | :closed { return }
   tx.allow_when_full()  // Letters can fill the store.
-  db.leave(seat, tx.now)
+  db.leave(edit tx, seat)
   nudges.queue(db, edit tx, seat.intermediary_id())
 }

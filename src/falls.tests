@@ -1,12 +1,14 @@
 // The email that goes when the shared level falls.
 import test_tabs { css }
 import server/scenarios { Checkpoint, becomes_true, checkpoint, kill, set_peer, start, wait }
+import ../share/levels { Level }
 import ./account { address_of, signed_in }
 import ./check_ins { choose, choosing, shared_by }
 import ./connections { Family, connected }
-import ./letters { write }
+import ./letters { close, write }
 import ./main { play }
 import ./nudges { from_now, mails }
+import ./people { set_account_disabled }
 
 with scenarios
 
@@ -164,5 +166,60 @@ test "a step back emails no other relative, and both people are still asked agai
     expect mails_by_day_27(after_sam) == [0, 1, 0]
     wait(24h)
     expect mails(after_sam) == [1, 2, 0] and inbox("Sam", after_sam).is_empty()
+  })
+}
+
+// ## An email doesn't show why the level fell
+
+type Cause = stepping_back | choosing_quiet | leaving | being_disabled
+
+fn fall_quiet(name: Str, id: Str, cause: Cause) {
+  match cause {
+    :stepping_back => signed_in(name).send(Server.check_ins.step_back(id))
+    :choosing_quiet => choose(signed_in(name), id, :quiet)
+    :leaving => signed_in(name).send(Server.connections.leave(id))
+    :being_disabled => set_account_disabled(name, true)
+  }
+}
+
+const usual_email: (Text, Text) = (
+  "For when you have a moment",
+  "There's something for you to look at, whenever you're ready.\n\nhttps://app.example\n\nYou can turn these emails off there, under Account.\n",
+)
+
+test "whatever makes the other person quiet, I get the same email, or none if I'm quiet already" {
+  ((me, them), cause) = (each(("Ada", "Ruth"), ("Ruth", "Ada")), each(Cause.all))
+  my_level = each(Level.quiet, Level.letters)
+  play(() => {
+    id = connected().id
+    choose(signed_in(me), id, my_level)
+    choose(signed_in(them), id, :calls)
+    since = from_now()
+    fall_quiet(them, id, cause)
+    expect inbox(me, since) == if my_level is :quiet { [] } else { [usual_email] }
+    expect inbox(them, since).is_empty()
+    expect inbox("Ines", since).size == if cause is :leaving { 1 } else { 0 }
+  })
+}
+
+test "disabling an adoptee emails just the relatives whose level it lowers" {
+  play(() => {
+    (family, _) = at_calls()
+    ((sam, sams_id), (lee, lees_id)) = (family.add_relative("Sam"), family.add_relative("Lee"))
+    for person in [family.ada, sam] { choose(person, sams_id, :letters) }
+    choose(lee, lees_id, :meeting)
+    since = from_now()
+    for _ in 0..2 { set_account_disabled("Ada", true) }
+    expect mails(since) == [0, 1, 0]
+    expect inbox("Sam", since) == [usual_email] and inbox("Lee", since).is_empty()
+  })
+}
+
+test "a closing, which both people are shown, emails nobody" {
+  play(() => {
+    (family, since) = at_calls()
+    close(family)
+    wait(24h * 30)
+    expect mails(since) == [0, 0, 0]
   })
 }

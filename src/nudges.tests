@@ -201,7 +201,7 @@ test "whatever anyone else does, I'm asked again once, and on time" {
   set_time_limit(2m)
   ((me, them), deed) = (each(("Ada", "Ruth"), ("Ruth", "Ada")), each(Deed.all))
   is_email_waiting = each(false, true)
-  for_the_fall = if deed is :check_in | :step_back { 1 } else { 0 }
+  for_the_fall = if deed is :check_in | :step_back | :leave | :disable_the_other { 1 } else { 0 }
   play(() => {
     family = connected()
     choose(signed_in(me), family.id, :calls, :week)

@@ -131,7 +131,7 @@ export mutation set_disabled(
   roles.check_at_least(staff.role, :admin)
   if is_disabled {
     members.disable(edit tx, id, members.as_staff(staff), database)
-    db.erase_answers_of(tx, id)
+    db.erase_answers_of(edit tx, id)
     db.hand_over(tx, id, staff.id)
   } else {
     members.enable(edit tx, id, members.as_staff(staff), database)

@@ -1,4 +1,4 @@
-// What intermediaries and admins may see and do. Nothing here can look inside a choice.
+// What intermediaries and admins may see and do. Nothing here gives out a choice or a level.
 part of state
 
 // ## Intermediaries
@@ -124,7 +124,7 @@ pub fn State.hand_over(edit self, tx: Tx, from_id: Str, to_id: Str) {
   }
 }
 
-pub fn State.erase_answers_of(edit self, tx: Tx, person_id: Str) {
+pub fn State.erase_answers_of(edit self, edit tx: Tx, person_id: Str) {
   require tx.members.get(person_id)?.disabled == true
 
   check_admin(tx)
@@ -135,7 +135,7 @@ pub fn State.erase_answers_of(edit self, tx: Tx, person_id: Str) {
         or identical(@answers.row(key), (old @answers).row(key))
     }
 
-    @answers.remove((id, person_id))
+    if @find_seat(person_id, id) is some(seat) { @set_answer(edit tx, seat, none) }
   }
 }
 
