@@ -7,7 +7,7 @@ import ./check_ins { choose, choosing, shared_by }
 import ./connections { Family, connected }
 import ./letters { close, write }
 import ./main { play }
-import ./nudges { from_now, mails }
+import ./nudges { from_now, mails, queued_for }
 import ./people { set_account_disabled }
 
 with scenarios
@@ -171,12 +171,14 @@ test "a step back emails no other relative, and both people are still asked agai
 
 // ## An email doesn't show why the level fell
 
-type Cause = stepping_back | choosing_quiet | leaving | being_disabled
+type Cause = stepping_back | choosing_quiet | lapsing | leaving | being_disabled
 
+// They chose for a week, which is up in a minute.
 fn fall_quiet(name: Str, id: Str, cause: Cause) {
   match cause {
     :stepping_back => signed_in(name).send(Server.check_ins.step_back(id))
     :choosing_quiet => choose(signed_in(name), id, :quiet)
+    :lapsing => wait(1m)
     :leaving => signed_in(name).send(Server.connections.leave(id))
     :being_disabled => set_account_disabled(name, true)
   }
@@ -193,10 +195,15 @@ test "whatever makes the other person quiet, I get the same email, or none if I'
   play(() => {
     id = connected().id
     choose(signed_in(me), id, my_level)
-    choose(signed_in(them), id, :calls)
+    choose(signed_in(them), id, :calls, :week)
+    wait(24h * 7 - 2m)
     since = from_now()
     fall_quiet(them, id, cause)
-    expect inbox(me, since) == if my_level is :quiet { [] } else { [usual_email] }
+    expected: List<(Text, Text)> = if my_level is :quiet { [] } else { [usual_email] }
+    expect inbox(me, since) == expected
+
+    wait(24h)
+    expect inbox(me, since) == expected
     expect inbox(them, since).is_empty()
     expect inbox("Ines", since).size == if cause is :leaving { 1 } else { 0 }
   })
@@ -222,4 +229,109 @@ test "a closing, which both people are shown, emails nobody" {
     wait(24h * 30)
     expect mails(since) == [0, 0, 0]
   })
+}
+
+test "a lapse is emailed when it comes, and not when an answer that was renewed would have" {
+  play(() => {
+    Family { ada, ruth, id, .. } = connected()
+    choose(ada, id, :calls, :year)
+    choose(ruth, id, :calls, :week)
+    ruth.send(Server.nudges.set_wanted(false))  // That's no reason not to email Ada.
+    since = from_now()
+    wait(24h)
+    choose(ruth, id, :calls, :week)
+    wait(24h * 7 - 2m)
+    expect mails(since) == [0, 0, 0]
+    wait(1m)
+    expect mails(since) == [1, 0, 0]
+
+    ruth.send(Server.check_ins.step_back(id))
+    choose(ada, id, :meeting, :year)
+    expect mails(since) == [1, 0, 0]
+  })
+}
+
+// ## Any run of events, against a model of the rules in NOTES.md
+
+type Days = Int where 1 <= it <= 3
+
+// The job runs only when it's drawn, so it's often late.
+type Move = answer(Side, Level, lasts: Days) | erase(Side) | pass_a_day | run_the_job
+
+// What someone has said, and how many emails they're owed.
+data Modeled { level: Level = :quiet, days_left: Int = 0, emails: Int = 0 }
+
+fn modeled_level(people: [Modeled]) -> Int { min(Int(people[0].level), Int(people[1].level)) }
+
+fn model_move(edit people: List<Modeled>, move: Move) {
+  was = modeled_level(people)
+  var changed = List<Int>()
+  match move {
+    :answer(side, level, days_left) => {
+      people[Int(side)] = Modeled { ..people[Int(side)], level, days_left }
+      changed.push(Int(side))
+    }
+    :erase(side) => {
+      people[Int(side)].level = :quiet
+      changed.push(Int(side))
+    }
+    :pass_a_day => for i in 0..2 {
+      people[i].days_left -= 1
+      if people[i].days_left == 0 {
+        people[i].level = :quiet
+        changed.push(i)
+      }
+    }
+    :run_the_job => {}
+  }
+
+  if modeled_level(people) < was {
+    for i in changed { people[1 - i].emails += 1 }
+  }
+}
+
+// Returns how many emails it queues for Ada, and for Sue.
+fn make_move(edit db: State, now: Moment, move: Move) -> List<Int> {
+  (ids, rank) = (["ada", "sue"], Role.member.rank())
+  var tx = saved_state.fake_tx("", now, rank)
+  match move {
+    :answer(side, level, days) => {
+      seat = db.find_seat(ids[Int(side)], "open") else panic("they're in it")
+      db.put_own_answer(edit tx, seat, Choice { ..answer.first_choice(), level }, now + 24h * days)
+    }
+    :erase(side) => {
+      seat = db.find_seat(ids[Int(side)], "open") else panic("they're in it")
+      db.set_answer(edit tx, seat, none)
+    }
+    :pass_a_day => {}
+    :run_the_job => for id in ids { db.notice_lapse(edit tx, ("open", id)) }
+  }
+
+  ids.map(id => queued_for(tx, id))
+}
+
+fn check_against_model(moves: [Move]) {
+  var db = sample_state(), now = Moment.epoch()
+  var people = List.filled(2, Modeled {}), emails = List.filled(2, 0)
+  for move in moves + [Move.run_the_job] {
+    if move is :pass_a_day { now += 24h }
+    for i, count in make_move(edit db, now, move) { emails[i] += count }
+    model_move(edit people, move)
+    if move is not :pass_a_day { expect emails == people.map(it => it.emails) }
+  }
+}
+
+test "each fall emails the other person once, however late the job runs" (moves: List<Move>) {
+  check_against_model(moves)
+}
+
+test "a lapse that's noticed late is judged by the answers that stood at the time" {
+  (adas, lasts) = (each(Level.all), each(Days(1), Days(2), Days(3)))
+  check_against_model([
+    :answer(:adoptee, adas, lasts),
+    :answer(:relative, :calls, 2),
+    :pass_a_day,
+    :pass_a_day,
+    :answer(each(Side.all), each(Level.all), 1),
+  ])
 }

@@ -35,6 +35,7 @@ export mutation set_wanted(user: User, edit db: State, edit tx: Tx, is_wanted: B
 
 pub fn add_jobs(edit router: backend.Router) {
   router.background(() => jobs.when_due(database, db => db.reminder_times(), remind))
+  router.background(() => jobs.when_due(database, db => db.lapse_times(), State.notice_lapse))
   router.background(() => Nudges {}.run(database, :one_peer, send, follow_up))
 }
 

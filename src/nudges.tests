@@ -20,6 +20,8 @@ pub fn mails(since: Checkpoint) -> List<Int> {
   ["Ada", "Ruth", "Ines"].map(name => Int(since.outgoing_calls("MAIL {address_of(name)}").size))
 }
 
+pub fn queued_for(tx: Tx, person_id: Str) -> Int { Nudges {}.count_for(tx, person_id) }
+
 // Starts counting emails, once those that are on their way have gone.
 pub fn from_now() -> Checkpoint {
   wait(1m)

@@ -152,6 +152,14 @@ fn is_reminder_removed_with_cause(before: State, after: State, tx: Tx) -> Bool {
   })
 }
 
+// Otherwise the level could fall with no email, or one could be sent early.
+fn is_lapse_kept_to_time(before: State, after: State, tx: Tx) -> Bool {
+  after.lapses.all_changes(before.lapses, (key, was, now) => {
+    if now is none { return was is some(at) and at <= tx.now }
+    now == after.answers.get(key)?.lapses_at
+  })
+}
+
 fn is_answer_invited(before: State, after: State) -> Bool {
   after.answers.all_changes(before.answers, ((id, person_id), _, now) => {
     now is none or (after.connections.get(id) is some(saved) and saved.is_open_to(person_id))

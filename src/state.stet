@@ -64,6 +64,12 @@ pub ReminderIndexes is store.Indexes<(Text, Text), Moment> {
   fn add_keys(edit self, _key: (Text, Text), at: Moment) { @due.add(at) }
 }
 
+pub data LapseIndexes { due: store.Due }
+
+pub LapseIndexes is store.Indexes<(Text, Text), Moment> {
+  fn add_keys(edit self, _key: (Text, Text), at: Moment) { @due.add(at) }
+}
+
 // A connection, the person whose copy it is, and the letter's number.
 pub type LetterKey = (Text, Text, Int)
 
@@ -84,6 +90,9 @@ pub type State {
 
   // When to ask again, under the same key as the answer. It's removed when that time comes.
   reminders: store.Table<(Text, Text), Moment, store.InMemory, ReminderIndexes> = store.Table(),
+
+  // When each answer lapses, under the same key. It's removed once that has been noticed.
+  lapses: store.Table<(Text, Text), Moment, store.InMemory, LapseIndexes> = store.Table(),
 
   // By account id. One that has never been disabled has no row.
   account_changes: store.Table<Text, AccountChange> = store.Table(),
@@ -121,6 +130,7 @@ pub State is saved_state.Stored {
       connections: _,
       answers: _,
       reminders: _,
+      lapses: _,
       account_changes: _,
       drafts: _,
       letters: _,
@@ -209,6 +219,10 @@ pub State is saved_state.Stored {
       is_reminder_removed_with_cause(before, after, tx),
     )
     proved require kept_from_removing
+
+    kept_lapses =
+      tx.keeps_rule("a lapse is noticed when it comes", is_lapse_kept_to_time(before, after, tx))
+    proved require kept_lapses
 
     kept_waiting =
       tx.keeps_rule("only those who are taking part can answer", is_answer_invited(before, after))

@@ -157,6 +157,20 @@ test "nobody stops someone else being asked again" {
   ) == rule
 }
 
+test "a lapse is noticed when it comes" {
+  (rule, user_id) = ("a lapse is noticed when it comes", each("", "ada", "sue"))
+  key: (Text, Text) = ("open", "sue")
+  lapses_at = answer_by("sue").lapses_at
+  expect broken_by(user_id, it => it.lapses.put(key, lapses_at)) is none
+  expect broken_by(user_id, it => it.lapses.put(key, lapses_at + 1ms * each(-1, 1))) == rule
+
+  var before = sample_state()
+  before.lapses.put(key, Moment.epoch())
+  expect broken_in(before, user_id, it => it.lapses.remove(key)) is none
+  before.lapses.put(key, Moment.epoch() + 1ms)
+  expect broken_in(before, user_id, it => it.lapses.remove(key)) == rule
+}
+
 test "only those who are taking part can answer" {
   (id, person) =
     each(("1", "ada"), ("1", "ruth"), ("open", "ruth"), ("missing", "ada"), ("ended", "bea"))
