@@ -46,6 +46,7 @@ fn main() {
     earlier_pages.remember(edit page, database.upload_folder().path)
     people.add_first_admin()
     people.record_disabled_accounts()
+    state.watch_earlier_answers()
 
     // Up to four cores serve requests. They share what's provided above, and each has its own
     // copy of anything that's created inside this call (stet doc SERVICE.cores).

@@ -19,6 +19,7 @@ import server/backend { Now, Staff, User }
 import server/jobs
 import server/members
 import server/private_rows { Private }
+import server/rules
 import server/saved_state { Tx }
 import server/store
 import ../share/letter_text { Words }
