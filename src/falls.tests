@@ -96,6 +96,9 @@ test "someone with emails off gets none for a fall, then or later" with test_tab
   play(() => {
     (family, since) = at_calls()
     adas = family.ada.open_tab("/account")
+    expect adas.is_visible(
+      "If you turn this off, you may not hear when the level that you share with someone falls."
+    )
     adas.click("Email me when something is waiting")
     family.ruth.send(Server.check_ins.step_back(family.id))
     expect mails(since) == [0, 0, 0] and shared_by(family) == :quiet
@@ -168,6 +171,40 @@ test "a step back emails no other relative, and both people are still asked agai
     expect mails_by_day_27(after_sam) == [0, 1, 0]
     wait(24h)
     expect mails(after_sam) == [1, 2, 0] and inbox("Sam", after_sam).is_empty()
+  })
+}
+
+// What Ruth reads on her way to each thing that could lower the level, and after a step back.
+fn ruths_screens(family: Family) -> List<Text> {
+  notice = "lowers the level that you share, we'll email Ada to come and look, though they may have emails off or not see it."
+  tab = family.ruth.open_tab("/connections/{family.id}/check-in")
+  expect tab.is_visible("If your choice, or letting it lapse, {notice}")
+  var screens: List<Text> = [tab.screen()]
+
+  tab.click("Cancel")
+  expect tab.has_text(css(".own-answer"), "If stepping back {notice}")
+  screens.push(tab.screen())
+  tab.click("Step back to quiet")
+  expect not tab.screen().contains(notice)
+  screens.push(tab.screen())
+
+  tab.click("Leave this connection")
+  expect tab.has_text(css("dialog"), "If leaving {notice}")
+  screens.push(tab.screen())
+  tab.close()
+  screens
+}
+
+test "people are told of the email before they act, in words that don't show if it's turned off"
+    with test_tabs {
+  play(() => {
+    family = connected()
+    Family { ada, ruth, id, .. } = family
+    for person in [copy ada, copy ruth] { choose(person, id, :calls) }
+    with_emails_on = ruths_screens(family)
+    choose(ruth, id, :calls)
+    ada.send(Server.nudges.set_wanted(false))
+    expect ruths_screens(family) == with_emails_on
   })
 }
 

@@ -42,7 +42,9 @@ test "an admin invites an intermediary, demotes them, and disables them" with sc
     expect ann.send(Server.caseload.list()).is_empty()
     for button in ["Change ann@example.com", "Make member"] { office.click(button) }
     expect ann.send(Server.caseload.list()) fails e and e.kind is :forbidden
-    for button in ["Change ann@example.com", "Disable", "Disable them"] { office.click(button) }
+    for button in ["Change ann@example.com", "Disable"] { office.click(button) }
+    expect office.has_text(css("dialog"), "we'll email the other person to come and look")
+    office.click("Disable them")
     expect ann.send(Server.caseload.list()) fails e and e.kind is :signed_out
   })
 }

@@ -54,6 +54,9 @@ view MailCard(wants_mail: Bool) {
       />
       "Email me when something is waiting"
     </label>
+    <p>
+      "If you turn this off, you may not hear when the level that you share with someone falls."
+    </p>
     <p class="muted">
       "The email only says that there's something to look at, with a link. It names nobody, and doesn't mention adoption."
     </p>

@@ -62,6 +62,7 @@ view LevelField(edit draft: Draft<Choice>, them: Str) {
         </label>
       }
     </div>
+    <p class="muted">{wording.email_notice("your choice, or letting it lapse,", them)}</p>
   </fieldset>
 }
 

@@ -8,6 +8,8 @@ import ./wording
 
 pub view OwnAnswer(connection: MyConnection) {
   live answer = connection.my_answer
+  live can_step_back =
+    @answer is some(given) and given.freshness is not :lapsed and given.choice.level is not :quiet
 
   <div class="card stack own-answer">
     <hgroup>
@@ -23,10 +25,9 @@ pub view OwnAnswer(connection: MyConnection) {
     }
     <div class="row">
       <a class="button primary" href="/connections/{connection.id}/check-in">"Check in"</a>
-      if @answer is some(answer)
-          and answer.freshness is not :lapsed
-          and answer.choice.level is not :quiet {
+      if @can_step_back {
         <button
+          aria-describedby="step-back-notice"
           on.click={
             await Server.check_ins.step_back(connection.id)
             toasts.show("You've stepped back to quiet. Take all the time you need.")
@@ -36,6 +37,11 @@ pub view OwnAnswer(connection: MyConnection) {
         </button>
       }
     </div>
+    if @can_step_back {
+      <small id="step-back-notice" class="muted">
+        {wording.email_notice("stepping back", connection.their_name)}
+      </small>
+    }
   </div>
 }
 

@@ -136,7 +136,7 @@ action offer_to_disable(person: Person) {
   detail = if person.looks_after > 0 {
     "They're signed out. {takeover_warning}"
   } else {
-    "They're signed out, and any answers of theirs are erased, so they count as quiet."
+    "They're signed out, and any answers of theirs are erased, so they count as quiet. If that lowers a level that they share, we'll email the other person to come and look, though they may not see it."
   }
 
   if await dialog.confirm(

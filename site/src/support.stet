@@ -2,6 +2,7 @@
 import icons { Icon }
 import widgets/dialog
 import ../../src/connections { MyConnection }
+import ./wording
 
 pub view Support(connection: MyConnection) {
   <div class="card stack support">
@@ -40,7 +41,7 @@ pub fn offer_to_leave(connection: MyConnection) {
   } else {
     (
       "Leave this connection?",
-      "Your answer is erased, and {them} sees quiet until {intermediary} has talked with them. Any letters stay, for both of you. This can't be undone. If you only need time, choose quiet instead.",
+      "Your answer is erased, and {them} sees quiet until {intermediary} has talked with them. {wording.email_notice("leaving", them)} Any letters stay, for both of you. This can't be undone. If you only need time, choose quiet instead.",
       "Leave",
     )
   }

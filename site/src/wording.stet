@@ -34,6 +34,11 @@ pub table interval_title(interval: Interval) -> Str {
   :year         => "A year"
 }
 
+// This is the same whatever the other person chose, and whether or not they have emails on.
+pub fn email_notice(cause: Str, them: Str) -> Text {
+  "If {cause} lowers the level that you share, we'll email {them} to come and look, though they may have emails off or not see it."
+}
+
 // None of these hints at a level.
 pub const reassurances: [Str] = [
   "I'm thinking of you.",
