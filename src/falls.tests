@@ -135,6 +135,22 @@ test "a step back that's repeated, and a check-in that's refused, send no more" 
   })
 }
 
+// The relay is down meanwhile, since a crash just as it takes an email sends that one twice.
+test "a step back that's sent again after a crash or a failed disk sends one email" {
+  play(() => {
+    Family { ada, ruth, id, .. } = connected()
+    for person in [ada, copy ruth] { choose(person, id, :calls) }
+    since = from_now()
+    set_peer("smtp", :down)
+    same_call = ruth.with_header("idempotency-key", "step-back")
+    _ = simulate(() => same_call.post_call(Server.check_ins.step_back(id)))
+    same_call.send(Server.check_ins.step_back(id))
+    set_peer("smtp", :ok)
+    wait(10m)
+    expect mails(since) == [1, 0, 0]
+  })
+}
+
 test "a step back doesn't wait for the mail relay, and its email goes once that's back" {
   is_restarted = each(false, true)
   play(() => {

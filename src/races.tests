@@ -9,6 +9,7 @@ import ./connections { Family, connected, introduced }
 import ./introductions { intermediary, introducing }
 import ./letters { at_letters, draft_of, letters_of, saving, sending }
 import ./main { play }
+import ./nudges { from_now, mails }
 import ./people { id_of, invited }
 
 with scenarios
@@ -81,6 +82,19 @@ test "a step back wins over a check-in from another device at the same moment" {
     }
 
     expect shared_by(family) == :quiet
+  })
+}
+
+test "two step backs at the same moment make one fall, and one email" {
+  (head_start, is_from_both) = (each_head_start(), each(false, true))
+  play(() => {
+    Family { ada, ruth, id, .. } = connected()
+    for person in [copy ada, copy ruth] { choose(person, id, :calls) }
+    (since, stepping_back) = (from_now(), Server.check_ins.step_back(id))
+    second = if is_from_both { ada } else { copy ruth }
+    expect race(head_start, (ruth, stepping_back), (second, stepping_back)) == ("ok", "ok")
+    counts = mails(since)
+    expect counts == [1, 0, 0] or (is_from_both and counts == [0, 1, 0])
   })
 }
 
