@@ -11,8 +11,9 @@ table days_in(interval: Interval) -> Int {
   :year         => 365
 }
 
+// The rules in state.stet say how `lapses` may change.
 spec fn differs_only_in_answer(db: State, was: State, id: Str, person_id: Str) -> Bool {
-  identical(db, State { ..was, answers: db.answers, reminders: db.reminders })
+  identical(db, State { ..was, answers: db.answers, reminders: db.reminders, lapses: db.lapses })
     and every key: (Text, Text) {
       (key.0 == id and key.1 == person_id)
         or (identical(db.answers.row(key), was.answers.row(key))
@@ -47,6 +48,7 @@ pub fn saves_what_was_asked(
       and given.choice.reassurance == unicode.trim(asked.reassurance)
       and given.lapses_at == lapses_at
       and db.reminders.row((id, user.id)) == lapses_at - 48h
+      and db.lapses.row((id, user.id)) == lapses_at
       and differs_only_in_answer(db, was, id, user.id)
   )
 }

@@ -26,7 +26,17 @@ export mutation check_in(
   id: Text,
   change: Edit<Choice>,
 ) -> Choice {
-  claim never panics except [store.panic_key_has_wrong_type]
+  // These are the store's checks on itself, which queuing an email goes through.
+  claim never panics except [
+    bytes.slipped,
+    snap.check_all_applied,
+    snap.Leaf.check_counts,
+    store.panic_key_has_wrong_type,
+    store.panic_missing_row,
+    store.panic_no_open_store,
+    store.panic_too_many_rows,
+    store.stop_on_bad_row,
+  ]
 
   seat = db.seat(user, id)
   seat.check_open()
@@ -42,7 +52,18 @@ export mutation check_in(
 // However out of date the screen is, this is never refused for it. It leaves the day that the
 // answer lapses alone, so the intermediary can't tell that it happened.
 export mutation step_back(user: User, edit db: State, edit tx: Tx, id: Text) {
-  claim never panics
+  // These are the store's checks on itself, which queuing an email goes through.
+  claim never panics except [
+    bytes.slipped,
+    snap.check_all_applied,
+    snap.Leaf.check_counts,
+    store.panic_key_has_wrong_type,
+    store.panic_missing_row,
+    store.panic_no_open_store,
+    store.panic_too_many_rows,
+    store.stop_on_bad_row,
+  ]
+
   claim Tx.allow_when_full called  // Letters can fill the store.
 
   tx.allow_when_full()

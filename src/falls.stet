@@ -5,6 +5,12 @@ part of state
 
 // Saves this person's answer, or erases it.
 fn State.set_answer(edit self, edit tx: Tx, seat: Seat, given: Answer?) {
+  claim identical(self, State { ..old self, answers: @answers, lapses: @lapses })
+  claim every key: (Text, Text) {
+    is_theirs = key.0 == seat.id and key.1 == seat.own_id()
+    identical(@answers.row(key), if is_theirs { given } else { (old @answers).row(key) })
+  }
+
   key: (Text, Text) = (seat.id, seat.own_id())
 
   // The job can run late, and a lapse has to be judged by the answers that stood at the time.

@@ -135,6 +135,12 @@ pub fn State.erase_answers_of(edit self, edit tx: Tx, person_id: Str) {
         or identical(@answers.row(key), (old @answers).row(key))
     }
 
+    // And that lapses which were due were noticed.
+    invariant every key: (Text, Text) {
+      (@lapses.row(key) is none and (old @lapses).row(key) is some(at) and at <= tx.now)
+        or identical(@lapses.row(key), (old @lapses).row(key))
+    }
+
     if @find_seat(person_id, id) is some(seat) { @set_answer(edit tx, seat, none) }
   }
 }
