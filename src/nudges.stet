@@ -16,6 +16,7 @@ Nudges is jobs.Queue { name = "nudges" }
 
 pub fn queue(db: State, edit tx: Tx, person_id: Str) {
   claim if not db.wants_no_mail.has(person_id) { jobs.Queue.add(owner: person_id) called }
+  claim jobs.Queue.add.calls.size == if db.wants_no_mail.has(person_id) { 0 } else { 1 }
 
   if not db.wants_no_mail.has(person_id) { Nudges {}.add(edit tx, person_id, person_id) }
 }
@@ -50,6 +51,16 @@ type Outcome = done | needs_a_link
 
 // If this fails, it's called again later.
 fn send(job: jobs.Job<Text>) -> Outcome {
+  // Only the site's address goes into the words, so they can't name anyone or say what happened.
+  claim before mail.try_send_smtp(_, _, sent) {
+    sent.sender.name == ""
+      and sent.to.all(it => it.name == "")
+      and sent.subject == "For when you have a moment"
+      and last mail_settings.site_url() returned url
+      and sent.text
+        == "There's something for you to look at, whenever you're ready.\n\n{url}\n\nYou can turn these emails off there, under Account.\n"
+  }
+
   member = database.members().get(job.value) else return :done
   if member.disabled { return :done }
   if member.invited { return :needs_a_link }

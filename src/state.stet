@@ -3,6 +3,7 @@
 // changes, and the others hold only proofs.
 part access
 part check_in_promises
+part fall_promises
 part falls
 part letter_access
 part letter_promises
