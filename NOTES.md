@@ -16,7 +16,7 @@
 **Emails**
 - When my step back or my gentler check-in lowers the level that we share, the other person is sent one email, unless they've turned those off. It goes at once, even if the level then rises again. I get none, and nor does anyone else.
 - They're sent just the same when it falls because my answer lapses, I leave or I'm disabled, so an email never shows which it was.
-- A change to my answer that doesn't lower the shared level emails nobody, so an email never shows that I'd chosen something higher.
+- A change to my answer that doesn't lower the shared level sends them nothing, so an email never shows that I'd chosen something higher.
 - No email names anyone, or says what happened.
 
 **What an adoptee or a relative sees**
@@ -79,7 +79,7 @@
 - Someone who chooses meeting sees just what the other welcomes, and can step back a second later. If that raised the level, the other is emailed, but won't know why unless their screen is open. Nothing limits how often someone can do that.
 - An email may not be seen. It's given up if the relay refuses it, or is down for three days, and whoever stepped back isn't told. It can arrive twice if the server stops just as the relay takes it.
 - An email shows when the level fell. Someone who knows when the other last checked in may guess a lapse from that.
-- Letters are kept in memory, so two people who take turns can fill a server. A full server refuses most changes, including a gentler check-in. A step back or a leaving may use its reserve, but can still be refused for a moment while it's tidying its files. Emails may wait until there's room.
+- Letters are kept in memory, so two people who take turns can fill a server. A full server refuses most changes, including a gentler check-in. A step back or a leaving may use its reserve, but can still be refused for a moment while it's tidying its files. The email for a lapse may wait until there's room.
 - A reassurance can say that its writer would like more. The form asks them not to, and offers phrases that don't.
 - People may say what they like in a letter, including what they chose, their address or who else they've found. Nobody checks it.
 - A reassurance shows that its writer has answered at some time. When it goes, the other person may guess that they've left or been disabled.
@@ -88,4 +88,4 @@
 - The server's log has the kind of each write, with the ids of the account and the connection. So whoever reads it can tell who stepped back or left, even after that answer is erased, and who saved a draft or sent, opened or removed a letter.
 - An intermediary can learn of a colleague's connection by trying to connect the same two addresses.
 - Connections that an admin takes over are mixed with their own, and can only be handed on all together.
-- Earlier releases didn't record when an account was disabled or enabled. One that they left disabled is ordered among the prompts by the day of the upgrade, and one that they enabled gets no fresh two weeks.
+- Earlier releases didn't record when an account was disabled or enabled. One that they left disabled is ordered among the prompts by the day of the upgrade, and one that they enabled gets no fresh two weeks. No email is sent for an answer that lapsed before the upgrade.

@@ -1,6 +1,6 @@
 # At the Pace We Choose
 
-A private check-in for an adoptee and their newly found relatives. An intermediary sets up a connection with each relative, who agrees to take part. Both people say what they'd welcome for now (quiet, letters, calls or meeting) and when to be asked again. Each sees only the gentler choice, and any reassurance that the other left. While both welcome at least letters, they can write to each other here. The intermediary sees whose answer has lapsed or whose account is disabled, and never what anyone chose or wrote.
+A private check-in for an adoptee and their newly found relatives. An intermediary sets up a connection with each relative, who agrees to take part. Both people say what they'd welcome for now (quiet, letters, calls or meeting) and when to be asked again. Each sees only the gentler choice, and any reassurance that the other left. While both welcome at least letters, they can write to each other here. When the level that they share falls with one person's answer, the other is emailed to come and look. The intermediary sees whose answer has lapsed or whose account is disabled, and never what anyone chose or wrote.
 
 NOTES.md has the rules in full, and the known limits.
 
@@ -32,10 +32,16 @@ These hold for any saved data, of the queries and mutations that the page calls.
 Nor does one of those writes copy a secret into what its writer sees next. The exception is the shared level, which rises when they choose higher (see NOTES.md).
 
 **Checking in and stepping back** (src/check_in_promises.stet)
-- Someone who is taking part can check in from an up-to-date form. That saves the level, the length and the trimmed reassurance that they asked for, sets their reminder for two days before it lapses, and changes nothing else.
-- They're never refused a step back, and both people are then sent quiet. It changes only their level, and makes their open forms out of date.
+- Someone who is taking part can check in from an up-to-date form. That saves the level, the length and the trimmed reassurance that they asked for, sets their reminder for two days before it lapses, and changes no other answer, reminder, connection or letter.
+- They're never refused a step back, and both people are then sent quiet. Of the answers it changes only their level, and it makes their open forms out of date.
 - A form can't change their level if they've checked in, or stepped back from an answer, since it was opened. That holds even if they've come back to what it was opened on.
 - Agreeing, asking to talk, stepping back and leaving never raise their answer, or make it last longer.
+
+**The email when the level falls** (src/fall_promises.stet, src/nudges.stet). These are about what's queued. That the queue then sends each email once, and to the right address, is only tested.
+- A step back or a check-in that lowers the shared level queues one email, for the other person, unless they've turned emails off. One that doesn't lower it, as when it's repeated or refused, queues none.
+- A leaving queues one for the other person just when the level was above quiet, beside the intermediary's. So does the job for a lapse, once, and not before its time. A check-in sets that time. That the job runs then, and that a disabling is emailed alike, are only tested.
+- The exception is a write that lowers nothing, but comes between a lapse and its job. It first queues the email for that lapse, which is only tested.
+- The subject and the text of that email are fixed, apart from the site's address, and no name is put on its sender or its reader. It's the same one for a letter or a reminder. The wording of an invitation or a password reset isn't proved.
 
 **Letters and drafts** (src/letter_promises.stet, src/sight.stet)
 - Someone who is taking part is refused a send at quiet, always in the same words, and otherwise for seven days after a letter of theirs that's the latest. Apart from that it goes, just when their screen's draft is up to date and it has 1 to 10,000 characters once trimmed.
@@ -63,6 +69,7 @@ Nor does one of those writes copy a secret into what its writer sees next. The e
 - Only its intermediary closes a connection, changes its names or addresses, or notes a conversation. A conversation is dated when it's noted, and nothing else clears a request to talk.
 - Someone else's answer is only erased by their intermediary on closing the connection, or by an admin once their account is disabled.
 - Someone else's reminder is only removed by a change with no user, such as the job's, once it's due, or else when its answer is gone.
+- The job for a lapse is only set for when that answer lapses, and is only taken off once it's due.
 - An account is only recorded as disabled or enabled when it is, and at that time.
 - Leaving and closing erase answers, and can't be undone.
 - No answer lasts more than 366 days.
@@ -70,7 +77,7 @@ Nor does one of those writes copy a secret into what its writer sees next. The e
 - Nobody sends a second letter until the other has written or seven days have passed, and only a letter changes that wait.
 - Only its holder opens or removes a copy of a letter, and nothing else changes one. Only its owner changes a draft.
 
-**Where the proofs stop.** They trust Stet's store, sign-in and routing, and end at the value that an export returns. Each proof of a secret compares one moment, so it doesn't rule out a guess from when things change: a level that falls exactly a week after it rose has probably lapsed. Nor do they cover email or the log. They say nothing of how long a reply takes, or of a call that panics, except that a step back never does. The rules on changes don't look back at rows that an earlier release saved. A new export has to follow those rules, but the proofs of secrets only cover it once it's added to `Call` in src/sight.stet.
+**Where the proofs stop.** They trust Stet's store, sign-in and routing, and end at the value that an export returns. Each proof of a secret compares one moment, so it doesn't rule out a guess from when things change: a level that falls exactly a week after it rose has probably lapsed. Nor do they cover email, beyond what's said above, or the log. They say nothing of how long a reply takes, or of a call that panics, except that a step back never does unless the store fails one of its checks on itself. The rules on changes don't look back at rows that an earlier release saved. A new export has to follow those rules, but the proofs of secrets only cover it once it's added to `Call` in src/sight.stet.
 
 ## What's checked on every change, and not proved
 - Nobody both looks after connections and takes part in one.
@@ -79,19 +86,20 @@ Nor does one of those writes copy a secret into what its writer sees next. The e
 
 ## What's only tested
 - Everything on the page, including what a suggested phrase does to typed words, that a refusal leaves a letter in its box, and that an open screen is sent nothing when only a secret changes.
-- Sending email, including that a reminder arrives once and on time, whatever anyone else does, that a letter sends its reader one, and that disabling someone sends none.
+- Sending email, including that a reminder arrives once and on time, whatever anyone else does, that a letter sends its reader one, and that someone who is disabled is sent none.
+- That the other person's inbox is the same after a step back, a check-in at quiet, a lapse, a leaving or a disabling, and that answers from an earlier release are watched for their lapse. src/falls.tests compares the emails with a model, over drawn runs of events in which the job is often late.
 - That removing a letter removes it, that an admin's list of people doesn't depend on letters, and that the log has none of their words.
 - That 400 letters of the full length add under 200 KB to a screen. test/longest_letters.py runs those through the built server.
 - That setting up, agreeing, asking to talk, leaving, noting a conversation, renaming and closing are accepted, and save what was asked for. That two weeks of silence is raised, and that an out-of-date screen can't settle what it didn't show. src/concerns.tests compares the prompts with a model, over drawn runs of events.
 - Accounts and what admins do, including handing over, that disabling someone erases their answers, and that every connection keeps an intermediary who can sign in.
 - That no other route gives a secret away. src/secrets.tests and src/access.tests compare every route in two worlds, which differ in one of the secrets above or in what an intermediary mustn't see. They also try each route as a stranger and as a colleague.
-- That a step back outlasts a crash, a failed disk or a bad network, and that a send which is tried again after one makes one letter.
-- Two calls at the same moment. src/races.tests tries fourteen pairs, each in 170 orders with `--thorough`.
+- That a step back outlasts a crash, a failed disk or a bad network and sends one email, and that a send which is tried again after one makes one letter.
+- Two calls at the same moment. src/races.tests tries sixteen pairs, each in 170 orders with `--thorough`.
 
 Whoever can read the server's data folder can read everything in it, including letters and drafts, and the journal there keeps erased answers and removed letters for a time. Whoever can read the server's log can tell which account stepped back, left or wrote (see NOTES.md).
 
 ## The code
-src/ is the server. Start at pace.stet, and then state.stet and access.stet. site/src/ is the page, with a file for each screen, and share/ has the levels and a letter's limit, which both use.
+src/ is the server. Start at pace.stet, and then state.stet, access.stet and falls.stet. site/src/ is the page, with a file for each screen, and share/ has the levels and a letter's limit, which both use.
 
 The page uses Stet's look, data tables, dialogs, menus, toasts, avatars and icons. It leaves widgets/combobox, since the browser's own list is enough to suggest a relationship or pick from a few colleagues. It leaves widgets/relative_time, since a date presses less than a countdown does. The list of letters leaves extra/data_table, since it has one order and each row unfolds into a page of text. The letter box leaves `editing`'s form, which on a clash quotes only the start of the newer draft, and `drafts.Autosave` and `typing.saver`, which keep words on a device that may be shared.
 
