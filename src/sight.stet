@@ -154,6 +154,28 @@ fn writes_the_same(
 }
 
 fn send(user: User, edit db: State, edit tx: Tx, id: Text, write: Write) -> Choice? {
+  spec now = (old tx).now
+  claim if fails { identical(db, old db) }
+  claim identical(db, State {
+    ..old db,
+    connections: db.connections,
+    answers: db.answers,
+    reminders: db.reminders,
+    lapses: db.lapses,
+  })
+
+  claim every other_id: Text {
+    other_id == id or identical(db.sight(user, now, other_id), (old db).sight(user, now, other_id))
+  }
+
+  claim if succeeds {
+    (old db).sight(user, now, id) is some(seen)
+      and identical(
+        without_level(db.sight(user, now, id)),
+        without_level(after_write(seen, now, write, result)),
+      )
+  }
+
   match write {
     :agree => connections.agree(user, edit db, edit tx, id)
     :ask_to_talk => connections.ask_to_talk(user, edit db, edit tx, id)
@@ -163,6 +185,33 @@ fn send(user: User, edit db: State, edit tx: Tx, id: Text, write: Write) -> Choi
   }
 
   none
+}
+
+// Apart from the level, what a writer sees next follows from what they saw and the reply.
+spec fn after_write(seen: Sight, now: Moment, write: Write, saved: Choice?) -> Sight {
+  match write {
+    :agree => Sight { ..seen, is_agreed: true }
+    :ask_to_talk => {
+      asked_to_talk_at = seen.me.asked_to_talk_at else now
+      Sight { ..seen, me: Party { ..seen.me, asked_to_talk_at } }
+    }
+    :leave => {
+      if seen.is_closed or seen.me.left_at is not none { return seen }
+      Sight { ..seen, me: Party { ..seen.me, left_at: now }, my_answer: none }
+    }
+    :check_in(_) => {
+      choice = saved else return seen
+      Sight {
+        ..seen,
+        my_answer: OpenedAnswer { choice, lapses_at: now + choice.ask_again.length() },
+      }
+    }
+    :step_back => {
+      own = seen.my_answer else return seen
+      choice = Choice { ..own.choice, level: :quiet }.following(own.choice)
+      Sight { ..seen, my_answer: OpenedAnswer { ..own, choice } }
+    }
+  }
 }
 
 spec fn differ_only_in_level(one: State, other: State, user: User, now: Moment) -> Bool {
