@@ -11,17 +11,17 @@ NOTES.md has the rules in full, and the known limits.
 Those need Node 22.15 or later. Sign in as that admin, who is also an intermediary, and set up a connection. Everyone else comes by invitation, and `stet run` prints each email in place of sending it. The server starts with no settings too, but then has no accounts. Admins invite intermediaries under People, and can demote or disable each other.
 
 ## What's proved
-These hold for any saved data, of the queries and mutations that the page calls.
+These are about what the server answers and saves when the page calls it, and hold for any saved data. They assume that it has room to save. A full server refuses most changes, even a gentler check-in, and can refuse a step back for a moment.
 
 **What an adoptee or a relative is sent** (src/promises.stet)
 - Their list has each of their connections once, and no other. Each entry is just what they get by opening it.
 - Someone who is taking part is sent the gentler of the two choices, where a lapsed or missing answer counts as quiet, and the other's reassurance.
 - The answer that they're shown as theirs is theirs. Their check-in form starts from it, or else from quiet.
 
-**What they can't find out** (src/secrets.stet, src/sight.stet). None of these makes a difference to their list, to any connection, form, letter or draft that they open, or to the reply or the refusal when they agree, check in, step back, ask to talk, leave, save a draft, or send, open or remove a letter:
-- Whether the other chose their level or any higher one, given the same reassurance.
+**What's kept from them** (src/secrets.stet, src/sight.stet). None of these makes a difference to their list, to any connection, form, letter or draft that they open, or to the reply or the refusal when they agree, check in, step back, ask to talk, leave, save a draft, or send, open or remove a letter:
+- Whether the other chose the same level as they did or a higher one, given the same reassurance.
 - Whether the other chose quiet, lapsed or hasn't answered, given the same reassurance.
-- Whether the other has left, or is quiet with no reassurance.
+- Whether the other has left, or is quiet with no reassurance. Leaving does take a reassurance away, which shows.
 - Whether the other's account is recorded as disabled or enabled. That a whole disabling looks just like a leaving is only tested.
 - The other's email address, whether they've turned emails off, and whether they've asked to talk or been talked to.
 - For a relative, the relationship that the intermediary gave.
@@ -29,23 +29,24 @@ These hold for any saved data, of the queries and mutations that the page calls.
 - A connection that they aren't in, or a letter that's sent in it.
 - For an adoptee, an invitation that the relative hasn't agreed to, or has said no to.
 
-Nor does one of those writes copy a secret into what its writer sees next. The exception is the shared level, which rises when they choose higher (see NOTES.md).
+Nor does one of those writes copy a secret into what its writer sees next. The exception is the shared level, which rises when they choose higher. So someone who chooses meeting, even for a moment, sees just what the other welcomes.
 
 **Checking in and stepping back** (src/check_in_promises.stet)
 - Someone who is taking part can check in from an up-to-date form. That saves the level, the length and the trimmed reassurance that they asked for, sets their reminder for two days before it lapses, and changes no other answer, reminder, connection or letter.
-- They're never refused a step back, and both people are then sent quiet. Of the answers it changes only their level, and it makes their open forms out of date.
-- A form can't change their level if they've checked in, or stepped back from an answer, since it was opened. That holds even if they've come back to what it was opened on.
+- They're never refused a step back, and both people are then sent quiet. It changes only their own level, and not the day that their answer lapses.
+- Once they've checked in or stepped back, a form that they opened earlier can't change their level. There are two exceptions: a step back does nothing if they have no answer yet, and an old form may be accepted after their account has been disabled and enabled.
 - Agreeing, asking to talk, stepping back and leaving never raise their answer, or make it last longer.
 
-**The email when the level falls** (src/fall_promises.stet, src/nudges.stet). These are about what's queued. That the queue then sends each email once, and to the right address, is only tested.
+**The email when the level falls** (src/fall_promises.stet, src/nudges.stet). These are about what's queued to be sent. Sending it, to the right address, is only tested, and an email that the relay refuses is given up.
 - A step back or a check-in that lowers the shared level queues one email, for the other person, unless they've turned emails off. One that doesn't lower it, as when it's repeated or refused, queues none.
-- A leaving queues one for the other person just when the level was above quiet, beside the intermediary's. So does the job for a lapse, once, and not before its time. A check-in sets that time. That the job runs then, and that a disabling is emailed alike, are only tested.
-- The exception is a write that lowers nothing, but comes between a lapse and its job. It first queues the email for that lapse, which is only tested.
+- A leaving or a lapse queues one for the other person in the same way, just when the level was above quiet. A lapse is never emailed early or twice. That it's noticed on time, and that a disabling is emailed alike, are only tested.
+- If a lapse hasn't been noticed yet, the next check-in, step back or leaving queues its email, even though it lowers nothing itself. That's only tested.
 - The subject and the text of that email are fixed, apart from the site's address, and no name is put on its sender or its reader. It's the same one for a letter or a reminder. The wording of an invitation or a password reset isn't proved.
 
 **Letters and drafts** (src/letter_promises.stet, src/sight.stet)
 - Someone who is taking part is refused a send at quiet, always in the same words, and otherwise for seven days after a letter of theirs that's the latest. Apart from that it goes, just when their screen's draft is up to date and it has 1 to 10,000 characters once trimmed.
-- A letter that goes clears its writer's draft, and gives both people all of its trimmed words. The reader is refused them until they open it. No other write of theirs makes a letter, so saving a draft never sends it.
+- A letter that goes clears its writer's draft, and gives both people all of its trimmed words. It arrives sealed, so the reader has to open it to read it. That none of its words reach their page before then is only tested.
+- Only a send makes a letter, so saving a draft never sends it.
 - A letter that someone holds is in their full list, and can be opened and read, at any level and after any ending. The list's order, the sign on the home screen and the date that's shown for a wait are only tested.
 - Someone who is taking part can save a draft at any level, and then finds it. After they leave, or it's closed, only a blank one is accepted.
 - Once someone has saved, discarded or sent, a screen from before that can't save or send. So a send that's repeated makes no second letter.
@@ -53,7 +54,7 @@ Nor does one of those writes copy a secret into what its writer sees next. The e
 
 **Being asked again** (src/check_in_promises.stet, src/nudges.stet)
 - None of the other person's writes changes someone's reminder, or drops an email that's waiting for them.
-- When the job takes a reminder, it queues an email, unless the answer has been erased or its giver has turned emails off. That the job runs on time, and that the email is sent, are only tested.
+- A reminder that's noticed as due queues an email, unless the answer has been erased or its giver has turned emails off. That it's noticed on time, and that the email is sent, are only tested.
 
 **What an intermediary is sent** (src/staff_promises.stet)
 - Their list has each connection that they look after once, and nobody else's. A colleague's makes no difference to it, or to any connection that they open.
@@ -68,10 +69,10 @@ Nor does one of those writes copy a secret into what its writer sees next. The e
 - Nobody answers, leaves, asks to talk or sets a reminder for someone else.
 - Only its intermediary closes a connection, changes its names or addresses, or notes a conversation. A conversation is dated when it's noted, and nothing else clears a request to talk.
 - Someone else's answer is only erased by their intermediary on closing the connection, or by an admin once their account is disabled.
-- Someone else's reminder is only removed by a change with no user, such as the job's, once it's due, or else when its answer is gone.
-- The job for a lapse is only set for when that answer lapses, and is only taken off once it's due.
+- Nobody removes someone else's reminder while that person has an answer. The server removes it once it's due.
+- The server only watches for a lapse at the time that the answer lapses, and never stops watching before then.
 - An account is only recorded as disabled or enabled when it is, and at that time.
-- Leaving and closing erase answers, and can't be undone.
+- Leaving erases the leaver's answer, and closing erases both. Neither can be undone.
 - No answer lasts more than 366 days.
 - A letter only goes between the two people in a connection, from one who is taking part, while both have an answer of letters or higher that hasn't lapsed. It's in its sender's name, and dated when it goes.
 - Nobody sends a second letter until the other has written or seven days have passed, and only a letter changes that wait.
