@@ -1,5 +1,33 @@
 # Reviews
 
+## 2027-01-09, a second look, at 2ebaaa8
+Two bugs, both about privacy. I found no wrong level, no wrong email and no lost saved data. The review below still stands, since the code hasn't changed.
+
+**Tried,** where that review didn't, on the built server with a mail relay and Chromium 156, and in one scene:
+- What's left on a device after a sign-out, and whether a stranger can tell from a sign-in or a reset that an address has an account.
+- The staff's screens: putting a mistake right, half-filled forms, a lost reply, Back during a question, searching, a lapse under an open screen, and disabling an intermediary who has 3,000 connections.
+- The page before its script has come, on a narrow phone, and while the other person changes things. A step back with no network or an ended session, and a check-in form that's overtaken by another device.
+- Upgrading from two earlier releases with their tabs open, and going back. A second server on the same data, a restart while full, and each data file cut short. A cut journal can undo a step back, and the log warns of the cut.
+
+### Bug 1: a letter's words stay on the device after a sign-out
+- **Input.** In an ordinary Chromium profile, Ruth types "I never told my husband" in the letter box and waits seven seconds. She presses Sign out, agrees to leave the unsaved letter, and quits the browser. Then search the profile's folder for those words, as UTF-16.
+- **Right answer.** They aren't there. NOTES.md says "Unsaved words aren't kept on the device", and README.md's reason is that it may be shared. A page can do this: with `autocomplete="off"` put on the box by hand, the same steps left nothing.
+- **What it did.** The sentence was in `Default/Sessions/Session_…`, unencrypted, and was still there after the browser had been run again. So were a draft that she'd saved, a letter that she'd sent and an unsaved reassurance, each in a run of its own.
+- Reading it takes access to the browser's files, as someone who shares her login on the computer has. I found no way to see it on the page, and a letter that she'd only read wasn't there.
+
+### Bug 2: a name from a mistaken connection stays on someone else's account
+- **Input.** Ada has two relatives, who have no accounts yet. Ines sets up Ada with "Ruth", but gives Sam's address. She sees her mistake and closes the connection before anyone has signed in. She then sets up Ruth and Sam correctly, and Sam uses his invitation.
+- **Right answer.** Sam is greeted as Sam, and is shown nothing of Ruth. NOTES.md says that a connection that's closed before the relative agreed "disappears for both", and SPEC.md that relatives can't see the adoptee's other connections.
+- **What it did.** Sam's first screen says "Hello, Ruth", above his invitation from Ada, so he's given the name of her other relative. The admin's list has two Ruths and no Sam, and for his account it asks "Disable Ruth?". "Change names" doesn't mend it, and nothing on Ines's screen for the connection shows that it's wrong.
+
+### For the owner to decide
+README.md or NOTES.md names each of these gaps, and the review below doesn't have these cases. The worst comes first.
+1. **A full server can keep a letter sealed, and refuse to let anyone make room.** With 200 MB of memory, 1,650 of the longest letters filled it. After a restart, another family couldn't open a letter that was waiting, and removing one of the long letters was refused too. So was asking for a password reset, which leaves someone who has forgotten theirs unable to step back. Signing in, stepping back and disabling all worked.
+2. **An intermediary can test whether two addresses are a colleague's adoptee and relative.** Joe was told "These two people already have a connection", and nobody was emailed.
+3. **A removed letter stays in the data folder,** though the page says that it "goes for good". After both people had removed theirs, its words were there in plain text until the server next started.
+
+Two smaller things that an owner may have wanted: a reload drops a half-written reassurance without asking, and a handover doesn't email the new intermediary, even when someone is waiting to talk.
+
 ## 2027-01-09, at 6b81760
 One small bug. I found no wrong level, no lost saved data, and no leak beyond those that NOTES.md lists.
 
