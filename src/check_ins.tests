@@ -2,8 +2,11 @@ import calls { ExportCall }
 import test_tabs { BrowserTab, css }
 import server/scenarios { TestClient, becomes_true, kill, start, wait }
 import ../share/levels { Interval, Level }
+import ./account { signed_in }
 import ./connections { Family, connected, introduced }
 import ./main { play }
+import ./nudges { from_now, mails }
+import ./people { set_account_disabled }
 
 with scenarios
 
@@ -100,6 +103,50 @@ test "a check-in that arrives late doesn't undo a step back" {
     ruth.send(Server.check_ins.step_back(id))
     expect ruth.send(late) fails e and e.code == "changed_elsewhere"
     expect shared_by(family) == :quiet
+  })
+}
+
+test "a first check-in that arrives late doesn't undo a step back, which nobody else sees"
+    with test_tabs {
+  play(() => {
+    family = connected()
+    Family { ines, ada, ruth, id } = family
+    choose(ruth, id, :meeting)
+    others = [ruth.open_tab("/connections/{id}"), ines.open_tab("/caseload/{id}")]
+    since = from_now()
+    received = others.map(it => it.received_text())
+
+    late = choosing(ada, id, :meeting)
+    ada.send(Server.check_ins.step_back(id))
+    expect ada.send(late) fails e and e.code == "changed_elsewhere"
+    wait(2s)
+    expect others.map(it => it.received_text()) == received
+    expect shared_by(family) == :quiet and mails(since) == [0, 0, 0]
+
+    adas = ada.open_tab("/connections/{id}")
+    expect adas.has_text(css(".own-answer"), "You haven't checked in yet.")
+    for button in ["Check in", "Meeting", "Save my answer"] { adas.click(button) }
+    expect shared_by(family) == :meeting
+  })
+}
+
+test "a form that's out of date stays so after a disabling and an enabling" {
+  play(() => {
+    family = connected()
+    Family { ada, ruth, id, .. } = family
+    choose(ruth, id, :meeting)
+    late = choosing(ada, id, :meeting)
+    choose(ada, id, :letters, :year, "No rush.")
+    ada.send(Server.check_ins.step_back(id))
+    for is_disabled in [true, false] { set_account_disabled("Ada", is_disabled) }
+
+    returned = Family { ..family, ada: signed_in("Ada") }
+    expect returned.ada.send(late) fails e and e.code == "changed_elsewhere"
+    expect shared_by(returned) == :quiet
+    form = returned.ada.send(Server.check_ins.latest(id))
+    expect (form.level, form.ask_again) == (:quiet, :month) and form.reassurance == ""
+    choose(returned.ada, id, :meeting)
+    expect shared_by(returned) == :meeting
   })
 }
 
