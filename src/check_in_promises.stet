@@ -102,7 +102,7 @@ pub type Word = step_back | check_in(change: Edit<Choice>)
 
 // Returns false if it's refused.
 fn say(edit db: State, user: User, edit tx: Tx, id: Text, word: Word) -> Bool {
-  claim if result and db.answer_of(id, user.id) is not none {
+  claim if result {
     db.revision_of(id, user.id) == (old db).revision_of(id, user.id) +% 1
   } else {
     db.revision_of(id, user.id) == (old db).revision_of(id, user.id)
@@ -118,37 +118,71 @@ fn say(edit db: State, user: User, edit tx: Tx, id: Text, word: Word) -> Bool {
   true
 }
 
-// My last word stands. A form can't change a level that I've set since it was opened, whatever it
-// was opened on, and however many times I've changed my mind in between.
+// What can happen while a form of mine is open, or on its way.
+pub type Event = said(Word) | set_disabled(person_id: Text, is_disabled: Bool)
+
+// Returns true if it's a word of mine that's accepted.
+fn happen(
+  edit db: State,
+  user: User,
+  edit tx: Tx,
+  id: Text,
+  admin: Staff,
+  edit admins_tx: Tx,
+  event: Event,
+) -> Bool {
+  spec was = (old db).revision_of(id, user.id)
+  claim db.revision_of(id, user.id) == was +% 1
+    or (db.revision_of(id, user.id) == was and not result)
+
+  match event {
+    :said(word) => say(edit db, user, edit tx, id, word)
+    :set_disabled(person_id, is_disabled) => {
+      var changed = copy db  // A change that fails isn't saved.
+      people.set_disabled(admin, edit changed, edit admins_tx, person_id, is_disabled) catch _ {
+        return false
+      }
+
+      db = changed
+      false
+    }
+  }
+}
+
+// My last word stands. Once I've checked in or stepped back, a form that I opened earlier can't
+// change my level, whether or not I have an answer, however many times I've changed my mind, and
+// whoever has been disabled or enabled before or since.
 pub fn keeps_my_last_word(
   edit db: State,
   user: User,
   edit tx: Tx,
   id: Text,
-  in_between: [Word],
-  last: Word,
+  admin: Staff,
+  edit admins_tx: Tx,
+  events: [Event],
   asked: Choice,
 ) -> ProofOnly<Bool> fails nothing {
   claim result
 
   form = check_ins.latest(user, db, id) catch _ { return proof_only(true) }
-  for i, word in in_between {
+  var has_spoken = false
+  for i, event in events {
     // No list is long enough to bring the revision back round to the form's.
     invariant Int(db.revision_of(id, user.id) -% form.revision) <= i
+    invariant not has_spoken or db.revision_of(id, user.id) != form.revision
 
-    _ = say(edit db, user, edit tx, id, word)
+    if happen(edit db, user, edit tx, id, admin, edit admins_tx, event) { has_spoken = true }
   }
 
-  if not say(edit db, user, edit tx, id, last) { return proof_only(true) }
+  if not has_spoken { return proof_only(true) }
   was = copy db
   _ = check_ins.check_in(user, edit db, edit tx, id, Edit.of(form, asked)) catch _ {
     return proof_only(true)
   }
 
-  // Someone who has no answer has had nothing to step back from.
   proof_only(
-    was.answer_of(id, user.id) is none
-      or db.answer_of(id, user.id)?.choice.level == was.answer_of(id, user.id)?.choice.level
+    db.answer_of(id, user.id)?.choice.level
+      == (was.answer_of(id, user.id)?.choice.level else :quiet)
   )
 }
 
