@@ -11,7 +11,7 @@
 - Nobody can answer for me, and no answer lasts more than a year.
 - Nobody else erases my answer, except my intermediary by closing the connection, or an admin by disabling my account.
 - Nothing that the other person does changes when I'm asked again. Nobody else can stop me being asked, except by closing the connection or disabling my account.
-- I can always step back to quiet, at once, and a check-in that I sent earlier can't undo that.
+- I can always step back to quiet, at once, and a check-in that I sent earlier can't undo that, even if I had no answer, or have been disabled and enabled since.
 
 **Emails**
 - When my step back or my gentler check-in lowers the level that we share, the other person is sent one email, unless they've turned those off. It goes at once, even if the level then rises again. I get none, and nor does anyone else.
@@ -68,6 +68,7 @@
 - If a draft is saved or sent on another screen while someone is typing, their page shows all of the newer one. They can't save or send until they've chosen to keep both, or one. Unsaved words aren't kept on the device, so the page asks before they're left.
 - The page asks before sending, and offers no sending at quiet or during a wait. A send is refused first for quiet, then for the wait, and then for a newer draft, and its words stay in the box. Quiet always gets "It's quiet for now, so this hasn't been sent.", even from someone who has left or whose connection is closed. Sending clears the draft.
 - Each person's letters are listed newest first, with who wrote each and the day. The connection's screen shows the newest ten until all are asked for. While any is sealed, its card on the home screen says "A letter is waiting", even after a leaving or a closing. Either person can remove their own copy for good, sealed or not, after being asked.
+- A step back with no answer isn't an answer, and nobody else can tell that it happened. Like any other, it puts the check-in forms that are open out of date.
 - Stepping back doesn't move the day on which an answer lapses. A month is 30 days, three months 91 and six months 182.
 - The intermediary is prompted to talk to someone who has asked to, has left, is disabled, has let an answer lapse, or has gone two weeks without replying to an invitation or giving a first answer. Noting a conversation settles that, except that a leaving is only settled by closing, and a disabled account by closing or enabling it.
 - One wording of email, with no names, goes to someone two days before their answer lapses, to a relative with an account who is invited, to the adoptee when a relative agrees, to a letter's reader when it arrives, to someone whose shared level falls with the other's answer, and to the intermediary when someone asks to talk or leaves. Anyone can turn it off, which also stops any that are waiting to be sent, and turning it on again sends none that were missed. Closing a connection sends none.

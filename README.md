@@ -25,6 +25,7 @@ These are about what the server answers and saves when the page calls it, and ho
 - Whether the other's account is recorded as disabled or enabled. That a whole disabling looks just like a leaving is only tested.
 - The other's email address, whether they've turned emails off, and whether they've asked to talk or been talked to.
 - For a relative, the relationship that the intermediary gave.
+- Whether anyone else has stepped back while they had no answer.
 - Whether anyone else has saved a draft, or opened or removed a letter.
 - A connection that they aren't in, or a letter that's sent in it.
 - For an adoptee, an invitation that the relative hasn't agreed to, or has said no to.
@@ -34,7 +35,7 @@ Nor does one of those writes copy a secret into what its writer sees next. The e
 **Checking in and stepping back** (src/check_in_promises.stet)
 - Someone who is taking part can check in from an up-to-date form. That saves the level, the length and the trimmed reassurance that they asked for, sets their reminder for two days before it lapses, and changes no other answer, reminder, connection or letter.
 - They're never refused a step back, and both people are then sent quiet. It changes only their own level, and not the day that their answer lapses.
-- Once they've checked in or stepped back, a form that they opened earlier can't change their level. There are two exceptions: a step back does nothing if they have no answer yet, and an old form may be accepted after their account has been disabled and enabled.
+- Once they've checked in or stepped back, a form that they opened earlier can't change their level. That holds if they had no answer, and whoever is disabled or enabled in between.
 - Agreeing, asking to talk, stepping back and leaving never raise their answer, or make it last longer.
 
 **The email when the level falls** (src/fall_promises.stet, src/nudges.stet). These are about what's queued to be sent. Sending it, to the right address, is only tested, and an email that the relay refuses is given up.
@@ -61,7 +62,7 @@ Nor does one of those writes copy a secret into what its writer sees next. The e
 - It shows someone who is taking part, and isn't disabled, as lapsed just when their answer has, and raises that until there has been a conversation since. It raises a leaving until the connection is closed. A request to talk is raised beside either, and hides neither.
 - Once an admin disables someone, it raises them in each connection that isn't closed: as having left if they had, and otherwise as disabled. Whatever has been noted, that lasts for as long as the account is recorded as disabled, and only a request to talk is raised beside it.
 - From when an account is recorded as enabled, its owner has two weeks to reply or answer. Their silence is then raised, whatever was noted before. That enabling is recorded, and that a start records the accounts that an earlier release disabled, are only tested.
-- The level that anyone chose, their reassurance, and all letters, drafts and waits make no difference to that list, to a connection that they open, or to the reply when they close one or note a conversation.
+- The level that anyone chose, their reassurance, a step back with no answer, and all letters, drafts and waits make no difference to that list, to a connection that they open, or to the reply when they close one or note a conversation.
 
 **Every change that the server can save** (src/state.stet, src/rules.stet)
 - Only an intermediary sets up a connection, and its two people never change. Only they and its intermediary can change it, except that an admin can hand it over.
@@ -69,6 +70,7 @@ Nor does one of those writes copy a secret into what its writer sees next. The e
 - Nobody answers, leaves, asks to talk or sets a reminder for someone else.
 - Only its intermediary closes a connection, changes its names or addresses, or notes a conversation. A conversation is dated when it's noted, and nothing else clears a request to talk.
 - Someone else's answer is only erased by their intermediary on closing the connection, or by an admin once their account is disabled.
+- Nobody puts someone else's check-in form out of date, except by erasing their answer.
 - Nobody removes someone else's reminder while that person has an answer. The server removes it once it's due.
 - The server only watches for a lapse at the time that the answer lapses, and never stops watching before then.
 - An account is only recorded as disabled or enabled when it is, and at that time.

@@ -118,6 +118,19 @@ pub data OpenedAnswer { choice: Choice, lapses_at: Moment }
 
 pub fn State.own_answer(self, seat: Seat) -> OpenedAnswer? { @opened_answer(seat, seat.side) }
 
+// What their check-in form starts from.
+pub fn State.own_form(self, seat: Seat) -> Choice {
+  @own_answer(seat)?.choice else Choice {
+    ..answer.first_choice(),
+    revision: @blank_revisions.get((seat.id, seat.own_id())) else 0,
+  }
+}
+
+// For someone who has no answer, or is about to lose it. No form that's open then matches theirs.
+pub fn State.outdate_forms(edit self, seat: Seat) {
+  @blank_revisions.put((seat.id, seat.own_id()), @own_form(seat).revision +% 1)
+}
+
 // All that one person may learn from the other's answer.
 pub data Together { level: Level, their_reassurance: Text }
 

@@ -10,8 +10,8 @@ pub data Choice {
   ask_again: Interval,
   reassurance: Reassurance,
 
-  // Each check-in and step back adds one. Otherwise a form would still look up to date after its
-  // owner had changed their mind and changed it back.
+  // Each check-in, step back and erasing adds one. Otherwise a form would still look up to date
+  // after its owner had changed their mind and changed it back.
   revision: u64 = 0,
 }
 

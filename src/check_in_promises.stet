@@ -13,10 +13,17 @@ table days_in(interval: Interval) -> Int {
 
 // The rules in state.stet say how `lapses` may change.
 spec fn differs_only_in_answer(db: State, was: State, id: Str, person_id: Str) -> Bool {
-  identical(db, State { ..was, answers: db.answers, reminders: db.reminders, lapses: db.lapses })
+  identical(db, State {
+    ..was,
+    answers: db.answers,
+    blank_revisions: db.blank_revisions,
+    reminders: db.reminders,
+    lapses: db.lapses,
+  })
     and every key: (Text, Text) {
       (key.0 == id and key.1 == person_id)
         or (identical(db.answers.row(key), was.answers.row(key))
+          and identical(db.blank_revisions.row(key), was.blank_revisions.row(key))
           and identical(db.reminders.row(key), was.reminders.row(key)))
     }
 }
@@ -73,7 +80,8 @@ pub fn steps_back_to_quiet(
 }
 
 spec fn State.revision_of(self, id: Str, person_id: Str) -> u64 {
-  @answer_of(id, person_id)?.choice.revision else 0
+  given = @answer_of(id, person_id) else return @blank_revisions.row((id, person_id)) else 0
+  given.choice.revision
 }
 
 // A step back changes only the level of my answer and its revision, so it doesn't move the day that

@@ -14,7 +14,7 @@ pub type Choice = answer.Choice
 export query latest(user: User, db: State, id: Text) -> Choice {
   seat = db.seat(user, id)
   seat.check_open()
-  db.own_answer(seat)?.choice else answer.first_choice()
+  db.own_form(seat)
 }
 
 // This takes an Edit, so that a form left open on one device can't undo a step back on another.
@@ -40,7 +40,7 @@ export mutation check_in(
 
   seat = db.seat(user, id)
   seat.check_open()
-  saved = db.own_answer(seat)?.choice else answer.first_choice()
+  saved = db.own_form(seat)
   var choice = change.over(saved).following(saved)
   choice.reassurance = Reassurance.of(unicode.trim(choice.reassurance)) else panic("it's no longer")
   lapses_at = tx.now + choice.ask_again.length()
@@ -50,7 +50,8 @@ export mutation check_in(
 }
 
 // However out of date the screen is, this is never refused for it. It leaves the day that the
-// answer lapses alone, so the intermediary can't tell that it happened.
+// answer lapses alone, and gives no answer to someone who has none, so the intermediary can't
+// tell that it happened.
 export mutation step_back(user: User, edit db: State, edit tx: Tx, id: Text) {
   // These are the store's checks on itself, which queuing an email goes through.
   claim never panics except [
@@ -68,7 +69,7 @@ export mutation step_back(user: User, edit db: State, edit tx: Tx, id: Text) {
 
   tx.allow_when_full()
   seat = db.seat(user, id)
-  own = db.own_answer(seat) else return
+  own = db.own_answer(seat) else return db.outdate_forms(seat)
   quiet = Choice { ..own.choice, level: :quiet }
   db.put_own_answer(edit tx, seat, quiet.following(own.choice), own.lapses_at)
 }

@@ -114,13 +114,15 @@ test "a first check-in that arrives late doesn't undo a step back, which nobody 
     choose(ruth, id, :meeting)
     others = [ruth.open_tab("/connections/{id}"), ines.open_tab("/caseload/{id}")]
     since = from_now()
-    received = others.map(it => it.received_text())
+
+    // Ines's page asks again every two seconds, and each reply with no news is a blank line.
+    received = others.map(it => Text(it.received_text().trim()))
 
     late = choosing(ada, id, :meeting)
     ada.send(Server.check_ins.step_back(id))
     expect ada.send(late) fails e and e.code == "changed_elsewhere"
     wait(2s)
-    expect others.map(it => it.received_text()) == received
+    expect others.map(it => Text(it.received_text().trim())) == received
     expect shared_by(family) == :quiet and mails(since) == [0, 0, 0]
 
     adas = ada.open_tab("/connections/{id}")

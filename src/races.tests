@@ -85,6 +85,20 @@ test "a step back wins over a check-in from another device at the same moment" {
   })
 }
 
+test "a step back wins over a first check-in at the same moment" {
+  head_start = each_head_start()
+  play(() => {
+    family = connected()
+    Family { ada, ruth, id, .. } = family
+    choose(ruth, id, :meeting)
+    checking_in = choosing(ada, id, :meeting)
+    outcomes = race(head_start, (ada, Server.check_ins.step_back(id)), (ada, checking_in))
+    has_answer = ada.send(Server.connections.one(id)).my_answer is not none
+    expect outcomes == ("ok", if has_answer { "ok" } else { "changed_elsewhere" })
+    expect shared_by(family) == :quiet
+  })
+}
+
 test "two step backs at the same moment make one fall, and one email" {
   (head_start, is_from_both) = (each_head_start(), each(false, true))
   play(() => {

@@ -136,6 +136,13 @@ fn is_erased_with_cause(before: State, after: State, tx: Tx) -> Bool {
   })
 }
 
+fn is_own_blank_form(before: State, after: State, tx: Tx) -> Bool {
+  after.blank_revisions.all_changes(before.blank_revisions, (key, _, now) => {
+    is_erased = before.answers.has(key) and not after.answers.has(key)
+    now is not none and (key.1 == tx.user_id or is_erased)
+  })
+}
+
 fn is_own_reminder(before: State, after: State, tx: Tx) -> Bool {
   after.reminders.all_changes(before.reminders, ((_, person_id), _, now) => {
     now is none or person_id == tx.user_id

@@ -73,6 +73,24 @@ pub fn hides_a_lapse(
   looks_the_same(one, other, user, tx, call)
 }
 
+// I can't tell that someone else has stepped back while they had no answer.
+pub fn hides_a_step_back_from_nothing(
+  edit db: State,
+  user: User,
+  tx: Tx,
+  call: Call,
+  id: Text,
+  stepper: User,
+  edit steppers_tx: Tx,
+) -> ProofOnly<Bool> fails nothing {
+  claim result
+
+  if stepper.id == user.id or db.answers.has((id, stepper.id)) { return proof_only(true) }
+  was = copy db
+  check_ins.step_back(stepper, edit db, edit steppers_tx, id) catch _ { return proof_only(true) }
+  looks_the_same(was, db, user, tx, call)
+}
+
 // A connection that I'm not in, and the answers in it, make no difference to me.
 pub fn hides_other_connections(
   db: State,

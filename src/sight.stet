@@ -6,6 +6,7 @@ spec data Sight {
   side: Side,
   me: Party,
   my_answer: OpenedAnswer?,
+  my_revision: u64,
   their_id: Text,
   their_name: Text,
   relationship: Text?,  // Only the adoptee may know it, since it can name another relative.
@@ -34,6 +35,7 @@ spec fn State.sight(self, user: User, now: Moment, id: Str) -> Sight? {
     side,
     me,
     my_answer: mine,
+    my_revision: @revision_of(id, me.id),
     their_id: them.id,
     their_name: them.name,
     relationship: if side is :adoptee { saved.relationship } else { none },
@@ -160,6 +162,7 @@ fn send(user: User, edit db: State, edit tx: Tx, id: Text, write: Write) -> Choi
     ..old db,
     connections: db.connections,
     answers: db.answers,
+    blank_revisions: db.blank_revisions,
     reminders: db.reminders,
     lapses: db.lapses,
   })
@@ -197,19 +200,22 @@ spec fn after_write(seen: Sight, now: Moment, write: Write, saved: Choice?) -> S
     }
     :leave => {
       if seen.is_closed or seen.me.left_at is not none { return seen }
-      Sight { ..seen, me: Party { ..seen.me, left_at: now }, my_answer: none }
+      my_revision = if seen.my_answer is none { seen.my_revision } else { seen.my_revision +% 1 }
+      Sight { ..seen, me: Party { ..seen.me, left_at: now }, my_answer: none, my_revision }
     }
     :check_in(_) => {
       choice = saved else return seen
       Sight {
         ..seen,
         my_answer: OpenedAnswer { choice, lapses_at: now + choice.ask_again.length() },
+        my_revision: choice.revision,
       }
     }
     :step_back => {
-      own = seen.my_answer else return seen
+      my_revision = seen.my_revision +% 1
+      own = seen.my_answer else return Sight { ..seen, my_revision }
       choice = Choice { ..own.choice, level: :quiet }.following(own.choice)
-      Sight { ..seen, my_answer: OpenedAnswer { ..own, choice } }
+      Sight { ..seen, my_answer: OpenedAnswer { ..own, choice }, my_revision }
     }
   }
 }

@@ -135,6 +135,15 @@ pub fn State.erase_answers_of(edit self, edit tx: Tx, person_id: Str) {
         or identical(@answers.row(key), (old @answers).row(key))
     }
 
+    // Which put their forms out of date.
+    invariant every key: (Text, Text) {
+      if @answers.row(key) is none and (old self).answer_of(key.0, key.1) is some(erased) {
+        @blank_revisions.row(key) == erased.choice.revision +% 1
+      } else {
+        @blank_revisions.row(key) == (old @blank_revisions).row(key)
+      }
+    }
+
     // And that lapses which were due were noticed.
     invariant every key: (Text, Text) {
       (@lapses.row(key) is none and (old @lapses).row(key) is some(at) and at <= tx.now)

@@ -262,8 +262,8 @@ pub fn hides_choices_from_decisions(
   proof_only(identical(ones, others))
 }
 
-// Letters, drafts and waits make no difference to an intermediary's list, to a connection that they
-// open, or to whether a closing or a conversation is accepted.
+// Letters, drafts, waits and steps back with no answer make no difference to an intermediary's
+// list, to a connection that they open, or to whether a closing or a conversation is accepted.
 pub fn hides_letters_from_staff(
   db: State,
   supposed: State,
@@ -275,6 +275,7 @@ pub fn hides_letters_from_staff(
   claim result
 
   var other = copy db
+  other.blank_revisions = copy supposed.blank_revisions
   other.drafts = copy supposed.drafts
   other.letters = copy supposed.letters
   other.last_letters = copy supposed.last_letters

@@ -90,6 +90,9 @@ pub type State {
   connections: store.Table<Text, Connection, store.InMemory, ConnectionIndexes> = store.Table(),
   answers: store.Table<(Text, Text), Answer> = store.Table(),  // by connection and person
 
+  // The revision of the check-in form while someone has no answer, under the same key.
+  blank_revisions: store.Table<(Text, Text), u64> = store.Table(),
+
   // When to ask again, under the same key as the answer. It's removed when that time comes.
   reminders: store.Table<(Text, Text), Moment, store.InMemory, ReminderIndexes> = store.Table(),
 
@@ -131,6 +134,7 @@ pub State is saved_state.Stored {
       wants_no_mail,
       connections: _,
       answers: _,
+      blank_revisions: _,
       reminders: _,
       lapses: _,
       account_changes: _,
@@ -209,6 +213,12 @@ pub State is saved_state.Stored {
       is_erased_with_cause(before, after, tx),
     )
     proved require kept_from_erasing
+
+    kept_forms = tx.keeps_rule(
+      "someone else's form is only put out of date by erasing their answer",
+      is_own_blank_form(before, after, tx),
+    )
+    proved require kept_forms
 
     kept_reminders = tx.keeps_rule(
       "nobody sets when someone else is asked again",

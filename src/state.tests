@@ -157,6 +157,17 @@ test "nobody stops someone else being asked again" {
   ) == rule
 }
 
+test "someone else's form is only put out of date by erasing their answer" {
+  rule = "someone else's form is only put out of date by erasing their answer"
+  key: (Text, Text) = ("open", "ada")
+  expect broken_by("ada", it => it.blank_revisions.put(key, 1)) is none
+  expect broken_by(each("", "sue", "ines", "admin"), it => it.blank_revisions.put(key, 1)) == rule
+
+  var stepped_back = sample_state()
+  stepped_back.blank_revisions.put(key, 1)
+  expect broken_in(stepped_back, "ada", it => it.blank_revisions.remove(key)) == rule
+}
+
 test "a lapse is noticed when it comes" {
   (rule, user_id) = ("a lapse is noticed when it comes", each("", "ada", "sue"))
   key: (Text, Text) = ("open", "sue")
