@@ -1,7 +1,8 @@
-import calls { ExportCall }
-import test_tabs { css }
-import server/scenarios { TestClient, anonymous, checkpoint, wait }
+import calls { ExportCall, Seen }
+import test_tabs { BrowserTab, css }
+import server/scenarios { Checkpoint, TestClient, anonymous, checkpoint, wait }
 import ./account { address_of, mailed_code, signed_in }
+import ./caseload
 import ./connections { Family, connected, introduced }
 import ./main { play }
 import ./people { invited }
@@ -163,5 +164,102 @@ test "the adoptee isn't called to look at a connection that they can't see yet" 
     expect ines.send(Server.introductions.remind(id, :adoptee)) fails e
       and e.message.contains("nothing to look at")
     ines.send(Server.introductions.remind(id, :relative))
+  })
+}
+
+// ## The name on an account
+
+// The call that gives the relative `name` at the address of `owner`.
+fn misaddressing(adoptee: Str, name: KnownAs, owner: Str) -> ExportCall<Text> {
+  Server.introductions.set_up(Introduction {
+    adoptee: Person { name: adoptee, email: address_of(adoptee) },
+    relative: Person { name, email: address_of(owner) },
+    relationship: "Relative",
+  })
+}
+
+fn close(ines: TestClient, id: Str) {
+  ines.send(Server.caseload.close(Seen.of(ines.send(Server.caseload.one(id)))))
+}
+
+fn rename_relative(ines: TestClient, id: Str, relative: KnownAs) {
+  shown = ines.send(Server.introductions.names(id))
+  _ = ines.send(Server.introductions.rename(id, Edit.of(shown, Names { ..shown, relative })))
+}
+
+// Uses the newest invitation that they've been sent.
+fn join(name: Str, since: Checkpoint) -> TestClient {
+  wait(1m)
+  anonymous().send(Server.reset.set_password(mailed_code(name, since), "a-password"))
+  signed_in(name)
+}
+
+fn listed_names(office: BrowserTab) -> List<Text> { office.texts(css("tbody tr > :first-child")) }
+
+test "a name that was put right before someone joined is never shown to them" with test_tabs {
+  is_closed = each(true, false)
+  play(() => {
+    (ines, since) = (signed_in("admin"), checkpoint())
+    mistake = ines.send(misaddressing("Ada", "Ruth", "Sam"))
+    if is_closed { close(ines, mistake) } else { rename_relative(ines, mistake, "Sam") }
+    _ = ines.send(introducing("Ada", "Ruth"))
+    if is_closed { _ = ines.send(introducing("Ada", "Sam")) }
+
+    office = ines.open_tab("/people")
+    expect listed_names(office) == ["Ada", "Admin", "Ruth", "Sam"]
+    for button in ["Change sam@example.com", "Disable"] { office.click(button) }
+    expect office.is_visible("Disable Sam?")
+
+    sams = join("Sam", since).open_tab("/")
+    expect sams.texts(css("h1")) == ["Hello, Sam"]
+    for link in ["Ada", "Account"] { sams.click(link) }
+    expect not sams.received_text().contains("Ruth")
+  })
+}
+
+test "someone who was invited only by mistake has no name until they give one" with test_tabs {
+  play(() => {
+    (ines, since) = (signed_in("admin"), checkpoint())
+    close(ines, ines.send(misaddressing("Ada", "Ruth", "Una")))
+    expect listed_names(ines.open_tab("/people")) == ["ada@example.com", "Admin", "una@example.com"]
+
+    una = join("Una", since)
+    tab = una.open_tab("/")
+    expect tab.texts(css("h1")) == ["Hello"] and tab.count(css(".connections li")) == 0
+    tab.click("Account")
+    expect tab.value("Your name") == ""
+    expect not tab.received_text().contains("Ruth") and not tab.received_text().contains("Ada")
+    tab.type("Your name", "  ")
+    tab.click("Save name")
+    expect not tab.is_visible("Your name is saved.")
+    tab.type("Your name", "Una")
+    tab.click("Save name")
+
+    id = ines.send(misaddressing("Bea", "Mrs Hill", "Una"))
+    rename_relative(ines, id, "Mrs Hall")
+    expect una.send(Server.connections.one(id)).my_name == "Mrs Hall"
+    expect una.open_tab("/").texts(css("h1")) == ["Hello, Una"]
+  })
+}
+
+test "a connection under another name changes nothing for someone who has joined" with test_tabs {
+  play(() => {
+    (ines, since) = (signed_in("admin"), checkpoint())
+    _ = ines.send(introducing("Ada", "Ruth"))
+    (ada, tom) = (join("Ada", since), invited("Tom").0)
+    tab = ada.open_tab("/")
+    wait(2s)
+    received = Text(tab.received_text().trim())
+
+    id = ines.send(Server.introductions.set_up(Introduction {
+      adoptee: Person { name: "Adaeze", email: address_of("Ada") },
+      relative: Person { name: "Tom", email: address_of("Tom") },
+      relationship: "Birth father",
+    }))
+
+    tom.send(Server.connections.leave(id))
+    close(ines, id)
+    wait(2s)
+    expect tab.texts(css("h1")) == ["Hello, Ada"] and tab.received_text().trim() == received
   })
 }
