@@ -1,6 +1,8 @@
 import calls { ExportCall, Seen }
 import test_tabs { BrowserTab, css }
-import server/scenarios { Checkpoint, TestClient, anonymous, checkpoint, wait }
+import server/scenarios {
+  Checkpoint, TestClient, anonymous, checkpoint, kill, last_as_reply, start, wait,
+}
 import ./account { address_of, mailed_code, signed_in }
 import ./caseload
 import ./connections { Family, connected, introduced }
@@ -187,10 +189,12 @@ fn rename_relative(ines: TestClient, id: Str, relative: KnownAs) {
   _ = ines.send(Server.introductions.rename(id, Edit.of(shown, Names { ..shown, relative })))
 }
 
-// Uses the newest invitation that they've been sent.
+// Uses the newest link that they've been sent.
 fn join(name: Str, since: Checkpoint) -> TestClient {
   wait(1m)
-  anonymous().send(Server.reset.set_password(mailed_code(name, since), "a-password"))
+  links = since.outgoing_calls("MAIL {address_of(name)}").filter(it => it.contains("/reset#"))
+  code = last_as_reply(links).body.lines()[0].cut('#').1 else panic("it starts with a link")
+  anonymous().send(Server.reset.set_password(code, "a-password"))
   signed_in(name)
 }
 
@@ -262,4 +266,157 @@ test "a connection under another name changes nothing for someone who has joined
     wait(2s)
     expect tab.texts(css("h1")) == ["Hello, Ada"] and tab.received_text().trim() == received
   })
+}
+
+// ## Any run of events, against a model of the rule in NOTES.md
+
+type Invitee = ada | ruth | sam
+
+// Each number picks one of the connections so far. Every name that a step gives is a new one.
+type NameStep =
+  | connect(Invitee, Invitee)
+  | change_names(u8)
+  | close(u8)
+  | agree(u8)
+  | say_no(u8)
+  | choose_a_password(Invitee)
+  | name_themselves(Invitee)
+  | invite_by_name(Invitee)
+  | restart
+
+type NameSteps = List<NameStep> where it.size <= 14
+
+data ModeledAccount { has_joined: Bool = false, own_name: Text? = none }
+
+data ModeledConnection {
+  id: Text,
+  people: List<Invitee>,
+  names: List<Text>,
+  is_agreed: Bool = false,
+  is_closed: Bool = false,
+}
+
+data NameModel {
+  began: Checkpoint,
+  accounts: Map<Invitee, ModeledAccount> = Map(),
+  connections: List<ModeledConnection> = [],  // The oldest comes first.
+}
+
+fn NameModel.name_of(self, who: Invitee) -> Text? {
+  known = try @accounts.get(who)
+  if known.has_joined or known.own_name is not none { return known.own_name }
+  for it in @connections {
+    if it.is_closed and not it.is_agreed { continue }
+    if it.people.find(who) is some(i) { return it.names[i] }
+  }
+
+  none
+}
+
+fn NameModel.has_joined(self, who: Invitee) -> Bool { @accounts.get(who)?.has_joined == true }
+
+fn NameModel.take_step(edit self, ines: TestClient, step: NameStep, name: KnownAs) {
+  match step {
+    :connect(adoptee, relative) => {
+      id = ines.send(Server.introductions.set_up(Introduction {
+        adoptee: Person { name: "{name} A", email: address_of(adoptee.name) },
+        relative: Person { name: "{name} R", email: address_of(relative.name) },
+        relationship: "Relative",
+      })) catch _ {
+        return
+      }
+
+      for who in [adoptee, relative] { _ = @accounts.get_or_insert(who, ModeledAccount {}) }
+      names: List<Text> = ["{name} A", "{name} R"]
+      @connections.push(ModeledConnection { id, people: [adoptee, relative], names })
+    }
+    :change_names(n) | :close(n) | :agree(n) | :say_no(n) => if not @connections.is_empty() {
+      @change_connection(ines, Int(n) % @connections.size, step, name)
+    }
+    :choose_a_password(who) => if @accounts.has(who) {
+      if @has_joined(who) {
+        wait(10m)
+        anonymous().send(Server.reset.send_link(address_of(who.name)))
+      }
+
+      _ = join(who.name, @began)
+      @accounts[who] = ModeledAccount { has_joined: true, own_name: @name_of(who) }
+    }
+    :name_themselves(who) => if @has_joined(who) {
+      person = signed_in(who.name)
+      _ = person.send(Server.account.rename(Edit.of(person.send(Server.account.my_name()), name)))
+      @accounts[who] = ModeledAccount { has_joined: true, own_name: name }
+    }
+    :invite_by_name(who) => {
+      reply = ines.post_call(Server.people.invite(name, address_of(who.name), :member))
+      expect (reply.status() < 300) != @has_joined(who)
+      if not @has_joined(who) { @accounts[who] = ModeledAccount { own_name: name } }
+    }
+    :restart => {
+      kill()
+      start([])
+    }
+  }
+}
+
+fn NameModel.change_connection(edit self, ines: TestClient, i: Int, step: NameStep, name: KnownAs) {
+  (id, relative) = (copy @connections[i].id, @connections[i].people[1])
+  match step {
+    :change_names(_) => {
+      shown = ines.send(Server.introductions.names(id))
+      renamed = Names { ..shown, adoptee: "{name} A", relative: "{name} R" }
+      _ = ines.send(Server.introductions.rename(id, Edit.of(shown, renamed)))
+      @connections[i].names = ["{name} A", "{name} R"]
+    }
+    :close(_) => {
+      close(ines, id)
+      @connections[i].is_closed = true
+    }
+    :agree(_) => if @has_joined(relative) {
+      signed_in(relative.name).send(Server.connections.agree(id)) catch _ { return }
+      @connections[i].is_agreed = true
+    }
+    else => if @has_joined(relative) {
+      _ = signed_in(relative.name).post_call(Server.connections.leave(id))
+    }
+  }
+}
+
+fn check_names(steps: [NameStep]) {
+  play(() => {
+    ines = signed_in("admin")
+    var model = NameModel { began: checkpoint() }
+    for number, step in steps {
+      wait(1s)
+      model.take_step(ines, step, "Name {number}")
+      listed = ines.send(Server.people.list())
+      for who, known in model.accounts {
+        (name, address) = (model.name_of(who), address_of(who.name))
+        expect listed.first_where(it => it.email == address)?.name == (name else address)
+        if known.has_joined {
+          expect signed_in(who.name).send(Server.account.my_name()) == name
+        }
+      }
+    }
+  })
+}
+
+test "an account's name follows its oldest connection until its owner joins, and then only them" (
+  steps: NameSteps,
+) {
+  check_names([NameStep.connect(:ada, :sam)] + steps)
+}
+
+test "a connection that's closed after the relative agreed still names an adoptee who hasn't joined" {
+  check_names([
+    :connect(:ada, :sam),
+    :connect(:ada, :ruth),
+    :choose_a_password(:sam),
+    each(NameStep.agree(0), NameStep.say_no(0)),
+    :close(0),
+    :close(1),
+    :choose_a_password(:ada),
+    :connect(:ada, :ruth),
+    :choose_a_password(:ada),
+  ])
 }
