@@ -44,6 +44,7 @@
 - A relative who has said no can't agree to that invitation later.
 - Either of us can leave or ask to talk, and nobody can do that for us. Leaving and closing erase answers, and can't be undone.
 - Two people have at most one connection that isn't closed.
+- When I join, I'm never shown a name from a mistake that was already put right. From then on, only I change the name on my account.
 
 **What an intermediary sees and does**
 - I see only the connections that I look after: who has agreed, whose answer has lapsed, who has asked to talk, who has left and whose account is disabled.
@@ -58,6 +59,7 @@
 
 ## Other rules that a user would notice
 - Nobody joins by themselves. Setting up a connection invites whichever of the two has no account, so a new adoptee is invited before the relative agrees. That link lasts a week. Someone who hasn't used theirs gets a new one, which ends the old, in place of any email below or the intermediary's reminder.
+- Until someone uses their invitation, their account has the name that their oldest connection now gives them, leaving out any that was closed before the relative agreed. A name that an admin gave in an invitation stays instead. Someone who has no name is greeted without one, and is listed for admins by their address. If they join like that, they have none until they save one.
 - A second connection for the same two people is refused, even if a colleague looks after the first.
 - If someone leaves, or a relative says no, only the intermediary is told of that. The other person sees quiet, or nothing, until the intermediary closes the connection. One that's closed before the relative agreed disappears for both.
 - A reassurance may be in someone's own words, up to 160 characters, and is shown at every level. It stays after its answer lapses or steps back, until its writer changes it, leaves or is disabled.

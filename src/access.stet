@@ -58,7 +58,7 @@ fn State.find_seat(self, person_id: Str, id: Str) -> Seat? {
   claim if result is some(seat) and seat.side is :adoptee { seat.saved.agreed_at is not none }
 
   saved = try @connections.get(id)
-  if saved.agreed_at is none and saved.closed_at is not none { return none }
+  if saved.is_withdrawn() { return none }
   if saved.relative.id == person_id { return Seat { id, side: :relative, saved } }
   if saved.adoptee.id == person_id and saved.agreed_at is not none {
     return Seat { id, side: :adoptee, saved }

@@ -6,14 +6,11 @@ import ./state { database, State }
 
 pub type UserName = state.UserName
 
-pub fn name_of(db: State, user_id: Str) -> UserName {
-  db.names.get(user_id) else panic("every account has a name")
-}
+export query my_name(user: User, db: State) -> UserName? { db.account_name(user.id) }
 
-export query my_name(user: User, db: State) -> UserName { name_of(db, user.id) }
-
-export mutation rename(user: User, edit db: State, change: Edit<UserName>) -> UserName {
-  name = change.over(name_of(db, user.id))
+export mutation rename(user: User, edit db: State, change: Edit<UserName?>) -> UserName? {
+  name = change.over(db.account_name(user.id))
+    else fail calls.invalid("Enter a name of up to 100 characters.")
   db.names.put(user.id, name)
   name
 }

@@ -40,6 +40,9 @@ pub fn Connection.party(self, side: Side) -> edit Party {
   if side is :adoptee { @adoptee } else { @relative }
 }
 
+// One that was closed before the relative agreed is gone for both people.
+pub fn Connection.is_withdrawn(self) -> Bool { @agreed_at is none and @closed_at is not none }
+
 // Whether this person is one of the two, and may answer.
 pub fn Connection.is_open_to(self, person_id: Str) -> Bool {
   is_open = @agreed_at is not none and @closed_at is none

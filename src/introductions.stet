@@ -31,8 +31,8 @@ NewConnection is backend.Change {
   fn save(self, staff: Staff, edit db: State, edit tx: Tx) -> Text {
     asked = @introduction
     relative_had_account = tx.members.by_name(asked.relative.email.trim()) is not none
-    adoptee = find_or_invite(staff, edit db, edit tx, asked.adoptee, "adoptee.email")
-    relative = find_or_invite(staff, edit db, edit tx, asked.relative, "relative.email")
+    adoptee = find_or_invite(staff, db, edit tx, asked.adoptee, "adoptee.email")
+    relative = find_or_invite(staff, db, edit tx, asked.relative, "relative.email")
     if adoptee.id == relative.id {
       fail calls.invalid("Each person needs an address of their own.", field: "relative.email")
     }
@@ -52,7 +52,7 @@ NewConnection is backend.Change {
 }
 
 // A refusal is shown at `field`.
-fn find_or_invite(staff: Staff, edit db: State, edit tx: Tx, person: Person, field: Str) -> Party {
+fn find_or_invite(staff: Staff, db: State, edit tx: Tx, person: Person, field: Str) -> Party {
   email = person.email.trim()
   if not accounts.is_email(email) { fail calls.invalid("Enter an email address.", field: field) }
 
@@ -66,7 +66,6 @@ fn find_or_invite(staff: Staff, edit db: State, edit tx: Tx, person: Person, fie
     fail calls.invalid("That account is disabled. An admin can enable it.", field: field)
   }
 
-  if not db.names.has(member.id) { db.names.put(member.id, person.name) }
   Party { id: member.id, name: person.name, email: member.name }
 }
 

@@ -13,7 +13,6 @@ import server/backend { After, Staff, Tx }
 import server/members
 import server/password_reset
 import server/rules
-import ./account
 import ./account { UserName }
 import ./account_mail
 import ./roles
@@ -43,7 +42,7 @@ pub fn record_disabled_accounts() {
 
 pub data Person {
   key id: Text,
-  name: Text,
+  name: Text,  // Their address, if they have none.
   email: Text,
   role: Role,
   is_invited: Bool,
@@ -57,7 +56,7 @@ export query list(staff: Staff) -> List<Person> {
   roles.check_at_least(staff.role, :admin)
   database.members().list().items.map(member => Person {
     id: member.id,
-    name: account.name_of(database.state(), member.id),
+    name: database.state().account_name(member.id) else member.name,
     email: member.name,
     role: roles.with_rank(member.role),
     is_invited: member.invited,

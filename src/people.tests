@@ -182,7 +182,7 @@ fn who_looks_after(id: Str) -> List<Text> {
     colleague = signed_in(who.name)
     if not colleague.send(Server.account.is_staff()) { return none }
     if not colleague.send(Server.caseload.list()).any(it => it.id == id) { return none }
-    some(Text(colleague.send(Server.account.my_name())))
+    colleague.send(Server.account.my_name()).map(name => Text(name))
   })
 }
 

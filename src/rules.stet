@@ -5,6 +5,14 @@ part of state
 fn is_staff(tx: Tx) -> Bool { tx.role >= Role.intermediary.rank() }
 fn is_admin(tx: Tx) -> Bool { tx.role >= Role.admin.rank() }
 
+fn is_own_name(before: State, after: State, tx: Tx) -> Bool {
+  after.joined_unnamed.all_changes(before.joined_unnamed, (id, _, _) => id == tx.user_id)
+    and after.names.all_changes(before.names, (id, _, _) => {
+      has_joined = tx.members.get(id)?.invited == false
+      id == tx.user_id or (is_staff(tx) and not has_joined)
+    })
+}
+
 fn is_set_up_by_staff(before: State, after: State, tx: Tx) -> Bool {
   after.connections.all_changes(before.connections, (_, was, now) => {
     was is not none or (is_staff(tx) and now?.intermediary_id == tx.user_id)

@@ -1,12 +1,13 @@
 // What the server saves. rules.stet has the rules that every change follows. The parts whose names
 // end in "access" say who may see and do what, falls.stet says who is emailed when an answer
-// changes, and the others hold only proofs.
+// changes, names.stet says what an account is called, and the others hold only proofs.
 part access
 part check_in_promises
 part fall_promises
 part falls
 part letter_access
 part letter_promises
+part names
 part promises
 part rules
 part secrets
@@ -86,6 +87,7 @@ pub LetterIndexes is store.Indexes<LetterKey, Letter> {
 // A table that isn't `pub` can only be reached through this module.
 pub type State {
   pub names: store.Table<Text, UserName> = store.Table(),      // by account id
+  joined_unnamed: store.Table<Text, Bool> = store.Table(),     // by account id
   pub wants_no_mail: store.Table<Text, Bool> = store.Table(),  // by account id
   connections: store.Table<Text, Connection, store.InMemory, ConnectionIndexes> = store.Table(),
   answers: store.Table<(Text, Text), Answer> = store.Table(),  // by connection and person
@@ -130,7 +132,8 @@ pub State is saved_state.Stored {
   fn rules(before: State, after: State, edit tx: Tx) {
     // A new table won't compile until it's listed here. Give it a rule, or write `name: _`.
     State {
-      names,
+      names: _,
+      joined_unnamed: _,
       wants_no_mail,
       connections: _,
       answers: _,
@@ -143,8 +146,10 @@ pub State is saved_state.Stored {
       last_letters: _,
     } = after
 
-    only_own_name = names.all_changes(before.names, (member_id, _, _) => member_id == tx.user_id)
-    tx.guard_rule("only staff can set someone else's name", only_own_name or is_staff(tx))
+    tx.guard_rule(
+      "only staff set someone else's name, and only before they join",
+      is_own_name(before, after, tx),
+    )
 
     only_own_mail = wants_no_mail.all_changes(before.wants_no_mail, (id, _, _) => id == tx.user_id)
     tx.guard_rule("nobody turns someone else's emails on or off", only_own_mail)

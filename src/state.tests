@@ -80,10 +80,12 @@ fn broken_in(before: State, user_id: Str, make_edit: fn(edit State)) -> Text? {
   tx.broken_rule.map(broken => "{broken.text()}")
 }
 
-test "only staff can set someone else's name" {
+test "only staff set someone else's name, and only before they join" {
+  rule = "only staff set someone else's name, and only before they join"
   expect broken_by(each("ada", "ines"), it => it.names.put("ada", "Ada")) is none
-  expect broken_by("ruth", it => it.names.put("ada", "Ada"))
-    == "only staff can set someone else's name"
+  expect broken_by(each("", "ruth"), it => it.names.put("ada", "Ada")) == rule
+  expect broken_by("ada", it => it.joined_unnamed.put("ada", true)) is none
+  expect broken_by("ines", it => it.joined_unnamed.put("ada", true)) == rule
 }
 
 test "only an intermediary sets up a connection" {

@@ -18,7 +18,7 @@ view AccountScreen() at "/account" in Shell {
   </div>
 }
 
-view NameForm(name: account.UserName) {
+view NameForm(name: account.UserName?) {
   var draft = Draft.of(name)
 
   <form

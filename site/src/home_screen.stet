@@ -21,9 +21,11 @@ view Home() at "/" in Shell {
   if not @is_staff { <MyConnections name={@name} mine={@mine}/> }
 }
 
-view MyConnections(name: Str, mine: List<MyConnection>) {
+view MyConnections(name: Text?, mine: List<MyConnection>) {
   <hgroup>
-    <h1>"Hello, {name}"</h1>
+    <h1>
+      if name is some(given) { "Hello, {given}" } else { "Hello" }
+    </h1>
     <p>"There's no right speed for this, and nothing here is a promise."</p>
   </hgroup>
   if mine.is_empty() {
