@@ -172,7 +172,7 @@ test "the adoptee isn't called to look at a connection that they can't see yet" 
 // ## The name on an account
 
 // The call that gives the relative `name` at the address of `owner`.
-fn misaddressing(adoptee: Str, name: KnownAs, owner: Str) -> ExportCall<Text> {
+pub fn misaddressing(adoptee: Str, name: KnownAs, owner: Str) -> ExportCall<Text> {
   Server.introductions.set_up(Introduction {
     adoptee: Person { name: adoptee, email: address_of(adoptee) },
     relative: Person { name, email: address_of(owner) },
@@ -180,17 +180,17 @@ fn misaddressing(adoptee: Str, name: KnownAs, owner: Str) -> ExportCall<Text> {
   })
 }
 
-fn close(ines: TestClient, id: Str) {
+pub fn close_case(ines: TestClient, id: Str) {
   ines.send(Server.caseload.close(Seen.of(ines.send(Server.caseload.one(id)))))
 }
 
-fn rename_relative(ines: TestClient, id: Str, relative: KnownAs) {
+pub fn rename_relative(ines: TestClient, id: Str, relative: KnownAs) {
   shown = ines.send(Server.introductions.names(id))
   _ = ines.send(Server.introductions.rename(id, Edit.of(shown, Names { ..shown, relative })))
 }
 
 // Uses the newest link that they've been sent.
-fn join(name: Str, since: Checkpoint) -> TestClient {
+pub fn join(name: Str, since: Checkpoint) -> TestClient {
   wait(1m)
   links = since.outgoing_calls("MAIL {address_of(name)}").filter(it => it.contains("/reset#"))
   code = last_as_reply(links).body.lines()[0].cut('#').1 else panic("it starts with a link")
@@ -205,7 +205,7 @@ test "a name that was put right before someone joined is never shown to them" wi
   play(() => {
     (ines, since) = (signed_in("admin"), checkpoint())
     mistake = ines.send(misaddressing("Ada", "Ruth", "Sam"))
-    if is_closed { close(ines, mistake) } else { rename_relative(ines, mistake, "Sam") }
+    if is_closed { close_case(ines, mistake) } else { rename_relative(ines, mistake, "Sam") }
     _ = ines.send(introducing("Ada", "Ruth"))
     if is_closed { _ = ines.send(introducing("Ada", "Sam")) }
 
@@ -224,7 +224,7 @@ test "a name that was put right before someone joined is never shown to them" wi
 test "someone who was invited only by mistake has no name until they give one" with test_tabs {
   play(() => {
     (ines, since) = (signed_in("admin"), checkpoint())
-    close(ines, ines.send(misaddressing("Ada", "Ruth", "Una")))
+    close_case(ines, ines.send(misaddressing("Ada", "Ruth", "Una")))
     expect listed_names(ines.open_tab("/people")) == ["ada@example.com", "Admin", "una@example.com"]
 
     una = join("Una", since)
@@ -262,7 +262,7 @@ test "a connection under another name changes nothing for someone who has joined
     }))
 
     tom.send(Server.connections.leave(id))
-    close(ines, id)
+    close_case(ines, id)
     wait(2s)
     expect tab.texts(css("h1")) == ["Hello, Ada"] and tab.received_text().trim() == received
   })
@@ -369,7 +369,7 @@ fn NameModel.change_connection(edit self, ines: TestClient, i: Int, step: NameSt
       @connections[i].names = ["{name} A", "{name} R"]
     }
     :close(_) => {
-      close(ines, id)
+      close_case(ines, id)
       @connections[i].is_closed = true
     }
     :agree(_) => if @has_joined(relative) {

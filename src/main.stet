@@ -47,6 +47,7 @@ fn main() {
     people.add_first_admin()
     people.record_disabled_accounts()
     state.watch_earlier_answers()
+    state.upgrade_saved_data()
 
     // Up to four cores serve requests. They share what's provided above, and each has its own
     // copy of anything that's created inside this call (stet doc SERVICE.cores).

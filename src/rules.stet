@@ -5,11 +5,15 @@ part of state
 fn is_staff(tx: Tx) -> Bool { tx.role >= Role.intermediary.rank() }
 fn is_admin(tx: Tx) -> Bool { tx.role >= Role.admin.rank() }
 
+fn is_upgrade(before: State, after: State, tx: Tx) -> Bool {
+  tx.user_id == "" and after.version != before.version
+}
+
 fn is_own_name(before: State, after: State, tx: Tx) -> Bool {
   after.joined_unnamed.all_changes(before.joined_unnamed, (id, _, _) => id == tx.user_id)
     and after.names.all_changes(before.names, (id, _, _) => {
       has_joined = tx.members.get(id)?.invited == false
-      id == tx.user_id or (is_staff(tx) and not has_joined)
+      id == tx.user_id or ((is_staff(tx) or is_upgrade(before, after, tx)) and not has_joined)
     })
 }
 
@@ -145,6 +149,7 @@ fn is_erased_with_cause(before: State, after: State, tx: Tx) -> Bool {
 }
 
 fn is_own_blank_form(before: State, after: State, tx: Tx) -> Bool {
+  if is_upgrade(before, after, tx) { return true }
   after.blank_revisions.all_changes(before.blank_revisions, (key, _, now) => {
     is_erased = before.answers.has(key) and not after.answers.has(key)
     now is not none and (key.1 == tx.user_id or is_erased)

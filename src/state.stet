@@ -1,6 +1,7 @@
 // What the server saves. rules.stet has the rules that every change follows. The parts whose names
 // end in "access" say who may see and do what, falls.stet says who is emailed when an answer
-// changes, names.stet says what an account is called, and the others hold only proofs.
+// changes, names.stet says what an account is called, upgrade.stet mends older data, and the others
+// hold only proofs.
 part access
 part check_in_promises
 part fall_promises
@@ -14,6 +15,7 @@ part secrets
 part sight
 part staff_access
 part staff_promises
+part upgrade
 
 import calls { Edit, Seen }
 import unicode
@@ -107,6 +109,8 @@ pub type State {
   drafts: store.Table<(Text, Text), Private<SavedDraft>> = store.Table(),  // as answers are
   letters: store.Table<LetterKey, Letter, store.InMemory, LetterIndexes> = store.Table(),
   last_letters: store.Table<Text, LastLetter> = store.Table(),  // by connection
+
+  version: Int = 0,  // See upgrade.stet.
 }
 
 pub State is store.Tables
@@ -144,6 +148,7 @@ pub State is saved_state.Stored {
       drafts: _,
       letters: _,
       last_letters: _,
+      version: _,
     } = after
 
     tx.guard_rule(
