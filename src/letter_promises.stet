@@ -187,3 +187,30 @@ pub fn leaves_letters_alone(
       and identical(db.last_letters, was.last_letters)
   )
 }
+
+// Even if the store is full, these may use its reserve: all that asks for less or makes room.
+pub fn uses_the_reserve(edit db: State, user: User, edit tx: Tx, id: Text, need: Need) {
+  claim if succeeds { Tx.allow_when_full called }
+
+  match need {
+    :check_in(change) => _ = check_ins.check_in(user, edit db, edit tx, id, change)
+    :step_back => check_ins.step_back(user, edit db, edit tx, id)
+    :ask_to_talk => connections.ask_to_talk(user, edit db, edit tx, id)
+    :leave => connections.leave(user, edit db, edit tx, id)
+    :turn_emails_off => nudges.set_wanted(user, edit db, edit tx, false)
+    :open(number) => carry_out(user, edit db, edit tx, id, :open(number))
+    :remove(number) => carry_out(user, edit db, edit tx, id, :remove(number))
+    :discard(revision) =>
+      carry_out(user, edit db, edit tx, id, :save_draft(Writing { words: "", revision }))
+  }
+}
+
+pub type Need =
+  | check_in(change: Edit<Choice>)
+  | step_back
+  | ask_to_talk
+  | leave
+  | turn_emails_off
+  | open(number: Int)
+  | remove(number: Int)
+  | discard(revision: u64)

@@ -1,4 +1,5 @@
 import calls { ExportCall, Seen }
+import runtime
 import test_tabs { BrowserTab, css }
 import server/scenarios { TestClient, becomes_true, checkpoint, kill, last_as_reply, start, wait }
 import ./check_ins { choose }
@@ -714,4 +715,44 @@ fn downloaded(person: TestClient, address: Str, browser: Str) -> Int {
   size = tab.received_text().size
   tab.close()
   size
+}
+
+// ## When room runs short
+
+test "with no room, a letter or a draft is refused, and stays in the box" with test_tabs {
+  (button, refusal) = each(
+    ("Send", "There's no room for more letters just now, so this hasn't been sent."),
+    ("Save draft", "There's no room for drafts just now, so this hasn't been saved."),
+  )
+  play(() => {
+    Family { ada, ruth, id, .. } = at_letters()
+    ada.send(saving(ada, id, "Dear"))
+    (tab, since) = (ada.open_tab("/connections/{id}"), from_now())
+    tab.type(box, "Dear Ruth, ")
+    runtime.simulate_memory_shortage(true)
+    if button == "Send" { send_from(tab) } else { tab.click(button) }
+    expect tab.has_text(css(".form-error"), refusal) and tab.value(box) == "Dear Ruth, "
+    expect letters_of(ada, id).is_empty() and letters_of(ruth, id).is_empty()
+    expect draft_of(ada, id) == "Dear" and mails(since) == [0, 0, 0]
+
+    runtime.simulate_memory_shortage(false)
+    send_from(tab)
+    expect letters_of(ada, id) == ["Dear Ruth,"]
+  })
+}
+
+test "quiet, a wait and a newer draft are each refused as that, even with no room" {
+  play(() => {
+    Family { ada, ruth, id, .. } = at_letters()
+    stale = sending(ruth, id, "Dear Ada")
+    ruth.send(saving(ruth, id, "Dear"))
+    write(ada, id, "Dear Ruth")
+    runtime.simulate_memory_shortage(true)
+    expect ruth.send(stale) fails e and e.code == "newer_draft"
+    expect write(ada, id, "Again") fails e and e.code == "too_soon"
+    runtime.simulate_memory_shortage(false)
+    ruth.send(Server.check_ins.step_back(id))
+    runtime.simulate_memory_shortage(true)
+    expect write(ada, id, "Again") fails e and e.message == quiet
+  })
 }
