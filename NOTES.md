@@ -33,10 +33,11 @@
 - After I send a letter, I can't send another in that connection until the other person sends one or seven days have passed. Opening or removing a letter changes nobody's wait.
 - Nobody else can write in my name, or change or remove my copy of a letter or my draft. Those outlast a lapse, a step back, a leaving, a disabling and a closing.
 - I'm sent none of a letter's words until I open it, which I can do at any level.
-- Nothing that I'm sent depends on whether the other person has opened or removed a letter, or has a draft. Nothing that anyone else is sent, even an intermediary or an admin, depends on our letters or drafts at all.
+- Nothing that I'm sent depends on whether the other person has opened or removed a letter, or has a draft. Nothing that anyone else is sent, even an intermediary or an admin, depends on our letters or drafts at all. The one exception to both is whether the server has room for more.
 - An out-of-date screen can't replace or erase a newer draft unseen, and a send that's repeated makes one letter.
 - Nothing done with letters changes an answer, or when anyone is asked again.
 - The log never has a letter's or a draft's words.
+- Nobody's letters stop me asking for less. When room runs short, new letters and drafts are refused first. I can still sign in, reset my password, check in, step back, ask to talk, leave, turn emails off, open or remove a letter, and discard a draft.
 
 **Taking part**
 - Only an intermediary can set up a connection, and the two people in it never change.
@@ -66,6 +67,7 @@
 - A suggested phrase fills a box that's blank or holds only one such phrase. Otherwise it goes at the end, after one space, which takes the place of any that were there. Nothing is cut to fit, so saving is refused if that makes more than 160 characters.
 - A letter is plain text of 1 to 10,000 characters, once the space at each end is trimmed. It keeps its line breaks, and is never cut to fit. A draft is trimmed and limited in the same way, and saving a blank one discards it.
 - There's no limit on how many letters a connection keeps, since people keep these for life. The owner has decided that.
+- While the server has no room, every letter is refused, and so is every draft that isn't blank, even a shorter one. The refusal says that there's no room, and comes after any other. Removing letters and discarding drafts makes room again.
 - Someone who is taking part can save one draft in that connection, at any level. After they leave, or it's closed, they can only read or discard it. A new connection for the same two people starts with no letters, drafts or wait.
 - If a draft is saved or sent on another screen while someone is typing, their page shows all of the newer one. They can't save or send until they've chosen to keep both, or one. Unsaved words aren't kept on the device, so the page asks before they're left.
 - The page asks before sending, and offers no sending at quiet or during a wait. A send is refused first for quiet, then for the wait, and then for a newer draft, and its words stay in the box. Quiet always gets "It's quiet for now, so this hasn't been sent.", even from someone who has left or whose connection is closed. Sending clears the draft.
@@ -82,7 +84,7 @@
 - Someone who chooses meeting sees just what the other welcomes, and can step back a second later. If that raised the level, the other is emailed, but won't know why unless their screen is open. Nothing limits how often someone can do that.
 - An email may not be seen. It's given up if the relay refuses it, or is down for three days, and whoever stepped back isn't told. It can arrive twice if the server stops just as the relay takes it.
 - An email shows when the level fell. Someone who knows when the other last checked in may guess a lapse from that.
-- Letters are kept in memory, so two people who take turns can fill a server. A full server refuses most changes, including a gentler check-in. A step back or a leaving may use its reserve, but can still be refused for a moment while it's tidying its files. The email for a lapse may wait until there's room.
+- Two people who take turns can use up the room for letters, and so stop everyone's letters and drafts. While it's nearly used up, someone who keeps trying can tell when others' letters and drafts take more room or less, though not whose. README.md has the size of that room, and what else can fill a server.
 - A reassurance can say that its writer would like more. The form asks them not to, and offers phrases that don't.
 - People may say what they like in a letter, including what they chose, their address or who else they've found. Nobody checks it.
 - A reassurance shows that its writer has answered at some time. When it goes, the other person may guess that they've left or been disabled.

@@ -38,6 +38,7 @@ export mutation check_in(
     store.stop_on_bad_row,
   ]
 
+  tx.allow_when_full()
   seat = db.seat(user, id)
   seat.check_open()
   saved = db.own_form(seat)
@@ -65,7 +66,7 @@ export mutation step_back(user: User, edit db: State, edit tx: Tx, id: Text) {
     store.stop_on_bad_row,
   ]
 
-  claim Tx.allow_when_full called  // Letters can fill the store.
+  claim Tx.allow_when_full called
 
   tx.allow_when_full()
   seat = db.seat(user, id)

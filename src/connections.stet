@@ -79,6 +79,7 @@ export mutation agree(user: User, edit db: State, edit tx: Tx, id: Text) {
 
 // Only the intermediary is told. Asking again keeps their place in the list.
 export mutation ask_to_talk(user: User, edit db: State, edit tx: Tx, id: Text) {
+  tx.allow_when_full()
   seat = db.seat(user, id)
   if seat.has_asked_to_talk() { return }
   db.ask_to_talk(seat, tx.now)
@@ -87,9 +88,9 @@ export mutation ask_to_talk(user: User, edit db: State, edit tx: Tx, id: Text) {
 
 // This is also how a relative says no to an invitation.
 export mutation leave(user: User, edit db: State, edit tx: Tx, id: Text) {
+  tx.allow_when_full()
   seat = db.seat(user, id)
   if seat.stage() is :left | :closed { return }
-  tx.allow_when_full()  // Letters can fill the store.
   db.leave(edit tx, seat)
   nudges.queue(db, edit tx, seat.intermediary_id())
 }

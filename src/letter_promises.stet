@@ -15,7 +15,7 @@ fn refusal_of(user: User, edit db: State, edit tx: Tx, id: Text, deed: Deed) -> 
 
 // Someone who is taking part is refused at quiet, always in the same words, and then for seven days
 // after a letter of their own that's the latest. Otherwise their letter goes, so long as their
-// screen is up to date and it has 1 to 10,000 characters.
+// screen is up to date and it has 1 to 10,000 characters, unless there's no room.
 pub fn sends_just_when_allowed(
   edit db: State,
   user: User,
@@ -36,12 +36,15 @@ pub fn sends_just_when_allowed(
   is_fit =
     writing.revision == draft.revision and 1 <= unicode.trim(writing.words).char_count() <= 10_000
 
+  had_room = db.has_room()
   refusal = refusal_of(user, edit db, edit tx, id, :send(writing))
   proof_only(
     if is_quiet {
       refusal?.message == "It's quiet for now, so this hasn't been sent."
     } else if is_too_soon {
       refusal?.code == "too_soon"
+    } else if is_fit and not had_room {
+      refusal?.code == "no_room"
     } else {
       (refusal is none) == is_fit
     }
@@ -68,15 +71,20 @@ pub fn delivers_what_was_written(
   kept = letters.read(writer, db, id, number) catch _ { return proof_only(false) }
   is_sealed = reply(() => letters.read(reader, db, id, number)) is :refused(_)
 
-  letters.open(reader, edit db, id, number) catch _ { return proof_only(false) }
+  letters.open(reader, edit db, edit tx, id, number) catch _ { return proof_only(false) }
   received = letters.read(reader, db, id, number) catch _ { return proof_only(false) }
   words = unicode.trim(writing.words)
   proof_only(draft.words == "" and kept == words and is_sealed and received == words)
 }
 
 // The harm: at any level and stage, nothing stands between me and a letter that I hold.
-pub fn keeps_letters_readable(edit db: State, user: User, id: Text, number: Int) -> ProofOnly<Bool>
-    fails nothing {
+pub fn keeps_letters_readable(
+  edit db: State,
+  user: User,
+  edit tx: Tx,
+  id: Text,
+  number: Int,
+) -> ProofOnly<Bool> fails nothing {
   claim result
 
   saved = db.connections.get(id) else return proof_only(true)
@@ -85,7 +93,7 @@ pub fn keeps_letters_readable(edit db: State, user: User, id: Text, number: Int)
   if held.words.owner != user.id { return proof_only(true) }
 
   listed = letters.list(user, db, id, true) catch _ { return proof_only(false) }
-  letters.open(user, edit db, id, number) catch _ { return proof_only(false) }
+  letters.open(user, edit db, edit tx, id, number) catch _ { return proof_only(false) }
   _ = letters.read(user, db, id, number) catch _ { return proof_only(false) }
   proof_only(any it in listed.envelopes { it.number == number })
 }
@@ -144,7 +152,7 @@ fn revise(user: User, edit db: State, edit tx: Tx, id: Text, deed: Deed) -> Bool
 }
 
 // Someone who is taking part can save a draft at any level, from an up-to-date screen. After they
-// leave, or it's closed, only a blank one is accepted.
+// leave, or it's closed, or while there's no room, only a blank one is accepted.
 pub fn saves_a_draft(
   edit db: State,
   user: User,
@@ -158,7 +166,8 @@ pub fn saves_a_draft(
   if saved.agreed_at is none or not may_know_of(user, saved) { return proof_only(true) }
   shown = letters.draft(user, db, id) catch _ { return proof_only(false) }
   words = unicode.trim(typed)
-  is_allowed = words.char_count() <= 10_000 and (saved.is_open_to(user.id) or words.is_empty())
+  is_allowed = words.char_count() <= 10_000
+    and ((saved.is_open_to(user.id) and db.has_room()) or words.is_empty())
   saving: Deed = :save_draft(Writing { words: typed, revision: shown.revision })
   if refusal_of(user, edit db, edit tx, id, saving) is not none {
     return proof_only(not is_allowed)

@@ -18,13 +18,18 @@ export query draft(user: User, db: State, id: Text) -> Writing {
 }
 
 // A blank one discards the draft, which is all that can be done after a leaving or a closing.
-export mutation save_draft(user: User, edit db: State, id: Text, writing: Writing) {
+export mutation save_draft(user: User, edit db: State, edit tx: Tx, id: Text, writing: Writing) {
   seat = db.seat(user, id)
   if seat.stage() is :invited { fail calls.forbidden("Agree to take part before you write.") }
   words = letter_text.draft_from(writing.words)
-  if not words.is_empty() { seat.check_open() }
+  if words.is_empty() { tx.allow_when_full() } else { seat.check_open() }
   replace_draft(edit db, seat, writing.revision, words)
+  if not words.is_empty() and not db.has_room() {
+    fail no_room("There's no room for drafts just now, so this hasn't been saved.")
+  }
 }
+
+fn no_room(message: Str) -> calls.CallError { calls.forbidden(message).with_code("no_room") }
 
 fn replace_draft(edit db: State, seat: Seat, began_from: u64, words: Words) {
   revision = db.own_draft(seat).revision
@@ -52,7 +57,12 @@ export mutation send(user: User, edit db: State, edit tx: Tx, id: Text, writing:
   }
 
   replace_draft(edit db, seat, writing.revision, "")
-  db.deliver(seat, letter_text.letter_from(writing.words), tx.now)
+  words = letter_text.letter_from(writing.words)
+  if not db.has_room() {
+    fail no_room("There's no room for more letters just now, so this hasn't been sent.")
+  }
+
+  db.deliver(seat, words, tx.now)
   nudges.queue(db, edit tx, seat.their_id())
 }
 
@@ -87,11 +97,13 @@ export query read(user: User, db: State, id: Text, number: Int) -> Text {
   db.own_words(db.seat(user, id), number)
 }
 
-export mutation open(user: User, edit db: State, id: Text, number: Int) {
+export mutation open(user: User, edit db: State, edit tx: Tx, id: Text, number: Int) {
+  tx.allow_when_full()
   db.open_own_letter(db.seat(user, id), number)
 }
 
 // A letter never changes and its number is never used again, so no screen is too old for this.
-export mutation remove(user: User, edit db: State, id: Text, number: Int) {
+export mutation remove(user: User, edit db: State, edit tx: Tx, id: Text, number: Int) {
+  tx.allow_when_full()
   db.remove_own_letter(db.seat(user, id), number)
 }

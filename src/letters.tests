@@ -1,7 +1,10 @@
 import calls { ExportCall, Seen }
+import json
 import runtime
 import test_tabs { BrowserTab, css }
-import server/scenarios { TestClient, becomes_true, checkpoint, kill, last_as_reply, start, wait }
+import server/scenarios {
+  TestClient, becomes_true, checkpoint, kill, last_as_reply, start, stored_rows, wait,
+}
 import ./check_ins { choose }
 import ./connections { Family, connected, introduced }
 import ./introductions { introducing }
@@ -719,19 +722,46 @@ fn downloaded(person: TestClient, address: Str, browser: Str) -> Int {
 
 // ## When room runs short
 
-test "with no room, a letter or a draft is refused, and stays in the box" with test_tabs {
-  (button, refusal) = each(
-    ("Send", "There's no room for more letters just now, so this hasn't been sent."),
-    ("Save draft", "There's no room for drafts just now, so this hasn't been saved."),
-  )
+// A simulated server has no limit on its memory, so test/full_server.py fills a real one.
+
+fn room_taken() -> Int { json.decode<TakenRoom>(stored_rows("room")[0].value).taken }
+
+data TakenRoom { taken: Int, limit: Int? }
+TakenRoom is json.Json
+
+test "each copy and draft takes room until it's removed, and a restart counts the same" {
+  play(() => {
+    Family { ada, ruth, id, .. } = at_letters()
+    for words in ["Dear Ada, hello", " Dear 🌱 "] { ruth.send(saving(ruth, id, words)) }
+    ada.send(saving(ada, id, "Dear"))
+    expect room_taken() == 13
+    write(ada, id, "Dear Ruth")
+    ruth.send(Server.letters.open(id, 1))
+    expect room_taken() == 9 + 2 * 1_009
+    kill()
+    start([])
+    expect room_taken() == 9 + 2 * 1_009
+
+    ada.send(Server.letters.remove(id, 1))
+    expect room_taken() == 9 + 1_009
+    ruth.send(Server.letters.remove(id, 1))
+    ruth.send(saving(ruth, id, ""))
+    expect room_taken() == 0
+  })
+}
+
+test "if other data has filled the server, a letter or a draft is refused, and stays in the box"
+    with test_tabs {
+  is_sent = each(true, false)
   play(() => {
     Family { ada, ruth, id, .. } = at_letters()
     ada.send(saving(ada, id, "Dear"))
     (tab, since) = (ada.open_tab("/connections/{id}"), from_now())
     tab.type(box, "Dear Ruth, ")
     runtime.simulate_memory_shortage(true)
-    if button == "Send" { send_from(tab) } else { tab.click(button) }
-    expect tab.has_text(css(".form-error"), refusal) and tab.value(box) == "Dear Ruth, "
+    if is_sent { send_from(tab) } else { tab.click("Save draft") }
+    wait(1m)
+    expect tab.has_text(css(".form-error"), "no room") and tab.value(box) == "Dear Ruth, "
     expect letters_of(ada, id).is_empty() and letters_of(ruth, id).is_empty()
     expect draft_of(ada, id) == "Dear" and mails(since) == [0, 0, 0]
 

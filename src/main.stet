@@ -19,13 +19,16 @@ import ./routes
 import ./state { database }
 
 // Only these can look inside a saved choice, draft or letter. `together` gives out only the shared
-// level and the other person's reassurance, `rules` nothing, and the rest a person's own.
+// level and the other person's reassurance, `rules` nothing, the last two a size, and the rest a
+// person's own.
 claim never uses private_rows.read_as except [
   state.State.own_answer,
   state.State.own_draft,
   state.State.own_words,
   state.State.rules,
   state.State.together,
+  state.size_of_draft,
+  state.size_of_letter,
 ]
 
 // So a draft is never sent by itself.
@@ -48,6 +51,7 @@ fn main() {
     people.record_disabled_accounts()
     state.watch_earlier_answers()
     state.upgrade_saved_data()
+    state.measure_room()
 
     // Up to four cores serve requests. They share what's provided above, and each has its own
     // copy of anything that's created inside this call (stet doc SERVICE.cores).

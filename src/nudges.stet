@@ -29,6 +29,7 @@ export mutation set_wanted(user: User, edit db: State, edit tx: Tx, is_wanted: B
   if is_wanted {
     db.wants_no_mail.remove(user.id)
   } else {
+    tx.allow_when_full()
     db.wants_no_mail.put(user.id, true)
     Nudges {}.remove_for(edit tx, user.id)  // One can wait for days if the relay is down.
   }

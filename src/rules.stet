@@ -240,6 +240,15 @@ fn State.welcomes_letters(self, id: Str, person_id: Str, now: Moment) -> Bool {
       is some(:letters | :calls | :meeting)
 }
 
+fn is_saved_with_room(before: State, after: State) -> Bool {
+  if before.has_room() { return true }
+  after.letters.all_changes(before.letters, (_, was, _) => was is not none)
+    and after.drafts.all_changes(before.drafts, (_, _, now) => {
+      saved = now else return true
+      size_of_draft(saved) == 0
+    })
+}
+
 fn is_in_own_name(before: State, after: State, tx: Tx) -> Bool {
   after.letters.all_changes(before.letters, ((_, holder_id, _), was, now) => {
     if was is not none { return true }

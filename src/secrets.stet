@@ -223,7 +223,8 @@ pub fn hides_a_disabled_account(
 }
 
 // I can't tell that anyone else has saved a draft, or opened or removed a letter. Nor can I tell
-// that they've sent one, unless it's in a connection of mine.
+// that they've sent one, unless it's in a connection of mine. The room that it takes is counted
+// after the export returns, so this leaves out whether there's any left.
 pub fn hides_what_others_do_with_letters(
   edit db: State,
   user: User,

@@ -53,9 +53,11 @@ fn may_know_of(user: User, saved: Connection) -> Bool {
   saved.relative.id == user.id or (saved.adoptee.id == user.id and saved.agreed_at is not none)
 }
 
-// Of who has turned their emails off, they may only know whether they have.
+// Of who has turned their emails off, they may only know whether they have. They may know whether
+// the server has room for letters.
 spec fn gives_same_sight(one: State, other: State, user: User, now: Moment) -> Bool {
   one.wants_no_mail.row(user.id) == other.wants_no_mail.row(user.id)
+    and one.has_room() == other.has_room()
     and has_same_letters(one, other, user)
     and every id: Text {
       identical(one.sight(user, now, id), other.sight(user, now, id))
@@ -297,10 +299,10 @@ fn carry_out(user: User, edit db: State, edit tx: Tx, id: Text, deed: Deed) {
   }
 
   match deed {
-    :save_draft(writing) => letters.save_draft(user, edit db, id, writing)
+    :save_draft(writing) => letters.save_draft(user, edit db, edit tx, id, writing)
     :send(writing) => letters.send(user, edit db, edit tx, id, writing)
-    :open(number) => letters.open(user, edit db, id, number)
-    :remove(number) => letters.remove(user, edit db, id, number)
+    :open(number) => letters.open(user, edit db, edit tx, id, number)
+    :remove(number) => letters.remove(user, edit db, edit tx, id, number)
   }
 }
 

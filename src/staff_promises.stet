@@ -279,6 +279,7 @@ pub fn hides_letters_from_staff(
   other.drafts = copy supposed.drafts
   other.letters = copy supposed.letters
   other.last_letters = copy supposed.last_letters
+  other.room = supposed.room
   (ones, _) =
     tried_on(db, tx, (own_db, own_tx) => decide(staff, edit own_db, edit own_tx, decision))
   (others, _) =

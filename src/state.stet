@@ -1,7 +1,7 @@
 // What the server saves. rules.stet has the rules that every change follows. The parts whose names
 // end in "access" say who may see and do what, falls.stet says who is emailed when an answer
-// changes, names.stet says what an account is called, upgrade.stet mends older data, and the others
-// hold only proofs.
+// changes, names.stet says what an account is called, room.stet limits letters, upgrade.stet mends
+// older data, and the others hold only proofs.
 part access
 part check_in_promises
 part fall_promises
@@ -10,6 +10,7 @@ part letter_access
 part letter_promises
 part names
 part promises
+part room
 part rules
 part secrets
 part sight
@@ -18,6 +19,7 @@ part staff_promises
 part upgrade
 
 import calls { Edit, Seen }
+import runtime
 import unicode
 import server/backend { Now, Staff, User }
 import server/jobs
@@ -110,6 +112,7 @@ pub type State {
   letters: store.Table<LetterKey, Letter, store.InMemory, LetterIndexes> = store.Table(),
   last_letters: store.Table<Text, LastLetter> = store.Table(),  // by connection
 
+  room: Room = Room {},
   version: Int = 0,  // See upgrade.stet.
 }
 
@@ -131,6 +134,10 @@ pub State is saved_state.Stored {
   keeps_jobs = true
   staff_role = Role.intermediary.rank()  // The lowest rank for an export that takes `Staff`.
 
+  fn add_to_change(before: State, edit after: State, edit _tx: Tx) {
+    after.count_room_taken_since(before)
+  }
+
   // This runs after every change, whichever mutation or job made it. If a rule is broken, nothing
   // is saved. Each `proved require` has `stet prove` show that no change can break that rule.
   fn rules(before: State, after: State, edit tx: Tx) {
@@ -148,6 +155,7 @@ pub State is saved_state.Stored {
       drafts: _,
       letters: _,
       last_letters: _,
+      room: _,
       version: _,
     } = after
 
@@ -269,6 +277,12 @@ pub State is saved_state.Stored {
       is_letter_welcome(before, after, tx),
     )
     proved require kept_welcome
+
+    kept_room = tx.keeps_rule(
+      "a letter or a draft is only saved while there's room",
+      is_saved_with_room(before, after),
+    )
+    proved require kept_room
 
     kept_signatures =
       tx.keeps_rule("nobody writes in someone else's name", is_in_own_name(before, after, tx))

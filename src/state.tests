@@ -418,3 +418,15 @@ test "only a letter changes a wait" {
   expect broken_in(before, user_id, it => it.last_letters.remove("open")) == rule
   expect broken_in(before, user_id, it => it.last_letters.put("open", replied)) == rule
 }
+
+test "a letter or a draft is only saved while there's room" {
+  (rule, taken) = ("a letter or a draft is only saved while there's room", each(99, 100, 101))
+  var before = at_levels(:letters, :letters)
+  before.room = Room { taken, limit: 100 }
+  expected: Text? = if taken < 100 { none } else { rule }
+  (draft, blank) = (Private("ada", SavedDraft { words: "D" }), Private("ada", SavedDraft {}))
+  expect broken_in(before, "ada", it => post(edit it, letter_by("ada", "sue"))) == expected
+  expect broken_in(before, "ada", it => it.drafts.put(("open", "ada"), draft)) == expected
+  expect broken_in(before, "ada", it => it.drafts.put(("open", "ada"), blank)) is none
+  expect broken_in(before, "sue", it => it.letters.remove(("open", "sue", 1))) is none
+}

@@ -3,8 +3,6 @@
 import itertools, time
 from served import Person, Refusal, connect, mailed_codes, serving, signed_in, wait_until
 
-LONGEST = "🌱" * 10_000
-
 
 def nudges(name):
     return open("log").read().count(f'to "{name}@example.com": "For when you have a moment"')
@@ -22,30 +20,38 @@ def totals(people, id):
     return [it.call("letters/list", id=id, wants_all=False)["total"] for it in people]
 
 
+def has_room(person, export, id, words):
+    try:
+        person.write(export, id, words)
+        return True
+    except Refusal as refusal:
+        assert "There's no room" in str(refusal), refusal
+        return False
+
+
 # Returns how many letters went.
-def fill(ada, ruth, id):
+def fill(writers, id, words):
     for sent in itertools.count():
-        try:
-            (ruth if sent % 2 else ada).write("letters/send", id, LONGEST)
-        except Refusal as refusal:
-            print(f"after {sent} letters, {refusal}")
-            return sent, str(refusal)
+        if not has_room(writers[sent % 2], "letters/send", id, words):
+            return sent
 
 
-def check(megabytes, is_restarted):
+def check(megabytes, length, is_restarted):
     with serving(STET_MEMORY=f"{megabytes}M") as server:
         bea, tom, id = connect("bea", "tom", "calls")
         bea.write("letters/send", id, "Dear Tom")
         tom.write("letters/save_draft", id, "Dear Bea")
         ada, ruth, full_id = connect("ada", "ruth", "letters")
-        sent, refusal = fill(ada, ruth, full_id)
-        assert sent > 3 * megabytes
+        sent = fill([ada, ruth], full_id, "🌱" * length)
+        assert sent > 4 * megabytes
 
         # Ada's other email was for Ruth's agreeing.
         assert settled_nudges("ada") + settled_nudges("ruth") == sent + 1
         if is_restarted:
             server.restart()
         assert totals([ada, ruth], full_id) == [sent, sent]
+        for export in ["letters/send", "letters/save_draft"]:
+            assert not has_room(tom, export, id, "Hello")
 
         def levels():
             return {it.call("connections/one", id=id)["shared_level"] for it in [bea, tom]}
@@ -74,9 +80,15 @@ def check(megabytes, is_restarted):
         ada.call("letters/remove", id=full_id, number=1)
         assert totals([ada, ruth], full_id) == [sent - 1, sent]
         assert settled_nudges("bea") == beas_nudges + 1
-        assert "no room" in refusal
+
+        for number in [2, 3]:
+            ada.call("letters/remove", id=full_id, number=number)
+        assert has_room(bea, "letters/save_draft", id, "Hello")
 
 
 if __name__ == "__main__":
     for megabytes, is_restarted in itertools.product([100, 200], [False, True]):
-        check(megabytes, is_restarted)
+        check(megabytes, 10_000, is_restarted)
+
+    # Of the lengths that were measured, this takes the most memory for its size.
+    check(100, 4_125, is_restarted=False)
