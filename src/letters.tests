@@ -190,6 +190,24 @@ test "unsaved words aren't left without asking, and don't get in the way of a st
   })
 }
 
+test "on any screen, neither the page nor the browser may keep what's in a box for words"
+    with test_tabs {
+  (screen, is_closed) = each(("", false), ("", true), ("/check-in", false))
+  play(() => {
+    family = at_letters()
+    Family { ada, id, .. } = family
+    ada.send(saving(ada, id, "Dear Ruth,"))
+    if is_closed { close(family) }
+    tab = ada.open_tab("/connections/{id}{screen}")
+    expect tab.count(css("textarea")) == 1
+    for _ in 0..30 {
+      expect tab.count(css("[data-never-store] textarea[autocomplete=off]"))
+        == tab.count(css("textarea, [contenteditable]"))
+      tab.run_random_steps(1)
+    }
+  })
+}
+
 // ## Sending and reading
 
 test "a letter arrives sealed, with one email, and each person has a copy of their own" {
