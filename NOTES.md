@@ -37,6 +37,7 @@
 - An out-of-date screen can't replace or erase a newer draft unseen, and a send that's repeated makes one letter.
 - Nothing done with letters changes an answer, or when anyone is asked again.
 - The log never has a letter's or a draft's words.
+- What I type as a letter or a reassurance isn't left on my device, whether it was saved, sent or neither.
 - Nobody's letters stop me asking for less. When room runs short, new letters and drafts are refused first. I can still sign in, reset my password, check in, step back, ask to talk, leave, turn emails off, open or remove a letter, and discard a draft.
 
 **Taking part**

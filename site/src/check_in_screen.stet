@@ -6,7 +6,7 @@ import widgets/toasts
 import ../../share/levels { Interval, Level, max_reassurance }
 import ../../src/check_ins { Choice }
 import ../../src/connections
-import ./layout { Shell }
+import ./layout { Shell, WordsBox }
 import ./pace_parts { LevelIcon }
 import ./wording
 
@@ -97,7 +97,7 @@ view ReassuranceField(edit draft: Draft<Choice>, them: Str) {
     <p class="muted">
       "{them} can read it at any level, even quiet, until you change it. Please don't use it to ask for more."
     </p>
-    <div><textarea aria-label="Reassurance" value={edit @draft.reassurance}></textarea></div>
+    <div><WordsBox aria-label="Reassurance" value={edit @draft.reassurance}/></div>
     <small class="muted length" class.danger={@length > max_reassurance}>
       "{@length} of {max_reassurance} characters"
     </small>

@@ -76,3 +76,6 @@ pub view Brand() {
 // An input and its label. If what's typed is refused, Stet puts the reason after the label, inside
 // the div.
 pub view Field(label: Str, ...input) {<div><label>{label} <input .../></label></div>}
+
+// A box for someone's own words. Without `autocomplete="off"`, a browser saves them in its files.
+pub view WordsBox(...textarea) { <textarea autocomplete="off" ...></textarea> }

@@ -8,6 +8,7 @@ import widgets/toasts
 import ../../share/letter_text { max_letter }
 import ../../src/connections { MyConnection }
 import ../../src/letters { Writing }
+import ./layout { WordsBox }
 
 pub view LetterBox(connection: MyConnection, saved: Writing) {
   // Until something is typed, the box follows the saved draft.
@@ -98,13 +99,13 @@ pub view LetterBox(connection: MyConnection, saved: Writing) {
         }
       </p>
     </hgroup>
-    <textarea
+    <WordsBox
       aria-label="Your letter"
       dir="auto"
       readonly={not @is_open}
       value={@writing.words}
       on.input={enter(Writing { words: value, revision: @writing.revision })}
-    ></textarea>
+    />
     if @is_open {
       <small class="muted length" class.danger={@length > max_letter}>
         "{@length.with_commas()} of {max_letter.with_commas()} characters"
