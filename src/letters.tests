@@ -1,9 +1,10 @@
 import calls { ExportCall, Seen }
 import json
 import runtime
+import test_server { NetworkMode }
 import test_tabs { BrowserTab, css }
 import server/scenarios {
-  TestClient, becomes_true, checkpoint, kill, last_as_reply, start, stored_rows, wait,
+  TestClient, becomes_true, checkpoint, consistently, kill, last_as_reply, start, stored_rows, wait,
 }
 import ./check_ins { choose }
 import ./connections { Family, connected, introduced }
@@ -736,6 +737,43 @@ fn downloaded(person: TestClient, address: Str, browser: Str) -> Int {
   size = tab.received_text().size
   tab.close()
   size
+}
+
+// ## Typing on while a call is on its way
+
+fn type_on(tab: BrowserTab, words: Str) {
+  tab.focus(box)
+  tab.press("ctrl+end")
+  for key in words.chars {
+    tab.press(if key == ' ' { "space" } else { "{key}" })
+  }
+}
+
+fn asks_before_leaving(tab: BrowserTab) -> Bool {
+  (address, asked) = (tab.address(), tab.browser_messages().size)
+  tab.click("Account")
+  is_asked = tab.browser_messages().size > asked
+  if not is_asked { tab.visit(address) }
+  is_asked
+}
+
+test "words typed during a save stay in the box, unsaved" with test_tabs {
+  delay = each(NetworkMode.late_request(2s), NetworkMode.late_reply(2s))
+  play(() => {
+    Family { ruth, id, .. } = connected()
+    tab = ruth.open_tab("/connections/{id}")
+    tab.type(box, "Dear Ada, ")
+    tab.set_network(delay)
+    tab.click("Save draft")
+    type_on(tab, "I have wondered")
+    expect tab.value(box) == "Dear Ada, I have wondered"
+    expect consistently(4s, () => tab.count(css(".newer-draft")) == 0)
+    expect (draft_of(ruth, id), tab.value(box)) == ("Dear Ada,", "Dear Ada, I have wondered")
+    expect asks_before_leaving(tab)
+
+    tab.click("Save draft")
+    expect draft_of(ruth, id) == "Dear Ada, I have wondered" and not asks_before_leaving(tab)
+  })
 }
 
 // ## When room runs short
