@@ -776,6 +776,63 @@ test "words typed during a save stay in the box, unsaved" with test_tabs {
   })
 }
 
+type Mishap = late_request | late_reply | lost_request | lost_reply | outage
+
+test "however a save or a send ends, the box has what was typed meanwhile, and it isn't sent"
+    with test_tabs {
+  set_time_limit(3m)
+  (is_sent, mishap) = (each(false, true), each(Mishap.all))
+
+  // What the box is changed to, and what's left in it if "Dear Ada, " goes as a letter.
+  (typed, unsent) =
+    each(("Dear Ada, I do", "I do"), ("My dear Ada, ", "My dear Ada, "), ("Dear", "Dear"), ("", ""))
+  play(() => {
+    Family { ruth, id, .. } = at_letters()
+    ruth.send(saving(ruth, id, "Dear"))
+    tab = ruth.open_tab("/connections/{id}")
+    tab.type(box, "Dear Ada, ")
+    tab.set_network(match mishap {
+      :late_request => :late_request(2s)
+      :late_reply => :late_reply(2s)
+      :lost_request => :lost_request(1)
+      :lost_reply => :lost_reply(1)
+      :outage => :offline
+    })
+
+    if is_sent { send_from(tab) } else { tab.click("Save draft") }
+    tab.type(box, typed)
+    expect consistently(5s, () => tab.count(css(".newer-draft")) == 0)
+    if mishap is :outage { wait(1m) }
+    tab.set_network(:ok)
+    wait(20s)
+
+    has_gone = is_sent and mishap is not :outage
+    draft = if mishap is :outage { "Dear" } else if is_sent { "" } else { "Dear Ada," }
+    in_box = if has_gone { unsent } else { typed }
+    expect (tab.value(box), draft_of(ruth, id)) == (in_box, draft)
+    expect letters_of(ruth, id).join("|") == if has_gone { "Dear Ada," } else { "" }
+    expect asks_before_leaving(tab) == (in_box != draft)
+    tab.click("Save draft")
+    expect draft_of(ruth, id) == in_box.trim()
+  })
+}
+
+test "a draft that's saved elsewhere just after mine is still shown to me as newer" with test_tabs {
+  play(() => {
+    Family { ruth, id, .. } = connected()
+    tab = ruth.open_tab("/connections/{id}")
+    tab.type(box, "Dear Ada, ")
+    tab.set_network(each(NetworkMode.late_request(2s), NetworkMode.late_reply(2s)))
+    tab.click("Save draft")
+    type_on(tab, "I do")
+    ruth.send(saving(ruth, id, "From the phone"))
+    wait(5s)
+    tab.click("Save draft")
+    expect tab.texts(css(".newer-draft .paper")) == ["From the phone"]
+    expect (tab.value(box), draft_of(ruth, id)) == ("Dear Ada, I do", "From the phone")
+  })
+}
+
 // ## When room runs short
 
 // A simulated server has no limit on its memory, so test/full_server.py fills a real one.
