@@ -71,6 +71,7 @@
 - While the server has no room, every letter is refused, and so is every draft that isn't blank, even a shorter one. The refusal says that there's no room, and comes after any other. Removing letters and discarding drafts makes room again.
 - Someone who is taking part can save one draft in that connection, at any level. After they leave, or it's closed, they can only read or discard it. A new connection for the same two people starts with no letters, drafts or wait.
 - If a draft is saved or sent on another screen while someone is typing, their page shows all of the newer one. They can't save or send until they've chosen to keep both, or one. Unsaved words aren't kept on the device, so the page asks before they're left.
+- Typing goes on while a draft is being saved or a letter sent, and counts as unsaved. Once a letter has gone, the box keeps only what was added after it. If the letter's own words were changed meanwhile, it keeps them all.
 - The page asks before sending, and offers no sending at quiet or during a wait. A send is refused first for quiet, then for the wait, and then for a newer draft, and its words stay in the box. Quiet always gets "It's quiet for now, so this hasn't been sent.", even from someone who has left or whose connection is closed. Sending clears the draft.
 - Each person's letters are listed newest first, with who wrote each and the day. The connection's screen shows the newest ten until all are asked for. While any is sealed, its card on the home screen says "A letter is waiting", even after a leaving or a closing. Either person can remove their own copy for good, sealed or not, after being asked.
 - A step back with no answer isn't an answer, and nobody else can tell that it happened. Like any other, it puts the check-in forms that are open out of date.

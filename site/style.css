@@ -74,7 +74,7 @@ main .brand { display: flex; align-items: center; gap: 0.5rem; font-weight: 600;
 .envelope { display: grid; grid-template-columns: auto minmax(0, 1fr) auto; align-items: center; gap: 0.75rem; overflow-wrap: anywhere }
 .envelope small { display: block }
 .envelope > .row { --gap: 0.25rem }
-.letter-box { max-width: none }
+.letter-box form { max-width: none }
 .letter-box textarea { width: 100%; min-height: 14rem; max-height: none }
 
 /* ## Stepping stones */

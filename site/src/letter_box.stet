@@ -13,7 +13,13 @@ import ./layout { WordsBox }
 pub view LetterBox(connection: MyConnection, saved: Writing) {
   // Until something is typed, the box follows the saved draft.
   var typed: Writing? = none
-  live writing = if @typed is some(own) and own.words != saved.words { own } else { saved }
+
+  // While a save or a send is on its way, this is what the saved draft will become.
+  var expected: Writing? = none
+  var is_composing = false
+
+  live writing = if @typed is some(own) and is_own(own) { own } else { saved }
+  live is_behind = @writing.revision != saved.revision and @expected != saved
   live is_unsaved = @writing.words != saved.words
   live is_open = connection.stage is :open
   live is_quiet = connection.shared_level is :quiet
@@ -26,9 +32,8 @@ pub view LetterBox(connection: MyConnection, saved: Writing) {
     await router.ask_before_leaving("Your letter isn't saved as a draft. Leave it?")
   }
 
-  fn enter(entered: Writing) {
-    @typed = if entered.words == saved.words { none } else { entered }
-  }
+  fn is_own(entered: Writing) -> Bool { entered.words != saved.words or @expected is not none }
+  fn enter(entered: Writing) { @typed = if is_own(entered) { entered } else { none } }
 
   // This keeps the words in the box if they're refused, whatever the saved draft has become.
   fn hold() -> Writing {
@@ -37,12 +42,36 @@ pub view LetterBox(connection: MyConnection, saved: Writing) {
     held
   }
 
+  // Call this once `held` has been saved or sent. Whatever has been typed since stays, as unsaved.
+  fn go_on_from(held: Writing) {
+    draft = @expected.take() else panic("it was on its way")
+    own = @typed.take() else return
+    if own.words != held.words and own.words != draft.words {
+      @typed = Writing { ..own, revision: max(own.revision, draft.revision) }
+    }
+  }
+
+  // Takes a letter that has gone from before what was typed next. It waits for a word that's being
+  // composed, which a keyboard would enter twice if the box changed under it.
+  action take_out(sent: Text) {
+    restart if running
+
+    await until not @is_composing
+    rest = @writing.words.strip_prefix(sent) else return
+    enter(Writing { words: rest, revision: @writing.revision })
+  }
+
   fn save() {
     held = hold()
-    is_blank = letter_text.draft_from(held.words).is_empty()
-    await Server.letters.save_draft(connection.id, held)
-    @typed = none
-    toasts.show(if is_blank { "You have no draft now." } else { "Your draft is saved." })
+    words = letter_text.draft_from(held.words)
+    @expected = Writing { words, revision: held.revision +% 1 }
+    await Server.letters.save_draft(connection.id, held) catch failure {
+      @expected = none
+      fail failure
+    }
+
+    go_on_from(held)
+    toasts.show(if words.is_empty() { "You have no draft now." } else { "Your draft is saved." })
   }
 
   fn offer_to_send() {
@@ -53,7 +82,9 @@ pub view LetterBox(connection: MyConnection, saved: Writing) {
       return enter(held)
     }
 
+    @expected = Writing { words: "", revision: held.revision +% 1 }
     await Server.letters.send(connection.id, held) catch refusal {
+      @expected = none
       if refusal.code != "too_soon" { fail refusal }
 
       // The server's own words are in UTC.
@@ -62,7 +93,8 @@ pub view LetterBox(connection: MyConnection, saved: Writing) {
       fail calls.forbidden(letter_text.too_soon(them, locale.date_time(until, :long)))
     }
 
-    @typed = none
+    go_on_from(held)
+    if @typed is not none { take_out(held.words) }
     toasts.show("Your letter is sent.", kind: :success)
   }
 
@@ -86,7 +118,7 @@ pub view LetterBox(connection: MyConnection, saved: Writing) {
 
   if not @is_open and @writing.words.is_empty() and saved.words.is_empty() { return }
 
-  <form class="card letter-box" key={connection.id} on.submit={await submit(form)}>
+  <div class="card stack letter-box" key={connection.id}>
     <hgroup>
       <h2>
         if @is_open { "Write to {connection.their_name}" } else { "Your draft" }
@@ -105,12 +137,14 @@ pub view LetterBox(connection: MyConnection, saved: Writing) {
       readonly={not @is_open}
       value={@writing.words}
       on.input={enter(Writing { words: value, revision: @writing.revision })}
+      on.compositionstart={@is_composing = true}
+      on.compositionend={@is_composing = false}
     />
     if @is_open {
       <small class="muted length" class.danger={@length > max_letter}>
         "{@length.with_commas()} of {max_letter.with_commas()} characters"
       </small>
-      if @writing.revision != saved.revision {
+      if @is_behind {
         <NewerDraft saved={saved} in_box={@writing.words} on.choose={enter(value)}/>
       }
       if @is_quiet {
@@ -122,12 +156,17 @@ pub view LetterBox(connection: MyConnection, saved: Writing) {
           {letter_text.wait_notice(connection.their_name, locale.date_time(until, :long))}
         </p>
       }
-      <footer>
-        <button>"Save draft"</button>
-        if not @is_quiet and connection.waits_until is none {
-          <button class="primary" name="is_sending" value="true">"Send"</button>
-        }
-      </footer>
+
+      // A form takes no typing while it waits, so the box is outside it.
+      <form on.submit={await submit(form)}>
+        <footer>
+          // This leaves the keyboard in the box.
+          <button on.mousedown={event.prevent_default()}>"Save draft"</button>
+          if not @is_quiet and connection.waits_until is none {
+            <button class="primary" name="is_sending" value="true">"Send"</button>
+          }
+        </footer>
+      </form>
     } else {
       if @is_unsaved {
         <p class="alert warning">
@@ -138,11 +177,11 @@ pub view LetterBox(connection: MyConnection, saved: Writing) {
           <div class="paper" dir="auto">{saved.words}</div>
         }
       }
-      <footer>
-        <button type="button" on.click={await offer_to_discard()}>"Discard my draft"</button>
-      </footer>
+      <form on.submit={await offer_to_discard()}>
+        <footer><button>"Discard my draft"</button></footer>
+      </form>
     }
-  </form>
+  </div>
 }
 
 // Shows all of a draft that was saved elsewhere. Each choice only changes what's in the box.
