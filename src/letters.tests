@@ -817,6 +817,19 @@ test "however a save or a send ends, the box has what was typed meanwhile, and i
   })
 }
 
+test "a save goes on if its screen is left" with test_tabs {
+  play(() => {
+    Family { ruth, id, .. } = connected()
+    tab = ruth.open_tab("/connections/{id}")
+    tab.set_allowed(:dialogs, true)
+    tab.type(box, "Dear Ada,")
+    tab.set_network(:late_reply(2s))
+    for button in ["Save draft", "Account"] { tab.click(button) }
+    wait(3s)
+    expect tab.is_visible("Your draft is saved.") and draft_of(ruth, id) == "Dear Ada,"
+  })
+}
+
 test "a draft that's saved elsewhere just after mine is still shown to me as newer" with test_tabs {
   play(() => {
     Family { ruth, id, .. } = connected()

@@ -29,7 +29,6 @@ def check(name, ruth, id):
             tab.click("Send")
             time.sleep(1)
             tab.click("Send it")
-            tab.focus("textarea")
         else:
             tab.click("Save draft")
 

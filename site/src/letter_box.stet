@@ -75,13 +75,14 @@ pub view LetterBox(connection: MyConnection, saved: Writing) {
   }
 
   fn offer_to_send() {
-    (held, them) = (hold(), connection.their_name)
-    _ = letter_text.letter_from(held.words)
+    them = connection.their_name
+    _ = letter_text.letter_from(hold().words)
     detail = "It arrives at once, and you can't change it or take it back."
     if not await dialog.confirm("Send this letter to {them}?", detail: detail, accept: "Send it") {
-      return enter(held)
+      return enter(copy @writing)
     }
 
+    held = hold()  // A keyboard may have finished its last word as the question opened.
     @expected = Writing { words: "", revision: held.revision +% 1 }
     await Server.letters.send(connection.id, held) catch refusal {
       @expected = none
@@ -157,11 +158,10 @@ pub view LetterBox(connection: MyConnection, saved: Writing) {
         </p>
       }
 
-      // A form takes no typing while it waits, so the box is outside it.
+      // A form takes no typing while it waits, so the box is outside it, and keeps the keyboard.
       <form on.submit={await submit(form)}>
-        <footer>
-          // This leaves the keyboard in the box.
-          <button on.mousedown={event.prevent_default()}>"Save draft"</button>
+        <footer on.mousedown={event.prevent_default()}>
+          <button>"Save draft"</button>
           if not @is_quiet and connection.waits_until is none {
             <button class="primary" name="is_sending" value="true">"Send"</button>
           }
