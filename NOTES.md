@@ -1,7 +1,7 @@
 # Notes
 
 ## Open questions about the spec
-- Is it right that a lapse, a leaving and a disabling also email the other person, when they lower the shared level? The ticket names only a step back and a gentler check-in. But if only those sent one, quiet with an email would mean "they chose this", and quiet without one "they lapsed, left or were disabled", which two rules below forbid. So every such fall sends the same email. Stopping that means giving up those two rules.
+- Should a connection that's closed after the relative agreed still name an adoptee who hasn't joined? The rule for names leaves out only those that were closed before. So if the adoptee's address was wrong, and that's only noticed once the relative has agreed, whoever has that address can join, be greeted by the adoptee's name and see the closed connection. Disabling that account prevents it.
 
 ## Rules that must always hold
 **The pace**
@@ -15,7 +15,7 @@
 
 **Emails**
 - When my step back or my gentler check-in lowers the level that we share, the other person is sent one email, unless they've turned those off. It goes at once, even if the level then rises again. I get none, and nor does anyone else.
-- They're sent just the same when it falls because my answer lapses, I leave or I'm disabled, so an email never shows which it was.
+- They're sent just the same when it falls because my answer lapses, I leave or I'm disabled, so an email never shows which it was. The owner has decided that.
 - A change to my answer that doesn't lower the shared level sends them nothing, so an email never shows that I'd chosen something higher.
 - No email names anyone, or says what happened.
 
@@ -70,23 +70,26 @@
 - There's no limit on how many letters a connection keeps, since people keep these for life. The owner has decided that.
 - While the server has no room, every letter is refused, and so is every draft that isn't blank, even a shorter one. The refusal says that there's no room, and comes after any other. Removing letters and discarding drafts makes room again.
 - Someone who is taking part can save one draft in that connection, at any level. After they leave, or it's closed, they can only read or discard it. A new connection for the same two people starts with no letters, drafts or wait.
-- If a draft is saved or sent on another screen while someone is typing, their page shows all of the newer one. They can't save or send until they've chosen to keep both, or one. Unsaved words aren't kept on the device, so the page asks before they're left.
+- If a draft is saved or sent on another screen while someone is typing, their page shows all of the newer one. They can't save or send until they've chosen to keep both, or one. The page asks before unsaved words in the letter box are left. It doesn't ask about a reassurance.
 - Typing goes on while a draft is being saved or a letter sent, and counts as unsaved. Once a letter has gone, the box keeps only what was added after it. If the letter's own words were changed meanwhile, it keeps them all.
 - The page asks before sending, and offers no sending at quiet or during a wait. A send is refused first for quiet, then for the wait, and then for a newer draft, and its words stay in the box. Quiet always gets "It's quiet for now, so this hasn't been sent.", even from someone who has left or whose connection is closed. Sending clears the draft.
 - Each person's letters are listed newest first, with who wrote each and the day. The connection's screen shows the newest ten until all are asked for. While any is sealed, its card on the home screen says "A letter is waiting", even after a leaving or a closing. Either person can remove their own copy for good, sealed or not, after being asked.
 - A step back with no answer isn't an answer, and nobody else can tell that it happened. Like any other, it puts the check-in forms that are open out of date.
 - Stepping back doesn't move the day on which an answer lapses. A month is 30 days, three months 91 and six months 182.
 - The intermediary is prompted to talk to someone who has asked to, has left, is disabled, has let an answer lapse, or has gone two weeks without replying to an invitation or giving a first answer. Noting a conversation settles that, except that a leaving is only settled by closing, and a disabled account by closing or enabling it.
-- One wording of email, with no names, goes to someone two days before their answer lapses, to a relative with an account who is invited, to the adoptee when a relative agrees, to a letter's reader when it arrives, to someone whose shared level falls with the other's answer, and to the intermediary when someone asks to talk or leaves. Anyone can turn it off, which also stops any that are waiting to be sent, and turning it on again sends none that were missed. Closing a connection sends none.
+- One wording of email, with no names, goes to someone two days before their answer lapses, to a relative with an account who is invited, to the adoptee when a relative agrees, to a letter's reader when it arrives, to someone whose shared level falls with the other's answer, and to the intermediary when someone asks to talk or leaves. Anyone can turn it off, which also stops any that are waiting to be sent, and turning it on again sends none that were missed. Closing a connection sends none, as the owner has decided, since the intermediary talks with both people first.
 - The page says that the other person will be emailed if the level falls, and may not see it: beside the step back, on the check-in form, and when it asks about leaving or disabling. Beside the switch for emails, it says that someone who turns them off may not hear when the level falls.
 - Disabling an account erases its answers, since its owner can no longer step back. Neither they nor the intermediary is emailed. The intermediary sees "Account disabled" in place of a lapse, a missing answer or an unanswered invitation, with any request to talk beside it. Someone who had left still shows as left.
 - Enabling a disabled account starts its two weeks to reply or answer afresh, whatever conversations were noted before.
 
-**Known limits**
+**Known limits.** The owner has decided that the gaps which the reviews found here stay.
 - Someone who chooses meeting sees just what the other welcomes, and can step back a second later. If that raised the level, the other is emailed, but won't know why unless their screen is open. Nothing limits how often someone can do that.
 - An email may not be seen. It's given up if the relay refuses it, or is down for three days, and whoever stepped back isn't told. It can arrive twice if the server stops just as the relay takes it.
 - An email shows when the level fell. Someone who knows when the other last checked in may guess a lapse from that.
 - Two people who take turns can use up the room for letters, and so stop everyone's letters and drafts. While it's nearly used up, someone who keeps trying can tell when others' letters and drafts take more room or less, though not whose. README.md has the size of that room, and what else can fill a server.
+- A removed letter can stay in the server's data folder for a day.
+- A reassurance typed after its form was submitted isn't saved, and is only quoted in a notice.
+- Quiet doesn't stop the other person changing their reassurance, or hide it.
 - A reassurance can say that its writer would like more. The form asks them not to, and offers phrases that don't.
 - People may say what they like in a letter, including what they chose, their address or who else they've found. Nobody checks it.
 - A reassurance shows that its writer has answered at some time. When it goes, the other person may guess that they've left or been disabled.
@@ -94,5 +97,6 @@
 - A new adoptee can tell that someone has been asked, and may read a screen that stays empty as a no.
 - The server's log has the kind of each write, with the ids of the account and the connection. So whoever reads it can tell who stepped back or left, even after that answer is erased, and who saved a draft or sent, opened or removed a letter.
 - An intermediary can learn of a colleague's connection by trying to connect the same two addresses.
-- Connections that an admin takes over are mixed with their own, and can only be handed on all together.
+- Connections that an admin takes over are mixed with their own, and can only be handed on all together. Their new intermediary isn't emailed.
 - Earlier releases didn't record when an account was disabled or enabled. One that they left disabled is ordered among the prompts by the day of the upgrade, and one that they enabled gets no fresh two weeks. No email is sent for an answer that lapsed before the upgrade.
+- Earlier releases kept no trace of a step back with no answer, and counted forms afresh after a disabling. So a form from before the upgrade may still be accepted after such a step back, or from someone who was disabled, enabled and answered again before it.

@@ -10,8 +10,14 @@ NOTES.md has the rules in full, and the known limits.
 
 Those need Node 22.15 or later. Sign in as that admin, who is also an intermediary, and set up a connection. Everyone else comes by invitation, and `stet run` prints each email in place of sending it. The server starts with no settings too, but then has no accounts. Admins invite intermediaries under People, and can demote or disable each other.
 
+## Limits
+- **Names.** Until someone uses their invitation, their account's name follows their connections, so closing or renaming a mistaken one puts it right. Once they've used it, only they can change it, under Account. So a wrong name that they joined with, under this release or an earlier one, stays until they do.
+- **Room for letters.** A connection has no limit, but all letters and drafts together may take a third of the server's memory. Each of a letter's two copies counts as its bytes and 1,000 more, so 100 MB holds about 430 letters of 10,000 emoji, or 5,800 of 2,000 plain characters. After that, everyone's new letters and drafts are refused until some are removed or STET_MEMORY is raised, and everything else goes on working.
+- **A server that's full anyway.** Other data isn't counted, such as connections, or the record that's kept of each write for a day, and nor is the disk. If those fill it, a small reserve is left for checking in, stepping back, asking to talk, leaving, turning emails off, opening or removing a letter and discarding a draft. That can run out, and signing in or resetting a password may be refused. The same goes for a server that an earlier release let letters fill, so give that one twice the memory when you upgrade.
+- **The device.** The page stores no letter or reassurance, and tells the browser not to. That's only been tried in Chromium. It can't erase what a browser kept under an earlier release, or what a keyboard or an extension remembers.
+
 ## What's proved
-These are about what the server answers and saves when the page calls it, and hold for any saved data. They assume that it has room to save. A full server refuses most changes, even a gentler check-in, and can refuse a step back for a moment.
+These are about what the server answers and saves when the page calls it, and hold for any saved data. They assume that the store can save, which a full one can't (see Limits).
 
 **What an adoptee or a relative is sent** (src/promises.stet)
 - Their list has each of their connections once, and no other. Each entry is just what they get by opening it.
@@ -30,6 +36,8 @@ These are about what the server answers and saves when the page calls it, and ho
 - A connection that they aren't in, or a letter that's sent in it.
 - For an adoptee, an invitation that the relative hasn't agreed to, or has said no to.
 
+Anyone who writes can tell whether the server has room for letters, which depends on everyone's letters and drafts. These proofs leave that out.
+
 Nor does one of those writes copy a secret into what its writer sees next. The exception is the shared level, which rises when they choose higher. So someone who chooses meeting, even for a moment, sees just what the other welcomes.
 
 **Checking in and stepping back** (src/check_in_promises.stet)
@@ -45,13 +53,17 @@ Nor does one of those writes copy a secret into what its writer sees next. The e
 - The subject and the text of that email are fixed, apart from the site's address, and no name is put on its sender or its reader. It's the same one for a letter or a reminder. The wording of an invitation or a password reset isn't proved.
 
 **Letters and drafts** (src/letter_promises.stet, src/sight.stet)
-- Someone who is taking part is refused a send at quiet, always in the same words, and otherwise for seven days after a letter of theirs that's the latest. Apart from that it goes, just when their screen's draft is up to date and it has 1 to 10,000 characters once trimmed.
+- Someone who is taking part is refused a send at quiet, always in the same words, and otherwise for seven days after a letter of theirs that's the latest. Apart from that it goes, just when their screen's draft is up to date, it has 1 to 10,000 characters once trimmed, and there's room. If only room is lacking, it's refused as that.
 - A letter that goes clears its writer's draft, and gives both people all of its trimmed words. It arrives sealed, so the reader has to open it to read it. That none of its words reach their page before then is only tested.
 - Only a send makes a letter, so saving a draft never sends it.
 - A letter that someone holds is in their full list, and can be opened and read, at any level and after any ending. The list's order, the sign on the home screen and the date that's shown for a wait are only tested.
-- Someone who is taking part can save a draft at any level, and then finds it. After they leave, or it's closed, only a blank one is accepted.
+- Someone who is taking part can save a draft at any level, and then finds it. After they leave, or it's closed, or while there's no room, only a blank one is accepted.
 - Once someone has saved, discarded or sent, a screen from before that can't save or send. So a send that's repeated makes no second letter.
+- A check-in, a step back, a request to talk, a leaving, turning emails off, opening or removing a letter and discarding a draft may each use the store's reserve.
 - Nothing done with letters changes an answer or a reminder, or drops an email that's waiting. Agreeing, checking in, stepping back, asking to talk and leaving change no letter, draft or wait.
+
+**An account's name** (src/names.stet)
+- A name that's taken from a connection is one that it now gives that person, and never comes from one that was closed before the relative agreed. That it's the oldest, and is kept from when they join, is only tested.
 
 **Being asked again** (src/check_in_promises.stet, src/nudges.stet)
 - None of the other person's writes changes someone's reminder, or drops an email that's waiting for them.
@@ -70,7 +82,7 @@ Nor does one of those writes copy a secret into what its writer sees next. The e
 - Nobody answers, leaves, asks to talk or sets a reminder for someone else.
 - Only its intermediary closes a connection, changes its names or addresses, or notes a conversation. A conversation is dated when it's noted, and nothing else clears a request to talk.
 - Someone else's answer is only erased by their intermediary on closing the connection, or by an admin once their account is disabled.
-- Nobody puts someone else's check-in form out of date, except by erasing their answer.
+- Nobody puts someone else's check-in form out of date, except by erasing their answer, or as the server upgrades its data.
 - Nobody removes someone else's reminder while that person has an answer. The server removes it once it's due.
 - The server only watches for a lapse at the time that the answer lapses, and never stops watching before then.
 - An account is only recorded as disabled or enabled when it is, and at that time.
@@ -78,6 +90,7 @@ Nor does one of those writes copy a secret into what its writer sees next. The e
 - No answer lasts more than 366 days.
 - A letter only goes between the two people in a connection, from one who is taking part, while both have an answer of letters or higher that hasn't lapsed. It's in its sender's name, and dated when it goes.
 - Nobody sends a second letter until the other has written or seven days have passed, and only a letter changes that wait.
+- No letter is added, and no draft with words is saved, while the count says that there's no room. The counting is only tested.
 - Only its holder opens or removes a copy of a letter, and nothing else changes one. Only its owner changes a draft.
 
 **Where the proofs stop.** They trust Stet's store, sign-in and routing, and end at the value that an export returns. Each proof of a secret compares one moment, so it doesn't rule out a guess from when things change: a level that falls exactly a week after it rose has probably lapsed. Nor do they cover email, beyond what's said above, or the log. They say nothing of how long a reply takes, or of a call that panics, except that a step back never does unless the store fails one of its checks on itself. The rules on changes don't look back at rows that an earlier release saved. A new export has to follow those rules, but the proofs of secrets only cover it once it's added to `Call` in src/sight.stet.
@@ -85,19 +98,22 @@ Nor does one of those writes copy a secret into what its writer sees next. The e
 ## What's checked on every change, and not proved
 - Nobody both looks after connections and takes part in one.
 - Two people have at most one connection that isn't closed.
-- Only staff set the name on someone else's account, and nobody turns someone else's emails on or off.
+- Nobody changes the name on someone else's account once they've joined. Before that, only staff or an upgrade do. Nobody turns someone else's emails on or off.
 
 ## What's only tested
-- Everything on the page, including what a suggested phrase does to typed words, that a refusal leaves a letter in its box, and that an open screen is sent nothing when only a secret changes.
+- Everything on the page, including what a suggested phrase does to typed words, that a refusal leaves a letter in its box, that words typed during a save or a send stay there (test/composing.py tries a composing keyboard), and that an open screen is sent nothing when only a secret changes.
 - Sending email, including that a reminder arrives once and on time, whatever anyone else does, that a letter sends its reader one, and that someone who is disabled is sent none.
 - That the other person's inbox is the same after a step back, a check-in at quiet, a lapse, a leaving or a disabling, and that answers from an earlier release are watched for their lapse. src/falls.tests compares the emails with a model, over drawn runs of events in which the job is often late.
 - That removing a letter removes it, that an admin's list of people doesn't depend on letters, and that the log has none of their words.
+- That no typed words are left in Chromium's profile (test/words_on_device.py).
+- That signing in, resetting a password and asking for less all work once letters have used up their room. test/full_server.py fills the built server, with 100 MB and with 200 MB.
+- Accounts' names, which src/introductions.tests compares with a model over drawn runs of events, and upgrading an earlier release's names and forms.
 - That 400 letters of the full length add under 200 KB to a screen. test/longest_letters.py runs those through the built server.
 - That setting up, agreeing, asking to talk, leaving, noting a conversation, renaming and closing are accepted, and save what was asked for. That two weeks of silence is raised, and that an out-of-date screen can't settle what it didn't show. src/concerns.tests compares the prompts with a model, over drawn runs of events.
 - Accounts and what admins do, including handing over, that disabling someone erases their answers, and that every connection keeps an intermediary who can sign in.
 - That no other route gives a secret away. src/secrets.tests and src/access.tests compare every route in two worlds, which differ in one of the secrets above or in what an intermediary mustn't see. They also try each route as a stranger and as a colleague.
 - That a step back outlasts a crash, a failed disk or a bad network and sends one email, and that a send which is tried again after one makes one letter.
-- Two calls at the same moment. src/races.tests tries sixteen pairs, each in 170 orders with `--thorough`.
+- Two calls at the same moment. src/races.tests tries seventeen pairs, each in 170 orders with `--thorough`.
 
 Whoever can read the server's data folder can read everything in it, including letters and drafts, and the journal there keeps erased answers and removed letters for a time. Whoever can read the server's log can tell which account stepped back, left or wrote (see NOTES.md).
 
@@ -113,6 +129,6 @@ For a hosting service, run `stet release --verify --target x86_64-linux-gnu` and
 - HOST=0.0.0.0 serves other machines, and PORT is 8080 by default. HOSTS lists the names that people call it by, separated by commas, such as notes.example.com or a router's nas.lan or nas.fritz.box. The server refuses any other, apart from an address or a local name such as localhost.
 - STET_BEHIND_PROXY=https says that a proxy in front of it handles TLS. With no proxy, as on a local network, set it to `none`. Passwords and cookies then travel unencrypted.
 - DATA is the folder that it saves in, which has to be on a disk that lasts. After the first start, set DATA_THERE=1, so that it won't start empty if that disk is missing. Back it up with `out/backup --from FOLDER --to NEW_FOLDER`, and never with cp.
-- STET_MEMORY is how much memory it may use. Letters are kept there, and one of the full length takes 20 to 90 KB for its two copies.
+- STET_MEMORY is how much memory it may use. Letters are kept there, and may take a third of it (see Limits).
 - ADMIN_EMAIL and ADMIN_PASSWORD add an admin. Use an address that's yours, since its mail can reset the password. If no admin can sign in, a new address adds another.
 - SMTP is the mail relay's HOST:PORT, and SMTP_LOGIN is user:password@HOST if it needs a login. MAIL_FROM is the sender's address, and SITE_URL is where a mail's links lead.
