@@ -2,12 +2,12 @@ import calls { Seen }
 import server/access_test { Customer }
 import server/scenarios { TestClient, anonymous }
 import server/two_worlds
-import ./account { signed_in }
+import ./account { renaming, signed_in }
 import ./introductions { introducing }
 import ./letters { saving, write }
 import ./main { play }
 import ./people { invited }
-import ./caseload { try_staff_decisions }
+import ./caseload { try_unguessed_calls }
 import ./check_ins { choose, choosing }
 import ./connections { Family, connected }
 
@@ -30,7 +30,7 @@ test "only staff can tell what a member's email address is" with scenarios {
       () => admin.post_call(Server.people.invite("Ann", "ann@example.com", :member)),
       () => admin.post_call(Server.people.invite("Ann", "amy@example.com", :member)),
     )
-    try_staff_decisions([bo, anonymous()], "none")
+    try_unguessed_calls([bo, anonymous()], "none")
   })
 }
 
@@ -47,7 +47,7 @@ test "a relative can't tell that the adoptee has another connection" with scenar
     })
 
     choose(ruth, id, :meeting)
-    try_staff_decisions([ruth, anonymous()], id)
+    try_unguessed_calls([ruth, anonymous()], id)
   })
 }
 
@@ -62,7 +62,7 @@ test "nobody else can tell how far above the shared level a choice is" with scen
       () => ruth.post_call(choosing(ruth, id, :letters)),
       () => ruth.post_call(choosing(ruth, id, :meeting)),
     )
-    try_staff_decisions([ada, ines], id)
+    try_unguessed_calls([ada, ines], id)
   })
 }
 
@@ -89,6 +89,7 @@ fn set_up_users(name: Str) -> Customer {
   for role in [Role.admin, :intermediary] { admin.send(Server.people.set_role(spare_id, role)) }
   for level in Level.all { choose(relative, id, level) }
   for interval in Interval.all { choose(relative, id, :calls, interval, "Dear {name}") }
+  _ = adoptee.send(renaming(adoptee, "Ms {name}"))
   choose(adoptee, id, :letters)
   write(adoptee, id, "From {name}")
   write(relative, id, "To {name}")

@@ -1,4 +1,5 @@
 // Scenes get their users from `signed_in`, and from `invited` in people.tests.
+import calls { ExportCall }
 import test_tabs { BrowserTab, open_tab }
 import server/scenarios {
   Checkpoint, Reply, TestClient, anonymous, as_user, becomes_true, checkpoint, last_as_reply,
@@ -20,6 +21,12 @@ pub fn mailed_code(name: Str, since: Checkpoint) -> Text {
 pub fn signed_in(name: Str) -> TestClient {
   signing_in = Server.account.sign_in("{name}@example.com", "a-password")
   as_user(name).with_login(anonymous().post_call(signing_in))
+}
+
+// The call that this person's form would make if they opened it now.
+pub fn renaming(person: TestClient, name: UserName) -> ExportCall<UserName?> {
+  shown = person.send(Server.account.my_name()) catch _ { none }
+  Server.account.rename(Edit.of(shown, name))
 }
 
 pub fn sign_in_by_form(tab: BrowserTab, name: Str, password: Str) {

@@ -1,6 +1,6 @@
 import test_tabs { css }
 import server/scenarios { TestClient, becomes_true, wait }
-import ./account { signed_in }
+import ./account { renaming, signed_in }
 import ./check_ins { choose }
 import ./connections { Family, connected, introduced }
 import ./introductions { intermediary, introducing }
@@ -20,10 +20,11 @@ pub fn talk_to_ruth(family: Family) {
   family.ines.send(Server.caseload.note_conversation(family.id, :relative, seen))
 }
 
-// two_worlds can't make up the arguments for this by itself.
-pub fn try_staff_decisions(outsiders: [TestClient], id: Str) {
+// two_worlds can't make up the arguments for these by itself.
+pub fn try_unguessed_calls(outsiders: [TestClient], id: Str) {
   for outsider in outsiders {
     _ = outsider.post_call(Server.caseload.note_conversation(id, :relative, Seen.of([])))
+    _ = outsider.post_call(renaming(outsider, "Someone"))
   }
 }
 

@@ -3,7 +3,7 @@ import test_tabs { BrowserTab, css }
 import server/scenarios {
   Checkpoint, TestClient, anonymous, checkpoint, kill, last_as_reply, start, wait,
 }
-import ./account { address_of, mailed_code, signed_in }
+import ./account { address_of, mailed_code, renaming, signed_in }
 import ./caseload
 import ./connections { Family, connected, introduced }
 import ./main { play }
@@ -344,7 +344,7 @@ fn NameModel.take_step(edit self, ines: TestClient, step: NameStep, name: KnownA
     }
     :name_themselves(who) => if @has_joined(who) {
       person = signed_in(who.name)
-      _ = person.send(Server.account.rename(Edit.of(person.send(Server.account.my_name()), name)))
+      _ = person.send(renaming(person, name))
       @accounts[who] = ModeledAccount { has_joined: true, own_name: name }
     }
     :invite_by_name(who) => {

@@ -5,7 +5,7 @@ import calls { Seen }
 import test_tabs
 import server/scenarios { Reply, TestClient, wait }
 import server/two_worlds
-import ./caseload { try_staff_decisions }
+import ./caseload { try_unguessed_calls }
 import ./check_ins { choose, choosing }
 import ./connections { Family, connected, introduced }
 import ./introductions { Introduction, Person, intermediary, introducing, relabeling }
@@ -59,7 +59,7 @@ test "choosing quiet looks the same as never answering, lapsing, stepping back o
     )
     wait(24h * 8)
     try_writing(other, id)
-    try_staff_decisions([other], id)
+    try_unguessed_calls([other], id)
   })
 }
 
@@ -85,7 +85,7 @@ test "being disabled looks the same as leaving, even once it's undone" with scen
       },
     )
     try_writing(other, id)
-    try_staff_decisions([other], id)
+    try_unguessed_calls([other], id)
   })
 }
 
@@ -98,7 +98,7 @@ test "the adoptee can't tell that a relative has said no" with scenarios {
       outsiders: [ada],
       () => ruth.post_call(Server.connections.leave(id)),
     )
-    try_staff_decisions([ada], id)
+    try_unguessed_calls([ada], id)
   })
 }
 
@@ -115,7 +115,7 @@ test "neither can tell that the other has asked to talk, or been talked to" with
       keeper.post_call(Server.connections.ask_to_talk(id))
     })
 
-    try_staff_decisions([other], id)
+    try_unguessed_calls([other], id)
   })
 }
 
@@ -135,7 +135,7 @@ test "neither can tell that the other has turned their emails off" with scenario
       () => keeper.post_call(Server.nudges.set_wanted(false)),
     )
     if is_agreed { try_writing(other, id) }
-    try_staff_decisions([other], id)
+    try_unguessed_calls([other], id)
   })
 }
 
@@ -177,7 +177,7 @@ test "neither can tell the other's address, or which account is theirs" with sce
       () => connect_to_sam(ines, ada, side, kim, "Kimberly"),
     )
     choose(ada, ada.send(Server.connections.mine())[0].id, :calls)
-    try_staff_decisions([ada], "none")
+    try_unguessed_calls([ada], "none")
   })
 }
 
@@ -199,7 +199,7 @@ test "a relative can't tell what their relationship is given as, at any stage" w
       :closed => ines.send(Server.caseload.close(Seen.of(ines.send(Server.caseload.one(id)))))
     }
 
-    try_staff_decisions([ruth], id)
+    try_unguessed_calls([ruth], id)
   })
 }
 
@@ -215,7 +215,7 @@ test "an intermediary can't tell what anyone chose or wrote, or that they steppe
       () => ruth.post_call(choosing(ruth, id, :calls, :month, "Thinking of you.")),
       () => fall_silent(ruth, id, :stepped_back),
     )
-    try_staff_decisions([ines], id)
+    try_unguessed_calls([ines], id)
   })
 }
 
@@ -266,7 +266,7 @@ test "neither can tell that the other has opened or removed a letter, or has a d
 
     other.send(Server.letters.open(id, 2))
     for _ in 0..2 { try_writing(other, id) }
-    try_staff_decisions([other], id)
+    try_unguessed_calls([other], id)
   })
 }
 
@@ -291,7 +291,7 @@ test "another relative, the intermediary and an admin can't tell of a letter or 
     }
 
     _ = invited("Lee")
-    try_staff_decisions([sam, ines, admin], id)
+    try_unguessed_calls([sam, ines, admin], id)
   })
 }
 
@@ -309,6 +309,6 @@ test "after letters, a leaving still looks the same as a step back" with scenari
     )
     ada.send(Server.letters.open(id, 2))
     try_writing(ada, id)
-    try_staff_decisions([ada], id)
+    try_unguessed_calls([ada], id)
   })
 }
