@@ -1,5 +1,5 @@
 # Drives Chromium through its debugging pipe, for what a simulated browser doesn't have.
-import contextlib, json, os, shutil, subprocess, sys
+import contextlib, json, os, shutil, subprocess, sys, time
 from served import PASSWORD, URL, wait_until
 
 PROGRAM = os.environ.get("CHROME_PATH") or shutil.which("chromium")
@@ -19,8 +19,7 @@ class Tab:
         wait_until(lambda: self.pages())
         attached = self.send("Target.attachToTarget", targetId=self.pages()[0], flatten=True)
         self.session = dict(sessionId=attached["sessionId"])
-        for domain in ["Page", "Network"]:
-            self.send(f"{domain}.enable")
+        self.send("Page.enable")
 
     def pages(self):
         targets = self.send("Target.getTargets")["targetInfos"]
@@ -72,6 +71,7 @@ class Tab:
             ({{x: box.x + box.width / 2, y: box.y + box.height / 2}})
         }}"""
         wait_until(lambda: self.evaluate(middle))
+        time.sleep(0.6)  # The page drops a click on something that has only just appeared.
         point = self.evaluate(middle)
         for type in ["mousePressed", "mouseReleased"]:
             self.send("Input.dispatchMouseEvent", type=type, button="left", clickCount=1, **point)

@@ -2,7 +2,7 @@
 # Types on in Chromium while a draft or a letter is on its way, as a phone's composing keyboard does.
 import concurrent.futures, time
 from chromium import browsing, skip_without_chromium
-from served import connect, serving
+from served import connect, serving, wait_until
 
 BEFORE, DURING = "Dear Ada, ", "I have wondered"
 
@@ -12,11 +12,6 @@ def compose(tab, text):
         tab.send("Input.imeSetComposition", text=text[:end], selectionStart=end, selectionEnd=end)
 
 
-def set_network(tab, latency=0):
-    speed = dict(downloadThroughput=-1, uploadThroughput=-1)
-    tab.send("Network.emulateNetworkConditions", latency=latency, offline=False, **speed)
-
-
 def check(name, ruth, id):
     is_sent, path = name.startswith("sent"), f"/connections/{id}"
     with browsing(name) as tab:
@@ -24,19 +19,23 @@ def check(name, ruth, id):
         tab.visit(path, "characters")
         tab.focus("textarea")
         tab.type(BEFORE)
-        set_network(tab, latency=2_000)
+
+        # The call is held up until the typing is done.
+        tab.send("Fetch.enable", patterns=[dict(urlPattern="*/_calls/letters/*")])
         if is_sent:
             tab.click("Send")
-            time.sleep(1)
             tab.click("Send it")
+            wait_until(lambda: not tab.shows("Send it"))
         else:
             tab.click("Save draft")
 
         # The word is still being composed when the reply comes.
         is_composed = name.endswith("composed")
         compose(tab, DURING) if is_composed else tab.type(DURING)
+        time.sleep(2)
+        assert not tab.shows("Your letter is sent.") and not tab.shows("Your draft is saved.")
+        tab.send("Fetch.disable")
         tab.wait_for("Your letter is sent." if is_sent else "Your draft is saved.")
-        set_network(tab)
         tab.send("Input.insertText", text=f"{DURING}." if is_composed else ".")
 
         assert tab.box() == ("" if is_sent else BEFORE) + f"{DURING}.", (name, tab.box())

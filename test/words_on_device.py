@@ -35,7 +35,6 @@ def check(name, id):
         assert tab.box() == WORDS
         for button in buttons:
             tab.click(button)
-            time.sleep(1)
         tab.wait_for(outcome)
         tab.click("Sign out")
         tab.wait_for("Forgot your password?")
