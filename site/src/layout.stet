@@ -78,4 +78,4 @@ pub view Brand() {
 pub view Field(label: Str, ...input) {<div><label>{label} <input .../></label></div>}
 
 // A box for someone's own words. Without `autocomplete="off"`, a browser saves them in its files.
-pub view WordsBox(...textarea) { <textarea autocomplete="off" ...></textarea> }
+pub view WordsBox(...textarea) {<textarea autocomplete="off" ...></textarea>}

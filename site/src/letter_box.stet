@@ -33,7 +33,9 @@ pub view LetterBox(connection: MyConnection, saved: Writing) {
   }
 
   fn is_own(entered: Writing) -> Bool { entered.words != saved.words or @expected is not none }
-  fn enter(entered: Writing) { @typed = if is_own(entered) { entered } else { none } }
+  fn enter(entered: Writing) {
+    @typed = if is_own(entered) { entered } else { none }
+  }
 
   // This keeps the words in the box if they're refused, whatever the saved draft has become.
   fn hold() -> Writing {
