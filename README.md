@@ -10,14 +10,8 @@ NOTES.md has the rules in full, and the known limits.
 
 Those need Node 22.15 or later. Sign in as that admin, who is also an intermediary, and set up a connection. Everyone else comes by invitation, and `stet run` prints each email in place of sending it. The server starts with no settings too, but then has no accounts. Admins invite intermediaries under People, and can demote or disable each other.
 
-## Limits
-- **Names.** Until someone uses their invitation, their account's name follows their connections, so closing or renaming a mistaken one puts it right. Once they've used it, only they can change it, under Account. So a wrong name that they joined with, under this release or an earlier one, stays until they do.
-- **Room for letters.** A connection has no limit, but all letters and drafts together may take a third of the server's memory. Each of a letter's two copies counts as its bytes and 1,000 more, so 100 MB holds about 430 letters of 10,000 emoji, or 5,800 of 2,000 plain characters. After that, everyone's new letters and drafts are refused until some are removed or STET_MEMORY is raised, and everything else goes on working.
-- **A server that's full anyway.** Other data isn't counted, such as connections, or the record that's kept of each write for a day, and nor is the disk. If those fill it, a small reserve is left for checking in, stepping back, asking to talk, leaving, turning emails off, opening or removing a letter and discarding a draft. That can run out, and signing in or resetting a password may be refused. The same goes for a server that an earlier release let letters fill, so give that one twice the memory when you upgrade.
-- **The device.** The page stores no letter or reassurance, and tells the browser not to. That's only been tried in Chromium. It can't erase what a browser kept under an earlier release, or what a keyboard or an extension remembers.
-
 ## What's proved
-These are about what the server answers and saves when the page calls it, and hold for any saved data. They assume that the store can save, which a full one can't (see Limits).
+These are about what the server answers and saves when the page calls it, and hold for any saved data. They assume that the store can save, which a full one can't (see the known limits in NOTES.md).
 
 **What an adoptee or a relative is sent** (src/promises.stet)
 - Their list has each of their connections once, and no other. Each entry is just what they get by opening it.
@@ -115,8 +109,6 @@ Nor does one of those writes copy a secret into what its writer sees next. The e
 - That a step back outlasts a crash, a failed disk or a bad network and sends one email, and that a send which is tried again after one makes one letter.
 - Two calls at the same moment. src/races.tests tries seventeen pairs, each in 170 orders with `--thorough`.
 
-Whoever can read the server's data folder can read everything in it, including letters and drafts, and the journal there keeps erased answers and removed letters for a time. Whoever can read the server's log can tell which account stepped back, left or wrote (see NOTES.md).
-
 ## The code
 src/ is the server. Start at pace.stet, and then state.stet, access.stet and falls.stet. site/src/ is the page, with a file for each screen, and share/ has the levels and a letter's limit, which both use.
 
@@ -129,6 +121,6 @@ For a hosting service, run `stet release --verify --target x86_64-linux-gnu` and
 - HOST=0.0.0.0 serves other machines, and PORT is 8080 by default. HOSTS lists the names that people call it by, separated by commas, such as notes.example.com or a router's nas.lan or nas.fritz.box. The server refuses any other, apart from an address or a local name such as localhost.
 - STET_BEHIND_PROXY=https says that a proxy in front of it handles TLS. With no proxy, as on a local network, set it to `none`. Passwords and cookies then travel unencrypted.
 - DATA is the folder that it saves in, which has to be on a disk that lasts. After the first start, set DATA_THERE=1, so that it won't start empty if that disk is missing. Back it up with `out/backup --from FOLDER --to NEW_FOLDER`, and never with cp.
-- STET_MEMORY is how much memory it may use. Letters are kept there, and may take a third of it (see Limits).
+- STET_MEMORY is how much memory it may use. Letters and drafts are kept there, and together may take a third of it. Each of a letter's two copies counts as its bytes and 1,000 more, so 100 MB holds about 430 letters of 10,000 emoji, or 5,800 of 2,000 plain characters. Raise it if people are told that there's no room.
 - ADMIN_EMAIL and ADMIN_PASSWORD add an admin. Use an address that's yours, since its mail can reset the password. If no admin can sign in, a new address adds another.
 - SMTP is the mail relay's HOST:PORT, and SMTP_LOGIN is user:password@HOST if it needs a login. MAIL_FROM is the sender's address, and SITE_URL is where a mail's links lead.
