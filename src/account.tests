@@ -4,6 +4,7 @@ import test_tabs { BrowserTab, open_tab }
 import server/scenarios {
   Checkpoint, Reply, TestClient, anonymous, as_user, becomes_true, checkpoint, last_as_reply,
 }
+import ./connections { Family, connected }
 import ./main { play }
 import ./people { invited }
 
@@ -46,6 +47,22 @@ test "signing in takes the right password, which its owner can change" with scen
     tab.type("New password", "another-password")
     tab.click("Change password")
     expect tab.is_visible("Your password has been changed.")
+  })
+}
+
+test "an account's name may have 100 characters" with scenarios, test_tabs {
+  play(() => {
+    Family { ada, ruth, id, .. } = connected()
+    tab = ada.open_tab("/account")
+    tab.type("Your name", "é".repeat(101))
+    tab.click("Save name")
+    expect tab.is_visible("Enter a name of up to 100 characters.")
+    expect ada.send(Server.account.my_name()) == "Ada"
+
+    tab.type("Your name", "é".repeat(100))
+    tab.click("Save name")
+    expect ada.send(Server.account.my_name()) == "é".repeat(100)
+    expect ruth.send(Server.connections.one(id)).their_name == "Ada"
   })
 }
 

@@ -1,10 +1,11 @@
 import calls { Seen }
-import test_tabs { css }
+import test_tabs { css, open_tab }
 import server/scenarios { TestClient, anonymous, becomes_true, checkpoint, wait }
 import ./caseload { reasons, talk_to_ruth }
 import ./check_ins { choose, choosing }
 import ./introductions { intermediary, introducing, relabeling }
 import ./main { play }
+import ./nudges { from_now, mails }
 import ./people { invited }
 
 with scenarios
@@ -64,6 +65,25 @@ test "the adoptee sees each of her connections, and a relative only their own" w
   })
 }
 
+test "another's connection looks like none at all, and a visitor is asked to sign in"
+    with test_tabs {
+  play(() => {
+    family = connected()
+    (sam, _) = family.add_relative("Sam")
+    sams = sam.open_tab("/connections/{family.id}")
+    expect sams.is_visible("There's no such connection of yours.")
+    expect sams.is_visible("Go to the start")
+    unused_id = "0".repeat(32)
+    expect sams.screen().replace(family.id, unused_id)
+      == sam.open_tab("/connections/{unused_id}").screen()
+
+    visitors = open_tab("/connections/{family.id}", browser: "library")
+    expect visitors.is_visible("Only as close as you both would like, for now.")
+    expect visitors.texts(css(".sign-in :is(h2, button)")) == ["Welcome", "Sign in"]
+    for name in ["Ada", "Ruth", "Ines"] { expect not visitors.screen().contains(name) }
+  })
+}
+
 test "a relative's browser is never sent the relationship, which may name another" with test_tabs {
   play(() => {
     (Family { ines, ada, .. }, sam) = (connected(), invited("Sam").0)
@@ -117,6 +137,29 @@ test "whoever leaves looks quiet, until the intermediary closes it" with test_ta
     expect reasons(family) == (none, none)
     expect ada.open_tab("/").is_visible("This connection has been closed.")
     expect ada.send(Server.connections.one(id)).my_answer is none
+  })
+}
+
+test "after a closing, leaving or closing again changes nothing, but asking to talk works"
+    with test_tabs {
+  play(() => {
+    Family { ines, ada, ruth, id } = connected()
+    for person in [ada, copy ruth] { choose(person, id, :calls) }
+    ines.send(Server.caseload.close(Seen.of(ines.send(Server.caseload.one(id)))))
+    (closed, since) = (ines.send(Server.caseload.one(id)), from_now())
+    wait(48h)
+    ruth.send(Server.connections.leave(id))
+    ines.send(Server.caseload.close(Seen.of(ines.send(Server.caseload.one(id)))))
+    expect mails(since) == [0, 0, 0] and ines.send(Server.caseload.one(id)) == closed
+    expect ines.open_tab("/caseload/{id}")
+      .is_visible("This connection was closed on March 1, 2027.")
+
+    ruths = ruth.open_tab("/connections/{id}")
+    expect ruths.is_visible("This connection has been closed")
+    ruths.click("Ask to talk")
+    expect mails(since) == [0, 0, 1]
+    expect ines.open_tab("/").texts(css(".concerns li a, .concerns li small"))
+      == ["Ruth, with Ada", "They asked to talk with you on Mar 3, 2027."]
   })
 }
 

@@ -7,7 +7,8 @@ import ./account { address_of, mailed_code, renaming, signed_in }
 import ./caseload
 import ./connections { Family, connected, introduced }
 import ./main { play }
-import ./people { invited }
+import ./nudges { from_now, mails }
+import ./people { invited, set_account_disabled }
 import ./reset
 
 with scenarios
@@ -103,6 +104,30 @@ test "people know each other by the connection's names, and not their accounts'"
   })
 }
 
+test "a connection's names and relationship may each have 40 characters" with test_tabs {
+  play(() => {
+    Family { ines, ada, id, .. } = connected()
+    (longest, too_long) = ("é".repeat(40), "é".repeat(41))
+    office = ines.open_tab("/caseload/{id}")
+    office.click("Change names")
+    for (name, relationship, refusal) in [
+      (copy too_long, Text("Birth mother"), "Enter a name of up to 40 characters."),
+      (copy longest, too_long, "Say how they're related, in up to 40 characters."),
+    ] {
+      office.type("Relative's name", name)
+      office.type("Relationship", relationship)
+      office.click("Save")
+      expect office.is_visible(refusal)
+      expect ada.send(Server.connections.one(id)).their_name == "Ruth"
+    }
+
+    office.type("Relationship", longest)
+    office.click("Save")
+    seen = ada.send(Server.connections.one(id))
+    expect seen.their_name == longest and seen.relationship == longest
+  })
+}
+
 test "both forms that ask for the relationship say that the relative doesn't see it"
     with test_tabs {
   play(() => {
@@ -143,6 +168,17 @@ test "no reminder goes to someone who has left or turned emails off, or from a c
     expect omar.send(Server.introductions.names(id)) fails e and e.kind is :not_found
     expect omar.send(Server.introductions.rename(id, Edit.of(shown, shown))) fails e
       and e.kind is :not_found
+  })
+}
+
+test "no reminder goes to someone who is disabled" {
+  play(() => {
+    Family { ines, id, .. } = connected()
+    since = from_now()
+    set_account_disabled("Ruth", true)
+    expect ines.send(Server.introductions.remind(id, :relative)) fails e
+      and e.message == "That account is disabled. An admin can enable it."
+    expect mails(since) == [0, 0, 0]
   })
 }
 

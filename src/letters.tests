@@ -4,7 +4,8 @@ import runtime
 import test_server { NetworkMode }
 import test_tabs { BrowserTab, css }
 import server/scenarios {
-  TestClient, becomes_true, checkpoint, consistently, kill, last_as_reply, start, stored_rows, wait,
+  TestClient, anonymous, becomes_true, checkpoint, consistently, kill, last_as_reply, start,
+  stored_rows, wait,
 }
 import ./check_ins { choose }
 import ./connections { Family, connected, introduced }
@@ -12,7 +13,8 @@ import ./introductions { introducing }
 import ./main { play }
 import ./nudges { from_now, mails }
 import ./people { set_account_disabled }
-import ./account { signed_in }
+import ./account { mailed_code, sign_in_by_form, signed_in }
+import ./reset
 import ./caseload
 
 with scenarios
@@ -188,6 +190,25 @@ test "unsaved words aren't left without asking, and don't get in the way of a st
     expect tab.texts(css(".facts dd"))[0] == "Quiet" and tab.value(box) == "Dear Ruth,"
     for press in ["Save draft", "Check in"] { tab.click(press) }
     expect tab.address() == "/connections/{id}/check-in"
+  })
+}
+
+test "unsaved words are hidden when a session ends, and are back after signing in" with test_tabs {
+  play(() => {
+    Family { ruth, id, .. } = at_letters()
+    tab = ruth.open_tab("/connections/{id}")
+    tab.type(box, "Dear Ada,")
+    expect tab.is_visible("Write to Ada")
+
+    wait(10m)  // Her invitation was a link too, and only one is sent in that time.
+    since = checkpoint()
+    anonymous().send(Server.reset.send_link("ruth@example.com"))
+    anonymous().send(Server.reset.set_password(mailed_code("Ruth", since), "another-password"))
+    expect becomes_true(10s, () => tab.is_visible("Your session has ended."))
+    expect not tab.is_visible("Write to Ada")
+
+    sign_in_by_form(tab, "ruth", "another-password")
+    expect tab.is_visible("Write to Ada") and tab.value(box) == "Dear Ada,"
   })
 }
 

@@ -49,6 +49,23 @@ test "an admin invites an intermediary, demotes them, and disables them" with sc
   })
 }
 
+test "an invitation that's withdrawn can't be used, and its address can be invited again"
+    with scenarios, test_tabs {
+  play(() => {
+    (admin, since) = (signed_in("admin"), checkpoint())
+    admin.send(Server.people.invite("Pia", address_of("Pia"), :intermediary))
+    (code, office) = (mailed_code("Pia", since), admin.open_tab("/people"))
+    for button in ["Change pia@example.com", "Withdraw the invitation"] { office.click(button) }
+    expect office.texts(css("tbody tr > :first-child")) == ["Admin"]
+    expect anonymous().send(Server.reset.set_password(code, "a-password")) fails e
+      and e.message == "This link has been used or has expired."
+
+    wait(11m)
+    pia = invited("Pia", :intermediary).0
+    expect pia.send(Server.account.is_staff()) and not pia.send(Server.account.is_admin())
+  })
+}
+
 test "an intermediary can't list accounts, give a role or change anyone" with scenarios {
   play(() => {
     ((ann, ann_id), _, _) =
