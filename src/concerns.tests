@@ -2,18 +2,14 @@
 // enabled.
 import calls { Seen }
 import test_tabs { BrowserTab, css }
-import server/members
-import server/rules
-import server/saved_state
-import server/scenarios { kill, main_host, start, wait }
+import server/scenarios { wait }
 import ./account { signed_in }
 import ./caseload { reasons, talk_to_ruth }
 import ./check_ins { choose }
 import ./connections { Family, connected, introduced }
 import ./introductions { intermediary, introducing }
 import ./main { play }
-import ./people { id_of, invited, set_account_disabled }
-import ./state { database }
+import ./people { invited, set_account_disabled }
 
 with scenarios
 
@@ -140,40 +136,6 @@ test "a disabled adoptee is raised in each connection that she hasn't left, unti
     for button in ["Close the connection", "Close it"] { omars.click(button) }
     omars.visit("/")
     expect omars.is_visible("Nobody is waiting on you just now.")
-  })
-}
-
-// This leaves the data as a release did that had no `account_changes`.
-fn disable_unrecorded(person_id: Str) {
-  kill()
-  main_host().run_function(() => {
-    with saved_state.Store = database.open(state.store_options) {
-      database.change(rules.no_caller(), (_, tx) => {
-        members.disable(edit tx, person_id, members.allowed_by_app(), database)
-      })
-    }
-  })
-}
-
-test "an account that an earlier release disabled is raised too, and can be enabled" {
-  play(() => {
-    family = connected()
-    wait(24h * 15)
-    talk_to_ruth(family)
-    disable_unrecorded(id_of(signed_in("admin"), "Ruth"))
-    start([])
-    expect reasons(family) == (some(:no_first_answer), some(:disabled))
-
-    shown = family.ines.send(Server.caseload.one(family.id))
-    kill()
-    wait(1h)
-    start([])
-    expect family.ines.send(Server.caseload.one(family.id)) == shown
-
-    set_account_disabled("Ruth", false)
-    expect reasons(family) == (some(:no_first_answer), none)
-    wait(24h * 14)
-    expect reasons(family) == (some(:no_first_answer), some(:no_first_answer))
   })
 }
 

@@ -63,20 +63,3 @@ pub fn State.notice_lapse(edit self, edit tx: Tx, key: (Text, Text)) {
   seat = @find_seat(key.1, key.0) else return
   @email_if_below(edit tx, seat, @together(seat, at - 1ms).level, at)
 }
-
-// An earlier release saved answers with no row in `lapses`. One that has lapsed already needs none.
-pub fn watch_earlier_answers() {
-  if database.state().unwatched_answers(Clock.now()).is_empty() { return }
-  database.change(rules.no_caller(), (db, tx) => {
-    for key in db.unwatched_answers(tx.now) {
-      given = db.answers.get(key) else panic("it has just been listed")
-      db.lapses.put(key, given.lapses_at)
-    }
-  })
-}
-
-fn State.unwatched_answers(self, now: Moment) -> List<(Text, Text)> {
-  @answers.all().keys().filter(key => {
-    not @lapses.has(key) and @answers.get(key) is some(given) and now < given.lapses_at
-  })
-}

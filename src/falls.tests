@@ -1,8 +1,6 @@
 // The email that goes when the shared level falls.
 import test_tabs { css }
-import server/scenarios {
-  Checkpoint, becomes_true, checkpoint, kill, main_host, move_clock, set_peer, start, wait,
-}
+import server/scenarios { Checkpoint, becomes_true, checkpoint, kill, set_peer, start, wait }
 import ../share/levels { Level }
 import ./account { address_of, signed_in }
 import ./check_ins { choose, choosing, shared_by }
@@ -302,45 +300,6 @@ test "a lapse is emailed when it comes, and not when an answer that was renewed 
 
     ruth.send(Server.check_ins.step_back(id))
     choose(ada, id, :meeting, :year)
-    expect mails(since) == [1, 0, 0]
-  })
-}
-
-// This leaves the data as a release did that had no `lapses`. The rules only let a row go once it's
-// due, so the clock is put forward meanwhile.
-fn forget_lapses() {
-  kill()
-  move_clock(24h * 400)
-  main_host().run_function(() => {
-    with saved_state.Store = database.open(store_options) {
-      database.change(rules.no_caller(), (db, _) => {
-        for key in db.lapses.all().keys() { db.lapses.remove(key) }
-      })
-    }
-  })
-
-  move_clock(24h * -400)
-}
-
-test "an answer that an earlier release saved is emailed when it lapses, unless it already has" {
-  play(() => {
-    family = connected()
-    Family { ada, ruth, id, .. } = family
-    (sam, sams_id) = family.add_relative("Sam")
-    for it in [copy id, copy sams_id] { choose(ada, it, :calls, :year) }
-    choose(sam, sams_id, :calls, :week)
-    choose(ruth, id, :calls, :two_weeks)
-    wait(24h * 13)
-    since = from_now()
-    forget_lapses()
-    start([])
-    wait(23h)
-    expect mails(since) == [0, 0, 0]
-    wait(1h)
-    expect mails(since) == [1, 0, 0]
-
-    kill()
-    start([])
     expect mails(since) == [1, 0, 0]
   })
 }

@@ -48,8 +48,6 @@ fn main() {
     // After a deploy, a returning visitor then downloads only what has changed in the scripts.
     earlier_pages.remember(edit page, database.upload_folder().path)
     people.add_first_admin()
-    people.record_disabled_accounts()
-    state.watch_earlier_answers()
     state.upgrade_saved_data()
     state.measure_room()
 

@@ -12,7 +12,6 @@ import calls
 import server/backend { After, Staff, Tx }
 import server/members
 import server/password_reset
-import server/rules
 import ./account { UserName }
 import ./account_mail
 import ./roles
@@ -29,15 +28,6 @@ pub fn add_first_admin() {
     Role.admin.rank(),
     (draft, admin) => { draft.state.names.insert(admin.id, "Admin") },
   )
-}
-
-// An earlier release disabled accounts without recording it, so those are dated from this start.
-pub fn record_disabled_accounts() {
-  for member in database.members().list().items {
-    if member.disabled and not database.state().is_recorded_as_disabled(member.id) {
-      database.change(rules.no_caller(), (db, tx) => db.record_account_change(tx, member.id))
-    }
-  }
 }
 
 pub data Person {

@@ -156,7 +156,7 @@ pub fn State.erase_answers_of(edit self, edit tx: Tx, person_id: Str) {
 
 // ## Accounts
 
-pub fn State.is_recorded_as_disabled(self, person_id: Str) -> Bool {
+fn State.is_recorded_as_disabled(self, person_id: Str) -> Bool {
   @account_changes.get(person_id) is some(:disabled(_))
 }
 

@@ -1,9 +1,49 @@
-// Brings data that an earlier release saved up to date, once.
+// All the mending of data that an earlier release saved.
 part of state
 
-// Call this after `people.record_disabled_accounts`.
+// Main calls this at every start, before it serves anyone.
 pub fn upgrade_saved_data() {
-  if database.state().version > 0 { return }
+  // Version 0's forms are found by who is recorded as disabled, so that has to be complete first.
+  claim before upgrade_from_version_0() { record_disabled_accounts() returned _ }
+
+  record_disabled_accounts()
+  watch_earlier_answers()
+  if database.state().version <= 0 { upgrade_from_version_0() }
+}
+
+// ## At every start
+// These look for rows that are missing, and save nothing if none is.
+
+// An earlier release disabled accounts without recording it, so those are dated from this start.
+fn record_disabled_accounts() {
+  for member in database.members().list().items {
+    if member.disabled and not database.state().is_recorded_as_disabled(member.id) {
+      database.change(rules.no_caller(), (db, tx) => db.record_account_change(tx, member.id))
+    }
+  }
+}
+
+// An earlier release saved answers with no row in `lapses`. One that has lapsed already needs none.
+fn watch_earlier_answers() {
+  if database.state().unwatched_answers(Clock.now()).is_empty() { return }
+  database.change(rules.no_caller(), (db, tx) => {
+    for key in db.unwatched_answers(tx.now) {
+      given = db.answers.get(key) else panic("it has just been listed")
+      db.lapses.put(key, given.lapses_at)
+    }
+  })
+}
+
+fn State.unwatched_answers(self, now: Moment) -> List<(Text, Text)> {
+  @answers.all().keys().filter(key => {
+    not @lapses.has(key) and @answers.get(key) is some(given) and now < given.lapses_at
+  })
+}
+
+// ## Once
+// A second run would undo what has happened since, so `State.version` records that there was one.
+
+fn upgrade_from_version_0() {
   database.change(rules.no_caller(), (db, tx) => {
     db.drop_names_from_connections(tx)
     db.outdate_forms_from_before_a_disabling()
