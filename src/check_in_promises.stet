@@ -106,17 +106,17 @@ pub fn steps_back_and_no_more(edit db: State, user: User, edit tx: Tx, id: Text)
 }
 
 // What I may say from another device while a form is open, or on its way.
-pub type Word = step_back | check_in(change: Edit<Choice>)
+pub type AnswerWrite = step_back | check_in(change: Edit<Choice>)
 
 // Returns false if it's refused.
-fn say(edit db: State, user: User, edit tx: Tx, id: Text, word: Word) -> Bool {
+fn try_answer_write(edit db: State, user: User, edit tx: Tx, id: Text, write: AnswerWrite) -> Bool {
   claim if result {
     db.revision_of(id, user.id) == (old db).revision_of(id, user.id) +% 1
   } else {
     db.revision_of(id, user.id) == (old db).revision_of(id, user.id)
   }
 
-  match word {
+  match write {
     :step_back => check_ins.step_back(user, edit db, edit tx, id) catch _ { return false }
     :check_in(change) => _ = check_ins.check_in(user, edit db, edit tx, id, change) catch _ {
       return false
@@ -127,24 +127,24 @@ fn say(edit db: State, user: User, edit tx: Tx, id: Text, word: Word) -> Bool {
 }
 
 // What can happen while a form of mine is open, or on its way.
-pub type Event = said(Word) | set_disabled(person_id: Text, is_disabled: Bool)
+pub type FormEvent = own_write(AnswerWrite) | set_disabled(person_id: Text, is_disabled: Bool)
 
-// Returns true if it's a word of mine that's accepted.
-fn happen(
+// Returns true if it's a write of mine that's accepted.
+fn try_form_event(
   edit db: State,
   user: User,
   edit tx: Tx,
   id: Text,
   admin: Staff,
   edit admins_tx: Tx,
-  event: Event,
+  event: FormEvent,
 ) -> Bool {
   spec was = (old db).revision_of(id, user.id)
   claim db.revision_of(id, user.id) == was +% 1
     or (db.revision_of(id, user.id) == was and not result)
 
   match event {
-    :said(word) => say(edit db, user, edit tx, id, word)
+    :own_write(write) => try_answer_write(edit db, user, edit tx, id, write)
     :set_disabled(person_id, is_disabled) => {
       var changed = copy db  // A change that fails isn't saved.
       people.set_disabled(admin, edit changed, edit admins_tx, person_id, is_disabled) catch _ {
@@ -157,32 +157,34 @@ fn happen(
   }
 }
 
-// My last word stands. Once I've checked in or stepped back, a form that I opened earlier can't
+// Once I've checked in or stepped back, a form that I opened earlier can't
 // change my level, whether or not I have an answer, however many times I've changed my mind, and
 // whoever has been disabled or enabled before or since.
-pub fn keeps_my_last_word(
+pub fn overrules_an_older_form(
   edit db: State,
   user: User,
   edit tx: Tx,
   id: Text,
   admin: Staff,
   edit admins_tx: Tx,
-  events: [Event],
+  events: [FormEvent],
   asked: Choice,
 ) -> ProofOnly<Bool> fails nothing {
   claim result
 
   form = check_ins.latest(user, db, id) catch _ { return proof_only(true) }
-  var has_spoken = false
+  var has_written = false
   for i, event in events {
     // No list is long enough to bring the revision back round to the form's.
     invariant Int(db.revision_of(id, user.id) -% form.revision) <= i
-    invariant not has_spoken or db.revision_of(id, user.id) != form.revision
+    invariant not has_written or db.revision_of(id, user.id) != form.revision
 
-    if happen(edit db, user, edit tx, id, admin, edit admins_tx, event) { has_spoken = true }
+    if try_form_event(edit db, user, edit tx, id, admin, edit admins_tx, event) {
+      has_written = true
+    }
   }
 
-  if not has_spoken { return proof_only(true) }
+  if not has_written { return proof_only(true) }
   was = copy db
   _ = check_ins.check_in(user, edit db, edit tx, id, Edit.of(form, asked)) catch _ {
     return proof_only(true)
@@ -201,7 +203,7 @@ pub fn raises_only_by_checking_in(
   user: User,
   edit tx: Tx,
   id: Text,
-  write: Write,
+  write: ConnectionWrite,
   any_id: Text,
   later: Moment,
 ) -> ProofOnly<Bool> fails nothing {
@@ -209,7 +211,7 @@ pub fn raises_only_by_checking_in(
 
   if write is :check_in(_) { return proof_only(true) }
   was = copy db
-  _ = send(user, edit db, edit tx, id, write) catch _ { return proof_only(true) }
+  _ = make_connection_write(user, edit db, edit tx, id, write) catch _ { return proof_only(true) }
   proof_only(
     level_at(db.answer_of(any_id, user.id), later) == :quiet
       or identical(db.answer_of(any_id, user.id), was.answer_of(any_id, user.id))
@@ -222,7 +224,7 @@ pub fn leaves_others_to_be_asked(
   user: User,
   edit tx: Tx,
   id: Text,
-  write: Write,
+  write: ConnectionWrite,
   key: (Text, Text),
 ) -> ProofOnly<Bool> fails nothing {
   claim result
@@ -230,7 +232,7 @@ pub fn leaves_others_to_be_asked(
 
   if key.1 == user.id { return proof_only(true) }
   was = copy db
-  _ = send(user, edit db, edit tx, id, write) catch _ { return proof_only(true) }
+  _ = make_connection_write(user, edit db, edit tx, id, write) catch _ { return proof_only(true) }
   proof_only(
     identical(db.reminders.row(key), was.reminders.row(key))
       and identical(db.answers.row(key), was.answers.row(key))

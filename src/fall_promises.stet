@@ -26,7 +26,7 @@ spec fn State.has_unnoticed_lapse(self, id: Str, now: Moment) -> Bool {
 
 // A step back or a check-in that lowers the level emails the other person once, and nobody else.
 // One that doesn't, as when it's repeated or refused, emails nobody.
-pub fn emails_just_a_fall(edit db: State, user: User, edit tx: Tx, id: Text, word: Word)
+pub fn emails_just_a_fall(edit db: State, user: User, edit tx: Tx, id: Text, write: AnswerWrite)
     fails nothing {
   spec was = (old db).level_for(user, id, (old tx).now)
   claim if is_lower(db.level_for(user, id, tx.now), was) {
@@ -36,7 +36,7 @@ pub fn emails_just_a_fall(edit db: State, user: User, edit tx: Tx, id: Text, wor
     nudges.queue never called
   }
 
-  _ = say(edit db, user, edit tx, id, word)
+  _ = try_answer_write(edit db, user, edit tx, id, write)
 }
 
 // A leaving emails the other person just when a step back would have, and the intermediary too.

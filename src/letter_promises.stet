@@ -2,8 +2,14 @@
 part of state
 
 // Returns the refusal, if there is one.
-fn refusal_of(user: User, edit db: State, edit tx: Tx, id: Text, deed: Deed) -> calls.CallError? {
-  carry_out(user, edit db, edit tx, id, deed) catch failure {
+fn refusal_of_letter_write(
+  user: User,
+  edit db: State,
+  edit tx: Tx,
+  id: Text,
+  write: LetterWrite,
+) -> calls.CallError? {
+  make_letter_write(user, edit db, edit tx, id, write) catch failure {
     return match failure {
       calls.CallError(refusal) => refusal
       else => calls.refusal(:failed)
@@ -37,7 +43,7 @@ pub fn sends_just_when_allowed(
     writing.revision == draft.revision and 1 <= unicode.trim(writing.words).char_count() <= 10_000
 
   had_room = db.has_room()
-  refusal = refusal_of(user, edit db, edit tx, id, :send(writing))
+  refusal = refusal_of_letter_write(user, edit db, edit tx, id, :send(writing))
   proof_only(
     if is_quiet {
       refusal?.message == "It's quiet for now, so this hasn't been sent."
@@ -105,8 +111,8 @@ pub fn refuses_an_older_screen(
   user: User,
   edit tx: Tx,
   id: Text,
-  in_between: [Deed],
-  last: Deed,
+  in_between: [LetterWrite],
+  last: LetterWrite,
   words: Text,
   is_sending: Bool,
 ) -> ProofOnly<Bool> fails nothing {
@@ -114,17 +120,17 @@ pub fn refuses_an_older_screen(
 
   if last is :open(_) | :remove(_) { return proof_only(true) }
   shown = letters.draft(user, db, id) catch _ { return proof_only(true) }
-  for i, deed in in_between {
+  for i, write in in_between {
     // No list is long enough to bring the revision back round to the screen's.
     invariant Int(db.draft_revision(id, user.id) -% shown.revision) <= i
 
-    if not revise(user, edit db, edit tx, id, deed) { return proof_only(true) }
+    if not try_letter_write(user, edit db, edit tx, id, write) { return proof_only(true) }
   }
 
-  if not revise(user, edit db, edit tx, id, last) { return proof_only(true) }
+  if not try_letter_write(user, edit db, edit tx, id, last) { return proof_only(true) }
   writing = Writing { words, revision: shown.revision }
-  stale: Deed = if is_sending { :send(writing) } else { :save_draft(writing) }
-  refusal = refusal_of(user, edit db, edit tx, id, stale)
+  stale: LetterWrite = if is_sending { :send(writing) } else { :save_draft(writing) }
+  refusal = refusal_of_letter_write(user, edit db, edit tx, id, stale)
   proof_only(refusal is not none)
 }
 
@@ -134,20 +140,20 @@ spec fn State.draft_revision(self, id: Str, person_id: Str) -> u64 {
 }
 
 // Returns false if it's refused.
-fn revise(user: User, edit db: State, edit tx: Tx, id: Text, deed: Deed) -> Bool {
+fn try_letter_write(user: User, edit db: State, edit tx: Tx, id: Text, write: LetterWrite) -> Bool {
   claim if result {
-    step: u64 = if deed is :open(_) | :remove(_) { 0 } else { 1 }
+    step: u64 = if write is :open(_) | :remove(_) { 0 } else { 1 }
     db.draft_revision(id, user.id) == (old db).draft_revision(id, user.id) +% step
   }
 
   spec was = db.draft_revision(id, user.id)
-  carry_out(user, edit db, edit tx, id, deed) catch _ { return false }
-  prove if deed is :save_draft(_) | :send(_) {
+  make_letter_write(user, edit db, edit tx, id, write) catch _ { return false }
+  prove if write is :save_draft(_) | :send(_) {
     db.drafts.row((id, user.id)) is some(saved) and saved.owner == user.id
   }
 
-  prove if deed is :save_draft(_) { db.draft_revision(id, user.id) == was +% 1 }
-  prove if deed is :send(_) { db.draft_revision(id, user.id) == was +% 1 }
+  prove if write is :save_draft(_) { db.draft_revision(id, user.id) == was +% 1 }
+  prove if write is :send(_) { db.draft_revision(id, user.id) == was +% 1 }
   true
 }
 
@@ -168,8 +174,8 @@ pub fn saves_a_draft(
   words = unicode.trim(typed)
   is_allowed = words.char_count() <= 10_000
     and ((saved.is_open_to(user.id) and db.has_room()) or words.is_empty())
-  saving: Deed = :save_draft(Writing { words: typed, revision: shown.revision })
-  if refusal_of(user, edit db, edit tx, id, saving) is not none {
+  saving: LetterWrite = :save_draft(Writing { words: typed, revision: shown.revision })
+  if refusal_of_letter_write(user, edit db, edit tx, id, saving) is not none {
     return proof_only(not is_allowed)
   }
 
@@ -184,12 +190,12 @@ pub fn leaves_letters_alone(
   user: User,
   edit tx: Tx,
   id: Text,
-  write: Write,
+  write: ConnectionWrite,
 ) -> ProofOnly<Bool> fails nothing {
   claim result
 
   was = copy db
-  _ = send(user, edit db, edit tx, id, write) catch _ { return proof_only(true) }
+  _ = make_connection_write(user, edit db, edit tx, id, write) catch _ { return proof_only(true) }
   proof_only(
     identical(db.letters, was.letters)
       and identical(db.drafts, was.drafts)
@@ -198,23 +204,23 @@ pub fn leaves_letters_alone(
 }
 
 // Even if the store is full, these may use its reserve: all that asks for less or makes room.
-pub fn uses_the_reserve(edit db: State, user: User, edit tx: Tx, id: Text, need: Need) {
+pub fn uses_the_reserve(edit db: State, user: User, edit tx: Tx, id: Text, write: ReserveWrite) {
   claim if succeeds { Tx.allow_when_full called }
 
-  match need {
+  match write {
     :check_in(change) => _ = check_ins.check_in(user, edit db, edit tx, id, change)
     :step_back => check_ins.step_back(user, edit db, edit tx, id)
     :ask_to_talk => connections.ask_to_talk(user, edit db, edit tx, id)
     :leave => connections.leave(user, edit db, edit tx, id)
     :turn_emails_off => nudges.set_wanted(user, edit db, edit tx, false)
-    :open(number) => carry_out(user, edit db, edit tx, id, :open(number))
-    :remove(number) => carry_out(user, edit db, edit tx, id, :remove(number))
+    :open(number) => make_letter_write(user, edit db, edit tx, id, :open(number))
+    :remove(number) => make_letter_write(user, edit db, edit tx, id, :remove(number))
     :discard(revision) =>
-      carry_out(user, edit db, edit tx, id, :save_draft(Writing { words: "", revision }))
+      make_letter_write(user, edit db, edit tx, id, :save_draft(Writing { words: "", revision }))
   }
 }
 
-pub type Need =
+pub type ReserveWrite =
   | check_in(change: Edit<Choice>)
   | step_back
   | ask_to_talk

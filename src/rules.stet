@@ -59,11 +59,12 @@ fn is_agreed_while_invited(before: State, after: State) -> Bool {
 fn speaks_for_themselves(before: State, after: State, tx: Tx) -> Bool {
   after.connections.all_changes(before.connections, (_, was, now) => {
     saved = now else return true
-    is_own_word(was?.adoptee, saved.adoptee, tx) and is_own_word(was?.relative, saved.relative, tx)
+    is_own_leaving_or_request(was?.adoptee, saved.adoptee, tx)
+      and is_own_leaving_or_request(was?.relative, saved.relative, tx)
   })
 }
 
-fn is_own_word(was: Party?, now: Party, tx: Tx) -> Bool {
+fn is_own_leaving_or_request(was: Party?, now: Party, tx: Tx) -> Bool {
   has_asked = now.asked_to_talk_at is not none and now.asked_to_talk_at != was?.asked_to_talk_at
   now.id == tx.user_id or (now.left_at == was?.left_at and not has_asked)
 }

@@ -231,17 +231,17 @@ pub fn hides_what_others_do_with_letters(
   tx: Tx,
   call: Call,
   id: Text,
-  doer: User,
-  edit doers_tx: Tx,
-  deed: Deed,
+  writer: User,
+  edit writers_tx: Tx,
+  write: LetterWrite,
 ) -> ProofOnly<Bool> fails nothing {
   claim result
 
   saved = db.connections.get(id) else return proof_only(true)
   is_mine = saved.adoptee.id == user.id or saved.relative.id == user.id
-  if doer.id == user.id or (is_mine and deed is :send(_)) { return proof_only(true) }
+  if writer.id == user.id or (is_mine and write is :send(_)) { return proof_only(true) }
 
   was = copy db
-  carry_out(doer, edit db, edit doers_tx, id, deed) catch _ { return proof_only(true) }
+  make_letter_write(writer, edit db, edit writers_tx, id, write) catch _ { return proof_only(true) }
   looks_the_same(was, db, user, tx, call)
 }

@@ -87,16 +87,16 @@ pub type Call =
   | mine
   | one(id: Text)
   | latest(id: Text)
-  | write(id: Text, write: Write)
+  | connection_write(id: Text, write: ConnectionWrite)
   | draft(id: Text)
   | list(id: Text, wants_all: Bool)
   | read(id: Text, number: Int)
-  | deed(id: Text, deed: Deed)
+  | letter_write(id: Text, write: LetterWrite)
 
-pub type Write = agree | ask_to_talk | leave | check_in(change: Edit<Choice>) | step_back
+pub type ConnectionWrite = agree | ask_to_talk | leave | check_in(change: Edit<Choice>) | step_back
 
 // The writes in letters.stet.
-pub type Deed = save_draft(Writing) | send(Writing) | open(number: Int) | remove(number: Int)
+pub type LetterWrite = save_draft(Writing) | send(Writing) | open(number: Int) | remove(number: Int)
 
 // Makes the same call on two versions of the saved data, and says whether they can't be told apart.
 fn looks_the_same(one: State, other: State, user: User, tx: Tx, call: Call) -> ProofOnly<Bool> {
@@ -107,11 +107,11 @@ fn looks_the_same(one: State, other: State, user: User, tx: Tx, call: Call) -> P
     :mine => lists_the_same(one, other, user, tx.now)
     :one(id) => reads_agree(one, other, db => connections.one(user, db, tx.now, id))
     :latest(id) => reads_agree(one, other, db => check_ins.latest(user, db, id))
-    :write(id, write) => writes_the_same(one, other, user, tx, id, write)
+    :connection_write(id, write) => connection_write_looks_the_same(one, other, user, tx, id, write)
     :draft(id) => reads_agree(one, other, db => letters.draft(user, db, id))
     :list(id, wants_all) => lists_the_same_letters(one, other, user, tx.now, id, wants_all)
     :read(id, number) => reads_agree(one, other, db => letters.read(user, db, id, number))
-    :deed(id, deed) => does_the_same(one, other, user, tx, id, deed)
+    :letter_write(id, write) => letter_write_looks_the_same(one, other, user, tx, id, write)
   }
 }
 
@@ -133,20 +133,24 @@ fn lists_the_same(one: State, other: State, user: User, now: Now) -> ProofOnly<B
 
 // Nor does a write copy a secret to where its writer can see it. The shared level is left out of
 // that, since choosing higher is meant to raise it as far as the other person welcomes.
-fn writes_the_same(
+fn connection_write_looks_the_same(
   one: State,
   other: State,
   user: User,
   tx: Tx,
   id: Text,
-  write: Write,
+  write: ConnectionWrite,
 ) -> ProofOnly<Bool> {
   proved require gives_same_sight(one, other, user, tx.now)
   claim result
 
-  (ones, one_after) = tried_on(one, tx, (db, own_tx) => send(user, edit db, edit own_tx, id, write))
-  (others, other_after) =
-    tried_on(other, tx, (db, own_tx) => send(user, edit db, edit own_tx, id, write))
+  (ones, one_after) =
+    tried_on(one, tx, (db, own_tx) => make_connection_write(user, edit db, edit own_tx, id, write))
+  (others, other_after) = tried_on(
+    other,
+    tx,
+    (db, own_tx) => make_connection_write(user, edit db, edit own_tx, id, write),
+  )
   prove identical(ones, others)
   prove differ_only_in_level(one_after, other_after, user, tx.now)
   prove has_same_letters(one_after, other_after, user)
@@ -157,7 +161,13 @@ fn writes_the_same(
   )
 }
 
-fn send(user: User, edit db: State, edit tx: Tx, id: Text, write: Write) -> Choice? {
+fn make_connection_write(
+  user: User,
+  edit db: State,
+  edit tx: Tx,
+  id: Text,
+  write: ConnectionWrite,
+) -> Choice? {
   spec now = (old tx).now
   claim if fails { identical(db, old db) }
   claim identical(db, State {
@@ -177,7 +187,7 @@ fn send(user: User, edit db: State, edit tx: Tx, id: Text, write: Write) -> Choi
     (old db).sight(user, now, id) is some(seen)
       and identical(
         without_level(db.sight(user, now, id)),
-        without_level(after_write(seen, now, write, result)),
+        without_level(sight_after(seen, now, write, result)),
       )
   }
 
@@ -193,7 +203,7 @@ fn send(user: User, edit db: State, edit tx: Tx, id: Text, write: Write) -> Choi
 }
 
 // Apart from the level, what a writer sees next follows from what they saw and the reply.
-spec fn after_write(seen: Sight, now: Moment, write: Write, saved: Choice?) -> Sight {
+spec fn sight_after(seen: Sight, now: Moment, write: ConnectionWrite, saved: Choice?) -> Sight {
   match write {
     :agree => Sight { ..seen, is_agreed: true }
     :ask_to_talk => {
@@ -260,27 +270,27 @@ fn lists_the_same_letters(
 }
 
 // Nothing that I do with letters gets a different reply, or copies a secret to where I can see it.
-fn does_the_same(
+fn letter_write_looks_the_same(
   one: State,
   other: State,
   user: User,
   tx: Tx,
   id: Text,
-  deed: Deed,
+  write: LetterWrite,
 ) -> ProofOnly<Bool> {
   proved require gives_same_sight(one, other, user, tx.now)
   claim result
 
   (ones, one_after) =
-    tried_on(one, tx, (db, own_tx) => carry_out(user, edit db, edit own_tx, id, deed))
+    tried_on(one, tx, (db, own_tx) => make_letter_write(user, edit db, edit own_tx, id, write))
   (others, other_after) =
-    tried_on(other, tx, (db, own_tx) => carry_out(user, edit db, edit own_tx, id, deed))
+    tried_on(other, tx, (db, own_tx) => make_letter_write(user, edit db, edit own_tx, id, write))
   prove identical(ones, others)
   prove has_same_letters(one_after, other_after, user)
   proof_only(identical(ones, others) and gives_same_sight(one_after, other_after, user, tx.now))
 }
 
-fn carry_out(user: User, edit db: State, edit tx: Tx, id: Text, deed: Deed) {
+fn make_letter_write(user: User, edit db: State, edit tx: Tx, id: Text, write: LetterWrite) {
   // Nothing done with letters changes an answer or a reminder, or drops an email that's waiting.
   claim identical(db, State {
     ..old db,
@@ -292,13 +302,13 @@ fn carry_out(user: User, edit db: State, edit tx: Tx, id: Text, deed: Deed) {
   claim never uses jobs.Queue.remove_for
 
   // Only a send makes a letter.
-  claim if deed is not :send(_) {
+  claim if write is not :send(_) {
     every key: LetterKey {
       db.letters.row(key) is none or (old db).letters.row(key) is not none
     }
   }
 
-  match deed {
+  match write {
     :save_draft(writing) => letters.save_draft(user, edit db, edit tx, id, writing)
     :send(writing) => letters.send(user, edit db, edit tx, id, writing)
     :open(number) => letters.open(user, edit db, edit tx, id, number)

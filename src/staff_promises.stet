@@ -264,7 +264,7 @@ pub fn hides_choices_from_decisions(
 
 // Letters, drafts, waits and steps back with no answer make no difference to an intermediary's
 // list, to a connection that they open, or to whether a closing or a conversation is accepted.
-pub fn hides_letters_from_staff(
+pub fn hides_letters_and_steps_back_from_staff(
   db: State,
   supposed: State,
   staff: Staff,

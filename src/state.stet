@@ -195,11 +195,11 @@ pub State is saved_state.Stored {
       tx.keeps_rule("leaving and closing can't be undone", keeps_endings(before, after))
     proved require kept_endings
 
-    kept_own_word = tx.keeps_rule(
+    kept_own_voice = tx.keeps_rule(
       "nobody leaves or asks to talk for someone else",
       speaks_for_themselves(before, after, tx),
     )
-    proved require kept_own_word
+    proved require kept_own_voice
 
     kept_talks = tx.keeps_rule(
       "only its intermediary notes a conversation, at the time",
