@@ -46,7 +46,7 @@ Nor does one of those writes copy a secret into what its writer sees next. The e
 - If a lapse hasn't been noticed yet, the next check-in, step back or leaving queues its email, even though it lowers nothing itself. That's only tested.
 - The subject and the text of that email are fixed, apart from the site's address, and no name is put on its sender or its reader. It's the same one for a letter or a reminder. The wording of an invitation or a password reset isn't proved.
 
-**Letters and drafts** (src/letter_promises.stet, src/sight.stet)
+**Letters and drafts** (src/letter_promises.stet, src/proof_writes.stet, src/reserve_promises.stet)
 - Someone who is taking part is refused a send at quiet, always in the same words, and otherwise for seven days after a letter of theirs that's the latest. Apart from that it goes, just when their screen's draft is up to date, it has 1 to 10,000 characters once trimmed, and there's room. If only room is lacking, it's refused as that.
 - A letter that goes clears its writer's draft, and gives both people all of its trimmed words. It arrives sealed, so the reader has to open it to read it. That none of its words reach their page before then is only tested.
 - Only a send makes a letter, so saving a draft never sends it.

@@ -79,11 +79,6 @@ pub fn steps_back_to_quiet(
   proof_only(shown.shared_level == :quiet)
 }
 
-spec fn State.revision_of(self, id: Str, person_id: Str) -> u64 {
-  given = @answer_of(id, person_id) else return @blank_revisions.row((id, person_id)) else 0
-  given.choice.revision
-}
-
 // A step back changes only the level of my answer and its revision, so it doesn't move the day that
 // the intermediary sees.
 pub fn steps_back_and_no_more(edit db: State, user: User, edit tx: Tx, id: Text) -> ProofOnly<Bool>
@@ -103,27 +98,6 @@ pub fn steps_back_and_no_more(edit db: State, user: User, edit tx: Tx, id: Text)
         }),
       )
   )
-}
-
-// What I may say from another device while a form is open, or on its way.
-pub type AnswerWrite = step_back | check_in(change: Edit<Choice>)
-
-// Returns false if it's refused.
-fn try_answer_write(edit db: State, user: User, edit tx: Tx, id: Text, write: AnswerWrite) -> Bool {
-  claim if result {
-    db.revision_of(id, user.id) == (old db).revision_of(id, user.id) +% 1
-  } else {
-    db.revision_of(id, user.id) == (old db).revision_of(id, user.id)
-  }
-
-  match write {
-    :step_back => check_ins.step_back(user, edit db, edit tx, id) catch _ { return false }
-    :check_in(change) => _ = check_ins.check_in(user, edit db, edit tx, id, change) catch _ {
-      return false
-    }
-  }
-
-  true
 }
 
 // What can happen while a form of mine is open, or on its way.

@@ -1,24 +1,6 @@
 // Proofs about sending and reading letters. They work as those in promises.stet do.
 part of state
 
-// Returns the refusal, if there is one.
-fn refusal_of_letter_write(
-  user: User,
-  edit db: State,
-  edit tx: Tx,
-  id: Text,
-  write: LetterWrite,
-) -> calls.CallError? {
-  make_letter_write(user, edit db, edit tx, id, write) catch failure {
-    return match failure {
-      calls.CallError(refusal) => refusal
-      else => calls.refusal(:failed)
-    }
-  }
-
-  none
-}
-
 // Someone who is taking part is refused at quiet, always in the same words, and then for seven days
 // after a letter of their own that's the latest. Otherwise their letter goes, so long as their
 // screen is up to date and it has 1 to 10,000 characters, unless there's no room.
@@ -134,29 +116,6 @@ pub fn refuses_an_older_screen(
   proof_only(refusal is not none)
 }
 
-spec fn State.draft_revision(self, id: Str, person_id: Str) -> u64 {
-  saved = @drafts.row((id, person_id)) else return 0
-  saved.read(private_rows.read_as(person_id))?.revision else 0
-}
-
-// Returns false if it's refused.
-fn try_letter_write(user: User, edit db: State, edit tx: Tx, id: Text, write: LetterWrite) -> Bool {
-  claim if result {
-    step: u64 = if write is :open(_) | :remove(_) { 0 } else { 1 }
-    db.draft_revision(id, user.id) == (old db).draft_revision(id, user.id) +% step
-  }
-
-  spec was = db.draft_revision(id, user.id)
-  make_letter_write(user, edit db, edit tx, id, write) catch _ { return false }
-  prove if write is :save_draft(_) | :send(_) {
-    db.drafts.row((id, user.id)) is some(saved) and saved.owner == user.id
-  }
-
-  prove if write is :save_draft(_) { db.draft_revision(id, user.id) == was +% 1 }
-  prove if write is :send(_) { db.draft_revision(id, user.id) == was +% 1 }
-  true
-}
-
 // Someone who is taking part can save a draft at any level, from an up-to-date screen. After they
 // leave, or it's closed, or while there's no room, only a blank one is accepted.
 pub fn saves_a_draft(
@@ -202,30 +161,3 @@ pub fn leaves_letters_alone(
       and identical(db.last_letters, was.last_letters)
   )
 }
-
-// Even if the store is full, these may use its reserve: all that asks for less or makes room.
-pub fn uses_the_reserve(edit db: State, user: User, edit tx: Tx, id: Text, write: ReserveWrite) {
-  claim if succeeds { Tx.allow_when_full called }
-
-  match write {
-    :check_in(change) => _ = check_ins.check_in(user, edit db, edit tx, id, change)
-    :step_back => check_ins.step_back(user, edit db, edit tx, id)
-    :ask_to_talk => connections.ask_to_talk(user, edit db, edit tx, id)
-    :leave => connections.leave(user, edit db, edit tx, id)
-    :turn_emails_off => nudges.set_wanted(user, edit db, edit tx, false)
-    :open(number) => make_letter_write(user, edit db, edit tx, id, :open(number))
-    :remove(number) => make_letter_write(user, edit db, edit tx, id, :remove(number))
-    :discard(revision) =>
-      make_letter_write(user, edit db, edit tx, id, :save_draft(Writing { words: "", revision }))
-  }
-}
-
-pub type ReserveWrite =
-  | check_in(change: Edit<Choice>)
-  | step_back
-  | ask_to_talk
-  | leave
-  | turn_emails_off
-  | open(number: Int)
-  | remove(number: Int)
-  | discard(revision: u64)

@@ -1,39 +1,7 @@
-// Proofs about what the queries send. Nothing calls these functions. Each starts from any saved
-// data at all, sets some answers, and asks a query. `stet prove` shows that it always returns true.
+// Proofs about what the queries send. Each `pub fn` starts from any saved data at all, may set some
+// answers, and asks a query. It never runs, and `stet prove` shows that it always returns true.
+// Proofs in other files build on what `shown_to` and `listed_for` claim.
 part of state
-
-// Gives this person an answer in connection `id`, or takes theirs away.
-fn State.suppose(edit self, id: Str, person_id: Str, given: OpenedAnswer?) {
-  claim identical(@answer_of(id, person_id), given)
-  claim every key: (Text, Text) {
-    (key.0 == id and key.1 == person_id) or identical(@answers.row(key), (old @answers).row(key))
-  }
-
-  claim identical(self, State { ..old self, answers: @answers })
-
-  if given is some(it) {
-    supposed = Answer { choice: Private(person_id, it.choice), lapses_at: it.lapses_at }
-    @answers.put((id, person_id), supposed)
-  } else {
-    @answers.remove((id, person_id))
-  }
-}
-
-spec fn State.answer_of(self, id: Str, person_id: Str) -> OpenedAnswer? {
-  saved = @answers.row((id, person_id)) else return none
-  choice = saved.choice.read(private_rows.read_as(person_id)) else return none
-  OpenedAnswer { choice, lapses_at: saved.lapses_at }
-}
-
-fn other_than(user: User, saved: Connection) -> Text {
-  if saved.adoptee.id == user.id { saved.relative.id } else { saved.adoptee.id }
-}
-
-fn level_at(given: OpenedAnswer?, now: Moment) -> Level {
-  if given is some(it) and now < it.lapses_at { it.choice.level } else { :quiet }
-}
-
-fn reassurance_in(given: OpenedAnswer?) -> Text { given?.choice.reassurance else "" }
 
 // This is none if it's refused.
 fn shown_to(db: State, user: User, now: Now, id: Text) -> MyConnection? {

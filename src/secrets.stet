@@ -6,30 +6,6 @@ part of state
 pub data Either { one: OpenedAnswer?, other: OpenedAnswer? }
   where reassurance_in(one) == reassurance_in(other)
 
-fn State.with_answer(self, id: Str, person_id: Str, given: OpenedAnswer?) -> State {
-  var supposed = copy self
-  supposed.suppose(id, person_id, given)
-  supposed
-}
-
-fn State.with_connection(self, id: Str, saved: Connection) -> State {
-  var supposed = copy self
-  supposed.connections.put(id, saved)
-  supposed
-}
-
-fn State.with_emails_off(self, person_id: Str) -> State {
-  var supposed = copy self
-  supposed.wants_no_mail.put(person_id, true)
-  supposed
-}
-
-fn State.with_account_change(self, person_id: Str, change: AccountChange) -> State {
-  var supposed = copy self
-  supposed.account_changes.put(person_id, change)
-  supposed
-}
-
 // I can't tell one answer that's at least as high as mine from another.
 pub fn hides_a_higher_choice(
   edit db: State,

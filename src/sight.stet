@@ -49,10 +49,6 @@ spec fn State.sight(self, user: User, now: Moment, id: Str) -> Sight? {
   }
 }
 
-fn may_know_of(user: User, saved: Connection) -> Bool {
-  saved.relative.id == user.id or (saved.adoptee.id == user.id and saved.agreed_at is not none)
-}
-
 // Of who has turned their emails off, they may only know whether they have. They may know whether
 // the server has room for letters.
 spec fn gives_same_sight(one: State, other: State, user: User, now: Moment) -> Bool {
@@ -92,11 +88,6 @@ pub type Call =
   | list(id: Text, wants_all: Bool)
   | read(id: Text, number: Int)
   | letter_write(id: Text, write: LetterWrite)
-
-pub type ConnectionWrite = agree | ask_to_talk | leave | check_in(change: Edit<Choice>) | step_back
-
-// The writes in letters.stet.
-pub type LetterWrite = save_draft(Writing) | send(Writing) | open(number: Int) | remove(number: Int)
 
 // Makes the same call on two versions of the saved data, and says whether they can't be told apart.
 fn looks_the_same(one: State, other: State, user: User, tx: Tx, call: Call) -> ProofOnly<Bool> {
@@ -161,48 +152,8 @@ fn connection_write_looks_the_same(
   )
 }
 
-fn make_connection_write(
-  user: User,
-  edit db: State,
-  edit tx: Tx,
-  id: Text,
-  write: ConnectionWrite,
-) -> Choice? {
-  spec now = (old tx).now
-  claim if fails { identical(db, old db) }
-  claim identical(db, State {
-    ..old db,
-    connections: db.connections,
-    answers: db.answers,
-    blank_revisions: db.blank_revisions,
-    reminders: db.reminders,
-    lapses: db.lapses,
-  })
-
-  claim every other_id: Text {
-    other_id == id or identical(db.sight(user, now, other_id), (old db).sight(user, now, other_id))
-  }
-
-  claim if succeeds {
-    (old db).sight(user, now, id) is some(seen)
-      and identical(
-        without_level(db.sight(user, now, id)),
-        without_level(sight_after(seen, now, write, result)),
-      )
-  }
-
-  match write {
-    :agree => connections.agree(user, edit db, edit tx, id)
-    :ask_to_talk => connections.ask_to_talk(user, edit db, edit tx, id)
-    :leave => connections.leave(user, edit db, edit tx, id)
-    :check_in(change) => return check_ins.check_in(user, edit db, edit tx, id, change)
-    :step_back => check_ins.step_back(user, edit db, edit tx, id)
-  }
-
-  none
-}
-
 // Apart from the level, what a writer sees next follows from what they saw and the reply.
+// `make_connection_write` claims that.
 spec fn sight_after(seen: Sight, now: Moment, write: ConnectionWrite, saved: Choice?) -> Sight {
   match write {
     :agree => Sight { ..seen, is_agreed: true }
@@ -288,57 +239,4 @@ fn letter_write_looks_the_same(
   prove identical(ones, others)
   prove has_same_letters(one_after, other_after, user)
   proof_only(identical(ones, others) and gives_same_sight(one_after, other_after, user, tx.now))
-}
-
-fn make_letter_write(user: User, edit db: State, edit tx: Tx, id: Text, write: LetterWrite) {
-  // Nothing done with letters changes an answer or a reminder, or drops an email that's waiting.
-  claim identical(db, State {
-    ..old db,
-    drafts: db.drafts,
-    letters: db.letters,
-    last_letters: db.last_letters,
-  })
-
-  claim never uses jobs.Queue.remove_for
-
-  // Only a send makes a letter.
-  claim if write is not :send(_) {
-    every key: LetterKey {
-      db.letters.row(key) is none or (old db).letters.row(key) is not none
-    }
-  }
-
-  match write {
-    :save_draft(writing) => letters.save_draft(user, edit db, edit tx, id, writing)
-    :send(writing) => letters.send(user, edit db, edit tx, id, writing)
-    :open(number) => letters.open(user, edit db, edit tx, id, number)
-    :remove(number) => letters.remove(user, edit db, edit tx, id, number)
-  }
-}
-
-// ## Comparing replies
-
-fn reads_agree<T, E>(one: State, other: State, ask: fn(State) -> T fails E) -> ProofOnly<Bool> {
-  (ones, others) = (reply(() => ask(one)), reply(() => ask(other)))
-  proof_only(identical(ones, others))
-}
-
-// Returns the reply to a write, and the data as it would be afterward.
-fn tried_on<T, E>(
-  db: State,
-  tx: Tx,
-  write: fn(edit State, edit Tx) -> T fails E,
-) -> (Reply<T, E>, State) {
-  var own_db = copy db, own_tx = copy tx
-
-  // allow(lost-edit): nothing here is meant to be saved.
-  sent = reply(() => write(edit own_db, edit own_tx))
-  (sent, own_db)
-}
-
-// A refusal can give a secret away too, so it's compared like any other reply.
-type Reply<T, E> = sent(T) | refused(E)
-
-fn reply<T, E>(ask: fn() -> T fails E) -> Reply<T, E> {
-  :sent(ask() catch refusal { return :refused(refusal) })
 }

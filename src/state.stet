@@ -10,6 +10,9 @@ part letter_access
 part letter_promises
 part names
 part promises
+part proof_helpers
+part proof_writes
+part reserve_promises
 part room
 part rules
 part secrets
