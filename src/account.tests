@@ -1,12 +1,11 @@
 // Scenes get their users from `signed_in`, and from `invited` in people.tests.
 import calls { ExportCall }
 import test_tabs { BrowserTab, open_tab }
-import server/scenarios {
-  Checkpoint, Reply, TestClient, anonymous, as_user, becomes_true, checkpoint, last_as_reply,
-}
+import server/scenarios { Checkpoint, TestClient, anonymous, as_user, becomes_true, last_as_reply }
 import ./connections { Family, connected }
 import ./main { play }
 import ./people { invited }
+import ./reset
 
 pub fn address_of(name: Str) -> Text { "{name.lower_ascii()}@example.com" }
 
@@ -16,6 +15,12 @@ pub fn mailed_code(name: Str, since: Checkpoint) -> Text {
   expect becomes_true(20s, () => not since.outgoing_calls(to_them).is_empty())
   line = copy last_as_reply(since.outgoing_calls(to_them)).body.lines()[0]
   Text(line.cut('#').1 else line)
+}
+
+// Chooses a password by the newest mail that they've been sent, and signs in.
+pub fn join(name: Str, since: Checkpoint) -> TestClient {
+  anonymous().send(Server.reset.set_password(mailed_code(name, since), "a-password"))
+  signed_in(name)
 }
 
 // The settings in `play` add an admin, who is `signed_in("admin")`.

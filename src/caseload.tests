@@ -1,3 +1,4 @@
+import calls { ExportCall }
 import test_tabs { css }
 import server/scenarios { TestClient, becomes_true, wait }
 import ./account { renaming, signed_in }
@@ -7,6 +8,12 @@ import ./introductions { intermediary, introducing }
 import ./main { play }
 
 with scenarios
+
+pub fn closing(ines: TestClient, id: Str) -> ExportCall<()> {
+  Server.caseload.close(Seen.of(ines.send(Server.caseload.one(id))))
+}
+
+pub fn close_case(ines: TestClient, id: Str) { ines.send(closing(ines, id)) }
 
 // Why Ines should talk to Ada, and to Ruth, in a scene where each has one reason at most.
 pub fn reasons(family: Family) -> (Reason?, Reason?) {

@@ -4,7 +4,7 @@ import calls { Seen }
 import test_tabs { BrowserTab, css }
 import server/scenarios { wait }
 import ./account { signed_in }
-import ./caseload { reasons, talk_to_ruth }
+import ./caseload { close_case, reasons, talk_to_ruth }
 import ./check_ins { choose }
 import ./connections { Family, connected, introduced }
 import ./introductions { intermediary, introducing }
@@ -100,7 +100,7 @@ test "a disabled adoptee is raised in each connection that she hasn't left, unti
     _ = omar.send(introducing("Ada", "Sam"))
     ada.send(Server.connections.ask_to_talk(id))
     ada.send(Server.connections.leave(toms_id))
-    ines.send(Server.caseload.close(Seen.of(ines.send(Server.caseload.one(beas_id)))))
+    close_case(ines, beas_id)
     set_account_disabled("Ada", true)
 
     office = open_office()
@@ -263,10 +263,7 @@ fn act_out(id: Str, event: Event) {
     }
     :disable(side) => set_account_disabled(name_on(side), true)
     :enable(side) => set_account_disabled(name_on(side), false)
-    :close => {
-      ines = signed_in("Ines")
-      ines.send(Server.caseload.close(Seen.of(ines.send(Server.caseload.one(id)))))
-    }
+    :close => close_case(signed_in("Ines"), id)
   }
 }
 

@@ -1,9 +1,9 @@
 import calls { Seen }
 import test_tabs { css, open_tab }
-import server/scenarios { TestClient, anonymous, becomes_true, checkpoint, wait }
-import ./caseload { reasons, talk_to_ruth }
+import server/scenarios { TestClient, anonymous, becomes_true, wait }
+import ./caseload { close_case, reasons, talk_to_ruth }
 import ./check_ins { choose, choosing }
-import ./introductions { intermediary, introducing, relabeling }
+import ./introductions { changing_names, intermediary, introducing }
 import ./main { play }
 import ./nudges { from_now, mails }
 import ./people { invited }
@@ -99,11 +99,11 @@ test "a relative's browser is never sent the relationship, which may name anothe
 
     wait(2s)
     received = sams.received_text()
-    _ = ines.send(relabeling(ines, id, "Brother (Ruth's eldest)"))
+    _ = ines.send(changing_names(ines, id, relationship: "Brother (Ruth's eldest)"))
     wait(2s)
     expect sams.received_text() == received
 
-    ines.send(Server.caseload.close(Seen.of(ines.send(Server.caseload.one(id)))))
+    close_case(ines, id)
     expect becomes_true(5s, () => sams.is_visible("This connection has been closed"))
     sams.visit("/")
     expect not sams.received_text().contains("Ruth")
@@ -145,11 +145,11 @@ test "after a closing, leaving or closing again changes nothing, but asking to t
   play(() => {
     Family { ines, ada, ruth, id } = connected()
     for person in [ada, copy ruth] { choose(person, id, :calls) }
-    ines.send(Server.caseload.close(Seen.of(ines.send(Server.caseload.one(id)))))
+    close_case(ines, id)
     (closed, since) = (ines.send(Server.caseload.one(id)), from_now())
     wait(48h)
     ruth.send(Server.connections.leave(id))
-    ines.send(Server.caseload.close(Seen.of(ines.send(Server.caseload.one(id)))))
+    close_case(ines, id)
     expect mails(since) == [0, 0, 0] and ines.send(Server.caseload.one(id)) == closed
     expect ines.open_tab("/caseload/{id}")
       .is_visible("This connection was closed on March 1, 2027.")
@@ -173,7 +173,7 @@ test "a no is never shown to the adoptee, and a new invitation can follow it" wi
     expect ruth.send(Server.connections.agree(id)) fails e and e.kind is :forbidden
     expect reasons(family) == (none, some(:left))
 
-    ines.send(Server.caseload.close(Seen.of(ines.send(Server.caseload.one(id)))))
+    close_case(ines, id)
     for person in [copy ada, copy ruth] { expect person.send(Server.connections.mine()).is_empty() }
     again = ines.send(introducing("Ada", "Ruth"))
     ruth.send(Server.connections.agree(again))

@@ -3,9 +3,10 @@ import test_tabs { css }
 import server/scenarios { Checkpoint, becomes_true, checkpoint, kill, set_peer, start, wait }
 import ../share/levels { Level }
 import ./account { address_of, signed_in }
+import ./caseload { close_case }
 import ./check_ins { choose, choosing, shared_by }
 import ./connections { Family, connected }
-import ./letters { close, write }
+import ./letters { write }
 import ./main { play }
 import ./nudges { from_now, mails, queued_for }
 import ./people { set_account_disabled }
@@ -278,7 +279,7 @@ test "disabling an adoptee emails just the relatives whose level it lowers" {
 test "a closing, which both people are shown, emails nobody" {
   play(() => {
     (family, since) = at_calls()
-    close(family)
+    close_case(family.ines, family.id)
     wait(24h * 30)
     expect mails(since) == [0, 0, 0]
   })

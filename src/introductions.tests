@@ -1,10 +1,8 @@
-import calls { ExportCall, Seen }
+import calls { ExportCall }
 import test_tabs { BrowserTab, css }
-import server/scenarios {
-  Checkpoint, TestClient, anonymous, checkpoint, kill, last_as_reply, start, wait,
-}
-import ./account { address_of, mailed_code, renaming, signed_in }
-import ./caseload
+import server/scenarios { Checkpoint, TestClient, anonymous, checkpoint, kill, start, wait }
+import ./account { address_of, join, renaming, signed_in }
+import ./caseload { close_case }
 import ./connections { Family, connected, introduced }
 import ./main { play }
 import ./nudges { from_now, mails }
@@ -13,22 +11,36 @@ import ./reset
 
 with scenarios
 
+// `adoptee` and `relative` say whose addresses are given. Each is known by that name too, unless
+// another is given.
 pub fn introducing(
   adoptee: Str,
   relative: Str,
   relationship: Relationship = "Birth mother",
+  adoptee_name: KnownAs? = none,
+  relative_name: KnownAs? = none,
 ) -> ExportCall<Text> {
   Server.introductions.set_up(Introduction {
-    adoptee: Person { name: adoptee, email: address_of(adoptee) },
-    relative: Person { name: relative, email: address_of(relative) },
+    adoptee: Person { name: adoptee_name else KnownAs(adoptee), email: address_of(adoptee) },
+    relative: Person { name: relative_name else KnownAs(relative), email: address_of(relative) },
     relationship,
   })
 }
 
-// The call that changes only the relationship.
-pub fn relabeling(ines: TestClient, id: Str, relationship: Relationship) -> ExportCall<Names> {
+// Whatever isn't given stays as it is.
+pub fn changing_names(
+  ines: TestClient,
+  id: Str,
+  adoptee: KnownAs? = none,
+  relative: KnownAs? = none,
+  relationship: Relationship? = none,
+) -> ExportCall<Names> {
   shown = ines.send(Server.introductions.names(id))
-  Server.introductions.rename(id, Edit.of(shown, Names { ..shown, relationship }))
+  Server.introductions.rename(id, Edit.of(shown, Names {
+    adoptee: adoptee else shown.adoptee,
+    relative: relative else shown.relative,
+    relationship: relationship else shown.relationship,
+  }))
 }
 
 pub fn intermediary(name: Str) -> TestClient { invited(name, :intermediary).0 }
@@ -47,8 +59,7 @@ test "setting up a connection invites both people" with test_tabs {
     tab.type("Relative's email", "ruth@example.com")
     tab.click("Set up the connection")
     for name in ["Ada", "Ruth"] {
-      anonymous().send(Server.reset.set_password(mailed_code(name, since), "a-password"))
-      expect signed_in(name).send(Server.account.my_name()) == name
+      expect join(name, since).send(Server.account.my_name()) == name
     }
   })
 }
@@ -147,8 +158,7 @@ test "a reminder replaces an invitation that has expired" with test_tabs {
     wait(24h * 8)
     since = checkpoint()
     ines.open_tab("/caseload/{id}").click("Email a reminder to Ruth")
-    anonymous().send(Server.reset.set_password(mailed_code("Ruth", since), "a-password"))
-    expect signed_in("Ruth").send(Server.connections.one(id)).stage is :invited
+    expect join("Ruth", since).send(Server.connections.one(id)).stage is :invited
   })
 }
 
@@ -207,41 +217,19 @@ test "the adoptee isn't called to look at a connection that they can't see yet" 
 
 // ## The name on an account
 
-// The call that gives the relative `name` at the address of `owner`.
-pub fn misaddressing(adoptee: Str, name: KnownAs, owner: Str) -> ExportCall<Text> {
-  Server.introductions.set_up(Introduction {
-    adoptee: Person { name: adoptee, email: address_of(adoptee) },
-    relative: Person { name, email: address_of(owner) },
-    relationship: "Relative",
-  })
-}
-
-pub fn close_case(ines: TestClient, id: Str) {
-  ines.send(Server.caseload.close(Seen.of(ines.send(Server.caseload.one(id)))))
-}
-
-pub fn rename_relative(ines: TestClient, id: Str, relative: KnownAs) {
-  shown = ines.send(Server.introductions.names(id))
-  _ = ines.send(Server.introductions.rename(id, Edit.of(shown, Names { ..shown, relative })))
-}
-
-// Uses the newest link that they've been sent.
-pub fn join(name: Str, since: Checkpoint) -> TestClient {
-  wait(1m)
-  links = since.outgoing_calls("MAIL {address_of(name)}").filter(it => it.contains("/reset#"))
-  code = last_as_reply(links).body.lines()[0].cut('#').1 else panic("it starts with a link")
-  anonymous().send(Server.reset.set_password(code, "a-password"))
-  signed_in(name)
-}
-
 fn listed_names(office: BrowserTab) -> List<Text> { office.texts(css("tbody tr > :first-child")) }
 
 test "a name that was put right before someone joined is never shown to them" with test_tabs {
   is_closed = each(true, false)
   play(() => {
     (ines, since) = (signed_in("admin"), checkpoint())
-    mistake = ines.send(misaddressing("Ada", "Ruth", "Sam"))
-    if is_closed { close_case(ines, mistake) } else { rename_relative(ines, mistake, "Sam") }
+    mistake = ines.send(introducing("Ada", "Sam", relative_name: "Ruth"))
+    if is_closed {
+      close_case(ines, mistake)
+    } else {
+      _ = ines.send(changing_names(ines, mistake, relative: "Sam"))
+    }
+
     _ = ines.send(introducing("Ada", "Ruth"))
     if is_closed { _ = ines.send(introducing("Ada", "Sam")) }
 
@@ -260,7 +248,7 @@ test "a name that was put right before someone joined is never shown to them" wi
 test "someone who was invited only by mistake has no name until they give one" with test_tabs {
   play(() => {
     (ines, since) = (signed_in("admin"), checkpoint())
-    close_case(ines, ines.send(misaddressing("Ada", "Ruth", "Una")))
+    close_case(ines, ines.send(introducing("Ada", "Una", relative_name: "Ruth")))
     expect listed_names(ines.open_tab("/people")) == ["ada@example.com", "Admin", "una@example.com"]
 
     una = join("Una", since)
@@ -275,8 +263,8 @@ test "someone who was invited only by mistake has no name until they give one" w
     tab.type("Your name", "Una")
     tab.click("Save name")
 
-    id = ines.send(misaddressing("Bea", "Mrs Hill", "Una"))
-    rename_relative(ines, id, "Mrs Hall")
+    id = ines.send(introducing("Bea", "Una", relative_name: "Mrs Hill"))
+    _ = ines.send(changing_names(ines, id, relative: "Mrs Hall"))
     expect una.send(Server.connections.one(id)).my_name == "Mrs Hall"
     expect una.open_tab("/").texts(css("h1")) == ["Hello, Una"]
   })
@@ -291,12 +279,7 @@ test "a connection under another name changes nothing for someone who has joined
     wait(2s)
     received = Text(tab.received_text().trim())
 
-    id = ines.send(Server.introductions.set_up(Introduction {
-      adoptee: Person { name: "Adaeze", email: address_of("Ada") },
-      relative: Person { name: "Tom", email: address_of("Tom") },
-      relationship: "Birth father",
-    }))
-
+    id = ines.send(introducing("Ada", "Tom", "Birth father", adoptee_name: "Adaeze"))
     tom.send(Server.connections.leave(id))
     close_case(ines, id)
     wait(2s)
@@ -354,14 +337,13 @@ fn NameModel.has_joined(self, who: Invitee) -> Bool { @accounts.get(who)?.has_jo
 fn NameModel.take_step(edit self, ines: TestClient, step: NameStep, name: KnownAs) {
   match step {
     :connect(adoptee, relative) => {
-      id = ines.send(Server.introductions.set_up(Introduction {
-        adoptee: Person { name: "{name} A", email: address_of(adoptee.name) },
-        relative: Person { name: "{name} R", email: address_of(relative.name) },
-        relationship: "Relative",
-      })) catch _ {
-        return
-      }
-
+      call = introducing(
+        adoptee.name,
+        relative.name,
+        adoptee_name: "{name} A",
+        relative_name: "{name} R",
+      )
+      id = ines.send(call) catch _ { return }
       for who in [adoptee, relative] { _ = @accounts.get_or_insert(who, ModeledAccount {}) }
       names: List<Text> = ["{name} A", "{name} R"]
       @connections.push(ModeledConnection { id, people: [adoptee, relative], names })
@@ -375,6 +357,7 @@ fn NameModel.take_step(edit self, ines: TestClient, step: NameStep, name: KnownA
         anonymous().send(Server.reset.send_link(address_of(who.name)))
       }
 
+      wait(1m)  // A newer link may be on its way.
       _ = join(who.name, @began)
       @accounts[who] = ModeledAccount { has_joined: true, own_name: @name_of(who) }
     }
@@ -399,9 +382,7 @@ fn NameModel.change_connection(edit self, ines: TestClient, i: Int, step: NameSt
   (id, relative) = (copy @connections[i].id, @connections[i].people[1])
   match step {
     :change_names(_) => {
-      shown = ines.send(Server.introductions.names(id))
-      renamed = Names { ..shown, adoptee: "{name} A", relative: "{name} R" }
-      _ = ines.send(Server.introductions.rename(id, Edit.of(shown, renamed)))
+      _ = ines.send(changing_names(ines, id, adoptee: "{name} A", relative: "{name} R"))
       @connections[i].names = ["{name} A", "{name} R"]
     }
     :close(_) => {

@@ -1,4 +1,4 @@
-import calls { ExportCall, Seen }
+import calls { ExportCall }
 import json
 import runtime
 import test_server { NetworkMode }
@@ -7,15 +7,15 @@ import server/scenarios {
   TestClient, anonymous, becomes_true, checkpoint, consistently, kill, last_as_reply, start,
   stored_rows, wait,
 }
+import ./account { mailed_code, sign_in_by_form, signed_in }
+import ./caseload { close_case }
 import ./check_ins { choose }
 import ./connections { Family, connected, introduced }
 import ./introductions { introducing }
 import ./main { play }
 import ./nudges { from_now, mails }
 import ./people { set_account_disabled }
-import ./account { mailed_code, sign_in_by_form, signed_in }
 import ./reset
-import ./caseload
 
 with scenarios
 
@@ -49,11 +49,6 @@ pub fn at_letters() -> Family {
   choose(family.ruth, family.id, :letters)
   choose(family.ada, family.id, :calls)
   family
-}
-
-pub fn close(family: Family) {
-  Family { ines, id, .. } = family
-  ines.send(Server.caseload.close(Seen.of(ines.send(Server.caseload.one(id)))))
 }
 
 const box = "Your letter"
@@ -160,12 +155,11 @@ test "a screen that's out of date can't erase a draft, or bring back one that wa
 test "after a leaving or a closing, a draft can only be read or discarded" with test_tabs {
   is_closed = each(true, false)
   play(() => {
-    family = connected()
-    Family { ada, id, .. } = family
+    Family { ines, ada, id, .. } = connected()
     ada.send(saving(ada, id, "Dear Ruth,"))
     laptop = ada.open_tab("/connections/{id}")
     laptop.type(box, "Dear Ruth, I")
-    if is_closed { close(family) } else { ada.send(Server.connections.leave(id)) }
+    if is_closed { close_case(ines, id) } else { ada.send(Server.connections.leave(id)) }
     expect ada.send(saving(ada, id, "Changed")) fails e and e.kind is :forbidden
     expect becomes_true(5s, () => laptop.texts(css(".letter-box .paper")) == ["Dear Ruth,"])
     expect laptop.value(box) == "Dear Ruth, I"
@@ -216,10 +210,9 @@ test "on any screen, neither the page nor the browser may keep what's in a box f
     with test_tabs {
   (screen, is_closed) = each(("", false), ("", true), ("/check-in", false))
   play(() => {
-    family = at_letters()
-    Family { ada, id, .. } = family
+    Family { ines, ada, id, .. } = at_letters()
     ada.send(saving(ada, id, "Dear Ruth,"))
-    if is_closed { close(family) }
+    if is_closed { close_case(ines, id) }
     tab = ada.open_tab("/connections/{id}{screen}")
     expect tab.count(css("textarea")) == 1
     for _ in 0..30 {
@@ -321,8 +314,7 @@ test "a letter has 1 to 10,000 characters, and one that's refused leaves the dra
 
 test "letters and drafts outlast every ending, and a new connection starts without them" {
   play(() => {
-    family = at_letters()
-    Family { ines, ada, ruth, id } = family
+    Family { ines, ada, ruth, id } = at_letters()
     write(ada, id, "Dear Ruth")
     write(ruth, id, "Dear Ada")
     ruth.send(saving(ruth, id, "Ruth's draft"))
@@ -330,7 +322,7 @@ test "letters and drafts outlast every ending, and a new connection starts witho
     expect write(ruth, id, "One more") fails e and e.message == quiet
     ada.send(Server.letters.open(id, 2))
     ada.send(saving(ada, id, "Ada's draft"))
-    close(family)
+    close_case(ines, id)
     expect write(ada, id, "Ada's draft") fails e and e.message == quiet
 
     for is_disabled in [true, false] { set_account_disabled("Ruth", is_disabled) }
@@ -492,7 +484,7 @@ test "each connection has its own wait, even a new one for the same two people" 
     expect write(ada, id, "Again") fails e and e.code == "too_soon"
     expect sam.send(Server.letters.list(sams_id, true)).envelopes.map(it => it.number) == [2, 1]
 
-    close(family)
+    close_case(ines, id)
     again = ines.send(introducing("Ada", "Ruth"))
     ruth.send(Server.connections.agree(again))
     for person in [copy ada, copy ruth] { choose(person, again, :letters) }
@@ -714,7 +706,7 @@ test "a sealed letter still waits after a closing, and can be opened" with test_
   play(() => {
     family = at_letters()
     write(family.ruth, family.id, "Dear Ada")
-    close(family)
+    close_case(family.ines, family.id)
     tab = family.ada.open_tab("/")
     expect tab.is_visible("A letter is waiting")
     for button in ["Ruth", "Open the letter from Ruth of March 1, 2027"] { tab.click(button) }

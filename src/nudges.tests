@@ -1,16 +1,13 @@
 import calls { Seen }
 import test_tabs
-import server/scenarios {
-  Checkpoint, anonymous, checkpoint, kill, last_as_reply, set_peer, start, wait,
-}
-import ./account { address_of, mailed_code, signed_in }
-import ./caseload { Side }
+import server/scenarios { Checkpoint, checkpoint, kill, last_as_reply, set_peer, start, wait }
+import ./account { address_of, join, signed_in }
+import ./caseload { Side, close_case }
 import ./check_ins { choose }
 import ./connections { Family, connected, introduced }
-import ./introductions { intermediary, introducing, relabeling }
+import ./introductions { changing_names, intermediary, introducing }
 import ./main { play }
 import ./people { id_of, invited, set_account_disabled }
-import ./reset
 
 with scenarios
 
@@ -185,10 +182,10 @@ fn carry_out(deed: Deed, family: Family, me: Str, them: Str) {
     :note_conversations => for side in Side.all {
       ines.send(Server.caseload.note_conversation(id, side, Seen.of([])))
     }
-    :rename => _ = ines.send(relabeling(ines, id, "Mother"))
+    :rename => _ = ines.send(changing_names(ines, id, relationship: "Mother"))
     :close_my_other_connection => {
       sams_id = ines.send(introducing(me, "Sam"))
-      ines.send(Server.caseload.close(Seen.of(ines.send(Server.caseload.one(sams_id)))))
+      close_case(ines, sams_id)
     }
     :disable_the_other => set_account_disabled(them, true)
     :enable_me => set_account_disabled(me, false)
@@ -232,10 +229,6 @@ test "whatever anyone else does, I'm asked again once, and on time" {
 
 // ## People who haven't chosen a password yet
 
-fn use_link(name: Str, since: Checkpoint) {
-  anonymous().send(Server.reset.set_password(mailed_code(name, since), "a-password"))
-}
-
 test "a relative whose invitation has expired is invited again for a new connection" {
   play(() => {
     ines = intermediary("Ines")
@@ -243,8 +236,7 @@ test "a relative whose invitation has expired is invited again for a new connect
     wait(24h * 8)
     since = checkpoint()
     id = ines.send(introducing("Ada", "Ruth"))
-    use_link("Ruth", since)
-    expect signed_in("Ruth").send(Server.connections.one(id)).stage is :invited
+    expect join("Ruth", since).send(Server.connections.one(id)).stage is :invited
   })
 }
 
@@ -256,7 +248,7 @@ fn prepare_accounts(accounts: [(Str, Account)]) {
       if account != stage { continue }
       since = checkpoint()
       signed_in("admin").send(Server.people.invite(name, address_of(name), :member))
-      if account is :in_use { use_link(name, since) }
+      if account is :in_use { _ = join(name, since) }
     }
 
     if stage is :expired { wait(24h * 8) }
@@ -270,13 +262,13 @@ test "whatever state their account is in, whoever's turn it is gets one email, a
     (ines, before_set_up) = (intermediary("Ines"), from_now())
     id = ines.send(introducing("Ada", "Ruth"))
     expect mails(before_set_up) == [if adas is :missing { 1 } else { 0 }, 1, 0]
-    if ruths is not :in_use { use_link("Ruth", before_set_up) }
+    if ruths is not :in_use { _ = join("Ruth", before_set_up) }
 
     wait(24h * days_to_agree)
     before_yes = from_now()
     signed_in("Ruth").send(Server.connections.agree(id))
     expect mails(before_yes) == [1, 0, 0]
-    if adas is not :in_use { use_link("Ada", before_yes) }
+    if adas is not :in_use { _ = join("Ada", before_yes) }
     expect signed_in("Ada").send(Server.connections.one(id)).stage is :open
   })
 }

@@ -1,21 +1,19 @@
 import test_tabs { css }
 import server/scenarios { TestClient, anonymous, checkpoint, wait }
-import ./account { address_of, mailed_code, signed_in }
+import ./account { address_of, join, mailed_code, signed_in }
+import ./caseload
 import ./check_ins { choose, shared_by }
 import ./connections { Family, connected }
 import ./introductions { introducing }
 import ./main { play }
-import ./people
 import ./reset
 import ./roles { Role }
-import ./caseload
 
 // Returns someone whom the admin has invited, and their account's id.
 pub fn invited(name: Str, role: Role = :member) -> (TestClient, Text) {
   (admin, since) = (signed_in("admin"), checkpoint())
   admin.send(Server.people.invite(name, address_of(name), role))
-  anonymous().send(Server.reset.set_password(mailed_code(name, since), "a-password"))
-  (signed_in(name), id_of(admin, name))
+  (join(name, since), id_of(admin, name))
 }
 
 pub fn id_of(staff: TestClient, name: Str) -> Text {
@@ -36,9 +34,8 @@ test "an admin invites an intermediary, demotes them, and disables them" with sc
     office.type("Their name", "ann")
     office.type("Their email", "ann@example.com")
     office.click("Invite")
-    anonymous().send(Server.reset.set_password(mailed_code("ann", since), "a-password"))
 
-    ann = signed_in("ann")
+    ann = join("ann", since)
     expect ann.send(Server.caseload.list()).is_empty()
     for button in ["Change ann@example.com", "Make member"] { office.click(button) }
     expect ann.send(Server.caseload.list()) fails e and e.kind is :forbidden

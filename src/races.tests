@@ -1,9 +1,9 @@
 // Two calls about one connection at the same moment.
-import calls { ExportCall, Seen }
+import calls { ExportCall }
 import tasks
 import server/scenarios { TestClient, wait }
 import ./account { signed_in }
-import ./caseload
+import ./caseload { closing }
 import ./check_ins { choose, choosing, shared_by }
 import ./connections { Family, connected, introduced }
 import ./introductions { intermediary, introducing }
@@ -56,8 +56,7 @@ test "of a check-in and a closing at the same moment, just one goes through" {
   head_start = each_head_start()
   play(() => {
     Family { ines, ruth, id, .. } = connected()
-    closing = Server.caseload.close(Seen.of(ines.send(Server.caseload.one(id))))
-    outcomes = race(head_start, (ines, closing), (ruth, choosing(ruth, id, :meeting)))
+    outcomes = race(head_start, (ines, closing(ines, id)), (ruth, choosing(ruth, id, :meeting)))
     seen = ruth.send(Server.connections.one(id))
     if seen.stage is :closed {
       expect outcomes == ("ok", "forbidden") and seen.my_answer is none
@@ -129,8 +128,7 @@ test "of a yes and a closing at the same moment, just one goes through" {
   head_start = each_head_start()
   play(() => {
     Family { ines, ada, ruth, id } = introduced()
-    closing = Server.caseload.close(Seen.of(ines.send(Server.caseload.one(id))))
-    outcomes = race(head_start, (ines, closing), (ruth, Server.connections.agree(id)))
+    outcomes = race(head_start, (ines, closing(ines, id)), (ruth, Server.connections.agree(id)))
     stages = ada.send(Server.connections.mine()).map(it => it.stage)
     if stages.is_empty() {
       expect outcomes == ("ok", "not_found")
@@ -199,9 +197,8 @@ test "a connection isn't closed for a disabled account that's enabled at the sam
     (Family { ines, id, .. }, admin) = (connected(), signed_in("admin"))
     ruth_id = id_of(admin, "Ruth")
     admin.send(Server.people.set_disabled(ruth_id, true))
-    closing = Server.caseload.close(Seen.of(ines.send(Server.caseload.one(id))))
     enabling = Server.people.set_disabled(ruth_id, false)
-    outcomes = race(head_start, (ines, closing), (admin, enabling))
+    outcomes = race(head_start, (ines, closing(ines, id)), (admin, enabling))
     standing = ines.send(Server.caseload.one(id)).relative.standing
     if standing is :closed {
       expect outcomes == ("ok", "ok")

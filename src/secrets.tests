@@ -5,15 +5,14 @@ import calls { Seen }
 import test_tabs
 import server/scenarios { Reply, TestClient, wait }
 import server/two_worlds
-import ./caseload { try_unguessed_calls }
+import ./account { signed_in }
+import ./caseload { close_case, try_unguessed_calls }
 import ./check_ins { choose, choosing }
 import ./connections { Family, connected, introduced }
-import ./introductions { Introduction, Person, intermediary, introducing, relabeling }
-import ./account { address_of, signed_in }
+import ./introductions { changing_names, intermediary, introducing }
 import ./letters { at_letters, saving, sending, write }
 import ./main { play }
 import ./people { id_of, invited }
-import ./nudges
 
 // The person on this side of the connection, and then the other.
 fn from_side(family: Family, side: Side) -> (TestClient, TestClient) {
@@ -147,16 +146,13 @@ fn connect_to_sam(
   sam: TestClient,
   account: Str,
 ) -> Reply {
-  (her, him) = (
-    Person { name: "Ada", email: address_of("Ada") },
-    Person { name: "Sam", email: address_of(account) },
+  id = ines.send(
+    if side is :adoptee {
+      introducing("Ada", account, "Sibling", relative_name: "Sam")
+    } else {
+      introducing(account, "Ada", "Sibling", adoptee_name: "Sam")
+    }
   )
-  (adoptee, relative) = if side is :adoptee { (her, him) } else { (him, her) }
-  id = ines.send(Server.introductions.set_up(Introduction {
-    adoptee,
-    relative,
-    relationship: "Sibling",
-  }))
 
   agreeing = Server.connections.agree(id)
   if side is :adoptee { sam.send(agreeing) } else { ada.send(agreeing) }
@@ -189,14 +185,14 @@ test "a relative can't tell what their relationship is given as, at any stage" w
     _ = worlds.secretly_either(
       owner: ines,
       outsiders: [ruth],
-      () => ines.post_call(relabeling(ines, id, "Mother")),
-      () => ines.post_call(relabeling(ines, id, "Birth mother (and Sam's)")),
+      () => ines.post_call(changing_names(ines, id, relationship: "Mother")),
+      () => ines.post_call(changing_names(ines, id, relationship: "Birth mother (and Sam's)")),
     )
 
     match stage {
       :invited | :open => {}
       :left => ruth.send(Server.connections.leave(id))
-      :closed => ines.send(Server.caseload.close(Seen.of(ines.send(Server.caseload.one(id)))))
+      :closed => close_case(ines, id)
     }
 
     try_unguessed_calls([ruth], id)

@@ -1,10 +1,10 @@
 // Each of these leaves the data as an earlier release did, and starts this release on it.
 import server/scenarios { checkpoint, kill, main_host, move_clock, start, wait }
-import ./account { address_of, signed_in }
-import ./caseload { reasons, talk_to_ruth }
+import ./account { address_of, join, signed_in }
+import ./caseload { close_case, reasons, talk_to_ruth }
 import ./check_ins { choose, choosing, shared_by }
 import ./connections { Family, connected }
-import ./introductions { close_case, introducing, join, misaddressing, rename_relative }
+import ./introductions { changing_names, introducing }
 import ./main { play }
 import ./nudges { from_now, mails }
 import ./people { id_of, set_account_disabled }
@@ -94,14 +94,19 @@ test "a name that an earlier release copied follows its connections, until its o
   is_closed = each(true, false)
   play(() => {
     (ines, since) = (signed_in("admin"), checkpoint())
-    mistake = ines.send(misaddressing("Ada", "Ruth", "Sam"))
-    if is_closed { close_case(ines, mistake) } else { rename_relative(ines, mistake, "Sam") }
+    mistake = ines.send(introducing("Ada", "Sam", relative_name: "Ruth"))
+    if is_closed {
+      close_case(ines, mistake)
+    } else {
+      _ = ines.send(changing_names(ines, mistake, relative: "Sam"))
+    }
+
     _ = ines.send(introducing("Ada", "Ruth"))
     if is_closed { _ = ines.send(introducing("Ada", "Sam")) }
-    close_case(ines, ines.send(misaddressing("Ada", "Ruth", "Una")))
+    close_case(ines, ines.send(introducing("Ada", "Una", relative_name: "Ruth")))
 
     // Val has joined under a wrong name, and an admin gave Wyn's.
-    vals = ines.send(misaddressing("Ada", "Vic", "Val"))
+    vals = ines.send(introducing("Ada", "Val", relative_name: "Vic"))
     _ = join("Val", since)
     close_case(ines, vals)
     ines.send(Server.people.invite("Wynne", address_of("Wyn"), :member))
