@@ -2,14 +2,11 @@ import calls { Seen }
 import server/access_test { Customer }
 import server/scenarios { anonymous }
 import server/two_worlds
-import ./account { renaming, signed_in }
-import ./caseload { try_unguessed_calls }
-import ./check_ins { choose, choosing }
-import ./connections { Family, connected }
-import ./introductions { introducing }
-import ./letters { saving, write }
+import ./helpers {
+  Family, choose, choosing, connected, introducing, invited, renaming, saving, signed_in,
+  try_unguessed_calls, write,
+}
 import ./main { play }
-import ./people { invited }
 
 // This fails if a user can see or change what's another's, or use what's only for staff. It finds
 // each export by itself, including any that's added later.

@@ -1,45 +1,8 @@
-// Scenes get their users from `signed_in`, and from `invited` in people.tests.
-import calls { ExportCall }
-import test_tabs { BrowserTab, open_tab }
-import server/scenarios { Checkpoint, TestClient, anonymous, as_user, becomes_true, last_as_reply }
-import ./connections { Family, connected }
+import test_tabs { open_tab }
+import server/scenarios { anonymous }
+import ./connections
+import ./helpers { Family, connected, invited, sign_in_by_form }
 import ./main { play }
-import ./people { invited }
-import ./reset
-
-pub fn address_of(name: Str) -> Text { "{name.lower_ascii()}@example.com" }
-
-// Returns the code in the newest mail to them, which starts with a link that ends in it.
-pub fn mailed_code(name: Str, since: Checkpoint) -> Text {
-  to_them: Text = "MAIL {address_of(name)}"
-  expect becomes_true(20s, () => not since.outgoing_calls(to_them).is_empty())
-  line = copy last_as_reply(since.outgoing_calls(to_them)).body.lines()[0]
-  Text(line.cut('#').1 else line)
-}
-
-// Chooses a password by the newest mail that they've been sent, and signs in.
-pub fn join(name: Str, since: Checkpoint) -> TestClient {
-  anonymous().send(Server.reset.set_password(mailed_code(name, since), "a-password"))
-  signed_in(name)
-}
-
-// The settings in `play` add an admin, who is `signed_in("admin")`.
-pub fn signed_in(name: Str) -> TestClient {
-  signing_in = Server.account.sign_in("{name}@example.com", "a-password")
-  as_user(name).with_login(anonymous().post_call(signing_in))
-}
-
-// The call that this person's form would make if they opened it now.
-pub fn renaming(person: TestClient, name: UserName) -> ExportCall<UserName?> {
-  shown = person.send(Server.account.my_name()) catch _ { none }
-  Server.account.rename(Edit.of(shown, name))
-}
-
-pub fn sign_in_by_form(tab: BrowserTab, name: Str, password: Str) {
-  tab.type("Email", "{name}@example.com")
-  tab.type("Password", password)
-  tab.click("Sign in")
-}
 
 test "signing in takes the right password, which its owner can change" with scenarios, test_tabs {
   play(() => {

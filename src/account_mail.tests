@@ -1,7 +1,6 @@
 import server/scenarios { anonymous }
-import ./account { address_of, signed_in }
 import ./caseload
-import ./introductions { introducing }
+import ./helpers { address_of, introducing, signed_in }
 import ./main { play_without }
 import ./people
 import ./reset

@@ -1,39 +1,13 @@
-import calls { ExportCall }
 import test_tabs { css }
-import server/scenarios { TestClient, becomes_true, wait }
-import ./account { renaming, signed_in }
-import ./check_ins { choose }
-import ./connections { Family, connected, introduced }
-import ./introductions { intermediary, introducing }
+import server/scenarios { becomes_true, wait }
+import ./connections
+import ./helpers {
+  Family, choose, connected, intermediary, introduced, introducing, reasons, signed_in,
+  talk_to_ruth,
+}
 import ./main { play }
 
 with scenarios
-
-pub fn closing(ines: TestClient, id: Str) -> ExportCall<()> {
-  Server.caseload.close(Seen.of(ines.send(Server.caseload.one(id))))
-}
-
-pub fn close_case(ines: TestClient, id: Str) { ines.send(closing(ines, id)) }
-
-// Why Ines should talk to Ada, and to Ruth, in a scene where each has one reason at most.
-pub fn reasons(family: Family) -> (Reason?, Reason?) {
-  shown = family.ines.send(Server.caseload.one(family.id))
-  expect shown.adoptee.concerns.size <= 1 and shown.relative.concerns.size <= 1
-  (shown.adoptee.concerns.first()?.reason, shown.relative.concerns.first()?.reason)
-}
-
-pub fn talk_to_ruth(family: Family) {
-  seen = Seen.of(family.ines.send(Server.caseload.one(family.id)).relative.concerns)
-  family.ines.send(Server.caseload.note_conversation(family.id, :relative, seen))
-}
-
-// two_worlds can't make up the arguments for these by itself.
-pub fn try_unguessed_calls(outsiders: [TestClient], id: Str) {
-  for outsider in outsiders {
-    _ = outsider.post_call(Server.caseload.note_conversation(id, :relative, Seen.of([])))
-    _ = outsider.post_call(renaming(outsider, "Someone"))
-  }
-}
 
 test "a lapse is raised until there's a conversation, and the next one is raised again" {
   play(() => {

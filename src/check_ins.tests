@@ -1,43 +1,14 @@
-import calls { ExportCall }
 import test_tabs { BrowserTab, css }
-import server/scenarios { TestClient, becomes_true, kill, start, wait }
-import ../share/levels { Interval, Level }
-import ./account { signed_in }
-import ./connections { Family, connected, introduced }
+import server/scenarios { becomes_true, kill, start, wait }
+import ../share/levels { Interval }
+import ./connections
+import ./helpers {
+  Family, choose, choosing, connected, from_now, introduced, mails, set_account_disabled, shared_by,
+  signed_in,
+}
 import ./main { play }
-import ./nudges { from_now, mails }
-import ./people { set_account_disabled }
 
 with scenarios
-
-// The call that this person's form would make if they opened it now.
-pub fn choosing(
-  person: TestClient,
-  id: Str,
-  level: Level,
-  ask_again: Interval = :month,
-  reassurance: Reassurance = "",
-) -> ExportCall<Choice> {
-  began_from = person.send(Server.check_ins.latest(id))
-  Server.check_ins.check_in(id, Edit.of(began_from, Choice { level, ask_again, reassurance }))
-}
-
-pub fn choose(
-  person: TestClient,
-  id: Str,
-  level: Level,
-  ask_again: Interval = :month,
-  reassurance: Reassurance = "",
-) {
-  _ = person.send(choosing(person, id, level, ask_again, reassurance))
-}
-
-// The level that Ada is shown, which has to be the one that Ruth is.
-pub fn shared_by(family: Family) -> Level {
-  level = family.ada.send(Server.connections.one(family.id)).shared_level
-  expect family.ruth.send(Server.connections.one(family.id)).shared_level == level
-  level
-}
 
 test "both see the gentler choice, and each other's reassurance" {
   play(() => {

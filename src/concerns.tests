@@ -3,13 +3,13 @@
 import calls { Seen }
 import test_tabs { BrowserTab, css }
 import server/scenarios { wait }
-import ./account { signed_in }
-import ./caseload { close_case, reasons, talk_to_ruth }
-import ./check_ins { choose }
-import ./connections { Family, connected, introduced }
-import ./introductions { intermediary, introducing }
+import ./caseload
+import ./connections
+import ./helpers {
+  Family, choose, close_case, connected, intermediary, introduced, introducing, invited, reasons,
+  set_account_disabled, signed_in, talk_to_ruth,
+}
 import ./main { play }
-import ./people { invited, set_account_disabled }
 
 with scenarios
 

@@ -1,37 +1,14 @@
 import calls { Seen }
 import test_tabs { css, open_tab }
-import server/scenarios { TestClient, anonymous, becomes_true, wait }
-import ./caseload { close_case, reasons, talk_to_ruth }
-import ./check_ins { choose, choosing }
-import ./introductions { changing_names, intermediary, introducing }
+import server/scenarios { anonymous, becomes_true, wait }
+import ./caseload
+import ./helpers {
+  Family, changing_names, choose, choosing, close_case, connected, from_now, intermediary,
+  introduced, introducing, invited, mails, reasons, talk_to_ruth,
+}
 import ./main { play }
-import ./nudges { from_now, mails }
-import ./people { invited }
 
 with scenarios
-
-// The people in most scenes. Ines looks after connection `id`, between Ada and her mother Ruth.
-pub data Family { ines: TestClient, ada: TestClient, ruth: TestClient, id: Text }
-
-// Ruth hasn't agreed yet.
-pub fn introduced() -> Family {
-  (ines, ada, ruth) = (intermediary("Ines"), invited("Ada").0, invited("Ruth").0)
-  id = ines.send(introducing("Ada", "Ruth"))
-  Family { ines, ada, ruth, id }
-}
-
-pub fn connected() -> Family {
-  family = introduced()
-  family.ruth.send(Server.connections.agree(family.id))
-  family
-}
-
-// Connects another relative to Ada, and returns them and that connection's id.
-pub fn Family.add_relative(self, name: Str) -> (TestClient, Text) {
-  (relative, id) = (invited(name).0, @ines.send(introducing("Ada", name)))
-  relative.send(Server.connections.agree(id))
-  (relative, id)
-}
 
 test "the adoptee sees a connection only once the relative has agreed" with test_tabs {
   play(() => {

@@ -2,14 +2,12 @@
 import test_tabs { css }
 import server/scenarios { Checkpoint, becomes_true, checkpoint, kill, set_peer, start, wait }
 import ../share/levels { Level }
-import ./account { address_of, signed_in }
-import ./caseload { close_case }
-import ./check_ins { choose, choosing, shared_by }
-import ./connections { Family, connected }
-import ./letters { write }
+import ./helpers {
+  Family, address_of, choose, choosing, close_case, connected, from_now, mails,
+  set_account_disabled, shared_by, signed_in, write,
+}
 import ./main { play }
-import ./nudges { from_now, mails, queued_for }
-import ./people { set_account_disabled }
+import ./nudges { queued_for }
 
 with scenarios
 

@@ -1,49 +1,16 @@
-import calls { ExportCall }
 import test_tabs { BrowserTab, css }
 import server/scenarios { Checkpoint, TestClient, anonymous, checkpoint, kill, start, wait }
-import ./account { address_of, join, renaming, signed_in }
-import ./caseload { close_case }
-import ./connections { Family, connected, introduced }
+import ./account
+import ./connections
+import ./helpers {
+  Family, address_of, changing_names, close_case, connected, from_now, intermediary, introduced,
+  introducing, invited, join, mails, renaming, set_account_disabled, signed_in,
+}
 import ./main { play }
-import ./nudges { from_now, mails }
-import ./people { invited, set_account_disabled }
+import ./people
 import ./reset
 
 with scenarios
-
-// `adoptee` and `relative` say whose addresses are given. Each is known by that name too, unless
-// another is given.
-pub fn introducing(
-  adoptee: Str,
-  relative: Str,
-  relationship: Relationship = "Birth mother",
-  adoptee_name: KnownAs? = none,
-  relative_name: KnownAs? = none,
-) -> ExportCall<Text> {
-  Server.introductions.set_up(Introduction {
-    adoptee: Person { name: adoptee_name else KnownAs(adoptee), email: address_of(adoptee) },
-    relative: Person { name: relative_name else KnownAs(relative), email: address_of(relative) },
-    relationship,
-  })
-}
-
-// Whatever isn't given stays as it is.
-pub fn changing_names(
-  ines: TestClient,
-  id: Str,
-  adoptee: KnownAs? = none,
-  relative: KnownAs? = none,
-  relationship: Relationship? = none,
-) -> ExportCall<Names> {
-  shown = ines.send(Server.introductions.names(id))
-  Server.introductions.rename(id, Edit.of(shown, Names {
-    adoptee: adoptee else shown.adoptee,
-    relative: relative else shown.relative,
-    relationship: relationship else shown.relationship,
-  }))
-}
-
-pub fn intermediary(name: Str) -> TestClient { invited(name, :intermediary).0 }
 
 test "setting up a connection invites both people" with test_tabs {
   play(() => {

@@ -1,4 +1,3 @@
-import calls { ExportCall }
 import json
 import runtime
 import test_server { NetworkMode }
@@ -7,49 +6,17 @@ import server/scenarios {
   TestClient, anonymous, becomes_true, checkpoint, consistently, kill, last_as_reply, start,
   stored_rows, wait,
 }
-import ./account { mailed_code, sign_in_by_form, signed_in }
-import ./caseload { close_case }
-import ./check_ins { choose }
-import ./connections { Family, connected, introduced }
-import ./introductions { introducing }
+import ./check_ins
+import ./connections
+import ./helpers {
+  Family, at_letters, choose, close_case, connected, draft_of, from_now, introduced, introducing,
+  letters_of, mailed_code, mails, saving, sending, set_account_disabled, sign_in_by_form, signed_in,
+  write,
+}
 import ./main { play }
-import ./nudges { from_now, mails }
-import ./people { set_account_disabled }
 import ./reset
 
 with scenarios
-
-// What this person's screen would send if they opened it now, and typed these words.
-pub fn typing(person: TestClient, id: Str, words: Str) -> Writing {
-  Writing { words, revision: person.send(Server.letters.draft(id)).revision }
-}
-
-pub fn saving(person: TestClient, id: Str, words: Str) -> ExportCall<()> {
-  Server.letters.save_draft(id, typing(person, id, words))
-}
-
-pub fn draft_of(person: TestClient, id: Str) -> Text { person.send(Server.letters.draft(id)).words }
-
-pub fn sending(person: TestClient, id: Str, words: Str) -> ExportCall<()> {
-  Server.letters.send(id, typing(person, id, words))
-}
-
-pub fn write(person: TestClient, id: Str, words: Str) { person.send(sending(person, id, words)) }
-
-// The words of each letter that they have, newest first, or "sealed".
-pub fn letters_of(person: TestClient, id: Str) -> List<Text> {
-  person.send(Server.letters.list(id, true)).envelopes.map(it => {
-    if it.is_sealed { "sealed" } else { person.send(Server.letters.read(id, it.number)) }
-  })
-}
-
-// Ruth has chosen letters for a month, and Ada calls.
-pub fn at_letters() -> Family {
-  family = connected()
-  choose(family.ruth, family.id, :letters)
-  choose(family.ada, family.id, :calls)
-  family
-}
 
 const box = "Your letter"
 const quiet = "It's quiet for now, so this hasn't been sent."

@@ -1,29 +1,19 @@
 import calls { Seen }
 import test_tabs
-import server/scenarios { Checkpoint, checkpoint, kill, last_as_reply, set_peer, start, wait }
-import ./account { address_of, join, signed_in }
-import ./caseload { Side, close_case }
-import ./check_ins { choose }
-import ./connections { Family, connected, introduced }
-import ./introductions { changing_names, intermediary, introducing }
+import server/scenarios { checkpoint, kill, last_as_reply, set_peer, start, wait }
+import ./caseload { Side }
+import ./check_ins
+import ./connections
+import ./helpers {
+  Family, address_of, changing_names, choose, close_case, connected, from_now, id_of, intermediary,
+  introduced, introducing, invited, join, mails, set_account_disabled, signed_in,
+}
 import ./main { play }
-import ./people { id_of, invited, set_account_disabled }
+import ./people
 
 with scenarios
 
-// How many emails each of Ada, Ruth and Ines has been sent.
-pub fn mails(since: Checkpoint) -> List<Int> {
-  wait(1m)
-  ["Ada", "Ruth", "Ines"].map(name => Int(since.outgoing_calls("MAIL {address_of(name)}").size))
-}
-
 pub fn queued_for(tx: Tx, person_id: Str) -> Int { Nudges {}.count_for(tx, person_id) }
-
-// Starts counting emails, once those that are on their way have gone.
-pub fn from_now() -> Checkpoint {
-  wait(1m)
-  checkpoint()
-}
 
 test "someone is asked again once, two days before their answer lapses, even after a restart" {
   play(() => {

@@ -1,30 +1,14 @@
 import test_tabs { css }
 import server/scenarios { TestClient, anonymous, checkpoint, wait }
-import ./account { address_of, join, mailed_code, signed_in }
 import ./caseload
-import ./check_ins { choose, shared_by }
-import ./connections { Family, connected }
-import ./introductions { introducing }
+import ./connections
+import ./helpers {
+  Family, address_of, choose, connected, id_of, introducing, invited, join, mailed_code, shared_by,
+  signed_in,
+}
 import ./main { play }
 import ./reset
 import ./roles { Role }
-
-// Returns someone whom the admin has invited, and their account's id.
-pub fn invited(name: Str, role: Role = :member) -> (TestClient, Text) {
-  (admin, since) = (signed_in("admin"), checkpoint())
-  admin.send(Server.people.invite(name, address_of(name), role))
-  (join(name, since), id_of(admin, name))
-}
-
-pub fn id_of(staff: TestClient, name: Str) -> Text {
-  everyone = staff.send(Server.people.list())
-  copy (everyone.first_where(it => it.email == address_of(name)) else panic("not listed")).id
-}
-
-pub fn set_account_disabled(name: Str, is_disabled: Bool) {
-  admin = signed_in("admin")
-  admin.send(Server.people.set_disabled(id_of(admin, name), is_disabled))
-}
 
 test "an admin invites an intermediary, demotes them, and disables them" with scenarios, test_tabs {
   play(() => {

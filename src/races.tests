@@ -2,15 +2,15 @@
 import calls { ExportCall }
 import tasks
 import server/scenarios { TestClient, wait }
-import ./account { signed_in }
-import ./caseload { closing }
-import ./check_ins { choose, choosing, shared_by }
-import ./connections { Family, connected, introduced }
-import ./introductions { intermediary, introducing }
-import ./letters { at_letters, draft_of, letters_of, saving, sending }
+import ./caseload
+import ./check_ins
+import ./connections
+import ./helpers {
+  Family, at_letters, choose, choosing, closing, connected, draft_of, from_now, id_of, intermediary,
+  introduced, introducing, invited, letters_of, mails, saving, sending, shared_by, signed_in,
+}
 import ./main { play }
-import ./nudges { from_now, mails }
-import ./people { id_of, invited }
+import ./people
 
 with scenarios
 

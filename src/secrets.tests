@@ -5,14 +5,12 @@ import calls { Seen }
 import test_tabs
 import server/scenarios { Reply, TestClient, wait }
 import server/two_worlds
-import ./account { signed_in }
-import ./caseload { close_case, try_unguessed_calls }
-import ./check_ins { choose, choosing }
-import ./connections { Family, connected, introduced }
-import ./introductions { changing_names, intermediary, introducing }
-import ./letters { at_letters, saving, sending, write }
+import ./account
+import ./helpers {
+  Family, at_letters, changing_names, choose, choosing, close_case, connected, id_of, intermediary,
+  introduced, introducing, invited, saving, sending, signed_in, try_unguessed_calls, write,
+}
 import ./main { play }
-import ./people { id_of, invited }
 
 // The person on this side of the connection, and then the other.
 fn from_side(family: Family, side: Side) -> (TestClient, TestClient) {

@@ -1,13 +1,11 @@
 // Each of these leaves the data as an earlier release did, and starts this release on it.
 import server/scenarios { checkpoint, kill, main_host, move_clock, start, wait }
-import ./account { address_of, join, signed_in }
-import ./caseload { close_case, reasons, talk_to_ruth }
-import ./check_ins { choose, choosing, shared_by }
-import ./connections { Family, connected }
-import ./introductions { changing_names, introducing }
+import ./account
+import ./helpers {
+  Family, address_of, changing_names, choose, choosing, close_case, connected, from_now, id_of,
+  introducing, join, mails, reasons, set_account_disabled, shared_by, signed_in, talk_to_ruth,
+}
 import ./main { play }
-import ./nudges { from_now, mails }
-import ./people { id_of, set_account_disabled }
 
 with scenarios
 
