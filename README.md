@@ -101,7 +101,7 @@ Nor does one of those writes copy a secret into what its writer sees next. The e
 - That removing a letter removes it, that an admin's list of people doesn't depend on letters, and that the log has none of their words.
 - That no typed words are left in Chromium's profile (test/words_on_device.py).
 - That signing in, resetting a password and asking for less all work once letters have used up their room. test/full_server.py fills the built server, with 100 MB and with 200 MB.
-- Accounts' names, which src/introductions.tests compares with a model over drawn runs of events, and upgrading an earlier release's names and forms.
+- Accounts' names, which src/names.tests compares with a model over drawn runs of events, and upgrading an earlier release's names and forms.
 - That 400 letters of the full length add under 200 KB to a screen. test/longest_letters.py runs those through the built server.
 - That setting up, agreeing, asking to talk, leaving, noting a conversation, renaming and closing are accepted, and save what was asked for. That two weeks of silence is raised, and that an out-of-date screen can't settle what it didn't show. src/concerns.tests compares the prompts with a model, over drawn runs of events.
 - Accounts and what admins do, including handing over, that disabling someone erases their answers, and that every connection keeps an intermediary who can sign in.

@@ -1,7 +1,7 @@
 // What the scenes share. A helper whose name ends in "ing" only builds the call that the page would
 // make just now, so that a test can send it late, twice or as someone else.
 import calls { Edit, ExportCall, Seen }
-import test_tabs { BrowserTab }
+import test_tabs { BrowserTab, css }
 import server/scenarios {
   Checkpoint, TestClient, anonymous, as_user, becomes_true, checkpoint, last_as_reply, wait,
 }
@@ -226,6 +226,17 @@ pub fn letters_of(person: TestClient, id: Str) -> List<Text> {
     if it.is_sealed { "sealed" } else { person.send(Server.letters.read(id, it.number)) }
   })
 }
+
+pub const quiet_refusal = "It's quiet for now, so this hasn't been sent."
+
+// The label of the box in which a letter is written.
+pub const box = "Your letter"
+
+pub fn send_from(tab: BrowserTab) {
+  for button in ["Send", "Send it"] { tab.click(button) }
+}
+
+pub fn envelopes(tab: BrowserTab) -> List<Text> { tab.texts(css(".envelope :is(strong, small)")) }
 
 // ## Comparing two worlds
 
