@@ -101,7 +101,7 @@ pub fn State.leave(edit self, edit tx: Tx, seat: Seat) {
 
   var saved = copy seat.saved
   saved.party(seat.side).left_at = tx.now
-  @set_answer(edit tx, seat, none)
+  @erase_answer(edit tx, seat)
   @connections.put(seat.id, saved)
 }
 
@@ -117,19 +117,6 @@ pub fn State.ask_to_talk(edit self, seat: Seat, now: Moment) {
 pub data OpenedAnswer { choice: Choice, lapses_at: Moment }
 
 pub fn State.own_answer(self, seat: Seat) -> OpenedAnswer? { @opened_answer(seat, seat.side) }
-
-// What their check-in form starts from.
-pub fn State.own_form(self, seat: Seat) -> Choice {
-  @own_answer(seat)?.choice else Choice {
-    ..answer.first_choice(),
-    revision: @blank_revisions.get((seat.id, seat.own_id())) else 0,
-  }
-}
-
-// For someone who has no answer, or is about to lose it. No form that's open then matches theirs.
-pub fn State.outdate_forms(edit self, seat: Seat) {
-  @blank_revisions.put((seat.id, seat.own_id()), @own_form(seat).revision +% 1)
-}
 
 // All that one person may learn from the other's answer.
 pub data Together { level: Level, their_reassurance: Text }
@@ -153,11 +140,6 @@ fn State.opened_answer(self, seat: Seat, side: Side) -> OpenedAnswer? {
   saved = try @answers.get((seat.id, person_id))
   choice = try saved.choice.read(private_rows.read_as(person_id))
   OpenedAnswer { choice, lapses_at: saved.lapses_at }
-}
-
-pub fn State.put_own_answer(edit self, edit tx: Tx, seat: Seat, choice: Choice, lapses_at: Moment) {
-  seat.check_open()
-  @set_answer(edit tx, seat, Answer { choice: Private(seat.own_id(), choice), lapses_at })
 }
 
 pub fn Seat.check_open(self) {

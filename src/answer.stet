@@ -9,15 +9,7 @@ pub data Choice {
   level: Level,
   ask_again: Interval,
   reassurance: Reassurance,
-
-  // Each check-in, step back and erasing adds one. Otherwise a form would still look up to date
-  // after its owner had changed their mind and changed it back.
-  revision: u64 = 0,
-}
-
-// The revision comes from what's saved, and never from the browser.
-pub fn Choice.following(self, saved: Choice) -> Choice {
-  Choice { ..self, revision: saved.revision +% 1 }
+  revision: u64 = 0,  // See forms.stet.
 }
 
 // Where a form starts for someone who hasn't answered.

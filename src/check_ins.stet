@@ -17,7 +17,7 @@ export query latest(user: User, db: State, id: Text) -> Choice {
   db.own_form(seat)
 }
 
-// This takes an Edit, so that a form left open on one device can't undo a step back on another.
+// This takes an Edit, so that a form that's out of date is refused (see forms.stet).
 // Sending the same choice again renews it.
 export mutation check_in(
   user: User,
@@ -41,18 +41,15 @@ export mutation check_in(
   tx.allow_when_full()
   seat = db.seat(user, id)
   seat.check_open()
-  saved = db.own_form(seat)
-  var choice = change.over(saved).following(saved)
+  var choice = change.over(db.own_form(seat))
   choice.reassurance = Reassurance.of(unicode.trim(choice.reassurance)) else panic("it's no longer")
   lapses_at = tx.now + choice.ask_again.length()
-  db.put_own_answer(edit tx, seat, choice, lapses_at)
+  saved = db.put_own_answer(edit tx, seat, choice, lapses_at)
   db.remind_at(seat, lapses_at - pace.notice)
-  choice
+  saved
 }
 
-// However out of date the screen is, this is never refused for it. It leaves the day that the
-// answer lapses alone, and gives no answer to someone who has none, so the intermediary can't
-// tell that it happened.
+// However out of date the screen is, this is never refused for it.
 export mutation step_back(user: User, edit db: State, edit tx: Tx, id: Text) {
   // These are the store's checks on itself, which queuing an email goes through.
   claim never panics except [
@@ -69,8 +66,5 @@ export mutation step_back(user: User, edit db: State, edit tx: Tx, id: Text) {
   claim Tx.allow_when_full called
 
   tx.allow_when_full()
-  seat = db.seat(user, id)
-  own = db.own_answer(seat) else return db.outdate_forms(seat)
-  quiet = Choice { ..own.choice, level: :quiet }
-  db.put_own_answer(edit tx, seat, quiet.following(own.choice), own.lapses_at)
+  db.step_back(edit tx, db.seat(user, id))
 }

@@ -3,27 +3,13 @@
 // away.
 part of state
 
-// Saves this person's answer, or erases it.
+// Saves this person's answer, or erases it. Only forms.stet calls this.
 fn State.set_answer(edit self, edit tx: Tx, seat: Seat, given: Answer?) {
-  claim identical(self, State {
-    ..old self,
-    answers: @answers,
-    blank_revisions: @blank_revisions,
-    lapses: @lapses,
-  })
+  claim identical(self, State { ..old self, answers: @answers, lapses: @lapses })
 
   claim every key: (Text, Text) {
     is_theirs = key.0 == seat.id and key.1 == seat.own_id()
     identical(@answers.row(key), if is_theirs { given } else { (old @answers).row(key) })
-  }
-
-  claim every key: (Text, Text) {
-    is_erased = key.0 == seat.id and key.1 == seat.own_id() and given is none
-    if is_erased and (old self).answer_of(key.0, key.1) is some(erased) {
-      @blank_revisions.row(key) == erased.choice.revision +% 1
-    } else {
-      @blank_revisions.row(key) == (old @blank_revisions).row(key)
-    }
   }
 
   key: (Text, Text) = (seat.id, seat.own_id())
@@ -37,7 +23,6 @@ fn State.set_answer(edit self, edit tx: Tx, seat: Seat, given: Answer?) {
     @answers.put(key, it)
     @lapses.put(key, it.lapses_at)
   } else {
-    if @own_answer(seat) is not none { @outdate_forms(seat) }
     @answers.remove(key)
   }
 

@@ -349,11 +349,12 @@ fn make_move(edit db: State, now: Moment, move: Move) -> List<Int> {
   match move {
     :answer(side, level, days) => {
       seat = db.find_seat(ids[Int(side)], "open") else panic("they're in it")
-      db.put_own_answer(edit tx, seat, Choice { ..answer.first_choice(), level }, now + 24h * days)
+      choice = Choice { ..answer.first_choice(), level }
+      _ = db.put_own_answer(edit tx, seat, choice, now + 24h * days)
     }
     :erase(side) => {
       seat = db.find_seat(ids[Int(side)], "open") else panic("they're in it")
-      db.set_answer(edit tx, seat, none)
+      db.erase_answer(edit tx, seat)
     }
     :pass_a_day => {}
     :run_the_job => for id in ids { db.notice_lapse(edit tx, ("open", id)) }

@@ -177,7 +177,7 @@ spec fn sight_after(seen: Sight, now: Moment, write: ConnectionWrite, saved: Cho
     :step_back => {
       my_revision = seen.my_revision +% 1
       own = seen.my_answer else return Sight { ..seen, my_revision }
-      choice = Choice { ..own.choice, level: :quiet }.following(own.choice)
+      choice = Choice { ..own.choice, level: :quiet, revision: my_revision }
       Sight { ..seen, my_answer: OpenedAnswer { ..own, choice }, my_revision }
     }
   }

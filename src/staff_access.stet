@@ -150,7 +150,7 @@ pub fn State.erase_answers_of(edit self, edit tx: Tx, person_id: Str) {
         or identical(@lapses.row(key), (old @lapses).row(key))
     }
 
-    if @find_seat(person_id, id) is some(seat) { @set_answer(edit tx, seat, none) }
+    if @find_seat(person_id, id) is some(seat) { @erase_answer(edit tx, seat) }
   }
 }
 

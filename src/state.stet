@@ -6,6 +6,7 @@ part access
 part check_in_promises
 part fall_promises
 part falls
+part forms
 part letter_access
 part letter_promises
 part names
@@ -99,7 +100,7 @@ pub type State {
   connections: store.Table<Text, Connection, store.InMemory, ConnectionIndexes> = store.Table(),
   answers: store.Table<(Text, Text), Answer> = store.Table(),  // by connection and person
 
-  // The revision of the check-in form while someone has no answer, under the same key.
+  // The revision of the check-in form while someone has no answer, under the same key (forms.stet).
   blank_revisions: store.Table<(Text, Text), u64> = store.Table(),
 
   // When to ask again, under the same key as the answer. It's removed when that time comes.
