@@ -265,3 +265,44 @@ test "a draft that's saved elsewhere just after mine is still shown to me as new
     expect (tab.value(box), draft_of(ruth, id)) == ("Dear Ada, I do", "From the phone")
   })
 }
+
+// ## Closing meanwhile
+
+test "a save or a send that a closing overtakes still ends, and loses no words" with test_tabs {
+  (is_sent, is_accepted) = (each(false, true), each(false, true))
+  play(() => {
+    Family { ines, ruth, id, .. } = at_letters()
+    tab = ruth.open_tab("/connections/{id}")
+    tab.type(box, "Dear Ada, ")
+    tab.set_network(if is_accepted { :late_reply(5s) } else { :late_request(5s) })
+    if is_sent { send_from(tab) } else { tab.click("Save draft") }
+    tab.type(box, "Dear Ada, I do")
+    close_case(ines, id)
+    tab.set_network(:ok)
+    wait(6s)
+
+    (outcome, in_box) = match (is_sent, is_accepted) {
+      (true, true) => ("Your letter is sent.", "I do")
+      (false, true) => ("Your draft is saved.", "Dear Ada, I do")
+      (true, false) => (quiet_refusal, "Dear Ada, I do")
+      (false, false) => ("This connection has been closed.", "Dear Ada, I do")
+    }
+
+    expect tab.screen().contains(outcome) and tab.value(box) == in_box
+    expect tab.texts(css(".letter-box button")) == ["Discard my draft"]
+    expect tab.is_focused(box) and asks_before_leaving(tab)
+  })
+}
+
+test "a closing takes away the question about sending, and the words stay" with test_tabs {
+  play(() => {
+    Family { ines, ada, ruth, id } = at_letters()
+    tab = ruth.open_tab("/connections/{id}")
+    tab.type(box, "Dear Ada,")
+    tab.click("Send")
+    close_case(ines, id)
+    wait(2s)
+    expect not tab.is_visible("Send it") and tab.value(box) == "Dear Ada,"
+    expect letters_of(ada, id).is_empty()
+  })
+}
