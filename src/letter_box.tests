@@ -306,3 +306,23 @@ test "a closing takes away the question about sending, and the words stay" with 
     expect letters_of(ada, id).is_empty()
   })
 }
+
+test "words that were saved aren't quoted as lost when the box goes" with test_tabs {
+  is_discarded_here = each(true, false)
+  play(() => {
+    Family { ines, ruth, id, .. } = at_letters()
+    tab = ruth.open_tab("/connections/{id}")
+    tab.type(box, "Dear Ada,")
+    tab.click("Save draft")
+    close_case(ines, id)
+    wait(2s)
+    if is_discarded_here {
+      for button in ["Discard my draft", "Discard"] { tab.click(button) }
+    } else {
+      ruth.send(saving(ruth, id, ""))
+    }
+
+    wait(2s)
+    expect tab.count(css(".letter-box")) == 0 and not tab.screen().contains("Dear Ada,")
+  })
+}
