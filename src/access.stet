@@ -86,6 +86,9 @@ pub fn Seat.relationship(self) -> Text? {
   if @side is :adoptee { @saved.relationship } else { none }
 }
 
+// This reads `names`, and not `account_name`, which can fall back on a connection that the caller
+// mustn't know of. Staff always have a row, since an admin's invitation or the first start names
+// them.
 pub fn State.intermediary_name(self, seat: Seat) -> Text {
   @names.get(seat.saved.intermediary_id) else panic("an intermediary's name is never removed")
 }
@@ -112,7 +115,8 @@ pub fn State.ask_to_talk(edit self, seat: Seat, now: Moment) {
 }
 
 // ## Answers
-// Only `own_answer` and `together` can look inside a choice, as main.stet claims.
+// Only `own_answer` and `together` give out anything of a choice. `State.rules` looks inside one
+// too. main.stet claims that nothing else can.
 
 pub data OpenedAnswer { choice: Choice, lapses_at: Moment }
 

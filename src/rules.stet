@@ -9,6 +9,8 @@ fn is_upgrade(before: State, after: State, tx: Tx) -> Bool {
   tx.user_id == "" and after.version != before.version
 }
 
+// ## Accounts
+
 fn is_own_name(before: State, after: State, tx: Tx) -> Bool {
   after.joined_unnamed.all_changes(before.joined_unnamed, (id, _, _) => id == tx.user_id)
     and after.names.all_changes(before.names, (id, _, _) => {
@@ -16,6 +18,24 @@ fn is_own_name(before: State, after: State, tx: Tx) -> Bool {
       id == tx.user_id or ((is_staff(tx) or is_upgrade(before, after, tx)) and not has_joined)
     })
 }
+
+fn is_own_mail_setting(before: State, after: State, tx: Tx) -> Bool {
+  after.wants_no_mail.all_changes(before.wants_no_mail, (id, _, _) => id == tx.user_id)
+}
+
+// Enabling an account puts off its prompts, so that's only recorded of one that was disabled.
+fn is_true_of_account(before: State, after: State, tx: Tx) -> Bool {
+  after.account_changes.all_changes(before.account_changes, (id, was, now) => {
+    is_disabled = tx.members.get(id)?.disabled
+    match now {
+      some(:disabled(at)) => is_disabled == true and at == tx.now
+      some(:enabled(at)) => is_disabled == false and at == tx.now and was is some(:disabled(_))
+      none => is_disabled is none
+    }
+  })
+}
+
+// ## Connections
 
 fn is_set_up_by_staff(before: State, after: State, tx: Tx) -> Bool {
   after.connections.all_changes(before.connections, (_, was, now) => {
@@ -55,6 +75,16 @@ fn is_agreed_while_invited(before: State, after: State) -> Bool {
     was?.agreed_at == now?.agreed_at or (was?.relative.left_at is none and was?.closed_at is none)
   })
 }
+
+fn keeps_endings(before: State, after: State) -> Bool {
+  after.connections.all_changes(before.connections, (_, was, now) => {
+    stays(was?.closed_at, now?.closed_at)
+      and stays(was?.adoptee.left_at, now?.adoptee.left_at)
+      and stays(was?.relative.left_at, now?.relative.left_at)
+  })
+}
+
+fn stays(was: Moment?, now: Moment?) -> Bool { was is none or now == was }
 
 fn speaks_for_themselves(before: State, after: State, tx: Tx) -> Bool {
   after.connections.all_changes(before.connections, (_, was, now) => {
@@ -112,15 +142,17 @@ fn has_same_details(was: Party, now: Party) -> Bool {
   was.name == now.name and was.email == now.email
 }
 
-fn keeps_endings(before: State, after: State) -> Bool {
-  after.connections.all_changes(before.connections, (_, was, now) => {
-    stays(was?.closed_at, now?.closed_at)
-      and stays(was?.adoptee.left_at, now?.adoptee.left_at)
-      and stays(was?.relative.left_at, now?.relative.left_at)
+// A relative who was also an intermediary could be handed the adoptee's other connections.
+fn keeps_roles_apart(before: State, after: State) -> Bool {
+  after.connections.all_changes(before.connections, (_, _, now) => {
+    saved = now else return true
+    not (after.takes_part(saved.intermediary_id)
+      or after.looks_after_any(saved.adoptee.id)
+      or after.looks_after_any(saved.relative.id))
   })
 }
 
-fn stays(was: Moment?, now: Moment?) -> Bool { was is none or now == was }
+// ## Answers and forms
 
 fn erases_answers(before: State, after: State) -> Bool {
   after.connections.all_changes(before.connections, (id, was, now) => {
@@ -157,6 +189,18 @@ fn is_own_blank_form(before: State, after: State, tx: Tx) -> Bool {
   })
 }
 
+fn is_answer_invited(before: State, after: State) -> Bool {
+  after.answers.all_changes(before.answers, ((id, person_id), _, now) => {
+    now is none or (after.connections.get(id) is some(saved) and saved.is_open_to(person_id))
+  })
+}
+
+fn lapses_within_a_year(before: State, after: State, tx: Tx) -> Bool {
+  after.answers.all_new_values(before.answers, it => it.lapses_at, at => at <= tx.now + 24h * 366)
+}
+
+// ## Reminders and lapses
+
 fn is_own_reminder(before: State, after: State, tx: Tx) -> Bool {
   after.reminders.all_changes(before.reminders, ((_, person_id), _, now) => {
     now is none or person_id == tx.user_id
@@ -181,39 +225,7 @@ fn is_lapse_kept_to_time(before: State, after: State, tx: Tx) -> Bool {
   })
 }
 
-fn is_answer_invited(before: State, after: State) -> Bool {
-  after.answers.all_changes(before.answers, ((id, person_id), _, now) => {
-    now is none or (after.connections.get(id) is some(saved) and saved.is_open_to(person_id))
-  })
-}
-
-fn lapses_within_a_year(before: State, after: State, tx: Tx) -> Bool {
-  after.answers.all_new_values(before.answers, it => it.lapses_at, at => at <= tx.now + 24h * 366)
-}
-
-// Enabling an account puts off its prompts, so that's only recorded of one that was disabled.
-fn is_true_of_account(before: State, after: State, tx: Tx) -> Bool {
-  after.account_changes.all_changes(before.account_changes, (id, was, now) => {
-    is_disabled = tx.members.get(id)?.disabled
-    match now {
-      some(:disabled(at)) => is_disabled == true and at == tx.now
-      some(:enabled(at)) => is_disabled == false and at == tx.now and was is some(:disabled(_))
-      none => is_disabled is none
-    }
-  })
-}
-
-// A relative who was also an intermediary could be handed the adoptee's other connections.
-fn keeps_roles_apart(before: State, after: State) -> Bool {
-  after.connections.all_changes(before.connections, (_, _, now) => {
-    saved = now else return true
-    not (after.takes_part(saved.intermediary_id)
-      or after.looks_after_any(saved.adoptee.id)
-      or after.looks_after_any(saved.relative.id))
-  })
-}
-
-// ## Letters
+// ## Letters and drafts
 
 fn is_own_draft(before: State, after: State, tx: Tx) -> Bool {
   after.drafts.all_changes(before.drafts, ((_, person_id), _, now) => {

@@ -1,26 +1,28 @@
-// What the server saves. rules.stet has the rules that every change follows. The parts whose names
-// end in "access" say who may see and do what, falls.stet says who is emailed when an answer
-// changes, names.stet says what an account is called, room.stet limits letters, upgrade.stet mends
-// older data, and the others hold only proofs.
+// What the server saves, and the rules that every change follows.
+
+// Who may see and do what.
 part access
+part letter_access
+part staff_access
+
+part falls    // Who is emailed when an answer changes.
+part forms    // When a check-in form goes out of date.
+part names    // What an account is called.
+part room     // How much room letters may take.
+part rules    // The tests behind `State.rules`.
+part upgrade  // Mending older data.
+
+// These hold only proofs.
 part check_in_promises
 part fall_promises
-part falls
-part forms
-part letter_access
 part letter_promises
-part names
 part promises
 part proof_helpers
 part proof_writes
 part reserve_promises
-part room
-part rules
 part secrets
 part sight
-part staff_access
 part staff_promises
-part upgrade
 
 import calls { Edit, Seen }
 import runtime
@@ -144,12 +146,13 @@ pub State is saved_state.Stored {
 
   // This runs after every change, whichever mutation or job made it. If a rule is broken, nothing
   // is saved. Each `proved require` has `stet prove` show that no change can break that rule.
+  // rules.stet has each rule's test, under the same headings.
   fn rules(before: State, after: State, edit tx: Tx) {
     // A new table won't compile until it's listed here. Give it a rule, or write `name: _`.
     State {
       names: _,
       joined_unnamed: _,
-      wants_no_mail,
+      wants_no_mail: _,
       connections: _,
       answers: _,
       blank_revisions: _,
@@ -163,13 +166,25 @@ pub State is saved_state.Stored {
       version: _,
     } = after
 
+    // ## Accounts
+
     tx.guard_rule(
       "only staff set someone else's name, and only before they join",
       is_own_name(before, after, tx),
     )
 
-    only_own_mail = wants_no_mail.all_changes(before.wants_no_mail, (id, _, _) => id == tx.user_id)
-    tx.guard_rule("nobody turns someone else's emails on or off", only_own_mail)
+    tx.guard_rule(
+      "nobody turns someone else's emails on or off",
+      is_own_mail_setting(before, after, tx),
+    )
+
+    kept_accounts = tx.keeps_rule(
+      "an account is only recorded as disabled or enabled when it is",
+      is_true_of_account(before, after, tx),
+    )
+    proved require kept_accounts
+
+    // ## Connections
 
     kept_set_up = tx.keeps_rule(
       "only an intermediary sets up a connection",
@@ -223,6 +238,13 @@ pub State is saved_state.Stored {
     )
     proved require kept_details
 
+    tx.guard_rule(
+      "nobody both looks after connections and takes part in one",
+      keeps_roles_apart(before, after),
+    )
+
+    // ## Answers and forms
+
     kept_erased = tx.keeps_rule("leaving and closing erase answers", erases_answers(before, after))
     proved require kept_erased
 
@@ -242,6 +264,16 @@ pub State is saved_state.Stored {
     )
     proved require kept_forms
 
+    kept_waiting =
+      tx.keeps_rule("only those who are taking part can answer", is_answer_invited(before, after))
+    proved require kept_waiting
+
+    kept_year =
+      tx.keeps_rule("no answer lasts more than a year", lapses_within_a_year(before, after, tx))
+    proved require kept_year
+
+    // ## Reminders and lapses
+
     kept_reminders = tx.keeps_rule(
       "nobody sets when someone else is asked again",
       is_own_reminder(before, after, tx),
@@ -258,19 +290,7 @@ pub State is saved_state.Stored {
       tx.keeps_rule("a lapse is noticed when it comes", is_lapse_kept_to_time(before, after, tx))
     proved require kept_lapses
 
-    kept_waiting =
-      tx.keeps_rule("only those who are taking part can answer", is_answer_invited(before, after))
-    proved require kept_waiting
-
-    kept_year =
-      tx.keeps_rule("no answer lasts more than a year", lapses_within_a_year(before, after, tx))
-    proved require kept_year
-
-    kept_accounts = tx.keeps_rule(
-      "an account is only recorded as disabled or enabled when it is",
-      is_true_of_account(before, after, tx),
-    )
-    proved require kept_accounts
+    // ## Letters and drafts
 
     kept_drafts =
       tx.keeps_rule("nobody changes someone else's draft", is_own_draft(before, after, tx))
@@ -307,10 +327,5 @@ pub State is saved_state.Stored {
     kept_turns =
       tx.keeps_rule("only a letter changes a wait", is_turn_taken_by_letter(before, after, tx))
     proved require kept_turns
-
-    tx.guard_rule(
-      "nobody both looks after connections and takes part in one",
-      keeps_roles_apart(before, after),
-    )
   }
 }
