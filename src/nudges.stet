@@ -45,6 +45,7 @@ pub fn add_jobs(edit router: backend.Router) {
 fn remind(edit db: State, edit tx: Tx, key: (Text, Text)) {
   claim after State.use_up_reminder(_, _, _) returned true { queue(person_id: key.1) called }
 
+  // allow(slow-guard): It only looks up this one reminder by its key, and each is used up once.
   if db.use_up_reminder(tx, key) { queue(db, edit tx, key.1) }
 }
 

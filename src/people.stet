@@ -120,6 +120,8 @@ export mutation set_disabled(
   roles.check_at_least(staff.role, :admin)
   if is_disabled {
     members.disable(edit tx, id, members.as_staff(staff), database)
+
+    // allow(slow-guard): It only looks up this one account by its id.
     db.erase_answers_of(edit tx, id)
     db.hand_over(tx, id, staff.id)
   } else {

@@ -4,7 +4,7 @@ import calls
 
 pub type Role = member | intermediary | admin
 
-// The gap is for roles that you add later, since a saved rank can't change its meaning.
+// Ranks are saved, so these can't change. The gap leaves room for another role.
 pub table Role.rank(self) -> Int {
   :member       => 0
   :intermediary => 1
