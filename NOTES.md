@@ -67,7 +67,9 @@ There's no open question about the spec.
 ## Other rules that a user would notice
 **Invitations and names**
 - Setting up a connection invites whichever of the two has no account, so a new adoptee is invited before the relative agrees. That link lasts a week.
-- A connection that's closed before the relative agreed disappears for both.
+- An admin can withdraw an invitation that hasn't been used, unless a connection names that person. Its link then ends, and the address can be invited again.
+- A connection that's closed before the relative agreed disappears for both. In one that's closed later, either person can still ask to talk.
+- A name or a relationship in a connection has up to 40 characters, and the name on an account up to 100.
 - Until someone uses their invitation, their account has the name that their oldest connection now gives them, leaving out any that has disappeared. A name that an admin gave in an invitation stays instead. Someone who has no name is greeted without one, and is listed for admins by their address. If they join like that, they have none until they save one.
 
 **Answers**

@@ -78,7 +78,8 @@ spec fn has_same_letters(one: State, other: State, user: User) -> Bool {
   }
 }
 
-// Every export in connections.stet, check_ins.stet and letters.stet. Add a case for each new one.
+// Every export in connections.stet, check_ins.stet and letters.stet. Add a case for each new one,
+// here or in proof_writes.stet.
 pub type Call =
   | mine
   | one(id: Text)
