@@ -1,7 +1,10 @@
 # What the scripts here share: starting the built server, and calling it as its users.
-import contextlib, http.cookiejar, json, os, re, subprocess, time, urllib.request, uuid
+import contextlib, fcntl, http.cookiejar, json, os, re, subprocess, time, urllib.request, uuid
 
 URL, PASSWORD = os.environ["URL"], "a-long-password"
+
+# These scripts may run beside each other, but not beside play.sh, which says why.
+fcntl.flock(os.open(os.path.dirname(os.path.abspath(__file__)), os.O_RDONLY), fcntl.LOCK_SH)
 
 
 class Server:
